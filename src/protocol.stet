@@ -4,6 +4,7 @@
 pub const max_line_size = 4096
 
 pub type PeerId = distinct Int
+pub type CallId = distinct Int  // A later call has a larger id.
 pub type Slots = Int where 1 <= it <= 1000
 pub type Service = Text where 1 <= it.size <= 64 and it.bytes.all(byte => is_name_byte(byte))
 

@@ -1,0 +1,20 @@
+test "workers take turns until their slots are gone" {
+  var workers = Workers()
+  workers.add(PeerId(1), "frame", 2)
+  workers.add(PeerId(2), "frame", 1)
+  workers.add(PeerId(3), "texture", 1)
+  given = List.filled_by(4, call => workers.take_slot("frame", CallId(call)))
+  expect given == [PeerId(1), PeerId(2), PeerId(1), none]
+
+  workers.free_slot(PeerId(2), CallId(1))
+  expect workers.take_slot("frame", CallId(4)) == PeerId(2)
+  expect workers.take_slot("frame", CallId(5)) is none
+}
+
+test "a worker's slots leave with it" {
+  var workers = Workers()
+  workers.add(PeerId(1), "frame", 2)
+  workers.remove(PeerId(1))
+  expect workers.take_slot("frame", CallId(1)) is none
+  expect workers.pools.is_empty()
+}
