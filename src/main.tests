@@ -1,6 +1,6 @@
 // These tests run the real main on a simulated network and clock, so a wait takes no time and a
 // race can be repeated.
-import server/scenarios { checkpoint, send_sigterm, write_bytes }
+import server/scenarios { checkpoint, send_sigterm, wait, write_bytes }
 
 fn with_server(scenario: fn()) {
   scenarios.run(main, settings: ["--listen", "127.0.0.1:8090"], scenario)
@@ -25,6 +25,16 @@ test "a bad line closes the connection" with scenarios {
     reply = write_bytes("a", "{each("hello", "x".repeat(5000))}\nserve frame 1\n", 1s)
     expect reply.bytes() == "bye bad_line\n"
     expect reply.is_closed()
+  })
+}
+
+test "a worker may be silent, but not a connection that has said nothing" with scenarios {
+  with_server(() => {
+    expect send("worker", "serve frame 1\n") == "ok\n"
+    expect receive("stranger") == ""
+    wait(1h)
+    expect receive("stranger") == "bye idle\n"
+    expect send("worker", "serve frame 1\n") == "refused already_serving\n"
   })
 }
 

@@ -1,8 +1,56 @@
-// The state that all connections share. A change runs on a draft, so if it panics, the state stays
-// as it was and the other connections carry on.
-import shared_state { SharedState }
-import ./broker { Broker }
+// The state that all connections share: the broker, and an outbox for each peer. A change runs on a
+// draft, so if it panics, the state stays as it was and the other connections carry on.
+import shared_state { SharedState, Table, Tx, Visitor }
+import tasks
+import ./broker { Broker, Delivery }
+import ./outbox { Batch, Outbox }
+import ./protocol { Command, PeerId }
 
-pub shared port Shared = SharedState<Broker>
+const output_added = tasks.Notify.new()
 
-pub fn new() -> SharedState<Broker> { shared_state.new(Broker(), Broker.visit_tables) }
+pub shared port Shared = SharedState<State>
+
+pub type State {
+  broker: Broker = Broker(),
+  outboxes: Table<PeerId, Outbox> = Table(),
+  peers_seen: Int = 0,
+}
+
+fn State.visit_tables(edit self, edit visitor: Visitor) {
+  @broker.visit_tables(edit visitor)
+  @outboxes.visit_with_rows(edit visitor, Outbox.visit_tables)
+}
+
+pub fn new() -> SharedState<State> { shared_state.new(State {}, State.visit_tables) }
+
+pub fn output_added_for(peer: PeerId) -> tasks.Notify { output_added.derive(Int(peer)) }
+
+pub fn State.join(edit self) -> PeerId {
+  @peers_seen += 1
+  peer = PeerId(@peers_seen)
+  @outboxes.put(peer, Outbox())
+  peer
+}
+
+pub fn State.leave(edit self, peer: PeerId) {
+  @broker.leave(peer)
+  @outboxes.remove(peer)
+}
+
+pub fn State.handle(edit self, edit tx: Tx, peer: PeerId, command: Command) {
+  @post(edit tx, @broker.handle(peer, command))
+}
+
+pub fn State.has_output(self, peer: PeerId) -> Bool { @outboxes.at(peer).has_output() }
+
+pub fn State.take_output(edit self, peer: PeerId) -> Batch {
+  @outboxes.at_to_edit(peer).take_batch()
+}
+
+fn State.post(edit self, edit tx: Tx, deliveries: [Delivery]) {
+  for delivery in deliveries {
+    edit outbox = @outboxes.at_to_edit(delivery.to)
+    if not outbox.has_output() { tx.wake_all(output_added_for(delivery.to)) }
+    outbox.add(delivery.message.line())
+  }
+}
