@@ -1,30 +1,178 @@
-// The broker's rules. They never wait and use no port: each takes an event, and returns the
-// messages that it causes.
-import shared_state { Visitor }
-import ./protocol { Command, Message, PeerId }
+// The broker's rules. They never wait and use no port: each takes an event and the time, and
+// returns the messages that it causes.
+import shared_state { KeyQueue, Table, Visitor }
+import ./forest { Forest }
+import ./lineup { Lineup }
+import ./protocol { CallId, Command, Message, PeerId, Reason, Refusal, Request, Service, Slots }
 import ./workers { Workers }
 
 pub data Delivery { to: PeerId, message: Message }
 
-pub type Broker { workers: Workers = Workers() }
+type Stage = queued(body: Text) | running(worker: PeerId)
+data Call { caller: PeerId, service: Service, stage: Stage }
+
+// A queued call's place in line: its tree, and then the call. Older trees go first, so that a slot
+// helps to finish work that has begun before it begins any more.
+type Place = (CallId, CallId)
+
+// A call is open from when it's accepted until its caller is told how it ended.
+pub type Broker {
+  calls: Table<CallId, Call> = Table(),
+  forest: Forest = Forest(),
+  workers: Workers = Workers(),
+  queues: Table<Service, Lineup<Place>> = Table(),
+  calls_made: Table<PeerId, KeyQueue<CallId>> = Table(),
+}
+
+// What one event has caused so far. `to_dispatch` has the services that gained a call or a slot.
+type Turn { now: MonotonicTime, deliveries: List<Delivery> = [], to_dispatch: Set<Service> = Set() }
+
+fn Turn.tell(edit self, to: PeerId, take message: Message) {
+  @deliveries.push(Delivery { to, message })
+}
 
 pub fn Broker.new() -> Broker { Broker {} }
 
-pub fn Broker.visit_tables(edit self, edit visitor: Visitor) { @workers.visit_tables(edit visitor) }
-
-pub fn Broker.leave(edit self, peer: PeerId) {
-  if @workers.get(peer) is not none { @workers.remove(peer) }
+pub fn Broker.visit_tables(edit self, edit visitor: Visitor) {
+  @calls.visit(edit visitor)
+  @forest.visit_tables(edit visitor)
+  @workers.visit_tables(edit visitor)
+  @queues.visit_with_rows(edit visitor, Lineup.visit_tables)
+  @calls_made.visit_with_rows(edit visitor, KeyQueue.visit)
 }
 
-pub fn Broker.handle(edit self, peer: PeerId, command: Command) -> List<Delivery> {
-  match command {
-    :serve(service, slots) => {
-      if @workers.get(peer) is not none {
-        return [Delivery { to: peer, message: :refused(:already_serving) }]
-      }
+pub fn Broker.handle(
+  edit self,
+  now: MonotonicTime,
+  peer: PeerId,
+  command: Command,
+) -> List<Delivery> {
+  var turn = Turn { now }
 
-      @workers.add(peer, service, slots)
-      [Delivery { to: peer, message: :ok }]
+  // Each of these makes its checks first, so a refusal changes nothing.
+  {
+    match command {
+      :serve(service, slots) => @serve(edit turn, peer, service, slots)
+      :call(request) => @accept(edit turn, peer, request)
+      :done(id, body) => @complete(edit turn, peer, id, body)
+      :failed(id, body) => @give_up(edit turn, peer, id, body)
+      :cancel(id) => @withdraw(edit turn, peer, id)
+    }
+  } catch refusal {
+    turn.tell(peer, :refused(refusal))
+  }
+
+  @finish_turn(turn)
+}
+
+// Cancels the calls that a peer was running or had made. None is tried again, since it may have
+// done part of its work.
+pub fn Broker.leave(edit self, now: MonotonicTime, peer: PeerId) -> List<Delivery> {
+  var turn = Turn { now }
+  while @workers.get(peer)?.running.first() is some(id) { @cancel(edit turn, id, :worker_lost) }
+  while @calls_made.get(peer)?.first() is some(id) { @cancel(edit turn, id, :caller_lost) }
+  if @workers.get(peer) is not none { @workers.remove(peer) }
+  @calls_made.remove(peer)
+
+  turn.deliveries.retain(delivery => delivery.to != peer)
+  @finish_turn(turn)
+}
+
+fn Broker.serve(edit self, edit turn: Turn, peer: PeerId, service: Service, slots: Slots) {
+  if @workers.get(peer) is not none { fail Refusal.already_serving }
+
+  @workers.add(peer, service, slots)
+  turn.to_dispatch.add(service)
+  turn.tell(peer, :ok)
+}
+
+fn Broker.accept(edit self, edit turn: Turn, caller: PeerId, request: Request) {
+  if request.parent is some(parent) { @check_is_running(caller, parent) }
+
+  id = @forest.add(request.parent, turn.now + request.timeout)
+  node = @forest.at(id)
+  @calls.put(id, Call { caller, service: request.service, stage: :queued(request.body) })
+  @calls_made.get_or_insert(caller, KeyQueue()).push_back(id)
+  @queues.get_or_insert(request.service, Lineup()).add((node.root, id))
+  turn.to_dispatch.add(request.service)
+  turn.tell(caller, :accepted(id, node.deadline - turn.now))
+}
+
+fn Broker.complete(edit self, edit turn: Turn, worker: PeerId, id: CallId, body: Str) {
+  @check_is_running(worker, id)
+  if not @forest.at(id).children.is_empty() { fail Refusal.has_open_children }
+
+  turn.tell(worker, :ok)
+  @close(edit turn, id, :done(id, body))
+  @forest.cut(id)
+}
+
+fn Broker.give_up(edit self, edit turn: Turn, worker: PeerId, id: CallId, body: Str) {
+  @check_is_running(worker, id)
+
+  turn.tell(worker, :ok)
+  @end_subtree(edit turn, id, :failed(id, body), :parent_failed)
+}
+
+fn Broker.withdraw(edit self, edit turn: Turn, caller: PeerId, id: CallId) {
+  if @calls.get(id)?.caller != caller { fail Refusal.not_open }
+
+  turn.tell(caller, :ok)
+  @cancel(edit turn, id, :requested)
+}
+
+fn Broker.check_is_running(self, worker: PeerId, id: CallId) {
+  if @calls.get(id)?.stage != :running(worker) { fail Refusal.not_running }
+}
+
+fn Broker.cancel(edit self, edit turn: Turn, id: CallId, reason: Reason) {
+  @end_subtree(edit turn, id, :canceled(id, reason), reason)
+}
+
+// Ends `top` with `ending`, and cancels its descendants. Parents go first, so that a worker is told
+// to stop before it hears that its own calls were canceled, and doesn't try them again.
+fn Broker.end_subtree(edit self, edit turn: Turn, top: CallId, ending: Message, reason: Reason) {
+  for id in @forest.subtree(top) {
+    @close(edit turn, id, if id == top { ending } else { :canceled(id, reason) })
+  }
+
+  @forest.cut(top)
+}
+
+// Tells a call's caller how it ended, and releases all that it holds but its node in the forest.
+fn Broker.close(edit self, edit turn: Turn, id: CallId, take ending: Message) {
+  call = copy @calls.at(id)
+  match call.stage {
+    :queued(_) => @dequeue(call.service, id)
+    :running(worker) => {
+      if ending is :canceled(_, reason) { turn.tell(worker, :stop(id, reason)) }
+      @workers.free_slot(worker, id)
+      turn.to_dispatch.add(call.service)
     }
   }
+
+  turn.tell(call.caller, ending)
+  @calls_made.at_to_edit(call.caller).remove(id)
+  @calls.remove(id)
+}
+
+fn Broker.dequeue(edit self, service: Service, id: CallId) {
+  edit queue = @queues.at_to_edit(service)
+  queue.remove((@forest.at(id).root, id))
+  if queue.first() is none { @queues.remove(service) }
+}
+
+// Slots are handed out last, so that none goes to a call that the same event ends.
+fn Broker.finish_turn(edit self, take turn: Turn) -> List<Delivery> {
+  for service in turn.to_dispatch.keys() {
+    while @queues.get(service)?.first() is some((_, id))
+        and @workers.take_slot(service, id) is some(worker) {
+      @dequeue(service, id)
+      :queued(body) = replace(edit @calls.at_to_edit(id).stage, :running(worker))
+        else panic("a queue holds only queued calls")
+      turn.tell(worker, :run(id, @forest.at(id).deadline - turn.now, body))
+    }
+  }
+
+  turn.deliveries
 }

@@ -20,6 +20,16 @@ test "a connection serves one service" with scenarios {
   })
 }
 
+test "a call reaches a worker, and its answer comes back" with scenarios {
+  with_server(() => {
+    expect send("worker", "serve frame 1\n") == "ok\n"
+    expect send("artist", "call frame - 60000 shot 12\n") == "accepted 1 60000\n"
+    expect receive("worker") == "run 1 60000 shot 12\n"
+    expect send("worker", "done 1 shot12.exr\n") == "ok\n"
+    expect receive("artist") == "done 1 shot12.exr\n"
+  })
+}
+
 test "a bad line closes the connection" with scenarios {
   with_server(() => {
     reply = write_bytes("a", "{each("hello", "x".repeat(5000))}\nserve frame 1\n", 1s)

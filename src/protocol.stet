@@ -10,23 +10,52 @@ pub type Service = Text where 1 <= it.size <= 64 and it.bytes.all(byte => is_nam
 
 fn is_name_byte(byte: u8) -> Bool { byte is 'a'..='z' | '0'..='9' | '_' | '-' | '.' }
 
-pub type Command = serve(service: Service, slots: Slots)
+// A call's timeout is at most 30 days.
+type TimeoutMs = Int where 1 <= it <= 30 * 24 * 60 * 60 * 1000
 
-pub type Refusal = already_serving
+pub data Request { service: Service, parent: CallId?, timeout: Duration, body: Text }
 
-pub type Message = ok | refused(Refusal)
+pub type Command =
+  | serve(service: Service, slots: Slots)
+  | call(Request)
+  | done(id: CallId, body: Text)
+  | failed(id: CallId, body: Text)
+  | cancel(CallId)
+
+pub type Refusal = already_serving | not_running | not_open | has_open_children
+
+// Why a call was canceled. Its descendants are given the same reason.
+pub type Reason = requested | parent_failed | worker_lost | caller_lost
+
+pub type Message =
+  // Each command gets one of these three replies.
+  | ok
+  | accepted(id: CallId, time_left: Duration)
+  | refused(Refusal)
+  // These go to a worker.
+  | run(id: CallId, time_left: Duration, body: Text)
+  | stop(CallId, Reason)
+  // Each call's caller gets one of these.
+  | done(id: CallId, body: Text)
+  | failed(id: CallId, body: Text)
+  | canceled(CallId, Reason)
 
 // Returns none if the line isn't a command.
 pub fn parse(line: [u8]) -> Command? {
+  // With a control character, such as CR, a body could pass for a line of the broker's.
+  if line.any(byte => byte < ' ') { return none }
+
   var words = Words { rest: try line.utf8() }
-  match try words.next() {
-    "serve" => {
-      service = try Service.of(try words.next())
-      slots = try Slots.of(try words.number())
-      if words.rest is none { :serve(service, slots) } else { none }
-    }
-    else => none
+  command: Command = match try words.next() {
+    "serve" => :serve(try words.service(), try Slots.of(try words.number()))
+    "call" => :call(try words.request())
+    "done" => :done(try words.call_id(), words.body())
+    "failed" => :failed(try words.call_id(), words.body())
+    "cancel" => :cancel(try words.call_id())
+    else => return none
   }
+
+  if words.rest is none { command } else { none }
 }
 
 // What is left of a line whose words have one space between them.
@@ -40,9 +69,36 @@ fn Words.next(edit self) -> Str? {
 
 fn Words.number(edit self) -> Int? { (try @next()).parse_digits(10) }
 
+fn Words.call_id(edit self) -> CallId? { CallId(try @number()) }
+
+fn Words.service(edit self) -> Service? { Service.of(try @next()) }
+
+fn Words.body(edit self) -> Text { @rest.take() else "" }
+
+fn Words.request(edit self) -> Request? {
+  service = try @service()
+  parent: CallId? = match try @next() {
+    "-" => none
+    word => CallId(try word.parse_digits(10))
+  }
+
+  timeout = Duration.from_ms(try TimeoutMs.of(try @number()))
+  Request { service, parent, timeout, body: @body() }
+}
+
 pub fn Message.line(self) -> Text {
   match self {
     :ok => "ok\n"
+    :accepted(id, time_left) => "accepted {id} {time_left.ms()}\n"
     :refused(refusal) => "refused {refusal.name}\n"
+    :run(id, time_left, body) => with_body("run {id} {time_left.ms()}", body)
+    :stop(id, reason) => "stop {id} {reason.name}\n"
+    :done(id, body) => with_body("done {id}", body)
+    :failed(id, body) => with_body("failed {id}", body)
+    :canceled(id, reason) => "canceled {id} {reason.name}\n"
   }
+}
+
+fn with_body(head: Str, body: Str) -> Text {
+  if body.is_empty() { "{head}\n" } else { "{head} {body}\n" }
 }

@@ -1,6 +1,26 @@
 expect parse("serve texture 4") == :serve("texture", 4)
 expect parse("serve a.b-c_9 1000") == :serve("a.b-c_9", 1000)
 
+expect parse("call frame - 500")
+  == :call(Request { service: "frame", parent: none, timeout: 500ms, body: "" })
+
+expect parse("call a 7 2592000000  é b ")
+  == :call(Request { service: "a", parent: CallId(7), timeout: 720h, body: " é b " })
+
+expect parse("done 7 a b") == :done(CallId(7), "a b")
+expect parse("failed 7") == :failed(CallId(7), "")
+expect parse("cancel 7") == :cancel(CallId(7))
+
+test "a call has to name its parent, and a timeout that is in range" {
+  rest = each("a 500", "a x 500", "a -1 500", "a - 0", "a - 2592000001", "a - 99999999999999999999")
+  expect parse("call {rest}") is none
+}
+
+test "a line with a control character, broken UTF-8 or a word too many isn't a command" {
+  expect parse(each("", "done 1 a\rstop 2", "cancel 1 2", "cancel", "done x")) is none
+  expect parse(concat(["done 1 ", [u8(0xff)]])) is none
+}
+
 test "a worker needs a plain name and 1 to 1,000 slots" {
   rest = each("", "a", "a 0", "a 1001", "a -1", "a 1 more", "A 1", " 1", "a:b 1")
   expect parse("serve {rest}") is none

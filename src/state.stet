@@ -32,13 +32,13 @@ pub fn State.join(edit self) -> PeerId {
   peer
 }
 
-pub fn State.leave(edit self, peer: PeerId) {
-  @broker.leave(peer)
+pub fn State.leave(edit self, edit tx: Tx, peer: PeerId) {
+  @post(edit tx, @broker.leave(Clock.monotonic(), peer))
   @outboxes.remove(peer)
 }
 
 pub fn State.handle(edit self, edit tx: Tx, peer: PeerId, command: Command) {
-  @post(edit tx, @broker.handle(peer, command))
+  @post(edit tx, @broker.handle(Clock.monotonic(), peer, command))
 }
 
 pub fn State.has_output(self, peer: PeerId) -> Bool { @outboxes.at(peer).has_output() }

@@ -13,7 +13,9 @@ pub const options: listener.Options = listener.Options {
 // However the connection ends, even in a panic, this is dropped and the peer leaves.
 unique type Session { peer: PeerId } cleanup leave(peer)
 
-fn leave(peer: PeerId) { shared_state.change(Shared, (state, _) => state.leave(peer)) }
+fn leave(peer: PeerId) {
+  shared_state.change(Shared, (state, tx) => state.leave(edit tx, peer))
+}
 
 pub fn handle_connection(edit connection: listener.Connection) {
   // A bad line closes the connection, since the client may be speaking some other protocol.

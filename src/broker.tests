@@ -1,0 +1,91 @@
+import ./farm { Farm }
+
+// Call 1 is a frame, which has called 2 and 3 for textures. 2 has called 4 for geometry, and 5,
+// which is queued. 6 is someone else's frame.
+fn busy_farm() -> Farm {
+  var farm = Farm(["frame", "texture", "geometry"], slots: 2)
+  farm.play([
+    "ann: call frame - 9000",
+    "frame: call texture 1 9000",
+    "frame: call texture 1 9000",
+    "texture: call geometry 2 9000",
+    "texture: call denoise 2 9000",
+    "bo: call frame - 9000",
+  ])
+
+  farm
+}
+
+test "a call waits for a worker, and then for a slot" {
+  var farm = Farm([])
+  expect farm.send("ann: call frame - 9000 a") == ["ann: accepted 1 9000"]
+  expect farm.send("ann: call frame - 9000 b") == ["ann: accepted 2 9000"]
+  expect farm.send("w: serve frame 1") == ["w: ok", "w: run 1 9000 a"]
+  expect farm.send("w: done 1 x") == ["w: ok", "ann: done 1 x", "w: run 2 9000 b"]
+}
+
+test "a child is told the time that its parent has left" {
+  var farm = Farm(["frame", "texture"])
+  farm.play(["ann: call frame - 9000"])
+  farm.now += 2s
+  expect farm.send("frame: call texture 1 60000")
+    == ["frame: accepted 2 7000", "texture: run 2 7000"]
+}
+
+test "a free slot goes to the oldest tree" {
+  var farm = Farm(["frame", "texture"])
+  farm.play(["ann: call frame - 9000", "bo: call texture - 9000", "bo: call texture - 9000"])
+  farm.play(["frame: call texture 1 9000"])
+  expect farm.send("texture: done 2") == ["texture: ok", "bo: done 2", "texture: run 4 9000"]
+}
+
+test "a cancel reaches each descendant once, and no parent, sibling or stranger" {
+  var farm = busy_farm()
+  expect farm.send("frame: cancel 2") == [
+    "frame: ok",
+    "texture: stop 2 requested",
+    "frame: canceled 2 requested",
+    "geometry: stop 4 requested",
+    "texture: canceled 4 requested",
+    "texture: canceled 5 requested",
+  ]
+  expect farm.send("frame: cancel 2") == ["frame: refused not_open"]
+  expect farm.send("geometry: done 4") == ["geometry: refused not_running"]
+  farm.play(["texture: done 3", "frame: done 1", "frame: done 6"])
+}
+
+test "a call with open children can fail, but it can't be done" {
+  var farm = busy_farm()
+  expect farm.send("texture: done 2") == ["texture: refused has_open_children"]
+  expect farm.send("texture: failed 2 no such map") == [
+    "texture: ok",
+    "frame: failed 2 no such map",
+    "geometry: stop 4 parent_failed",
+    "texture: canceled 4 parent_failed",
+    "texture: canceled 5 parent_failed",
+  ]
+}
+
+test "only a call's caller cancels it, and only its worker answers it or calls under it" {
+  var farm = busy_farm()
+  expect farm.send(each("bo: cancel 1", "frame: cancel 1", "ann: cancel 2"))[0]
+    .ends_with("not_open")
+  for line in ["done 3", "failed 3", "call frame 3 9000", "call frame 5 9000", "done 99"] {
+    expect farm.send("frame: {line}") == ["frame: refused not_running"]
+  }
+}
+
+test "a lost worker's calls are canceled, with their descendants" {
+  var farm = busy_farm()
+  expect farm.leave("texture") == [
+    "frame: canceled 2 worker_lost",
+    "geometry: stop 4 worker_lost",
+    "frame: canceled 3 worker_lost",
+  ]
+}
+
+test "a lost caller's slot goes to the next caller, and not to its own queued call" {
+  var farm = Farm(["frame"])
+  farm.play(["ann: call frame - 9000", "ann: call frame - 9000", "bo: call frame - 9000"])
+  expect farm.leave("ann") == ["frame: stop 1 caller_lost", "frame: run 3 9000"]
+}

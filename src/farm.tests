@@ -1,0 +1,37 @@
+// A broker that tests can drive by lines of text, with peers that have names.
+import ./broker { Broker, Delivery }
+import ./protocol { PeerId }
+
+pub type Farm { pub broker: Broker = Broker(), pub now: MonotonicTime, names: List<Text> = [] }
+
+// Each of `services` gets a worker of the same name, with this many slots.
+pub fn Farm.new(services: [Str], slots: Int = 1) -> Farm {
+  var farm = Farm { now: Clock.monotonic() }
+  for name in services { farm.play(["{name}: serve {name} {slots}"]) }
+  farm
+}
+
+// Takes a line such as "ann: cancel 1", and returns the lines that the broker sends, in that form.
+pub fn Farm.send(edit self, line: Str) -> List<Text> {
+  (name, text) = line.cut_text(": ")
+  command = protocol.parse(text else "") else panic("not a command: {line}")
+  @show(@broker.handle(@now, @peer(name), command))
+}
+
+// Sends lines that the broker has to accept.
+pub fn Farm.play(edit self, lines: [Str]) {
+  for line in lines {
+    if @send(line).any(reply => reply.contains(": refused")) { panic("refused: {line}") }
+  }
+}
+
+pub fn Farm.leave(edit self, name: Str) -> List<Text> { @show(@broker.leave(@now, @peer(name))) }
+
+fn Farm.peer(edit self, name: Str) -> PeerId {
+  _ = @names.push_unique(name)
+  PeerId(@names.find(name) else panic("it was just added"))
+}
+
+fn Farm.show(self, deliveries: [Delivery]) -> List<Text> {
+  deliveries.map(delivery => "{@names[Int(delivery.to)]}: {delivery.message.line().trim_end()}")
+}
