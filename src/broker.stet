@@ -21,6 +21,7 @@ pub type Broker {
   forest: Forest = Forest(),
   workers: Workers = Workers(),
   queues: Table<Service, Lineup<Place>> = Table(),
+  deadlines: Lineup<(MonotonicTime, CallId)> = Lineup(),
   calls_made: Table<PeerId, KeyQueue<CallId>> = Table(),
 }
 
@@ -38,6 +39,7 @@ pub fn Broker.visit_tables(edit self, edit visitor: Visitor) {
   @forest.visit_tables(edit visitor)
   @workers.visit_tables(edit visitor)
   @queues.visit_with_rows(edit visitor, Lineup.visit_tables)
+  @deadlines.visit_tables(edit visitor)
   @calls_made.visit_with_rows(edit visitor, KeyQueue.visit)
 }
 
@@ -47,7 +49,7 @@ pub fn Broker.handle(
   peer: PeerId,
   command: Command,
 ) -> List<Delivery> {
-  var turn = Turn { now }
+  var turn = @start_turn(now)
 
   // Each of these makes its checks first, so a refusal changes nothing.
   {
@@ -68,13 +70,21 @@ pub fn Broker.handle(
 // Cancels the calls that a peer was running or had made. None is tried again, since it may have
 // done part of its work.
 pub fn Broker.leave(edit self, now: MonotonicTime, peer: PeerId) -> List<Delivery> {
-  var turn = Turn { now }
+  var turn = @start_turn(now)
   while @workers.get(peer)?.running.first() is some(id) { @cancel(edit turn, id, :worker_lost) }
   while @calls_made.get(peer)?.first() is some(id) { @cancel(edit turn, id, :caller_lost) }
   if @workers.get(peer) is not none { @workers.remove(peer) }
   @calls_made.remove(peer)
 
   turn.deliveries.retain(delivery => delivery.to != peer)
+  @finish_turn(turn)
+}
+
+pub fn Broker.next_deadline(self) -> MonotonicTime? { (try @deadlines.first()).0 }
+
+// Cancels the calls whose time is up.
+pub fn Broker.expire(edit self, now: MonotonicTime) -> List<Delivery> {
+  turn = @start_turn(now)
   @finish_turn(turn)
 }
 
@@ -94,6 +104,7 @@ fn Broker.accept(edit self, edit turn: Turn, caller: PeerId, request: Request) {
   @calls.put(id, Call { caller, service: request.service, stage: :queued(request.body) })
   @calls_made.get_or_insert(caller, KeyQueue()).push_back(id)
   @queues.get_or_insert(request.service, Lineup()).add((node.root, id))
+  @deadlines.add((node.deadline, id))
   turn.to_dispatch.add(request.service)
   turn.tell(caller, :accepted(id, node.deadline - turn.now))
 }
@@ -153,6 +164,7 @@ fn Broker.close(edit self, edit turn: Turn, id: CallId, take ending: Message) {
 
   turn.tell(call.caller, ending)
   @calls_made.at_to_edit(call.caller).remove(id)
+  @deadlines.remove((@forest.at(id).deadline, id))
   @calls.remove(id)
 }
 
@@ -160,6 +172,17 @@ fn Broker.dequeue(edit self, service: Service, id: CallId) {
   edit queue = @queues.at_to_edit(service)
   queue.remove((@forest.at(id).root, id))
   if queue.first() is none { @queues.remove(service) }
+}
+
+// Every event begins by canceling what is overdue, so a late timer never lets a call run or be
+// answered after its deadline.
+fn Broker.start_turn(edit self, now: MonotonicTime) -> Turn {
+  var turn = Turn { now }
+  while @deadlines.first() is some((deadline, id)) and deadline <= now {
+    @cancel(edit turn, id, :deadline)
+  }
+
+  turn
 }
 
 // Slots are handed out last, so that none goes to a call that the same event ends.

@@ -89,3 +89,29 @@ test "a lost caller's slot goes to the next caller, and not to its own queued ca
   farm.play(["ann: call frame - 9000", "ann: call frame - 9000", "bo: call frame - 9000"])
   expect farm.leave("ann") == ["frame: stop 1 caller_lost", "frame: run 3 9000"]
 }
+
+test "a deadline ends a call and its descendants, and not a moment early" {
+  var farm = Farm(["frame", "texture"])
+  farm.play(["ann: call frame - 9000", "frame: call texture 1 60000", "frame: call texture 1 2000"])
+  expect farm.wait(2s) == ["frame: canceled 3 deadline"]
+  expect farm.wait(7s - 1us) == []
+  expect farm.wait(1us) == [
+    "frame: stop 1 deadline",
+    "ann: canceled 1 deadline",
+    "texture: stop 2 deadline",
+    "frame: canceled 2 deadline",
+  ]
+  expect farm.broker.next_deadline() is none
+}
+
+test "an overdue call isn't answered or started, even if the timer is late" {
+  var farm = Farm(["frame"])
+  farm.play(["ann: call frame - 1000", "ann: call frame - 2000"])
+  farm.now += 2s
+  expect farm.send("frame: done 1") == [
+    "frame: stop 1 deadline",
+    "ann: canceled 1 deadline",
+    "ann: canceled 2 deadline",
+    "frame: refused not_running",
+  ]
+}

@@ -27,6 +27,11 @@ pub fn Farm.play(edit self, lines: [Str]) {
 
 pub fn Farm.leave(edit self, name: Str) -> List<Text> { @show(@broker.leave(@now, @peer(name))) }
 
+pub fn Farm.wait(edit self, duration: Duration) -> List<Text> {
+  @now += duration
+  @show(@broker.expire(@now))
+}
+
 fn Farm.peer(edit self, name: Str) -> PeerId {
   _ = @names.push_unique(name)
   PeerId(@names.find(name) else panic("it was just added"))

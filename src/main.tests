@@ -30,6 +30,16 @@ test "a call reaches a worker, and its answer comes back" with scenarios {
   })
 }
 
+test "the timer keeps a short deadline that comes after a long one" with scenarios {
+  with_server(() => {
+    expect send("artist", "call frame - 2592000000\n") == "accepted 1 2592000000\n"
+    expect send("artist", "call frame - 5000\n") == "accepted 2 5000\n"
+    wait(3s)
+    expect receive("artist") == ""
+    expect receive("artist") == "canceled 2 deadline\n"
+  })
+}
+
 test "a bad line closes the connection" with scenarios {
   with_server(() => {
     reply = write_bytes("a", "{each("hello", "x".repeat(5000))}\nserve frame 1\n", 1s)

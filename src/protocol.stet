@@ -25,7 +25,7 @@ pub type Command =
 pub type Refusal = already_serving | not_running | not_open | has_open_children
 
 // Why a call was canceled. Its descendants are given the same reason.
-pub type Reason = requested | parent_failed | worker_lost | caller_lost
+pub type Reason = requested | deadline | parent_failed | worker_lost | caller_lost
 
 pub type Message =
   // Each command gets one of these three replies.

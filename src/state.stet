@@ -7,6 +7,7 @@ import ./outbox { Batch, Outbox }
 import ./protocol { Command, PeerId }
 
 const output_added = tasks.Notify.new()
+pub const deadline_moved = tasks.Notify.new()
 
 pub shared port Shared = SharedState<State>
 
@@ -38,8 +39,16 @@ pub fn State.leave(edit self, edit tx: Tx, peer: PeerId) {
 }
 
 pub fn State.handle(edit self, edit tx: Tx, peer: PeerId, command: Command) {
+  deadline = @next_deadline()
   @post(edit tx, @broker.handle(Clock.monotonic(), peer, command))
+  if @next_deadline() < deadline { tx.wake_all(deadline_moved) }
 }
+
+pub fn State.next_deadline(self) -> MonotonicTime {
+  @broker.next_deadline() else MonotonicTime.distant_future()
+}
+
+pub fn State.expire(edit self, edit tx: Tx) { @post(edit tx, @broker.expire(Clock.monotonic())) }
 
 pub fn State.has_output(self, peer: PeerId) -> Bool { @outboxes.at(peer).has_output() }
 
