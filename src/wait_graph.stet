@@ -1,0 +1,193 @@
+// Who is waiting for whom, and which of them can never proceed.
+import graph { Graph }
+
+// A call needs all that it waits for. A full service needs just one of its calls to end.
+pub type Needs = all | one
+
+data Node { needs: Needs, targets: List<Size> = [], waiters: List<Size> = [] }
+
+pub type WaitGraph { nodes: List<Node> = [] }
+  claim every node in @nodes {
+    every waiter in node.waiters { waiter < @nodes.size }
+  }
+  claim every at in 0..@nodes.size {
+    every target in @nodes[at].targets { target < @nodes.size and @nodes[target].waiters.has(at) }
+  }
+
+// Whether a node could proceed within so many steps, if all that can proceed does.
+spec fn can_proceed(nodes: [Node], at: Int, steps: Int) -> Bool {
+  decreases steps
+
+  node = nodes.get(at) else return false
+  steps > 0 and match node.needs {
+    :all => every target in node.targets { can_proceed(nodes, target, steps - 1) }
+    :one => any target in node.targets { can_proceed(nodes, target, steps - 1) }
+  }
+}
+
+// Whether a node has to wait for as long as the marked nodes do.
+spec fn is_held(node: Node, marked: [Bool]) -> Bool {
+  match node.needs {
+    :all => any target in node.targets { marked.get(target) == true }
+    :one => every target in node.targets { marked.get(target) == true }
+  }
+}
+
+// A trap is a set of nodes that hold each other.
+spec fn is_trap(nodes: [Node], marked: [Bool]) -> Bool {
+  marked.size == nodes.size and every at in 0..nodes.size {
+    if marked[at] { is_held(nodes[at], marked) }
+  }
+}
+
+spec fn is_inside(inner: [Bool], outer: [Bool]) -> Bool {
+  inner.size == outer.size and every at in 0..inner.size {
+    if inner[at] { outer[at] }
+  }
+}
+
+// Whether each trap among the marked nodes has this node in it.
+spec fn is_needed(nodes: [Node], marked: [Bool], at: Int) -> Bool {
+  every trap: List<Bool> {
+    if is_trap(nodes, trap) and is_inside(trap, marked) and trap.has(true) { trap.get(at) == true }
+  }
+}
+
+pub fn WaitGraph.new() -> WaitGraph { WaitGraph {} }
+
+pub fn WaitGraph.add_node(edit self, needs: Needs) -> Size {
+  @nodes.push(Node { needs })
+  @nodes.size - 1
+}
+
+pub fn WaitGraph.add_wait(edit self, waiter: Size, target: Size) {
+  @nodes[waiter].targets.push(target)
+  @nodes[target].waiters.push(waiter)
+}
+
+// Marks the nodes of one deadlock, or none if there isn't any. The deadlock is minimal: a free slot
+// in any one of its services would release all of it. So a service that is only stuck behind a
+// deadlock isn't marked.
+pub fn WaitGraph.find_deadlock(self) -> List<Bool> {
+  // Nothing that could proceed is marked.
+  claim is_trap(@nodes, result)
+  claim every at in 0..@nodes.size {
+    every steps: Int {
+      if result[at] { not can_proceed(@nodes, at, steps) }
+    }
+  }
+
+  // No deadlock is missed.
+  claim every trap: List<Bool> {
+    if is_trap(@nodes, trap) and trap.has(true) { result.has(true) }
+  }
+
+  // The deadlock has no service that it could do without.
+  claim every at in 0..@nodes.size {
+    if @nodes[at].needs is :one and result[at] { is_needed(@nodes, result, at) }
+  }
+
+  var stuck = List.filled(@nodes.size, true)
+  @release(edit stuck, List.filled_by(@nodes.size, at => at))
+  for at, node in @nodes {
+    invariant is_trap(@nodes, stuck)
+    invariant every trap: List<Bool> {
+      if is_trap(@nodes, trap) and trap.has(true) { stuck.has(true) }
+    }
+
+    invariant every i in 0..at {
+      if @nodes[i].needs is :one and stuck[i] { is_needed(@nodes, stuck, i) }
+    }
+
+    if node.needs is :all or not stuck[at] { continue }
+
+    var rest = copy stuck
+    rest[at] = false
+    @release(edit rest, node.waiters)
+    if rest.has(true) { stuck = rest }
+  }
+
+  prove every at in 0..@nodes.size {
+    every steps: Int {
+      if stuck[at] { not can_proceed(@nodes, at, steps) }
+    }
+  } by {
+    never_proceeds(@nodes, stuck, at, steps)
+  }
+
+  stuck
+}
+
+proof fn never_proceeds(nodes: [Node], trap: [Bool], at: Int, steps: Int) {
+  require is_trap(nodes, trap)
+  claim if trap.get(at) == true { not can_proceed(nodes, at, steps) }
+  decreases steps
+
+  if steps > 0 and nodes.get(at) is some(node) {
+    prove every target in node.targets {
+      if trap.get(target) == true { not can_proceed(nodes, target, steps - 1) }
+    } by {
+      never_proceeds(nodes, trap, target, steps - 1)
+    }
+  }
+}
+
+// Unmarks each node that the marked ones don't hold, until what is left is a trap.
+fn WaitGraph.release(self, edit stuck: List<Bool>, take to_check: List<Size>) {
+  proved require stuck.size == @nodes.size
+  proved require every at in 0..@nodes.size {
+    if stuck[at] { is_held(@nodes[at], stuck) or to_check.has(at) }
+  }
+
+  claim is_trap(@nodes, stuck) and is_inside(stuck, old stuck)
+  claim every trap: List<Bool> {
+    if is_trap(@nodes, trap) and is_inside(trap, old stuck) { is_inside(trap, stuck) }
+  }
+
+  // How many of each node's first targets are known to be free. Without this, a call with many
+  // children would look at them all again each time that one was released.
+  var passed = List.filled(@nodes.size, Size(0))
+  while to_check.pop() is some(at) {
+    invariant stuck.size == @nodes.size and passed.size == @nodes.size
+    invariant is_inside(stuck, old stuck)
+    invariant every i in 0..@nodes.size {
+      if stuck[i] { is_held(@nodes[i], stuck) or to_check.has(i) }
+    }
+
+    invariant every i in 0..@nodes.size { has_passed(@nodes[i], stuck, passed[i]) }
+    invariant every trap: List<Bool> {
+      if is_trap(@nodes, trap) and is_inside(trap, old stuck) { is_inside(trap, stuck) }
+    }
+
+    if stuck[at] and not @nodes[at].is_held_by(stuck, edit passed[at]) {
+      stuck[at] = false
+      to_check.extend(@nodes[at].waiters)
+    }
+  }
+}
+
+spec fn has_passed(node: Node, stuck: [Bool], passed: Int) -> Bool {
+  0 <= passed <= node.targets.size and every i in 0..passed { stuck.get(node.targets[i]) != true }
+}
+
+fn Node.is_held_by(self, stuck: [Bool], edit passed: Size) -> Bool {
+  proved require has_passed(self, stuck, passed)
+  claim has_passed(self, stuck, passed)
+  claim result == is_held(self, stuck)
+
+  if @needs is :one { return @targets.all(target => stuck[target]) }
+
+  while passed < @targets.size and not stuck[@targets[passed]] { passed += 1 }
+  passed < @targets.size
+}
+
+// Returns a shortest chain of waits that stays inside a deadlock, with both of its ends.
+pub fn WaitGraph.find_chain(self, deadlock: [Bool], from: Size, to: Size) -> List<Int>? {
+  inside = Graph.filled_by(@nodes.size, (edit edges, at) => {
+    for target in @nodes[at].targets {
+      if deadlock[target] { edges.add(target) }
+    }
+  })
+
+  inside.shortest_path(from, at => at == to)
+}
