@@ -1,14 +1,19 @@
 // The broker's rules. They never wait and use no port: each takes an event and the time, and
 // returns the messages that it causes.
+part deadlock
+
 import shared_state { KeyQueue, Table, Visitor }
 import ./forest { Forest }
 import ./lineup { Lineup }
-import ./protocol { CallId, Command, Message, PeerId, Reason, Refusal, Request, Service, Slots }
+import ./protocol {
+  CallId, Circle, Command, Link, Message, PeerId, Reason, Refusal, Request, Service, Slots,
+}
+import ./wait_graph { WaitGraph }
 import ./workers { Workers }
 
 pub data Delivery { to: PeerId, message: Message }
 
-type Stage = queued(body: Text) | running(worker: PeerId)
+type Stage = queued(body: Text) | running(worker: PeerId, since: MonotonicTime)
 data Call { caller: PeerId, service: Service, stage: Stage }
 
 // A queued call's place in line: its tree, and then the call. Older trees go first, so that a slot
@@ -23,6 +28,12 @@ pub type Broker {
   queues: Table<Service, Lineup<Place>> = Table(),
   deadlines: Lineup<(MonotonicTime, CallId)> = Lineup(),
   calls_made: Table<PeerId, KeyQueue<CallId>> = Table(),
+
+  // For each open tree, how long its calls that have ended held their slots.
+  slot_time_spent: Table<CallId, Duration> = Table(),
+
+  // A deadlock can only form when a running call begins to wait, or a service loses a worker.
+  pub readonly may_be_deadlocked: Bool = false,
 }
 
 // What one event has caused so far. `to_dispatch` has the services that gained a call or a slot.
@@ -41,6 +52,7 @@ pub fn Broker.visit_tables(edit self, edit visitor: Visitor) {
   @queues.visit_with_rows(edit visitor, Lineup.visit_tables)
   @deadlines.visit_tables(edit visitor)
   @calls_made.visit_with_rows(edit visitor, KeyQueue.visit)
+  @slot_time_spent.visit(edit visitor)
 }
 
 pub fn Broker.handle(
@@ -73,8 +85,11 @@ pub fn Broker.leave(edit self, now: MonotonicTime, peer: PeerId) -> List<Deliver
   var turn = @start_turn(now)
   while @workers.get(peer)?.running.first() is some(id) { @cancel(edit turn, id, :worker_lost) }
   while @calls_made.get(peer)?.first() is some(id) { @cancel(edit turn, id, :caller_lost) }
-  if @workers.get(peer) is not none { @workers.remove(peer) }
   @calls_made.remove(peer)
+  if @workers.get(peer) is not none {
+    @workers.remove(peer)
+    @may_be_deadlocked = true
+  }
 
   turn.deliveries.retain(delivery => delivery.to != peer)
   @finish_turn(turn)
@@ -105,6 +120,7 @@ fn Broker.accept(edit self, edit turn: Turn, caller: PeerId, request: Request) {
   @calls_made.get_or_insert(caller, KeyQueue()).push_back(id)
   @queues.get_or_insert(request.service, Lineup()).add((node.root, id))
   @deadlines.add((node.deadline, id))
+  if request.parent is none { @slot_time_spent.put(id, 0s) } else { @may_be_deadlocked = true }
   turn.to_dispatch.add(request.service)
   turn.tell(caller, :accepted(id, node.deadline - turn.now))
 }
@@ -133,7 +149,8 @@ fn Broker.withdraw(edit self, edit turn: Turn, caller: PeerId, id: CallId) {
 }
 
 fn Broker.check_is_running(self, worker: PeerId, id: CallId) {
-  if @calls.get(id)?.stage != :running(worker) { fail Refusal.not_running }
+  is_running = @calls.get(id)?.stage is some(:running(holder, _)) and holder == worker
+  if not is_running { fail Refusal.not_running }
 }
 
 fn Broker.cancel(edit self, edit turn: Turn, id: CallId, reason: Reason) {
@@ -155,8 +172,15 @@ fn Broker.close(edit self, edit turn: Turn, id: CallId, take ending: Message) {
   call = copy @calls.at(id)
   match call.stage {
     :queued(_) => @dequeue(call.service, id)
-    :running(worker) => {
+    :running(worker, since) => {
       if ending is :canceled(_, reason) { turn.tell(worker, :stop(id, reason)) }
+      if ending is :deadlocked(..) { turn.tell(worker, :stop(id, :deadlock)) }
+
+      // If the whole tree is ending, its root has closed already.
+      if edit @slot_time_spent.get_to_edit(@forest.at(id).root) is some(spent) {
+        spent += turn.now - since
+      }
+
       @workers.free_slot(worker, id)
       turn.to_dispatch.add(call.service)
     }
@@ -165,6 +189,7 @@ fn Broker.close(edit self, edit turn: Turn, id: CallId, take ending: Message) {
   turn.tell(call.caller, ending)
   @calls_made.at_to_edit(call.caller).remove(id)
   @deadlines.remove((@forest.at(id).deadline, id))
+  @slot_time_spent.remove(id)
   @calls.remove(id)
 }
 
@@ -191,7 +216,7 @@ fn Broker.finish_turn(edit self, take turn: Turn) -> List<Delivery> {
     while @queues.get(service)?.first() is some((_, id))
         and @workers.take_slot(service, id) is some(worker) {
       @dequeue(service, id)
-      :queued(body) = replace(edit @calls.at_to_edit(id).stage, :running(worker))
+      :queued(body) = replace(edit @calls.at_to_edit(id).stage, :running(worker, turn.now))
         else panic("a queue holds only queued calls")
       turn.tell(worker, :run(id, @forest.at(id).deadline - turn.now, body))
     }

@@ -115,3 +115,90 @@ test "an overdue call isn't answered or started, even if the timer is late" {
     "frame: refused not_running",
   ]
 }
+
+// The lines that tell callers of the circles that were broken.
+fn Farm.circles(edit self) -> List<Text> { @break_deadlocks().filter(line => line.contains("#")) }
+
+test "a callback to a full service is a deadlock" {
+  var farm = Farm(["frame", "texture", "geometry"])
+  farm.play([
+    "ann: call frame - 9000",
+    "frame: call texture 1 9000",
+    "texture: call geometry 2 9000",
+  ])
+  expect farm.break_deadlocks() == []
+
+  farm.play(["geometry: call texture 3 9000"])
+  expect farm.break_deadlocks() == [
+    "frame: stop 1 deadlock",
+    "ann: canceled 1 deadlock texture#2 calls geometry#3 calls texture#4 waits_behind texture#2",
+    "texture: stop 2 deadlock",
+    "frame: canceled 2 deadlock",
+    "geometry: stop 3 deadlock",
+    "texture: canceled 3 deadlock",
+    "geometry: canceled 4 deadlock",
+  ]
+}
+
+test "there is no deadlock while a holder is working, or waits for a worker to dial" {
+  var farm = Farm(["frame"], slots: 2)
+  farm.play(["ann: call frame - 9000", "bo: call frame - 9000", "frame: call frame 1 9000"])
+  expect farm.break_deadlocks() == []
+
+  farm.play(["frame: call denoise 2 9000"])
+  expect farm.break_deadlocks() == []
+}
+
+test "losing the only worker that could free a slot makes a deadlock" {
+  var farm = Farm(["frame"])
+  farm.play(["spare: serve frame 1", "ann: call frame - 9000", "bo: call frame - 9000"])
+  farm.play(["frame: call frame 1 9000"])
+  expect farm.break_deadlocks() == []
+
+  _ = farm.leave("spare")
+  expect farm.circles() == ["ann: canceled 1 deadlock frame#1 calls frame#3 waits_behind frame#1"]
+}
+
+test "of two trees that cost the same the younger goes, and the other gets its slot" {
+  var farm = Farm(["frame", "texture"])
+  farm.play(["ann: call frame - 9000", "bo: call texture - 9000", "cy: call texture - 9000"])
+  farm.play(["frame: call texture 1 9000", "texture: call frame 2 9000"])
+  expect farm.break_deadlocks() == [
+    "texture: stop 2 deadlock",
+    "bo: canceled 2 deadlock texture#2 calls frame#5 waits_behind frame#1 calls texture#4 waits_behind texture#2",
+    "texture: canceled 5 deadlock",
+    "texture: run 4 9000",
+  ]
+}
+
+test "work that a tree has finished counts toward its cost" {
+  var farm = Farm(["frame", "geometry"], slots: 2)
+  farm.play(["ann: call frame - 9000"])
+  farm.now += 1s
+  farm.play(["bo: call frame - 9000", "frame: call geometry 2 9000"])
+  farm.now += 2s
+  farm.play(["geometry: done 3", "frame: call frame 1 9000", "frame: call frame 2 9000"])
+
+  // Ann's tree has held a slot for 3 s, and Bo's has held two for 2 s each.
+  expect farm.circles() == ["ann: canceled 1 deadlock frame#1 calls frame#4 waits_behind frame#1"]
+}
+
+test "a cheaper tree is spared if it's only stuck behind the deadlock" {
+  var farm = Farm(["frame", "texture"])
+  farm.play(["ann: call texture - 9000"])
+  farm.now += 1s
+  farm.play(["bo: call frame - 9000", "frame: call texture 2 9000", "cy: call frame - 9000"])
+  farm.play(["texture: call texture 1 9000"])
+  expect farm.circles()
+    == ["ann: canceled 1 deadlock texture#1 calls texture#5 waits_behind texture#1"]
+}
+
+test "two separate deadlocks lose one tree each" {
+  var farm = Farm(["frame", "texture"])
+  farm.play(["ann: call frame - 9000", "bo: call texture - 9000"])
+  farm.play(["frame: call frame 1 9000", "texture: call texture 2 9000"])
+  expect farm.circles().sorted() == [
+    "ann: canceled 1 deadlock frame#1 calls frame#3 waits_behind frame#1",
+    "bo: canceled 2 deadlock texture#2 calls texture#4 waits_behind texture#2",
+  ]
+}

@@ -32,6 +32,12 @@ pub fn Farm.wait(edit self, duration: Duration) -> List<Text> {
   @show(@broker.expire(@now))
 }
 
+pub fn Farm.break_deadlocks(edit self) -> List<Text> {
+  var lines = List<Text>()
+  while @broker.may_be_deadlocked { lines += @show(@broker.break_deadlock(@now).1) }
+  lines
+}
+
 fn Farm.peer(edit self, name: Str) -> PeerId {
   _ = @names.push_unique(name)
   PeerId(@names.find(name) else panic("it was just added"))

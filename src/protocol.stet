@@ -25,7 +25,12 @@ pub type Command =
 pub type Refusal = already_serving | not_running | not_open | has_open_children
 
 // Why a call was canceled. Its descendants are given the same reason.
-pub type Reason = requested | deadline | parent_failed | worker_lost | caller_lost
+pub type Reason = requested | deadline | deadlock | parent_failed | worker_lost | caller_lost
+
+// Each call of a circle waits for the next, and the last for the first. A running call waits for
+// its child, and a queued one for the slot that the next holds.
+pub data Link { id: CallId, service: Service, is_queued: Bool }
+pub type Circle = List<Link>
 
 pub type Message =
   // Each command gets one of these three replies.
@@ -39,6 +44,7 @@ pub type Message =
   | done(id: CallId, body: Text)
   | failed(id: CallId, body: Text)
   | canceled(CallId, Reason)
+  | deadlocked(CallId, Circle)
 
 // Returns none if the line isn't a command.
 pub fn parse(line: [u8]) -> Command? {
@@ -96,7 +102,18 @@ pub fn Message.line(self) -> Text {
     :done(id, body) => with_body("done {id}", body)
     :failed(id, body) => with_body("failed {id}", body)
     :canceled(id, reason) => "canceled {id} {reason.name}\n"
+    :deadlocked(id, circle) => "canceled {id} deadlock {describe(circle)}\n"
   }
+}
+
+// For example, "frame#1 calls frame#2 waits_behind frame#1".
+pub fn describe(circle: [Link]) -> Text {
+  var text = ""
+  for link in circle {
+    text.add("{link.service}#{link.id} {if link.is_queued { "waits_behind" } else { "calls" }} ")
+  }
+
+  "{text}{circle[0].service}#{circle[0].id}"
 }
 
 fn with_body(head: Str, body: Str) -> Text {

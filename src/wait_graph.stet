@@ -65,6 +65,8 @@ pub fn WaitGraph.add_wait(edit self, waiter: Size, target: Size) {
   @nodes[target].waiters.push(waiter)
 }
 
+pub fn WaitGraph.targets(self, waiter: Size) -> [Size] { @nodes[waiter].targets }
+
 // Marks the nodes of one deadlock, or none if there isn't any. The deadlock is minimal: a free slot
 // in any one of its services would release all of it. So a service that is only stuck behind a
 // deadlock isn't marked.

@@ -21,9 +21,12 @@ fn Worker.start(edit self, call: CallId) {
 fn Worker.stop(edit self, call: CallId) { @running.retain(other => other != call) }
 
 // `ready` has the workers with a free slot, who take turns.
-type Pool { worker_count: Size = 0, ready: KeyQueue<PeerId> = KeyQueue() }
+type Pool { members: KeyQueue<PeerId> = KeyQueue(), ready: KeyQueue<PeerId> = KeyQueue() }
 
-fn Pool.visit_tables(edit self, edit visitor: Visitor) { @ready.visit(edit visitor) }
+fn Pool.visit_tables(edit self, edit visitor: Visitor) {
+  @members.visit(edit visitor)
+  @ready.visit(edit visitor)
+}
 
 pub type Workers { workers: Table<PeerId, Worker> = Table(), pools: Table<Service, Pool> = Table() }
 
@@ -36,21 +39,30 @@ pub fn Workers.visit_tables(edit self, edit visitor: Visitor) {
 
 pub fn Workers.get(self, peer: PeerId) -> read Worker? { @workers.get(peer) }
 
+// Whether the service has slots, and all of them are held.
+pub fn Workers.is_full(self, service: Service) -> Bool {
+  @pools.get(service) is some(pool) and pool.ready.is_empty()
+}
+
+pub fn Workers.holders(self, service: Service) -> List<CallId> {
+  @pools.at(service).members.keys().flat_map(peer => @workers.at(peer).running)
+}
+
 pub fn Workers.add(edit self, peer: PeerId, service: Service, slots: Slots) {
   require not @workers.has(peer)
 
   @workers.put(peer, Worker { service, slots })
   edit pool = @pools.get_or_insert(service, Pool {})
-  pool.worker_count += 1
+  pool.members.push_back(peer)
   pool.ready.push_back(peer)
 }
 
 pub fn Workers.remove(edit self, peer: PeerId) {
   service = @workers.at(peer).service
   edit pool = @pools.at_to_edit(service)
-  pool.worker_count -= 1
+  pool.members.remove(peer)
   pool.ready.remove(peer)
-  if pool.worker_count == 0 { @pools.remove(service) }
+  if pool.members.is_empty() { @pools.remove(service) }
   @workers.remove(peer)
 }
 

@@ -1,0 +1,104 @@
+// Finding a deadlock among the broker's calls, and choosing the tree that ends it.
+part of broker
+
+// The canceled tree, and the circle that it was caught in.
+pub data Deadlock { tree: CallId, cost: Duration, circle: Circle }
+
+// What a node of the wait graph stands for.
+type Subject = call(CallId) | slot(Service)
+
+// If there is a deadlock, this cancels its cheapest tree. There may be more than one, so call this
+// for as long as `may_be_deadlocked` is set.
+pub fn Broker.break_deadlock(edit self, now: MonotonicTime) -> (Deadlock?, List<Delivery>) {
+  var turn = @start_turn(now)
+  found = @find_deadlock(now)
+  if found is some(deadlock) {
+    @end_subtree(edit turn, deadlock.tree, :deadlocked(deadlock.tree, deadlock.circle), :deadlock)
+  }
+
+  @may_be_deadlocked = found is not none
+  (found, @finish_turn(turn))
+}
+
+// A running call waits for its children, and a queued one for a slot, which any holder may free.
+// A service with no worker is in no circle, so its calls are left to their deadlines.
+fn Broker.waits_for(self, subject: Subject) -> List<Subject> {
+  match subject {
+    :slot(service) => @workers.holders(service).map(id => :call(id))
+    :call(id) => {
+      call = @calls.at(id)
+      match call.stage {
+        :running(..) => @forest.at(id).children.map(child => :call(child))
+        :queued(_) => if @workers.is_full(call.service) { [:slot(call.service)] } else { [] }
+      }
+    }
+  }
+}
+
+// Returns the graph of all that the queued calls are waiting for, and the subject of each node.
+fn Broker.wait_graph(self) -> (WaitGraph, List<Subject>) {
+  var waits = WaitGraph(), subjects = List<Subject>(), nodes = Map<Subject, Size>()
+  for service in @queues.keys().filter(service => @workers.is_full(service)).sorted() {
+    nodes[:slot(service)] = waits.add_node(:one)
+    subjects.push(:slot(service))
+  }
+
+  // Every service that a call can wait for is there by now, so what is new is a call.
+  var at = 0
+  while at < subjects.size {
+    for target in @waits_for(subjects[at]) {
+      if not nodes.has(target) {
+        nodes[target] = waits.add_node(:all)
+        subjects.push(target)
+      }
+
+      waits.add_wait(at, nodes[target])
+    }
+
+    at += 1
+  }
+
+  (waits, subjects)
+}
+
+// A call that holds one of a deadlock's slots, with the nodes of the call and of its service.
+data Offender { tree: CallId, call_node: Size, slot_node: Size }
+
+fn Broker.find_deadlock(self, now: MonotonicTime) -> Deadlock? {
+  (waits, subjects) = @wait_graph()
+  is_stuck = waits.find_deadlock()
+
+  // A tree that is only queued behind the deadlock isn't an offender, since it has no slot to free.
+  var offenders = List<Offender>(), costs = Map<CallId, Duration>()
+  for slot_node, subject in subjects {
+    if subject is :call(_) or not is_stuck[slot_node] { continue }
+    for call_node in waits.targets(slot_node) {
+      :call(id) = subjects[call_node] else panic("only calls hold slots")
+      tree = @forest.at(id).root
+      offenders.push(Offender { tree, call_node, slot_node })
+      if not costs.has(tree) { costs[tree] = @cost(tree, now) }
+    }
+  }
+
+  victim = try offenders.min_by(offender => (costs[offender.tree], -Int(offender.tree)))
+  chain = waits.find_chain(is_stuck, victim.call_node, victim.slot_node)
+    else panic("all of a minimal deadlock waits for each of its services")
+  circle = chain.filter_map(node => if subjects[node] is :call(id) { @link(id) } else { none })
+  Deadlock { tree: victim.tree, cost: costs[victim.tree], circle }
+}
+
+fn Broker.link(self, id: CallId) -> Link {
+  call = @calls.at(id)
+  Link { id, service: call.service, is_queued: call.stage is :queued(_) }
+}
+
+// The slot time that canceling a tree would throw away. A tree's cost grows as it ages, so it can't
+// keep losing to newcomers that are like it.
+fn Broker.cost(self, tree: CallId, now: MonotonicTime) -> Duration {
+  var cost = @slot_time_spent.at(tree)
+  for id in @forest.subtree(tree) {
+    if @calls.at(id).stage is :running(_, since) { cost += now - since }
+  }
+
+  cost
+}
