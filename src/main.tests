@@ -1,6 +1,7 @@
 // These tests run the real main on a simulated network and clock, so a wait takes no time and a
 // race can be repeated.
-import server/scenarios { checkpoint, send_sigterm, wait, write_bytes }
+import tasks
+import server/scenarios { checkpoint, close, send_sigterm, wait, write_bytes }
 
 fn with_server(scenario: fn()) {
   scenarios.run(main, settings: ["--listen", "127.0.0.1:8090"], scenario)
@@ -37,6 +38,79 @@ test "the timer keeps a short deadline that comes after a long one" with scenari
     wait(3s)
     expect receive("artist") == ""
     expect receive("artist") == "canceled 2 deadline\n"
+  })
+}
+
+test "a deadlock is broken as soon as it forms, and the broker carries on" with scenarios {
+  with_server(() => {
+    _ = send("worker", "serve frame 1\n")
+    _ = send("artist", "call frame - 60000\ncall frame - 60000\n")
+    expect receive("worker").starts_with("run 1 ")
+    expect send("worker", "call frame 1 500\n")
+      .starts_with("accepted 3 500\nstop 1 deadlock\ncanceled 3 deadlock\nrun 2 ")
+    expect receive("artist") == "canceled 1 deadlock frame#1 calls frame#3 waits_behind frame#1\n"
+    expect send("worker", "done 2\n") == "ok\n"
+    expect receive("artist") == "done 2\n"
+  })
+}
+
+test "a worker that hangs up can leave a deadlock behind" with scenarios {
+  with_server(() => {
+    _ = send("worker", "serve frame 1\n")
+    _ = send("spare", "serve frame 1\n")
+    _ = send("artist", "call frame - 60000\ncall frame - 60000\n")
+    _ = send("worker", "call frame 1 60000\n")
+    expect receive("artist") == ""
+    close("spare")
+    expect receive("artist")
+      == "canceled 2 worker_lost\ncanceled 1 deadlock frame#1 calls frame#3 waits_behind frame#1\n"
+  })
+}
+
+// With `only: []` there are no faults, and just the order of the tasks changes.
+test "callers that race for one slot don't both get it" with scenarios {
+  with_server(() => {
+    _ = send("worker", "serve frame 1\n")
+    replies =
+      simulate(only: [], () => tasks.map_index(3, i => send("artist-{i}", "call frame - 60000\n")))
+    expect replies.sorted() == ["accepted 1 60000\n", "accepted 2 60000\n", "accepted 3 60000\n"]
+    expect receive("worker") == "run 1 60000\n"
+  })
+}
+
+test "a call that is answered and canceled at once ends just one way" with scenarios {
+  with_server(() => {
+    _ = send("worker", "serve frame 1\n")
+    _ = send("artist", "call frame - 60000\n")
+    _ = receive("worker")
+    heard = simulate(
+      only: [],
+      () => tasks.all(() => send("worker", "done 1\n"), () => send("artist", "cancel 1\n")),
+    )
+    outcome = (heard.0 + receive("worker"), heard.1 + receive("artist"))
+    expect outcome == ("ok\n", "done 1\nrefused not_open\n")
+      or outcome == ("stop 1 requested\nrefused not_running\n", "ok\ncanceled 1 requested\n")
+  })
+}
+
+test "workers that close a circle at once lose one tree between them" with scenarios {
+  with_server(() => {
+    _ = send("frame", "serve frame 1\n")
+    _ = send("texture", "serve texture 1\n")
+    _ = send("ann", "call frame - 60000\n")
+    _ = send("bo", "call texture - 60000\n")
+    _ = simulate(
+      only: [],
+      () => tasks.all(
+        () => send("frame", "call texture 1 60000\n"),
+        () => send("texture", "call frame 2 60000\n"),
+      ),
+    )
+    wait(5s)
+    expect receive("ann") == ""
+    ending = receive("bo")
+    expect ending.starts_with("canceled 2 deadlock texture#2 calls frame#")
+      and ending.count("\n") == 1
   })
 }
 

@@ -8,6 +8,7 @@ import ./protocol { Command, PeerId }
 
 const output_added = tasks.Notify.new()
 pub const deadline_moved = tasks.Notify.new()
+pub const deadlock_suspected = tasks.Notify.new()
 
 pub shared port Shared = SharedState<State>
 
@@ -50,13 +51,28 @@ pub fn State.next_deadline(self) -> MonotonicTime {
 
 pub fn State.expire(edit self, edit tx: Tx) { @post(edit tx, @broker.expire(Clock.monotonic())) }
 
+pub fn State.may_be_deadlocked(self) -> Bool { @broker.may_be_deadlocked }
+
+pub fn State.break_deadlock(edit self, edit tx: Tx) {
+  (found, deliveries) = @broker.break_deadlock(Clock.monotonic())
+  @post(edit tx, deliveries)
+  if found is some(deadlock) {
+    circle = protocol.describe(deadlock.circle)
+    tx.log_after_commit(
+      "deadlock: canceled tree {Int(deadlock.tree)}, which cost {deadlock.cost}: {circle}"
+    )
+  }
+}
+
 pub fn State.has_output(self, peer: PeerId) -> Bool { @outboxes.at(peer).has_output() }
 
 pub fn State.take_output(edit self, peer: PeerId) -> Batch {
   @outboxes.at_to_edit(peer).take_batch()
 }
 
+// Every event ends here, to wake the tasks that it has made work for.
 fn State.post(edit self, edit tx: Tx, deliveries: [Delivery]) {
+  if @may_be_deadlocked() { tx.wake_all(deadlock_suspected) }
   for delivery in deliveries {
     edit outbox = @outboxes.at_to_edit(delivery.to)
     if not outbox.has_output() { tx.wake_all(output_added_for(delivery.to)) }
