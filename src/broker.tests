@@ -202,3 +202,12 @@ test "two separate deadlocks lose one tree each" {
     "bo: canceled 2 deadlock texture#2 calls texture#4 waits_behind texture#2",
   ]
 }
+
+test "nothing is kept once every peer has left" {
+  var farm = busy_farm()
+  for name in ["ann", "frame", "texture", "geometry", "bo"] { _ = farm.leave(name) }
+
+  broker = farm.broker
+  expect broker.calls.is_empty() and broker.queues.is_empty() and broker.calls_made.is_empty()
+  expect broker.slot_time_spent.is_empty() and broker.next_deadline() is none
+}

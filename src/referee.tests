@@ -1,0 +1,267 @@
+// Plays random farms against the broker, and judges each event by the rules in NOTES.md. The
+// referee sees only commands and messages, and shares no logic with the broker.
+import random
+import ./broker { Broker, Delivery }
+import ./protocol { CallId, Circle, Command, Message, PeerId, Request, Service, Slots }
+
+const services: List<Service> = ["frame", "texture", "geometry"]
+
+data Seen {
+  id: CallId,
+  caller: PeerId,
+  service: Service,
+  ancestry: List<CallId>,  // From the root down to the call itself.
+  deadline: MonotonicTime,
+  worker: PeerId? = none,
+}
+
+fn Seen.is_child_of(self, id: CallId) -> Bool { @ancestry.get(@ancestry.size - 2) == id }
+
+data Offer { service: Service, slots: Int }
+
+type Referee {
+  now: MonotonicTime,
+  broker: Broker = Broker(),
+  offers: Map<PeerId, Offer> = Map(),
+  open: List<Seen> = [],
+  costs: Map<CallId, Duration> = Map(),
+  deadlock_count: Int = 0,
+}
+
+fn Referee.call(self, id: CallId) -> read Seen {
+  @open.first_where(call => call.id == id) else panic("not open")
+}
+
+fn Referee.slots(self, service: Str) -> Int {
+  @offers.values().sum(offer => if offer.service == service { offer.slots } else { 0 })
+}
+
+fn holders(calls: [Seen], service: Str) -> List<Seen> {
+  calls.filter(call => call.service == service and call.worker is not none)
+}
+
+// Lets every call finish that can, with more workers for all but the `fixed` services, and returns
+// the calls that are left.
+fn Referee.play_out(self, fixed: [Service]) -> List<Seen> {
+  var left = copy @open
+  while left.find_where(call => @can_finish(left, fixed, call)) is some(at) { _ = left.remove(at) }
+  left
+}
+
+fn Referee.can_finish(self, left: [Seen], fixed: [Service], call: Seen) -> Bool {
+  if call.worker is not none { return not left.any(other => other.is_child_of(call.id)) }
+  slots = @slots(call.service)
+  slots == 0 or not fixed.has(call.service) or holders(left, call.service).size < slots
+}
+
+// Checks that the messages end just the calls under `tops`, and start calls only as they should.
+fn Referee.judge(edit self, tops: [CallId], deliveries: [Delivery], gone: PeerId? = none) {
+  ended = @open.filter(call => call.ancestry.any(id => tops.has(id)))
+  var due = List<(Text, CallId, PeerId)>(), told = List<(Text, CallId, PeerId)>()
+  for call in ended {
+    due.push(("end", call.id, call.caller))
+    if call.worker is some(worker) { due.push(("free", call.id, worker)) }
+  }
+
+  for Delivery { to, message } in deliveries {
+    match message {
+      :done(id, _) | :failed(id, _) => {
+        told.push(("end", id, to))
+        told.push(("free", id, @call(id).worker else panic("it never ran")))
+      }
+      :canceled(id, _) | :deadlocked(id, _) => told.push(("end", id, to))
+      :stop(id, _) => told.push(("free", id, to))
+      :ok | :accepted(..) | :refused(_) | :run(..) => {}
+    }
+  }
+
+  expect told.sorted() == due.filter(((_, _, peer)) => peer != gone).sorted()
+  @open.retain(call => not ended.has(call))
+
+  for Delivery { to, message } in deliveries {
+    if message is :run(id, time_left, _) { @judge_start(to, id, time_left) }
+  }
+
+  for call in @open {
+    if call.worker is none {
+      expect holders(@open, call.service).size == @slots(call.service)
+    }
+  }
+}
+
+fn Referee.judge_start(edit self, worker: PeerId, id: CallId, time_left: Duration) {
+  call = copy @call(id)
+  expect call.worker is none and call.service == @offers[worker].service
+  expect @open.count(other => other.worker == worker) < @offers[worker].slots
+  expect time_left > 0s and @now + time_left == call.deadline
+  for ancestor in call.ancestry { expect @now + time_left <= @call(ancestor).deadline }
+
+  queued = @open.filter(other => other.service == call.service and other.worker is none)
+  expect queued.min_by(other => (other.ancestry[0], other.id))?.id == id
+  for edit other in @open {
+    if other.id == id { other.worker = worker }
+  }
+}
+
+fn Referee.is_running(self, peer: PeerId, id: CallId) -> Bool {
+  @open.any(call => call.id == id and call.worker == peer)
+}
+
+fn Referee.send(edit self, peer: PeerId, command: Command) {
+  is_allowed = match command {
+    :serve(..) => not @offers.has(peer)
+    :call(request) => if request.parent is some(id) { @is_running(peer, id) } else { true }
+    :done(id, _) => @is_running(peer, id) and not @open.any(call => call.is_child_of(id))
+    :failed(id, _) => @is_running(peer, id)
+    :cancel(id) => @open.any(call => call.id == id and call.caller == peer)
+  }
+
+  deliveries = @broker.handle(@now, peer, command)
+  replies = deliveries.filter(delivery => delivery.message is :ok | :accepted(..) | :refused(_))
+  expect replies == deliveries[..1] and replies[0].to == peer
+  expect (replies[0].message is not :refused(_)) == is_allowed
+
+  var tops = List<CallId>()
+  if is_allowed {
+    match command {
+      :serve(service, slots) => @offers[peer] = Offer { service, slots }
+      :call(request) => @note_call(peer, request, replies[0].message)
+      :done(id, _) | :failed(id, _) | :cancel(id) => tops.push(id)
+    }
+  }
+
+  @judge(tops, deliveries)
+}
+
+fn Referee.note_call(edit self, caller: PeerId, request: Request, reply: Message) {
+  :accepted(id, time_left) = reply else panic("a call has to be given an id")
+  var ancestry = List<CallId>(), deadline = @now + request.timeout
+  if request.parent is some(parent) {
+    ancestry = copy @call(parent).ancestry
+    deadline = min(deadline, @call(parent).deadline)
+  }
+
+  expect @now + time_left == deadline and not @costs.has(id)
+  ancestry.push(id)
+  @costs[id] = 0s
+  @open.push(Seen { id, caller, service: request.service, ancestry, deadline })
+}
+
+fn Referee.leave(edit self, peer: PeerId) {
+  @offers.swap_remove(peer)
+  tops = @open.filter(call => call.caller == peer or call.worker == peer).map(call => call.id)
+  @judge(tops, @broker.leave(@now, peer), gone: peer)
+}
+
+fn Referee.wait(edit self, duration: Duration) {
+  @now += duration
+  for call in @open {
+    if call.worker is not none { @costs[call.ancestry[0]] += duration }
+  }
+
+  @judge(@open.filter(call => call.deadline <= @now).map(call => call.id), @broker.expire(@now))
+}
+
+fn Referee.break_deadlocks(edit self) {
+  while @broker.may_be_deadlocked {
+    (found, deliveries) = @broker.break_deadlock(@now)
+    var tops = List<CallId>()
+    if found is some(deadlock) {
+      expect deliveries.has(Delivery {
+        to: @call(deadlock.tree).caller,
+        message: :deadlocked(deadlock.tree, deadlock.circle),
+      })
+
+      @judge_circle(deadlock.tree, deadlock.circle)
+      expect @fair_victims().has(deadlock.tree) and deadlock.cost == @costs[deadlock.tree]
+      tops.push(deadlock.tree)
+      @deadlock_count += 1
+    }
+
+    @judge(tops, deliveries)
+  }
+
+  expect @play_out(services) == []
+}
+
+fn Referee.judge_circle(self, tree: CallId, circle: Circle) {
+  stuck = @play_out(services)
+  expect @call(circle[0].id).ancestry[0] == tree
+  expect Set.of(circle.map(link => link.id)).size == circle.size
+  for at, link in circle {
+    call = @call(link.id)
+    next = @call(circle[(at + 1) % circle.size].id)
+    expect stuck.has(call)
+      and link.service == call.service
+      and link.is_queued == (call.worker is none)
+    expect if link.is_queued {
+      holders(@open, call.service).has(next)
+    } else {
+      next.is_child_of(call.id)
+    }
+  }
+}
+
+// Tries every set of services. Of each that is deadlocked by itself, and has no part that is, this
+// returns the cheapest tree that holds one of its slots.
+fn Referee.fair_victims(self) -> List<CallId> {
+  sets = List.filled_by(
+    1 << services.size,
+    bits => services.filter(
+      service => ((bits >> (services.find(service) else panic("it's listed"))) & 1) == 1
+    ),
+  )
+  deadlocked = sets.filter(set => not @play_out(set).is_empty())
+  minimal = deadlocked.filter(
+    set => not deadlocked.any(
+      part => part.size < set.size and part.all(service => set.has(service))
+    )
+  )
+  minimal.map(set => {
+    trees = set.flat_map(service => holders(@open, service)).map(call => call.ancestry[0])
+    trees.min_by(tree => (@costs[tree], -Int(tree))) else panic("a deadlock has holders")
+  })
+}
+
+fn Referee.take_random_step(edit self, edit rng: random.Rng) {
+  anyone = PeerId(rng.below(6))
+  service = copy services[rng.below(services.size)]
+  timeout =
+    Duration.from_ms(if rng.below(8) == 0 { 1 + rng.below(20) } else { 100 + rng.below(100) })
+  root = Request { service, parent: none, timeout, body: "" }
+  call = copy rng.choice(@open) else return @send(anyone, :call(root))
+
+  // Most commands come from the peer that has the right to send them.
+  worker = if rng.below(10) == 0 { anyone } else { call.worker else anyone }
+  match rng.below(40) {
+    0..=4 => @send(anyone, :serve(service, Slots(1 + rng.below(2))))
+    5..=9 => @send(anyone, :call(root))
+    10..=25 => @send(worker, :call(Request { ..root, parent: call.id }))
+    26..=31 => @send(worker, :done(call.id, ""))
+    32 => @send(worker, :failed(call.id, ""))
+    33 => @send(if rng.below(4) == 0 { anyone } else { call.caller }, :cancel(call.id))
+    34 => @leave(anyone)
+    else => @wait(Duration.from_ms(rng.below(10)))
+  }
+}
+
+// Returns how many deadlocks there were.
+fn play(seed: u32) -> Int {
+  var referee = Referee { now: Clock.monotonic() }, rng = random.new(seed)
+  for _ in 0..200 {
+    referee.take_random_step(edit rng)
+
+    // Sometimes several commands come before the next search, as in the server.
+    if rng.below(2) == 0 { referee.break_deadlocks() }
+  }
+
+  for peer in 0..6 { referee.leave(PeerId(peer)) }
+  expect referee.open == [] and referee.broker.next_deadline() is none
+  referee.deadlock_count
+}
+
+test "a random farm keeps every rule" (seed: u32) { _ = play(seed) }
+
+test "random farms deadlock often enough to test that" {
+  expect List.filled_by(50, seed => play(u32(seed))).sum() >= 100
+}
