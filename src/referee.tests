@@ -248,11 +248,12 @@ fn Referee.take_random_step(edit self, edit rng: random.Rng) {
 // Returns how many deadlocks there were.
 fn play(seed: u32) -> Int {
   var referee = Referee { now: Clock.monotonic() }, rng = random.new(seed)
+
+  // Several commands may come before the next search, as in the server, so deadlocks can pile up.
+  commands_per_search = 1 + rng.below(4).pow(3)
   for _ in 0..200 {
     referee.take_random_step(edit rng)
-
-    // Sometimes several commands come before the next search, as in the server.
-    if rng.below(2) == 0 { referee.break_deadlocks() }
+    if rng.below(commands_per_search) == 0 { referee.break_deadlocks() }
   }
 
   for peer in 0..6 { referee.leave(PeerId(peer)) }
