@@ -8,6 +8,7 @@ import ./lineup { Lineup }
 import ./protocol {
   CallId, Circle, Command, Link, Message, PeerId, Reason, Refusal, Request, Service, Slots,
 }
+import ./quotas { Quotas }
 import ./wait_graph { WaitGraph }
 import ./workers { Workers }
 
@@ -22,6 +23,7 @@ type Place = (CallId, CallId)
 
 // A call is open from when it's accepted until its caller is told how it ended.
 pub type Broker {
+  quotas: Quotas,
   calls: Table<CallId, Call> = Table(),
   forest: Forest = Forest(),
   workers: Workers = Workers(),
@@ -43,7 +45,7 @@ fn Turn.tell(edit self, to: PeerId, take message: Message) {
   @deliveries.push(Delivery { to, message })
 }
 
-pub fn Broker.new() -> Broker { Broker {} }
+pub fn Broker.new(quotas: Quotas = Quotas {}) -> Broker { Broker { quotas } }
 
 pub fn Broker.visit_tables(edit self, edit visitor: Visitor) {
   @calls.visit(edit visitor)
@@ -105,6 +107,9 @@ pub fn Broker.expire(edit self, now: MonotonicTime) -> List<Delivery> {
 
 fn Broker.serve(edit self, edit turn: Turn, peer: PeerId, service: Service, slots: Slots) {
   if @workers.get(peer) is not none { fail Refusal.already_serving }
+  if not @workers.is_served(service) and @workers.service_count() >= @quotas.services {
+    fail Refusal.full
+  }
 
   @workers.add(peer, service, slots)
   turn.to_dispatch.add(service)
@@ -113,6 +118,10 @@ fn Broker.serve(edit self, edit turn: Turn, peer: PeerId, service: Service, slot
 
 fn Broker.accept(edit self, edit turn: Turn, caller: PeerId, request: Request) {
   if request.parent is some(parent) { @check_is_running(caller, parent) }
+  peer_calls: Size = @calls_made.get(caller)?.size() else 0
+  if not @quotas.has_room_for_call(request.parent is none, @calls.size(), peer_calls) {
+    fail Refusal.full
+  }
 
   id = @forest.add(request.parent, turn.now + request.timeout)
   node = @forest.at(id)

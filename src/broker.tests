@@ -211,3 +211,28 @@ test "nothing is kept once every peer has left" {
   expect broker.calls.is_empty() and broker.queues.is_empty() and broker.calls_made.is_empty()
   expect broker.slot_time_spent.is_empty() and broker.next_deadline() is none
 }
+
+test "a backlog of new trees leaves room for the running ones" {
+  var farm = Farm([])
+  farm.broker = Broker(Quotas { open_calls: 4 })
+  farm.play(["frame: serve frame 1", "ann: call frame - 9000", "ann: call frame - 9000"])
+  expect farm.send("bo: call frame - 9000") == ["bo: refused full"]
+
+  farm.play(["frame: call texture 1 9000", "frame: call texture 1 9000"])
+  expect farm.send("frame: call texture 1 9000") == ["frame: refused full"]
+}
+
+test "a peer's quota is its own, and counts only open calls" {
+  var farm = Farm([])
+  farm.broker = Broker(Quotas { calls_per_peer: 1 })
+  farm.play(["ann: call frame - 9000"])
+  expect farm.send("ann: call frame - 9000") == ["ann: refused full"]
+  farm.play(["bo: call frame - 9000", "ann: cancel 1", "ann: call frame - 9000"])
+}
+
+test "the limit on services doesn't limit their workers" {
+  var farm = Farm([])
+  farm.broker = Broker(Quotas { services: 1 })
+  farm.play(["a: serve frame 1", "b: serve frame 1"])
+  expect farm.send("c: serve texture 1") == ["c: refused full"]
+}

@@ -22,7 +22,7 @@ pub type Command =
   | failed(id: CallId, body: Text)
   | cancel(CallId)
 
-pub type Refusal = already_serving | not_running | not_open | has_open_children
+pub type Refusal = already_serving | not_running | not_open | has_open_children | full
 
 // Why a call was canceled. Its descendants are given the same reason.
 pub type Reason = requested | deadline | deadlock | parent_failed | worker_lost | caller_lost

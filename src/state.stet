@@ -4,7 +4,7 @@ import shared_state { SharedState, Table, Tx, Visitor }
 import tasks
 import ./broker { Broker, Delivery }
 import ./outbox { Batch, Outbox }
-import ./protocol { Command, PeerId }
+import ./protocol { Command, PeerId, Refusal }
 
 const output_added = tasks.Notify.new()
 pub const deadline_moved = tasks.Notify.new()
@@ -43,6 +43,10 @@ pub fn State.handle(edit self, edit tx: Tx, peer: PeerId, command: Command) {
   deadline = @next_deadline()
   @post(edit tx, @broker.handle(Clock.monotonic(), peer, command))
   if @next_deadline() < deadline { tx.wake_all(deadline_moved) }
+}
+
+pub fn State.refuse(edit self, edit tx: Tx, peer: PeerId, refusal: Refusal) {
+  @post(edit tx, [Delivery { to: peer, message: :refused(refusal) }])
 }
 
 pub fn State.next_deadline(self) -> MonotonicTime {

@@ -1,6 +1,7 @@
 // Handles one connection: it passes each command to the broker, and sends what is in the outbox.
 import net
 import shared_state
+import server/config
 import server/listener
 import ./protocol { Command, PeerId, max_line_size }
 import ./state { Shared, output_added_for }
@@ -51,6 +52,10 @@ pub fn handle_connection(edit connection: listener.Connection) {
 fn has_output(peer: PeerId) -> Bool { shared_state.read(Shared, state => state.has_output(peer)) }
 
 fn run_command(peer: PeerId, command: Command) {
+  if command is :serve(..) | :call(_) and not config.has_memory_for_growth() {
+    return shared_state.change(Shared, (state, tx) => state.refuse(edit tx, peer, :full))
+  }
+
   shared_state.change(Shared, (state, tx) => state.handle(edit tx, peer, command))
 }
 

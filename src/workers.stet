@@ -39,6 +39,10 @@ pub fn Workers.visit_tables(edit self, edit visitor: Visitor) {
 
 pub fn Workers.get(self, peer: PeerId) -> read Worker? { @workers.get(peer) }
 
+pub fn Workers.service_count(self) -> Size { @pools.size() }
+
+pub fn Workers.is_served(self, service: Service) -> Bool { @pools.has(service) }
+
 // Whether the service has slots, and all of them are held.
 pub fn Workers.is_full(self, service: Service) -> Bool {
   @pools.get(service) is some(pool) and pool.ready.is_empty()
