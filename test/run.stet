@@ -1,24 +1,198 @@
-// Tries the built broker on real sockets. Its path is in PROGRAM, and a free port is in PORT.
+// Tries the built broker on real sockets, under load and at its largest sizes. Its path is in
+// PROGRAM, and a free port is in PORT.
 import exec
 import net
 import settings
+import tasks
 import unix
 
-fn main() {
+type Peer { socket: net.Conn, lines: Deque<Text> = Deque(), partial: List<u8> = [] }
+
+fn Peer.new(port: net.Port) -> Peer { Peer { socket: net.connect("127.0.0.1", port) } }
+
+fn Peer.send(edit self, line: Str) {
+  @socket.add("{line}\n".bytes) catch e {
+    if not tasks.is_canceled() { panic("couldn't write: {e}") }
+  }
+}
+
+// Returns none if the task is canceled.
+fn Peer.next(edit self) -> Text? {
+  while @lines.is_empty() {
+    bytes = @socket.next() catch e {
+      if tasks.is_canceled() { return none }
+      panic("couldn't read: {e}")
+    }
+
+    for byte in bytes else panic("the broker hung up") {
+      if byte == '\n' {
+        @lines.push_back(@partial.utf8_lossy())
+        @partial.clear()
+      } else {
+        @partial.push(byte)
+      }
+    }
+  }
+
+  @lines.pop_front()
+}
+
+// Checks how the next line starts, and returns the rest.
+fn Peer.hear(edit self, start: Str) -> Text {
+  line = @next() else panic("canceled")
+  line.strip_prefix(start) else panic("expected {start}, and got {line.first_bytes(99)}")
+}
+
+fn Peer.call(edit self, service: Str, parent: Str, body: Str = "") -> Text {
+  @send("call {service} {parent} 600000 {body}")
+  @hear("accepted ").cut(' ').0
+}
+
+fn worker(port: net.Port, service: Str, slots: Int) -> Peer {
+  var peer = Peer(port)
+  peer.send("serve {service} {slots}")
+  _ = peer.hear("ok")
+  peer
+}
+
+// Serves calls whose body is the route that is left, such as "texture geometry".
+fn work(edit peer: Peer, slots: Int) {
+  var running = Set<Text>(), awaiting_reply = Deque<Text>(), parents = Map<Text, Text>()
+  while peer.next() is some(line) {
+    match line.words().list() {
+      ["run", id, _, ..] => {
+        running.add(id)
+        if running.size > slots { panic("more calls than slots") }
+        route = line.words().list()[3..].join(" ")
+        (service, rest) = route.cut(' ')
+        peer.send(
+          if route == "" { "done {id}" } else { "call {service} {id} 600000 {rest else ""}" }
+        )
+        if route == "" { running.swap_remove(id) }
+        awaiting_reply.push_back(id)
+      }
+      ["accepted", id, _] => parents[id] = awaiting_reply.pop_front() else panic("no call")
+      ["ok"] | ["refused", "not_running"] => _ = awaiting_reply.pop_front()
+      ["done", id] => {
+        parent = parents.swap_remove(id) else panic("{id} ended twice")
+        running.swap_remove(parent)
+        peer.send("done {parent}")
+        awaiting_reply.push_back(parent)
+      }
+      ["stop", id, "deadlock"] => running.swap_remove(id)
+      ["canceled", id, "deadlock"] => _ = parents.swap_remove(id) else panic("{id} ended twice")
+      else => panic("a worker was sent {line}")
+    }
+  }
+}
+
+// Renders frames along a route, making each again if it deadlocks. Returns how many did.
+fn render(port: net.Port, frames: Int, route: Str) -> Int {
+  var artist = Peer(port), done = 0, deadlocks = 0
+  for _ in 0..frames { artist.send("call frame - 600000 {route}") }
+  while done < frames {
+    line = artist.hear("")
+    if line.starts_with("done ") {
+      done += 1
+    } else if line.contains(" waits_behind ") {
+      deadlocks += 1
+      artist.send("call frame - 600000 {route}")
+    } else if not line.starts_with("accepted ") {
+      panic("an artist was sent {line}")
+    }
+  }
+
+  deadlocks
+}
+
+fn busy_farm(port: net.Port, frames: Int, route: Str) -> Int {
+  var workers = List<Peer>()
+  for service in ["frame", "texture", "geometry"] {
+    for _ in 0..8 { workers.push(worker(port, service, 4)) }
+  }
+
+  began = Clock.monotonic()
+  deadlocks = tasks.cancel_when_with(
+    edit workers,
+    () => tasks.map_index(4, _ => render(port, frames / 4, route)).sum(),
+    lent => tasks.each(edit lent, (_, peer) => work(edit peer, 4)),
+  )
+  Console.line("{frames} frames by {route}: {deadlocks} deadlocks, {Clock.monotonic() - began}")
+  deadlocks
+}
+
+// Makes calls that stay queued, each on a line of the largest size.
+fn Peer.call_many(edit self, count: Int, service: Str, parent: Str) {
+  line = "call {service} {parent} 600000 ".pad_end(4096, 'x')
+  for _ in 0..count { @send(line) }
+  for _ in 0..count { _ = @hear("accepted ") }
+}
+
+// One tree of as many calls as the broker holds, which calls back to its root.
+fn largest_tree(port: net.Port) {
+  var workers = List.filled_by(11, i => worker(port, "s{i}", 1)), artist = Peer(port)
+  var ids: List<Text> = [artist.call("s0", "-")]
+  for i in 0..10 {
+    _ = workers[i].hear("run {ids[i]} ")
+    ids.push(workers[i].call("s{i + 1}", ids[i]))
+    workers[i].call_many(9_998, "absent", ids[i])
+  }
+
+  _ = workers[10].hear("run {ids[10]} ")
+  workers[10].call_many(8, "absent", ids[10])
+  began = Clock.monotonic()
+  _ = workers[10].call("s0", ids[10])
+  _ = artist.hear("canceled {ids[0]} deadlock s0#{ids[0]} calls s1#")
+  Console.line("a tree of 100,000 calls: canceled in {Clock.monotonic() - began}")
+
+  for i in 0..11 {
+    _ = workers[i].hear("stop {ids[i]} deadlock")
+    count = if i < 10 { 9_999 } else { 9 }
+    endings = List.filled_by(count, _ => workers[i].hear("canceled "))
+    if Set.of(endings).size != count { panic("a call ended twice") }
+    workers[i].send("done {ids[i]}")
+    _ = workers[i].hear("refused not_running")
+  }
+}
+
+// As many services as the broker allows, each held by a tree that waits for the next.
+fn largest_circle(port: net.Port) {
+  var workers = List.filled_by(256, i => worker(port, "s{i}", 1)), artist = Peer(port)
+  ids = List.filled_by(256, i => artist.call("s{i}", "-"))
+  for i in 0..256 { _ = workers[i].hear("run {ids[i]} ") }
+  for i in 0..255 { workers[i].call_many(391, "s{i + 1}", ids[i]) }
+
+  began = Clock.monotonic()
+  _ = workers[255].call("s0", ids[255])
+  circle = artist.hear("canceled {ids[255]} deadlock s255#")
+  if circle.count("waits_behind") != 256 { panic("the wrong circle: {circle}") }
+  Console.line("a circle of 256 services and 100,000 calls: broken in {Clock.monotonic() - began}")
+}
+
+fn with_broker<E>(scene: fn(net.Port) fails E) {
   program = Env.get("PROGRAM") else panic("PROGRAM isn't set")
   port = settings.port("PORT") else panic("PORT isn't set")
   command = exec.any_program(program, ["--listen", "127.0.0.1:{port}"])
-  :started(server) = exec.start(command, exec.Start { output: :pipe, error: :inherit })
-    else panic("the server didn't start")
-  if Exec.stream(server, :output)?.next() is none { panic("the server didn't start") }
+  :started(server) =
+    exec.start(command, exec.Start { output: :pipe }) else panic("the broker didn't start")
+  if Exec.stream(server, :output)?.next() is none { panic("the broker didn't start") }
 
-  worker = net.connect("127.0.0.1", port)
-  worker.add("serve frame 1\n".bytes)
-  if (worker.next() else []) != "ok\n".bytes { panic("the worker wasn't taken on") }
+  scene(port)
 
   // On Windows, :term is a kill.
   stopped = exec.stop(server, :term, 10s)
   if stopped is not :exited(0) and Process.system() is not :windows {
-    panic("the server didn't stop cleanly")
+    panic("the broker didn't stop cleanly")
   }
+}
+
+fn main() {
+  with_broker(port => {
+    if busy_farm(port, 20_000, "texture geometry") != 0 { panic("a deadlock with no circle") }
+  })
+
+  // How often these deadlock depends on timing, but every frame has to be rendered in the end.
+  with_broker(port => { _ = busy_farm(port, 2_000, "texture geometry frame") })
+  with_broker(largest_tree)
+  with_broker(largest_circle)
 }
