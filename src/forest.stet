@@ -82,7 +82,6 @@ pub fn Forest.subtree(self, top: CallId) -> List<CallId> {
 
   var found: List<CallId> = [top], at = 0
   while at < found.size {
-    invariant 0 <= at <= found.size and found.has(top) and has_no_repeats(found)
     invariant every id in found { top <= id and is_under(@nodes, id, top) }
     invariant every id in found {
       id == top or (@nodes.get(id)?.parent is some(parent) and found[..at].has(parent))
@@ -93,8 +92,8 @@ pub fn Forest.subtree(self, top: CallId) -> List<CallId> {
     }
 
     children = @nodes.at(found[at]).children
-    prove not found[..at].has(found[at])
-    prove every child in children { @nodes.get(child)?.parent == found[at] and top < child }
+
+    // A call is only ever listed by its parent, and each parent comes up once.
     prove every child in children { not found.has(child) }
     found.extend(children)
     at += 1

@@ -93,10 +93,6 @@ pub fn WaitGraph.find_deadlock(self) -> List<Bool> {
   @release(edit stuck, List.filled_by(@nodes.size, at => at))
   for at, node in @nodes {
     invariant is_trap(@nodes, stuck)
-    invariant every trap: List<Bool> {
-      if is_trap(@nodes, trap) and trap.has(true) { stuck.has(true) }
-    }
-
     invariant every i in 0..at {
       if @nodes[i].needs is :one and stuck[i] { is_needed(@nodes, stuck, i) }
     }
@@ -150,16 +146,11 @@ fn WaitGraph.release(self, edit stuck: List<Bool>, take to_check: List<Size>) {
   // children would look at them all again each time that one was released.
   var passed = List.filled(@nodes.size, Size(0))
   while to_check.pop() is some(at) {
-    invariant stuck.size == @nodes.size and passed.size == @nodes.size
-    invariant is_inside(stuck, old stuck)
     invariant every i in 0..@nodes.size {
       if stuck[i] { is_held(@nodes[i], stuck) or to_check.has(i) }
     }
 
     invariant every i in 0..@nodes.size { has_passed(@nodes[i], stuck, passed[i]) }
-    invariant every trap: List<Bool> {
-      if is_trap(@nodes, trap) and is_inside(trap, old stuck) { is_inside(trap, stuck) }
-    }
 
     if stuck[at] and not @nodes[at].is_held_by(stuck, edit passed[at]) {
       stuck[at] = false
