@@ -22,3 +22,18 @@ SPEC.md is a brief, so these were decided here.
 5. My worker is never given more calls than it has slots, and no call waits beside a free slot.
 6. Every call that I make is given to at most one worker, and I'm told exactly once how it ended.
 7. Only I can cancel my call, and only its worker can answer it or make calls under it.
+
+## Other rules
+- A canceled call's slot is free as soon as `stop` is sent. The broker doesn't wait for the worker.
+- A service's workers take turns, among those with a free slot.
+- A call for a service with no worker waits for one until its deadline. That is never a deadlock.
+- A tree that is only stuck behind a deadlock isn't canceled, however cheap it is. Nor is one whose
+  own circle would open once a smaller deadlock was broken. Several deadlocks are broken one at a
+  time, in no promised order.
+- The broker never tries a call again, since it may have done part of its work.
+- A peer that closes just its sending side has left.
+- A peer may be silent for any time after its first command. Before that, or partway through a
+  line, it has 60 s. It's dropped if it reads nothing for 60 s while a line is waiting for it.
+- Times are rounded down to milliseconds, so a call may be told that it has 0 left.
+- Near the process's memory limit, `serve` and `call` are refused with `full`.
+- The log has a line for each deadlock, with the first 1,000 bytes of its circle.

@@ -92,8 +92,7 @@ fn Broker.link(self, id: CallId) -> Link {
   Link { id, service: call.service, is_queued: call.stage is :queued(_) }
 }
 
-// The slot time that canceling a tree would throw away. A tree's cost grows as it ages, so it can't
-// keep losing to newcomers that are like it.
+// The slot time that canceling a tree would throw away.
 fn Broker.cost(self, tree: CallId, now: MonotonicTime) -> Duration {
   var cost = @slot_time_spent.at(tree)
   for id in @forest.subtree(tree) {
