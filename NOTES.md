@@ -35,5 +35,6 @@ SPEC.md is a brief, so these were decided here.
 - A peer may be silent for any time after its first command. Before that, or partway through a
   line, it has 60 s. It's dropped if it reads nothing for 60 s while a line is waiting for it.
 - Times are rounded down to milliseconds, so a call may be told that it has 0 left.
-- Near the process's memory limit, `serve` and `call` are refused with `full`.
+- Near the process's memory limit, `serve` and `call` are refused with `full`, early enough to leave
+  room for canceling every open call.
 - The log has a line for each deadlock, with the first 1,000 bytes of its circle.

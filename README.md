@@ -66,8 +66,8 @@ calls have held slots, and of two that cost the same, the younger is canceled.
 
 The broker holds 100,000 open calls, and refuses new trees from 50,000 on, to leave room for the
 running ones. A connection may have 10,000 calls open and fall 64 MiB behind, and 256 services may
-have workers. With 100,000 calls of the largest size, it takes about 500 MB, and breaking a deadlock
-among them pauses it for about half a second.
+have workers. With 100,000 calls of the largest size, it takes about 500 MB, so give it 1 GB. Breaking
+a deadlock among that many pauses it for about half a second.
 
 ## What is proved, and what is tested
 
@@ -89,4 +89,4 @@ Only tested: building that graph from the open calls, choosing the cheapest tree
 circle, the order of the queues, who may answer or cancel, and telling each worker and caller exactly
 once. A referee that sees only the messages checks those on random farms. The parser, the timer, the
 quotas and races between connections have tests of their own, and test/run.stet puts the built
-program under load and at its largest sizes. Refusing work when memory is short has no test.
+program under load, at its largest sizes and short of memory.

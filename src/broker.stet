@@ -97,6 +97,8 @@ pub fn Broker.leave(edit self, now: MonotonicTime, peer: PeerId) -> List<Deliver
   @finish_turn(turn)
 }
 
+pub fn Broker.open_calls(self) -> Size { @calls.size() }
+
 pub fn Broker.next_deadline(self) -> MonotonicTime? { (try @deadlines.first()).0 }
 
 // Cancels the calls whose time is up.

@@ -49,6 +49,8 @@ pub fn State.refuse(edit self, edit tx: Tx, peer: PeerId, refusal: Refusal) {
   @post(edit tx, [Delivery { to: peer, message: :refused(refusal) }])
 }
 
+pub fn State.open_calls(self) -> Size { @broker.open_calls() }
+
 pub fn State.next_deadline(self) -> MonotonicTime {
   @broker.next_deadline() else MonotonicTime.distant_future()
 }

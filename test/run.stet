@@ -169,12 +169,35 @@ fn largest_circle(port: net.Port) {
   Console.line("a circle of 256 services and 100,000 calls: broken in {Clock.monotonic() - began}")
 }
 
-fn with_broker<E>(scene: fn(net.Port) fails E) {
+// A broker that has refused calls for lack of memory can still cancel all that it took.
+fn short_of_memory(port: net.Port) {
+  var frame = worker(port, "frame", 1), artist = Peer(port), accepted = 0
+  root = artist.call("frame", "-")
+  _ = frame.hear("run ")
+  for _ in 0..10_000 {
+    frame.send("call absent {root} 600000 ".pad_end(4096, 'x'))
+    reply = frame.hear("")
+    if reply == "refused full" { break }
+    if not reply.starts_with("accepted ") { panic("a worker was sent {reply}") }
+    accepted += 1
+  }
+
+  if not 1000 < accepted < 10_000 { panic("{accepted} calls fitted in 64 MB") }
+  artist.send("cancel {root}")
+  _ = artist.hear("ok")
+  _ = artist.hear("canceled {root} requested")
+  _ = frame.hear("stop {root} requested")
+  for _ in 0..accepted { _ = frame.hear("canceled ") }
+  _ = artist.call("frame", "-")
+}
+
+fn with_broker<E>(memory: Str = "1G", scene: fn(net.Port) fails E) {
   program = Env.get("PROGRAM") else panic("PROGRAM isn't set")
   port = settings.port("PORT") else panic("PORT isn't set")
   command = exec.any_program(program, ["--listen", "127.0.0.1:{port}"])
+  env: List<exec.Variable> = [exec.Variable { name: "STET_MEMORY", value: memory }]
   :started(server) =
-    exec.start(command, exec.Start { output: :pipe }) else panic("the broker didn't start")
+    exec.start(command, exec.Start { output: :pipe, env }) else panic("the broker didn't start")
   if Exec.stream(server, :output)?.next() is none { panic("the broker didn't start") }
 
   scene(port)
@@ -195,4 +218,5 @@ fn main() {
   with_broker(port => { _ = busy_farm(port, 2_000, "texture geometry frame") })
   with_broker(largest_tree)
   with_broker(largest_circle)
+  with_broker(memory: "64M", short_of_memory)
 }
