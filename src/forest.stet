@@ -82,6 +82,8 @@ pub fn Forest.subtree(self, top: CallId) -> List<CallId> {
 
   var found: List<CallId> = [top], at = 0
   while at < found.size {
+    // What has been found is part of the subtree, with no repeats.
+    invariant 0 <= at <= found.size and found.has(top) and has_no_repeats(found)
     invariant every id in found { top <= id and is_under(@nodes, id, top) }
     invariant every id in found {
       id == top or (@nodes.get(id)?.parent is some(parent) and found[..at].has(parent))
@@ -93,7 +95,13 @@ pub fn Forest.subtree(self, top: CallId) -> List<CallId> {
 
     children = @nodes.at(found[at]).children
 
-    // A call is only ever listed by its parent, and each parent comes up once.
+    // Each call's children are added just once.
+    prove not found[..at].has(found[at])
+
+    // No other call lists them, and `top` isn't among them.
+    prove every child in children { @nodes.get(child)?.parent == found[at] and top < child }
+
+    // So they are all new.
     prove every child in children { not found.has(child) }
     found.extend(children)
     at += 1
