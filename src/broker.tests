@@ -116,6 +116,14 @@ test "an overdue call isn't answered or started, even if the timer is late" {
   ]
 }
 
+test "a lost peer's slot doesn't go to an overdue call, even if the timer is late" {
+  var farm = Farm(["frame"])
+  farm.play(["ann: call frame - 9000", "bo: call frame - 1000", "cy: call frame - 9000"])
+  farm.now += 1s
+  expect farm.leave("ann")
+    == ["bo: canceled 2 deadline", "frame: stop 1 caller_lost", "frame: run 3 8000"]
+}
+
 // The lines that tell callers of the circles that were broken.
 fn Farm.circles(edit self) -> List<Text> { @break_deadlocks().filter(line => line.contains("#")) }
 
@@ -147,6 +155,14 @@ test "there is no deadlock while a holder is working, or waits for a worker to d
 
   farm.play(["frame: call denoise 2 9000"])
   expect farm.break_deadlocks() == []
+}
+
+test "an overdue call is no part of a deadlock, even if the timer is late" {
+  var farm = Farm(["frame"])
+  farm.play(["ann: call frame - 9000", "frame: call frame 1 1000"])
+  farm.now += 1s
+  expect farm.break_deadlocks() == ["frame: canceled 2 deadline"]
+  farm.play(["frame: done 1"])
 }
 
 test "losing the only worker that could free a slot makes a deadlock" {

@@ -54,8 +54,26 @@ fn Referee.can_finish(self, left: [Seen], fixed: [Service], call: Seen) -> Bool 
   slots == 0 or not fixed.has(call.service) or holders(left, call.service).size < slots
 }
 
-// Checks that the messages end just the calls under `tops`, and start calls only as they should.
+// The timer may be late, so any event has to begin by ending what is overdue. Returns the messages
+// that come after that.
+fn Referee.judge_overdue(
+  edit self,
+  deliveries: [Delivery],
+  gone: PeerId? = none,
+) -> List<Delivery> {
+  count = deliveries.count(sent => sent.message is :stop(_, :deadline) | :canceled(_, :deadline))
+  overdue = @open.filter(call => call.deadline <= @now).map(call => call.id)
+  @judge_endings(overdue, deliveries[..count], gone)
+  deliveries[count..]
+}
+
 fn Referee.judge(edit self, tops: [CallId], deliveries: [Delivery], gone: PeerId? = none) {
+  @judge_endings(tops, deliveries, gone)
+  @judge_starts(deliveries)
+}
+
+// Checks that the messages end just the calls under `tops`.
+fn Referee.judge_endings(edit self, tops: [CallId], deliveries: [Delivery], gone: PeerId?) {
   ended = @open.filter(call => call.ancestry.any(id => tops.has(id)))
   var due = List<(Text, CallId, PeerId)>(), told = List<(Text, CallId, PeerId)>()
   for call in ended {
@@ -77,7 +95,10 @@ fn Referee.judge(edit self, tops: [CallId], deliveries: [Delivery], gone: PeerId
 
   expect told.sorted() == due.filter(((_, _, peer)) => peer != gone).sorted()
   @open.retain(call => not ended.has(call))
+}
 
+// Checks that calls start only as they should, and that none is left beside a free slot.
+fn Referee.judge_starts(edit self, deliveries: [Delivery]) {
   for Delivery { to, message } in deliveries {
     if message is :run(id, time_left, _) { @judge_start(to, id, time_left) }
   }
@@ -108,6 +129,7 @@ fn Referee.is_running(self, peer: PeerId, id: CallId) -> Bool {
 }
 
 fn Referee.send(edit self, peer: PeerId, command: Command) {
+  deliveries = @judge_overdue(@broker.handle(@now, peer, command))
   is_allowed = match command {
     :serve(..) => not @offers.has(peer)
     :call(request) => if request.parent is some(id) { @is_running(peer, id) } else { true }
@@ -116,7 +138,6 @@ fn Referee.send(edit self, peer: PeerId, command: Command) {
     :cancel(id) => @open.any(call => call.id == id and call.caller == peer)
   }
 
-  deliveries = @broker.handle(@now, peer, command)
   replies = deliveries.filter(delivery => delivery.message is :ok | :accepted(..) | :refused(_))
   expect replies == deliveries[..1] and replies[0].to == peer
   expect (replies[0].message is not :refused(_)) == is_allowed
@@ -148,23 +169,25 @@ fn Referee.note_call(edit self, caller: PeerId, request: Request, reply: Message
 }
 
 fn Referee.leave(edit self, peer: PeerId) {
+  deliveries = @judge_overdue(@broker.leave(@now, peer), gone: peer)
   @offers.swap_remove(peer)
   tops = @open.filter(call => call.caller == peer or call.worker == peer).map(call => call.id)
-  @judge(tops, @broker.leave(@now, peer), gone: peer)
+  @judge(tops, deliveries, gone: peer)
 }
 
-fn Referee.wait(edit self, duration: Duration) {
+fn Referee.wait(edit self, duration: Duration, is_timer_late: Bool) {
   @now += duration
   for call in @open {
     if call.worker is not none { @costs[call.ancestry[0]] += duration }
   }
 
-  @judge(@open.filter(call => call.deadline <= @now).map(call => call.id), @broker.expire(@now))
+  if not is_timer_late { @judge([], @judge_overdue(@broker.expire(@now))) }
 }
 
 fn Referee.break_deadlocks(edit self) {
   while @broker.may_be_deadlocked {
-    (found, deliveries) = @broker.break_deadlock(@now)
+    (found, sent) = @broker.break_deadlock(@now)
+    deliveries = @judge_overdue(sent)
     var tops = List<CallId>()
     if found is some(deadlock) {
       expect deliveries.has(Delivery {
@@ -241,7 +264,7 @@ fn Referee.take_random_step(edit self, edit rng: random.Rng) {
     32 => @send(worker, :failed(call.id, ""))
     33 => @send(if rng.below(4) == 0 { anyone } else { call.caller }, :cancel(call.id))
     34 => @leave(anyone)
-    else => @wait(Duration.from_ms(rng.below(10)))
+    else => @wait(Duration.from_ms(rng.below(10)), is_timer_late: rng.below(2) == 0)
   }
 }
 
