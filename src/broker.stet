@@ -23,7 +23,7 @@ type Place = (CallId, CallId)
 
 // A call is open from when it's accepted until its caller is told how it ended.
 pub type Broker {
-  quotas: Quotas,
+  pub readonly quotas: Quotas,
   calls: Table<CallId, Call> = Table(),
   forest: Forest = Forest(),
   workers: Workers = Workers(),

@@ -6,6 +6,7 @@ import cli
 import net
 import tasks
 import server/listener
+import ./quotas { Quotas }
 import ./state { Shared }
 import ./talk
 import ./watch
@@ -15,9 +16,11 @@ data Options is cli.Cli {
 }
 
 // The exit code is 2 for a bad option, and 1 for any other failure.
-fn main() {
+fn main() { serve(Quotas {}) }
+
+fn serve(quotas: Quotas) {
   Options { listen: address } = cli.read<Options>("broker")
-  with Shared = state.new() {
+  with Shared = state.new(quotas) {
     has_listened = listener.serve(
       address.host,
       address.port,

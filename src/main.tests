@@ -3,8 +3,15 @@
 import tasks
 import server/scenarios { checkpoint, close, send_sigterm, wait, write_bytes }
 
-fn with_server(scenario: fn()) {
-  scenarios.run(main, settings: ["--listen", "127.0.0.1:8090"], scenario)
+const arguments = ["--listen", "127.0.0.1:8090"]
+
+fn with_server(scenario: fn()) { scenarios.run(main, settings: arguments, scenario) }
+
+fn with_quotas(quotas: Quotas, scenario: fn()) {
+  scenarios.run(() => {
+    serve(quotas)
+    0
+  }, settings: arguments, scenario)
 }
 
 // Sends text on the named connection, which stays open, and returns what arrives within a second.
@@ -111,6 +118,22 @@ test "workers that close a circle at once lose one tree between them" with scena
     ending = receive("bo")
     expect ending.starts_with("canceled 2 deadlock texture#2 calls frame#")
       and ending.count("\n") == 1
+  })
+}
+
+test "a peer that falls too far behind is told so and dropped, and its calls end" with scenarios {
+  with_quotas(Quotas { backlog: 10_000 }, () => {
+    expect send("worker", "serve frame 100\n") == "ok\n"
+    for id in 1..=60 {
+      expect send("artist", "call frame - 60000 {"x".repeat(4000)}\n") == "accepted {id} 60000\n"
+    }
+
+    // The worker gets what was already on its way, with no gap, and then nothing but the goodbye.
+    reply = write_bytes("worker", "", 1s)
+    lines = reply.bytes().utf8_lossy().lines().map(line => line.cut_text(" 60000 ").0.text())
+    expect 1 < lines.size < 60 and reply.is_closed()
+    expect lines == List.filled_by(lines.size - 1, at => "run {at + 1}") + ["bye too_slow"]
+    expect receive("artist") == List.filled_by(60, at => "canceled {at + 1} worker_lost\n").join("")
   })
 }
 

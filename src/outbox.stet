@@ -1,8 +1,6 @@
 // The lines that a peer has yet to be sent.
 import shared_state { Queue, Visitor }
 
-// This holds a result of the largest size for each call that a peer may have open.
-const max_size = 64 << 20
 const batch_size = 64 << 10
 
 pub type Outbox { lines: Queue<Text> = Queue(), size: Size = 0, has_overflowed: Bool = false }
@@ -17,7 +15,7 @@ pub fn Outbox.visit_tables(edit self, edit visitor: Visitor) { @lines.visit(edit
 pub fn Outbox.has_output(self) -> Bool { @has_overflowed or not @lines.is_empty() }
 
 // A peer that falls too far behind is disconnected, so that it never carries on after a gap.
-pub fn Outbox.add(edit self, take line: Text, limit: Size = max_size) {
+pub fn Outbox.add(edit self, take line: Text, limit: Size) {
   if @has_overflowed { return }
   if @size + line.size > limit {
     self = Outbox { has_overflowed: true }

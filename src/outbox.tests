@@ -1,7 +1,7 @@
 test "lines come out in order, a batch at a time" {
   var outbox = Outbox()
   long = "x".repeat(batch_size)
-  for line in ["a", long[..], "b", "c"] { outbox.add(line) }
+  for line in ["a", long[..], "b", "c"] { outbox.add(line, limit: 1 << 20) }
   expect outbox.take_batch() == Batch { text: "a{long}", is_last: false }
   expect outbox.has_output()
   expect outbox.take_batch() == Batch { text: "bc", is_last: false }

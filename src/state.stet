@@ -5,6 +5,7 @@ import tasks
 import ./broker { Broker, Delivery }
 import ./outbox { Batch, Outbox }
 import ./protocol { Command, PeerId, Refusal }
+import ./quotas { Quotas }
 
 const output_added = tasks.Notify.new()
 pub const deadline_moved = tasks.Notify.new()
@@ -12,18 +13,16 @@ pub const deadlock_suspected = tasks.Notify.new()
 
 pub shared port Shared = SharedState<State>
 
-pub type State {
-  broker: Broker = Broker(),
-  outboxes: Table<PeerId, Outbox> = Table(),
-  peers_seen: Int = 0,
-}
+pub type State { broker: Broker, outboxes: Table<PeerId, Outbox> = Table(), peers_seen: Int = 0 }
 
 fn State.visit_tables(edit self, edit visitor: Visitor) {
   @broker.visit_tables(edit visitor)
   @outboxes.visit_with_rows(edit visitor, Outbox.visit_tables)
 }
 
-pub fn new() -> SharedState<State> { shared_state.new(State {}, State.visit_tables) }
+pub fn new(quotas: Quotas) -> SharedState<State> {
+  shared_state.new(State { broker: Broker(quotas) }, State.visit_tables)
+}
 
 pub fn output_added_for(peer: PeerId) -> tasks.Notify { output_added.derive(Int(peer)) }
 
@@ -82,6 +81,6 @@ fn State.post(edit self, edit tx: Tx, deliveries: [Delivery]) {
   for delivery in deliveries {
     edit outbox = @outboxes.at_to_edit(delivery.to)
     if not outbox.has_output() { tx.wake_all(output_added_for(delivery.to)) }
-    outbox.add(delivery.message.line())
+    outbox.add(delivery.message.line(), @broker.quotas.backlog)
   }
 }
