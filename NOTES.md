@@ -36,5 +36,10 @@ SPEC.md is a brief, so these were decided here.
   line, it has 60 s. It's dropped if it reads nothing for 60 s while a line is waiting for it.
 - Times are rounded down to milliseconds, so a call may be told that it has 0 left.
 - Near the process's memory limit, `serve` and `call` are refused with `full`, early enough to leave
-  room for canceling every open call.
+  room for canceling every open call, and 32 KiB for each connection. Connections get at most half
+  of the limit, at that size.
+- When memory is that short, and unsent lines take over a sixteenth of the limit, the peer whose next
+  line has waited longest is dropped with `bye too_slow`, and so on until one of those is false.
+- A peer that is dropped as too slow keeps its calls and its slots until its connection closes, which
+  is when it has read up to the `bye`, or has read nothing for 60 s.
 - The log has a line for each deadlock, with the first 1,000 bytes of its circle.

@@ -1,36 +1,96 @@
-// The lines that a peer has yet to be sent.
-import shared_state { Queue, Visitor }
+// The lines that each peer has yet to be sent.
+import shared_state { Queue, Table, Visitor }
+import ./protocol { PeerId }
 
-const batch_size = 64 << 10
+// A connection holds its batch for as long as its peer doesn't read, so this has to fit in
+// `memory.per_connection`.
+const batch_size = 8 << 10
 
-pub type Outbox { lines: Queue<Text> = Queue(), size: Size = 0, has_overflowed: Bool = false }
+// About what a line takes in memory besides its text.
+const line_overhead = 64
+
+// A later line has a larger `number`, whichever peer it's for.
+data Line { number: Int, text: Text }
+
+type Outbox { lines: Queue<Line> = Queue(), size: Size = 0, has_overflowed: Bool = false }
 
 // If `is_last` is set, the connection ends after `text`.
 pub data Batch { text: Text, is_last: Bool }
 
-pub fn Outbox.new() -> Outbox { Outbox {} }
+fn Outbox.visit_tables(edit self, edit visitor: Visitor) { @lines.visit(edit visitor) }
 
-pub fn Outbox.visit_tables(edit self, edit visitor: Visitor) { @lines.visit(edit visitor) }
-
-pub fn Outbox.has_output(self) -> Bool { @has_overflowed or not @lines.is_empty() }
+fn Outbox.memory(self) -> Int { @size + line_overhead * @lines.size() }
 
 // A peer that falls too far behind is disconnected, so that it never carries on after a gap.
-pub fn Outbox.add(edit self, take line: Text, limit: Size) {
-  if @has_overflowed { return }
-  if @size + line.size > limit {
-    self = Outbox { has_overflowed: true }
-    return
-  }
+fn Outbox.overflow(edit self) { self = Outbox { has_overflowed: true } }
 
-  @size += line.size
+fn Outbox.add(edit self, take line: Line, limit: Size) {
+  if @has_overflowed { return }
+  if @size + line.text.size > limit { return @overflow() }
+
+  @size += line.text.size
   @lines.push_back(line)
 }
 
-pub fn Outbox.take_batch(edit self) -> Batch {
+fn Outbox.take_batch(edit self) -> Batch {
   if @has_overflowed { return Batch { text: "bye too_slow\n", is_last: true } }
 
   var text = ""
-  while text.size < batch_size and @lines.pop_front() is some(line) { text.add(line) }
+  while text.size < batch_size and @lines.pop_front() is some(line) { text.add(line.text) }
   @size -= text.size
   Batch { text, is_last: false }
+}
+
+pub type Outboxes {
+  outboxes: Table<PeerId, Outbox> = Table(),
+  lines_added: Int = 0,
+  pub readonly memory: Int = 0,  // What the lines of all the outboxes take, in bytes.
+}
+
+pub fn Outboxes.new() -> Outboxes { Outboxes {} }
+
+pub fn Outboxes.visit_tables(edit self, edit visitor: Visitor) {
+  @outboxes.visit_with_rows(edit visitor, Outbox.visit_tables)
+}
+
+pub fn Outboxes.open(edit self, peer: PeerId) { @outboxes.put(peer, Outbox {}) }
+
+pub fn Outboxes.remove(edit self, peer: PeerId) {
+  @memory -= @outboxes.at(peer).memory()
+  @outboxes.remove(peer)
+}
+
+pub fn Outboxes.count(self) -> Size { @outboxes.size() }
+
+pub fn Outboxes.has_output(self, peer: PeerId) -> Bool {
+  outbox = @outboxes.at(peer)
+  outbox.has_overflowed or not outbox.lines.is_empty()
+}
+
+// `limit` is how many bytes the peer may fall behind.
+pub fn Outboxes.add(edit self, peer: PeerId, take text: Text, limit: Size) {
+  @lines_added += 1
+  edit outbox = @outboxes.at_to_edit(peer)
+  before = outbox.memory()
+  outbox.add(Line { number: @lines_added, text }, limit)
+  @memory += outbox.memory() - before
+}
+
+pub fn Outboxes.take_batch(edit self, peer: PeerId) -> Batch {
+  edit outbox = @outboxes.at_to_edit(peer)
+  before = outbox.memory()
+  batch = outbox.take_batch()
+  @memory += outbox.memory() - before
+  batch
+}
+
+// Gives up on the peer whose next line has waited longest. That isn't always the one with the most
+// to be sent, which may be reading as fast as it can.
+pub fn Outboxes.drop_slowest(edit self) {
+  waiting =
+    @outboxes.keys().filter_map(peer => ((try @outboxes.at(peer).lines.first()).number, peer))
+  (_, slowest) = waiting.min() else return
+  edit outbox = @outboxes.at_to_edit(slowest)
+  @memory -= outbox.memory()
+  outbox.overflow()
 }

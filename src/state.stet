@@ -1,9 +1,9 @@
 // The state that all connections share: the broker, and an outbox for each peer. A change runs on a
 // draft, so if it panics, the state stays as it was and the other connections carry on.
-import shared_state { SharedState, Table, Tx, Visitor }
+import shared_state { SharedState, Tx, Visitor }
 import tasks
 import ./broker { Broker, Delivery }
-import ./outbox { Batch, Outbox }
+import ./outbox { Batch, Outboxes }
 import ./protocol { Command, PeerId, Refusal }
 import ./quotas { Quotas }
 
@@ -13,11 +13,11 @@ pub const deadlock_suspected = tasks.Notify.new()
 
 pub shared port Shared = SharedState<State>
 
-pub type State { broker: Broker, outboxes: Table<PeerId, Outbox> = Table(), peers_seen: Int = 0 }
+pub type State { broker: Broker, outboxes: Outboxes = Outboxes(), peers_seen: Int = 0 }
 
 fn State.visit_tables(edit self, edit visitor: Visitor) {
   @broker.visit_tables(edit visitor)
-  @outboxes.visit_with_rows(edit visitor, Outbox.visit_tables)
+  @outboxes.visit_tables(edit visitor)
 }
 
 pub fn new(quotas: Quotas) -> SharedState<State> {
@@ -29,7 +29,7 @@ pub fn output_added_for(peer: PeerId) -> tasks.Notify { output_added.derive(Int(
 pub fn State.join(edit self) -> PeerId {
   @peers_seen += 1
   peer = PeerId(@peers_seen)
-  @outboxes.put(peer, Outbox())
+  @outboxes.open(peer)
   peer
 }
 
@@ -47,6 +47,8 @@ pub fn State.handle(edit self, edit tx: Tx, peer: PeerId, command: Command) {
 pub fn State.refuse(edit self, edit tx: Tx, peer: PeerId, refusal: Refusal) {
   @post(edit tx, [Delivery { to: peer, message: :refused(refusal) }])
 }
+
+pub fn State.peer_count(self) -> Size { @outboxes.count() }
 
 pub fn State.open_calls(self) -> Size { @broker.open_calls() }
 
@@ -69,18 +71,20 @@ pub fn State.break_deadlock(edit self, edit tx: Tx) {
   }
 }
 
-pub fn State.has_output(self, peer: PeerId) -> Bool { @outboxes.at(peer).has_output() }
+pub fn State.has_output(self, peer: PeerId) -> Bool { @outboxes.has_output(peer) }
 
-pub fn State.take_output(edit self, peer: PeerId) -> Batch {
-  @outboxes.at_to_edit(peer).take_batch()
-}
+pub fn State.take_output(edit self, peer: PeerId) -> Batch { @outboxes.take_batch(peer) }
+
+pub fn State.unsent_memory(self) -> Int { @outboxes.memory }
+
+// The peer's task needs no waking, since it already had lines to send.
+pub fn State.drop_slowest(edit self) { @outboxes.drop_slowest() }
 
 // Every event ends here, to wake the tasks that it has made work for.
 fn State.post(edit self, edit tx: Tx, deliveries: [Delivery]) {
   if @may_be_deadlocked() { tx.wake_all(deadlock_suspected) }
   for delivery in deliveries {
-    edit outbox = @outboxes.at_to_edit(delivery.to)
-    if not outbox.has_output() { tx.wake_all(output_added_for(delivery.to)) }
-    outbox.add(delivery.message.line(), @broker.quotas.backlog)
+    if not @has_output(delivery.to) { tx.wake_all(output_added_for(delivery.to)) }
+    @outboxes.add(delivery.to, delivery.message.line(), @broker.quotas.backlog)
   }
 }

@@ -10,6 +10,7 @@ test "a peer's unsent lines leave with it" {
   state.send(worker, "serve frame 1")
   state.send(artist, "call frame - 9000")
   state.leave(edit tx, worker)
-  expect state.outboxes.keys() == [artist]
+  expect state.peer_count() == 1
   expect state.take_output(artist).text == "accepted 1 9000\ncanceled 1 worker_lost\n"
+  expect state.unsent_memory() == 0
 }

@@ -1,14 +1,15 @@
 // Handles one connection: it passes each command to the broker, and sends what is in the outbox.
 import net
 import shared_state
-import server/config
 import server/listener
+import ./memory
 import ./protocol { Command, PeerId, max_line_size }
-import ./state { Shared, State, output_added_for }
+import ./state { Shared, output_added_for }
 
 pub const options: listener.Options = listener.Options {
   shutdown_timeout: 4s,
   files_per_connection: 0,
+  memory_per_connection: memory.per_connection,
 }
 
 // However the connection ends, even in a panic, this is dropped and the peer leaves.
@@ -51,14 +52,9 @@ pub fn handle_connection(edit connection: listener.Connection) {
 
 fn has_output(peer: PeerId) -> Bool { shared_state.read(Shared, state => state.has_output(peer)) }
 
-// Canceling a tree takes memory before it frees any, about 1 KB for each call. That much has to
-// stay free, or a broker that had filled up could never empty.
-fn has_memory_for_more() -> Bool {
-  config.has_memory_for_growth(2048 * shared_state.read(Shared, State.open_calls))
-}
-
 fn run_command(peer: PeerId, command: Command) {
-  if command is :serve(..) | :call(_) and not has_memory_for_more() {
+  memory.make_room()
+  if command is :serve(..) | :call(_) and not memory.has_room_for_more() {
     return shared_state.change(Shared, (state, tx) => state.refuse(edit tx, peer, :full))
   }
 

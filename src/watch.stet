@@ -1,6 +1,7 @@
 // The work that no peer asks for: canceling calls when their time is up, and breaking deadlocks.
 import shared_state
 import tasks
+import ./memory
 import ./state { Shared, State, deadline_moved, deadlock_suspected }
 
 pub fn run() { _ = tasks.all(keep_deadlines, break_deadlocks) }
@@ -25,7 +26,11 @@ fn break_deadlocks() {
         () => shared_state.read(Shared, State.may_be_deadlocked),
       ) {
     began = Clock.monotonic()
-    survive_panic(() => shared_state.change(Shared, State.break_deadlock))
+    survive_panic(() => {
+      memory.make_room()  // A circle can be a long line.
+      shared_state.change(Shared, State.break_deadlock)
+    })
+
     _ = tasks.sleep(max(1ms, (Clock.monotonic() - began) * 4))
   }
 }

@@ -191,6 +191,39 @@ fn short_of_memory(port: net.Port) {
   _ = artist.call("frame", "-")
 }
 
+// Callers that stop reading are dropped before their answers fill the memory, and no one else is.
+fn stalled_callers(port: net.Port) {
+  var stalled = List.filled_by(6, _ => Peer(port)), artist = Peer(port), accepted = 0
+  var frame = worker(port, "frame", 100)
+  answer = "x".repeat(4080)
+  for edit caller in stalled {
+    for _ in 0..8_000 { caller.send("call frame - 600000") }
+    for _ in 0..8_000 {
+      if caller.hear("").starts_with("accepted ") { accepted += 1 }
+    }
+  }
+
+  if accepted < 20_000 { panic("only {accepted} calls were accepted") }
+  var answered = 0
+  while answered < accepted {
+    match frame.hear("").words().list() {
+      ["run", id, _] => frame.send("done {id} {answer}")
+      ["ok"] => answered += 1
+      else => panic("a worker was sent something else")
+    }
+  }
+
+  id = artist.call("frame", "-")
+  _ = frame.hear("run {id} ")
+  frame.send("done {id} {answer}")
+  _ = artist.hear("done {id} {answer}")
+
+  // The first to stall has kept its lines waiting longest.
+  var line = "done "
+  while line.starts_with("done ") { line = stalled[0].hear("") }
+  if line != "bye too_slow" { panic("a stalled caller was sent {line}") }
+}
+
 fn with_broker<E>(memory: Str = "1G", scene: fn(net.Port) fails E) {
   program = Env.get("PROGRAM") else panic("PROGRAM isn't set")
   port = settings.port("PORT") else panic("PORT isn't set")
@@ -219,4 +252,6 @@ fn main() {
   with_broker(largest_tree)
   with_broker(largest_circle)
   with_broker(memory: "64M", short_of_memory)
+  with_broker(memory: "128M", stalled_callers)
+  with_broker(memory: "256M", stalled_callers)
 }

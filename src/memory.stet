@@ -1,0 +1,33 @@
+// Keeps the broker inside the process's memory limit, past which the runtime would end whichever
+// connection came next.
+import runtime
+import shared_state
+import server/config
+import ./state { Shared, State }
+
+// What a connection's task takes while it waits to send a batch to a peer that isn't reading.
+pub const per_connection = 32 << 10
+
+// Canceling a tree takes memory before it frees any, about 1 KB for each call. That much has to
+// stay free, or a broker that had filled up could never empty.
+const spare_per_call = 2 << 10
+
+// `has_memory_for_growth` counts the shared state, but not what the connections hold.
+pub fn has_room_for_more() -> Bool {
+  config.has_memory_for_growth(
+    shared_state.read(
+      Shared,
+      state => spare_per_call * state.open_calls() + per_connection * state.peer_count(),
+    )
+  )
+}
+
+// An answer can't be refused, so when memory is short, the peers that aren't reading pay for it.
+// Unsent lines may always have a sixteenth of the limit, so that a broker that is full of calls
+// doesn't drop a peer that is just a moment behind.
+pub fn make_room() {
+  limit = runtime.read(:memory_limit) else return
+  while shared_state.read(Shared, State.unsent_memory) > limit / 16 and not has_room_for_more() {
+    shared_state.change(Shared, (state, _) => state.drop_slowest())
+  }
+}
