@@ -9,7 +9,10 @@ pub data Node {
   children: List<CallId> = [],
 }
 
-pub type Forest { nodes: Table<CallId, Node> = Table(), last_id: CallId = CallId(0) }
+pub type Forest {
+  pub readonly nodes: Table<CallId, Node> = Table(),
+  pub readonly last_id: CallId = CallId(0),
+}
   claim every id: CallId {
     if @nodes.has(id) { CallId(0) < id <= @last_id }
   }
@@ -23,6 +26,15 @@ pub type Forest { nodes: Table<CallId, Node> = Table(), last_id: CallId = CallId
         and parent.children.has(id)
     }
   }
+  // A call is in its parent's tree, and one with no parent names a tree of its own.
+  claim every id: CallId {
+    if @nodes.get(id) is some(node) {
+      match node.parent {
+        some(parent) => @nodes.get(parent)?.root == node.root
+        none => node.root == id
+      }
+    }
+  }
   // A call lists only its own children, and none twice.
   claim every id: CallId {
     if @nodes.get(id) is some(node) {
@@ -31,19 +43,44 @@ pub type Forest { nodes: Table<CallId, Node> = Table(), last_id: CallId = CallId
     }
   }
 
-spec fn has_no_repeats(ids: [CallId]) -> Bool {
+pub spec fn has_no_repeats(ids: [CallId]) -> Bool {
   every j in 0..ids.size {
     every i in 0..j { ids[i] != ids[j] }
   }
 }
 
 // Whether `id` is an open call that is `top` or descends from it.
-spec fn is_under(nodes: Table<CallId, Node>, id: CallId, top: CallId) -> Bool {
+pub spec fn is_under(nodes: Table<CallId, Node>, id: CallId, top: CallId) -> Bool {
   decreases Int(id)
 
   node = nodes.get(id) else return false
   id == top
     or (node.parent is some(parent) and CallId(0) < parent < id and is_under(nodes, parent, top))
+}
+
+// Whether a call has the same parent, tree and deadline in both, or is in neither.
+pub spec fn is_unmoved(before: Forest, after: Forest, id: CallId) -> Bool {
+  match (before.nodes.get(id), after.nodes.get(id)) {
+    (some(was), some(now)) =>
+      now.parent == was.parent and now.root == was.root and now.deadline == was.deadline
+    (none, none) => true
+    else => false
+  }
+}
+
+// A call's `root` is an open call with no parent, and it's the only such call that it descends
+// from.
+pub proof fn root_is_top(forest: Forest, id: CallId) {
+  require forest.nodes.has(id)
+  claim forest.nodes.get(forest.nodes.at(id).root) is some(root) and root.parent is none
+  claim is_under(forest.nodes, id, forest.nodes.at(id).root)
+  claim every top: CallId {
+    if is_under(forest.nodes, id, top) { forest.nodes.get(top)?.root == forest.nodes.at(id).root }
+  }
+
+  decreases Int(id)
+
+  if forest.nodes.at(id).parent is some(parent) { root_is_top(forest, parent) }
 }
 
 pub fn Forest.new() -> Forest { Forest {} }
@@ -59,6 +96,11 @@ pub fn Forest.add(edit self, parent: CallId?, deadline: MonotonicTime) -> CallId
     some(parent_id) => min(deadline, (old @nodes).at(parent_id).deadline)
     none => deadline
   }
+
+  claim every id: CallId { id == result or is_unmoved(old self, self, id) }
+
+  // No id is used twice.
+  claim old @last_id < result and result == @last_id
 
   id = CallId(Int(@last_id) + 1)
   var node = Node { parent, root: id, deadline }
@@ -139,10 +181,10 @@ pub fn Forest.cut(edit self, top: CallId) {
   }
 
   claim every id: CallId {
-    if @nodes.get(id) is some(node) {
-      node.parent == (old @nodes).at(id).parent and node.deadline == (old @nodes).at(id).deadline
-    }
+    is_under(old @nodes, id, top) or is_unmoved(old self, self, id)
   }
+
+  claim @last_id == old @last_id
 
   parent = @nodes.at(top).parent
   doomed = @subtree(top)

@@ -4,9 +4,9 @@ import graph { Graph }
 // A call needs all that it waits for. A full service needs just one of its calls to end.
 pub type Needs = all | one
 
-data Node { needs: Needs, targets: List<Size> = [], waiters: List<Size> = [] }
+pub data Node { needs: Needs, targets: List<Size> = [], waiters: List<Size> = [] }
 
-pub type WaitGraph { nodes: List<Node> = [] }
+pub type WaitGraph { pub readonly nodes: List<Node> = [] }
   claim every node in @nodes {
     every waiter in node.waiters { waiter < @nodes.size }
   }
@@ -53,14 +53,26 @@ spec fn is_needed(nodes: [Node], marked: [Bool], at: Int) -> Bool {
   }
 }
 
-pub fn WaitGraph.new() -> WaitGraph { WaitGraph {} }
+pub fn WaitGraph.new() -> WaitGraph {
+  claim result.nodes.is_empty()
+
+  WaitGraph {}
+}
 
 pub fn WaitGraph.add_node(edit self, needs: Needs) -> Size {
+  claim result == old @nodes.size and @nodes == old @nodes + [Node { needs }]
+
   @nodes.push(Node { needs })
   @nodes.size - 1
 }
 
 pub fn WaitGraph.add_wait(edit self, waiter: Size, target: Size) {
+  claim @nodes.size == old @nodes.size
+  claim every at in 0..@nodes.size {
+    @nodes[at].needs == (old @nodes)[at].needs
+      and @nodes[at].targets == (old @nodes)[at].targets + if at == waiter { [target] } else { [] }
+  }
+
   @nodes[waiter].targets.push(target)
   @nodes[target].waiters.push(waiter)
 }
