@@ -22,14 +22,14 @@ pub fn Broker.break_deadlock(edit self, now: MonotonicTime) -> (Deadlock?, List<
 
 // A running call waits for its children, and a queued one for a slot, which any holder may free.
 // A service with no worker is in no circle, so its calls are left to their deadlines.
-fn Broker.waits_for(self, subject: Subject) -> List<Subject> {
+fn Broker.waits_for(self, subject: Subject, full: Set<Service>) -> List<Subject> {
   match subject {
     :slot(service) => @workers.holders(service).map(id => :call(id))
     :call(id) => {
       call = @calls.at(id)
       match call.stage {
         :running(..) => @forest.at(id).children.map(child => :call(child))
-        :queued(_) => if @workers.is_full(call.service) { [:slot(call.service)] } else { [] }
+        :queued(_) => if full.has(call.service) { [:slot(call.service)] } else { [] }
       }
     }
   }
@@ -38,7 +38,8 @@ fn Broker.waits_for(self, subject: Subject) -> List<Subject> {
 // Returns the graph of all that the queued calls are waiting for, and the subject of each node.
 fn Broker.wait_graph(self) -> (WaitGraph, List<Subject>) {
   var waits = WaitGraph(), subjects = List<Subject>(), nodes = Map<Subject, Size>()
-  for service in @queues.keys().filter(service => @workers.is_full(service)).sorted() {
+  full = Set.of(@queues.keys().filter(service => @workers.is_full(service)).sorted())
+  for service in full {
     nodes[:slot(service)] = waits.add_node(:one)
     subjects.push(:slot(service))
   }
@@ -46,7 +47,7 @@ fn Broker.wait_graph(self) -> (WaitGraph, List<Subject>) {
   // Every service that a call can wait for is there by now, so what is new is a call.
   var at = 0
   while at < subjects.size {
-    for target in @waits_for(subjects[at]) {
+    for target in @waits_for(subjects[at], full) {
       if not nodes.has(target) {
         nodes[target] = waits.add_node(:all)
         subjects.push(target)

@@ -4,7 +4,7 @@ import ./protocol { CallId, PeerId, Service, Slots }
 
 pub type Worker {
   pub readonly service: Service,
-  slots: Slots,
+  pub readonly slots: Slots,
   pub readonly running: List<CallId> = [],
 }
   // No worker has more calls than slots.
@@ -12,76 +12,161 @@ pub type Worker {
 
 fn Worker.has_free_slot(self) -> Bool { @running.size < @slots }
 
-fn Worker.start(edit self, call: CallId) {
-  require @running.size < @slots
+// Proofs can't follow a KeyQueue, so the worker that one chose is checked here.
+fn Worker.start(edit self, service: Service, call: CallId) {
+  require @service == service and @running.size < @slots
 
   @running.push(call)
 }
 
 fn Worker.stop(edit self, call: CallId) { @running.retain(other => other != call) }
 
-// `ready` has the workers with a free slot, who take turns.
-type Pool { members: KeyQueue<PeerId> = KeyQueue(), ready: KeyQueue<PeerId> = KeyQueue() }
+pub type Workers {
+  pub readonly workers: Table<PeerId, Worker> = Table(),
+  members: Table<Service, List<PeerId>> = Table(),
 
-fn Pool.visit_tables(edit self, edit visitor: Visitor) {
-  @members.visit(edit visitor)
-  @ready.visit(edit visitor)
+  // Each service's workers with a free slot, who take turns.
+  ready: Table<Service, KeyQueue<PeerId>> = Table(),
+}
+  // A service lists all of its workers and no others, and is only listed while it has one.
+  claim every peer: PeerId {
+    if @workers.get(peer) is some(worker) {
+      @members.get(worker.service) is some(members) and members.has(peer)
+    }
+  }
+  claim every service: Service {
+    if @members.get(service) is some(members) {
+      members.size > 0 and every peer in members { @workers.get(peer)?.service == service }
+    }
+  }
+
+pub spec fn Workers.holds(self, peer: PeerId, call: CallId) -> Bool {
+  @workers.get(peer) is some(worker) and worker.running.has(call)
 }
 
-pub type Workers { workers: Table<PeerId, Worker> = Table(), pools: Table<Service, Pool> = Table() }
+pub spec fn Workers.serves(self, peer: PeerId, service: Service) -> Bool {
+  @workers.get(peer)?.service == service
+}
+
+// Whether the service has slots, and all of them are held.
+pub spec fn Workers.has_no_free_slot(self, service: Service) -> Bool {
+  (any peer: PeerId { @serves(peer, service) }) and every peer: PeerId {
+    if @serves(peer, service) { @workers.at(peer).running.size == @workers.at(peer).slots }
+  }
+}
+
+// Whether only `peer` differs, and only in that it's running these calls.
+pub spec fn Workers.now_runs(self, before: Workers, peer: PeerId, calls: [CallId]) -> Bool {
+  @workers.get(peer) is some(now)
+    and before.workers.get(peer) is some(was)
+    and now.service == was.service
+    and now.slots == was.slots
+    and now.running == calls
+    and @differs_only_in(before, peer)
+}
+
+pub spec fn Workers.differs_only_in(self, before: Workers, peer: PeerId) -> Bool {
+  every other: PeerId {
+    other == peer or identical(@workers.get(other), before.workers.get(other))
+  }
+}
 
 pub fn Workers.new() -> Workers { Workers {} }
 
 pub fn Workers.visit_tables(edit self, edit visitor: Visitor) {
   @workers.visit(edit visitor)
-  @pools.visit_with_rows(edit visitor, Pool.visit_tables)
+  @members.visit(edit visitor)
+  @ready.visit_with_rows(edit visitor, KeyQueue.visit)
 }
 
 pub fn Workers.get(self, peer: PeerId) -> read Worker? { @workers.get(peer) }
 
-pub fn Workers.service_count(self) -> Size { @pools.size() }
+pub fn Workers.service_count(self) -> Size { @members.size() }
 
-pub fn Workers.is_served(self, service: Service) -> Bool { @pools.has(service) }
+pub fn Workers.is_served(self, service: Service) -> Bool { @members.has(service) }
 
-// Whether the service has slots, and all of them are held.
+// This may look at each of the service's workers.
 pub fn Workers.is_full(self, service: Service) -> Bool {
-  @pools.get(service) is some(pool) and pool.ready.is_empty()
+  claim result == @has_no_free_slot(service)
+
+  members = @members.get(service) else return false
+  prove @serves(members[0], service)
+  members.all(peer => not @workers.at(peer).has_free_slot())
 }
 
 pub fn Workers.holders(self, service: Service) -> List<CallId> {
-  @pools.at(service).members.keys().flat_map(peer => @workers.at(peer).running)
+  claim every call in result {
+    any peer: PeerId { @serves(peer, service) and @holds(peer, call) }
+  }
+
+  claim every peer: PeerId {
+    every call: CallId {
+      if @serves(peer, service) and @holds(peer, call) { result.has(call) }
+    }
+  }
+
+  members = @members.at(service)
+  var calls = List<CallId>()
+  for at, member in members {
+    invariant every call in calls {
+      any peer: PeerId { @serves(peer, service) and @holds(peer, call) }
+    }
+
+    invariant every peer in members[..at] {
+      every call: CallId {
+        if @holds(peer, call) { calls.has(call) }
+      }
+    }
+
+    calls.extend(@workers.at(member).running)
+  }
+
+  calls
 }
 
 pub fn Workers.add(edit self, peer: PeerId, service: Service, slots: Slots) {
   require not @workers.has(peer)
+  claim @workers.get(peer) == Worker { service, slots } and @differs_only_in(old self, peer)
 
   @workers.put(peer, Worker { service, slots })
-  edit pool = @pools.get_or_insert(service, Pool {})
-  pool.members.push_back(peer)
-  pool.ready.push_back(peer)
+  @members.get_or_insert(service, []).push(peer)
+  @ready.get_or_insert(service, KeyQueue()).push_back(peer)
 }
 
 pub fn Workers.remove(edit self, peer: PeerId) {
+  claim not @workers.has(peer) and @differs_only_in(old self, peer)
+
   service = @workers.at(peer).service
-  edit pool = @pools.at_to_edit(service)
-  pool.members.remove(peer)
-  pool.ready.remove(peer)
-  if pool.members.is_empty() { @pools.remove(service) }
+  @members.at_to_edit(service).retain(other => other != peer)
+  @ready.at_to_edit(service).remove(peer)
+  if @members.at(service).is_empty() {
+    @members.remove(service)
+    @ready.remove(service)
+  }
+
   @workers.remove(peer)
 }
 
 // Gives the call a slot and returns whose it is, or returns none if the service has none free.
 pub fn Workers.take_slot(edit self, service: Service, call: CallId) -> PeerId? {
-  edit pool = try @pools.get_to_edit(service)
-  peer = try pool.ready.pop_front()
+  claim match result {
+    some(peer) => (old self).serves(peer, service)
+      and @now_runs(old self, peer, (old @workers).at(peer).running + [call])
+    none => identical(@workers, old @workers)
+  }
+
+  edit ready = try @ready.get_to_edit(service)
+  peer = try ready.pop_front()
   edit worker = @workers.at_to_edit(peer)
-  worker.start(call)
-  if worker.has_free_slot() { pool.ready.push_back(peer) }
+  worker.start(service, call)
+  if worker.has_free_slot() { ready.push_back(peer) }
   peer
 }
 
 pub fn Workers.free_slot(edit self, peer: PeerId, call: CallId) {
+  claim @now_runs(old self, peer, (old @workers).at(peer).running.filter(other => other != call))
+
   edit worker = @workers.at_to_edit(peer)
   worker.stop(call)
-  @pools.at_to_edit(worker.service).ready.push_back(peer)
+  @ready.at_to_edit(worker.service).push_back(peer)
 }

@@ -16,5 +16,5 @@ test "a worker's slots leave with it" {
   workers.add(PeerId(1), "frame", 2)
   workers.remove(PeerId(1))
   expect workers.take_slot("frame", CallId(1)) is none
-  expect workers.pools.is_empty()
+  expect workers.members.is_empty() and workers.ready.is_empty()
 }
