@@ -1,6 +1,6 @@
 // The broker's rules. They never wait and use no port: each takes an event and the time, and
 // returns the messages that it causes.
-part deadlock
+part deadlock, terms
 
 import shared_state { KeyQueue, Table, Visitor }
 import ./forest { Forest }
@@ -37,6 +37,22 @@ pub type Broker {
   // A deadlock can only form when a running call begins to wait, or a service loses a worker.
   pub readonly may_be_deadlocked: Bool = false,
 }
+  claim every id: CallId {
+    if @calls.has(id) { @forest.nodes.has(id) }
+  }
+  // A worker's slots are held by just the calls that it's running, which are for its service.
+  claim every id: CallId {
+    if @calls.get(id) is some(call) and call.stage is :running(worker, _) {
+      @workers.holds(worker, id) and @workers.serves(worker, call.service)
+    }
+  }
+  claim every peer: PeerId {
+    if @workers.workers.get(peer) is some(worker) {
+      forest.has_no_repeats(worker.running) and every id in worker.running {
+        @calls.get(id)?.stage is some(:running(holder, _)) and holder == peer
+      }
+    }
+  }
 
 // What one event has caused so far. `to_dispatch` has the services that gained a call or a slot.
 type Turn { now: MonotonicTime, deliveries: List<Delivery> = [], to_dispatch: Set<Service> = Set() }
@@ -86,7 +102,12 @@ pub fn Broker.handle(
 pub fn Broker.leave(edit self, now: MonotonicTime, peer: PeerId) -> List<Delivery> {
   var turn = @start_turn(now)
   while @workers.get(peer)?.running.first() is some(id) { @cancel(edit turn, id, :worker_lost) }
-  while @calls_made.get(peer)?.first() is some(id) { @cancel(edit turn, id, :caller_lost) }
+  while @calls_made.get(peer)?.first() is some(id) {
+    invariant every other: CallId { not @runs(peer, other) }
+
+    @cancel(edit turn, id, :caller_lost)
+  }
+
   @calls_made.remove(peer)
   if @workers.get(peer) is not none {
     @workers.remove(peer)
@@ -141,6 +162,7 @@ fn Broker.complete(edit self, edit turn: Turn, worker: PeerId, id: CallId, body:
   if not @forest.at(id).children.is_empty() { fail Refusal.has_open_children }
 
   turn.tell(worker, :ok)
+  proof forest.leaf_is_alone(@forest, id)
   @close(edit turn, id, :done(id, body))
   @forest.cut(id)
 }
@@ -171,7 +193,46 @@ fn Broker.cancel(edit self, edit turn: Turn, id: CallId, reason: Reason) {
 // Ends `top` with `ending`, and cancels its descendants. Parents go first, so that a worker is told
 // to stop before it hears that its own calls were canceled, and doesn't try them again.
 fn Broker.end_subtree(edit self, edit turn: Turn, top: CallId, ending: Message, reason: Reason) {
-  for id in @forest.subtree(top) {
+  proved require ended_by(ending) == top
+
+  // Each of those calls' callers and workers is told exactly once, and nothing else is sent.
+  claim every delivery: Delivery {
+    turn.deliveries.count_of(delivery)
+      == (old turn).deliveries.count_of(delivery)
+        + Int((old self).is_due(top, ending, reason, delivery))
+  }
+
+  // They are gone, and every other call is as it was.
+  claim every id: CallId {
+    if (old self).is_under(id, top) {
+      (old @calls).has(id) and not @calls.has(id) and not @forest.nodes.has(id)
+    } else {
+      @is_untouched(old self, id)
+    }
+  }
+
+  claim @has_same_workers(old self)
+
+  doomed = @forest.subtree(top)
+  for at, id in doomed {
+    invariant identical(@forest, old @forest) and @has_same_workers(old self)
+    invariant every other: CallId {
+      if doomed[..at].has(other) {
+        (old @calls).has(other) and not @calls.has(other)
+      } else {
+        identical(@calls.get(other), (old @calls).get(other))
+      }
+    }
+
+    invariant every delivery: Delivery {
+      turn.deliveries.count_of(delivery)
+        == (old turn).deliveries.count_of(delivery) + Int(
+          (old self).is_due(top, ending, reason, delivery)
+            and subject_of(delivery.message) is some(closed)
+            and doomed[..at].has(closed)
+        )
+    }
+
     @close(edit turn, id, if id == top { ending } else { :canceled(id, reason) })
   }
 
@@ -180,6 +241,20 @@ fn Broker.end_subtree(edit self, edit turn: Turn, top: CallId, ending: Message, 
 
 // Tells a call's caller how it ended, and releases all that it holds but its node in the forest.
 fn Broker.close(edit self, edit turn: Turn, id: CallId, take ending: Message) {
+  proved require ended_by(ending) == id
+  claim (old @calls).has(id) and not @calls.has(id)
+  claim every delivery: Delivery {
+    turn.deliveries.count_of(delivery)
+      == (old turn).deliveries.count_of(delivery)
+        + Int(is_notice((old @calls).at(id), old ending, delivery))
+  }
+
+  claim every other: CallId {
+    other == id or identical(@calls.get(other), (old @calls).get(other))
+  }
+
+  claim identical(@forest, old @forest) and @has_same_workers(old self)
+
   call = copy @calls.at(id)
   match call.stage {
     :queued(_) => @dequeue(call.service, id)
@@ -225,10 +300,10 @@ fn Broker.start_turn(edit self, now: MonotonicTime) -> Turn {
 fn Broker.finish_turn(edit self, take turn: Turn) -> List<Delivery> {
   for service in turn.to_dispatch.keys() {
     while @queues.get(service)?.first() is some((_, id))
-        and @workers.take_slot(service, id) is some(worker) {
-      @dequeue(service, id)
+        and @workers.take_slot(@calls.at(id).service, id) is some(worker) {
       :queued(body) = replace(edit @calls.at_to_edit(id).stage, :running(worker, turn.now))
         else panic("a queue holds only queued calls")
+      @dequeue(service, id)
       turn.tell(worker, :run(id, @forest.at(id).deadline - turn.now, body))
     }
   }

@@ -83,6 +83,14 @@ pub proof fn root_is_top(forest: Forest, id: CallId) {
   if forest.nodes.at(id).parent is some(parent) { root_is_top(forest, parent) }
 }
 
+// A call with no children has no descendants.
+pub proof fn leaf_is_alone(forest: Forest, leaf: CallId) {
+  require forest.nodes.get(leaf)?.children.is_empty() == true
+  claim every id: CallId { is_under(forest.nodes, id, leaf) == (id == leaf) } by {
+    holds_descendants(forest.nodes, [leaf], leaf, id)
+  }
+}
+
 pub fn Forest.new() -> Forest { Forest {} }
 
 pub fn Forest.visit_tables(edit self, edit visitor: Visitor) { @nodes.visit(edit visitor) }

@@ -1,0 +1,68 @@
+// The terms of the broker's claims. None of this is built into the program.
+part of broker
+
+spec fn Broker.runs(self, worker: PeerId, id: CallId) -> Bool {
+  @calls.get(id)?.stage is some(:running(holder, _)) and holder == worker
+}
+
+// Whether `id` is `top` or descends from it.
+spec fn Broker.is_under(self, id: CallId, top: CallId) -> Bool {
+  forest.is_under(@forest.nodes, id, top)
+}
+
+// Whether a call has the same caller, service, body or worker, parent, tree and deadline.
+spec fn Broker.is_untouched(self, before: Broker, id: CallId) -> Bool {
+  identical(@calls.get(id), before.calls.get(id)) and forest.is_unmoved(before.forest, @forest, id)
+}
+
+// Whether the same peers serve the same services, with as many slots.
+spec fn Broker.has_same_workers(self, before: Broker) -> Bool {
+  every peer: PeerId {
+    @workers.workers.get(peer)?.service == before.workers.workers.get(peer)?.service
+      and @workers.workers.get(peer)?.slots == before.workers.workers.get(peer)?.slots
+  }
+}
+
+// The call whose caller this message tells of its end.
+spec fn ended_by(message: Message) -> CallId? {
+  match message {
+    :done(id, _) | :failed(id, _) | :canceled(id, _) | :deadlocked(id, _) => id
+    :ok | :accepted(..) | :refused(_) | :run(..) | :stop(..) => none
+  }
+}
+
+// What a call's worker is told when its caller is told this. One that answered is told nothing.
+spec fn stop_for(ending: Message) -> Message? {
+  match ending {
+    :canceled(id, reason) => :stop(id, reason)
+    :deadlocked(id, _) => :stop(id, :deadlock)
+    else => none
+  }
+}
+
+// Whether this is one of the messages that are due when an open call ends with `ending`.
+spec fn is_notice(call: Call, ending: Message, delivery: Delivery) -> Bool {
+  (delivery.to == call.caller and delivery.message == ending)
+    or (call.stage is :running(worker, _)
+      and delivery.to == worker
+      and stop_for(ending) == delivery.message)
+}
+
+// The call that a notice is about.
+spec fn subject_of(message: Message) -> CallId? {
+  if message is :stop(id, _) { id } else { ended_by(message) }
+}
+
+// Whether this message is due when `top` ends with `ending`, and its descendants with `reason`.
+spec fn Broker.is_due(
+  self,
+  top: CallId,
+  ending: Message,
+  reason: Reason,
+  delivery: Delivery,
+) -> Bool {
+  subject_of(delivery.message) is some(id)
+    and @is_under(id, top)
+    and @calls.get(id) is some(call)
+    and is_notice(call, if id == top { ending } else { :canceled(id, reason) }, delivery)
+}
