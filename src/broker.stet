@@ -1,6 +1,6 @@
 // The broker's rules. They never wait and use no port: each takes an event and the time, and
 // returns the messages that it causes.
-part deadlock, terms
+part accounting, deadlock, terms
 
 import shared_state { KeyQueue, Table, Visitor }
 import ./forest { Forest }
@@ -79,18 +79,11 @@ pub fn Broker.handle(
   peer: PeerId,
   command: Command,
 ) -> List<Delivery> {
-  var turn = @start_turn(now)
+  claim @accounts_for(result, old self, [], none)
 
-  // Each of these makes its checks first, so a refusal changes nothing.
-  {
-    match command {
-      :serve(service, slots) => @serve(edit turn, peer, service, slots)
-      :call(request) => @accept(edit turn, peer, request)
-      :done(id, body) => @complete(edit turn, peer, id, body)
-      :failed(id, body) => @give_up(edit turn, peer, id, body)
-      :cancel(id) => @withdraw(edit turn, peer, id)
-    }
-  } catch refusal {
+  var turn = @start_turn(now)
+  @obey(edit turn, peer, command) catch refusal {
+    proof reply_is_neutral(self, turn.deliveries, Delivery { to: peer, message: :refused(refusal) })
     turn.tell(peer, :refused(refusal))
   }
 
@@ -100,9 +93,17 @@ pub fn Broker.handle(
 // Cancels the calls that a peer was running or had made. None is tried again, since it may have
 // done part of its work.
 pub fn Broker.leave(edit self, now: MonotonicTime, peer: PeerId) -> List<Delivery> {
+  claim @accounts_for(result, old self, [], peer)
+
   var turn = @start_turn(now)
-  while @workers.get(peer)?.running.first() is some(id) { @cancel(edit turn, id, :worker_lost) }
+  while @workers.get(peer)?.running.first() is some(id) {
+    invariant @accounts_for(turn.deliveries, old self, [], none)
+
+    @cancel(edit turn, id, :worker_lost)
+  }
+
   while @calls_made.get(peer)?.first() is some(id) {
+    invariant @accounts_for(turn.deliveries, old self, [], none)
     invariant every other: CallId { not @runs(peer, other) }
 
     @cancel(edit turn, id, :caller_lost)
@@ -114,6 +115,7 @@ pub fn Broker.leave(edit self, now: MonotonicTime, peer: PeerId) -> List<Deliver
     @may_be_deadlocked = true
   }
 
+  proof gone_is_neutral(self, turn.deliveries, peer, old self)
   turn.deliveries.retain(delivery => delivery.to != peer)
   @finish_turn(turn)
 }
@@ -124,11 +126,27 @@ pub fn Broker.next_deadline(self) -> MonotonicTime? { (try @deadlines.first()).0
 
 // Cancels the calls whose time is up.
 pub fn Broker.expire(edit self, now: MonotonicTime) -> List<Delivery> {
+  claim @accounts_for(result, old self, [], none)
+
   turn = @start_turn(now)
   @finish_turn(turn)
 }
 
+fn Broker.obey(edit self, edit turn: Turn, peer: PeerId, command: Command) {
+  claim @accounts_for(turn.deliveries, old self, (old turn).deliveries, none)
+
+  match command {
+    :serve(service, slots) => @serve(edit turn, peer, service, slots)
+    :call(request) => @accept(edit turn, peer, request)
+    :done(id, body) => @complete(edit turn, peer, id, body)
+    :failed(id, body) => @give_up(edit turn, peer, id, body)
+    :cancel(id) => @withdraw(edit turn, peer, id)
+  }
+}
+
 fn Broker.serve(edit self, edit turn: Turn, peer: PeerId, service: Service, slots: Slots) {
+  claim @accounts_for(turn.deliveries, old self, (old turn).deliveries, none)
+
   if @workers.get(peer) is not none { fail Refusal.already_serving }
   if not @workers.is_served(service) and @workers.service_count() >= @quotas.services {
     fail Refusal.full
@@ -140,6 +158,8 @@ fn Broker.serve(edit self, edit turn: Turn, peer: PeerId, service: Service, slot
 }
 
 fn Broker.accept(edit self, edit turn: Turn, caller: PeerId, request: Request) {
+  claim @accounts_for(turn.deliveries, old self, (old turn).deliveries, none)
+
   if request.parent is some(parent) { @check_is_running(caller, parent) }
   peer_calls: Size = @calls_made.get(caller)?.size() else 0
   if not @quotas.has_room_for_call(request.parent is none, @calls.size(), peer_calls) {
@@ -158,9 +178,12 @@ fn Broker.accept(edit self, edit turn: Turn, caller: PeerId, request: Request) {
 }
 
 fn Broker.complete(edit self, edit turn: Turn, worker: PeerId, id: CallId, body: Str) {
+  claim @accounts_for(turn.deliveries, old self, (old turn).deliveries, none)
+
   @check_is_running(worker, id)
   if not @forest.at(id).children.is_empty() { fail Refusal.has_open_children }
 
+  proof reply_is_neutral(self, turn.deliveries, Delivery { to: worker, message: :ok })
   turn.tell(worker, :ok)
   proof forest.leaf_is_alone(@forest, id)
   @close(edit turn, id, :done(id, body))
@@ -168,15 +191,21 @@ fn Broker.complete(edit self, edit turn: Turn, worker: PeerId, id: CallId, body:
 }
 
 fn Broker.give_up(edit self, edit turn: Turn, worker: PeerId, id: CallId, body: Str) {
+  claim @accounts_for(turn.deliveries, old self, (old turn).deliveries, none)
+
   @check_is_running(worker, id)
 
+  proof reply_is_neutral(self, turn.deliveries, Delivery { to: worker, message: :ok })
   turn.tell(worker, :ok)
   @end_subtree(edit turn, id, :failed(id, body), :parent_failed)
 }
 
 fn Broker.withdraw(edit self, edit turn: Turn, caller: PeerId, id: CallId) {
+  claim @accounts_for(turn.deliveries, old self, (old turn).deliveries, none)
+
   if @calls.get(id)?.caller != caller { fail Refusal.not_open }
 
+  proof reply_is_neutral(self, turn.deliveries, Delivery { to: caller, message: :ok })
   turn.tell(caller, :ok)
   @cancel(edit turn, id, :requested)
 }
@@ -212,9 +241,11 @@ fn Broker.end_subtree(edit self, edit turn: Turn, top: CallId, ending: Message, 
   }
 
   claim @has_same_workers(old self)
+  claim @accounts_for(turn.deliveries, old self, (old turn).deliveries, none)
 
   doomed = @forest.subtree(top)
   for at, id in doomed {
+    invariant @accounts_for(turn.deliveries, old self, (old turn).deliveries, none)
     invariant identical(@forest, old @forest) and @has_same_workers(old self)
     invariant every other: CallId {
       if doomed[..at].has(other) {
@@ -253,6 +284,7 @@ fn Broker.close(edit self, edit turn: Turn, id: CallId, take ending: Message) {
     other == id or identical(@calls.get(other), (old @calls).get(other))
   }
 
+  claim @accounts_for(turn.deliveries, old self, (old turn).deliveries, none)
   claim identical(@forest, old @forest) and @has_same_workers(old self)
 
   call = copy @calls.at(id)
@@ -288,8 +320,12 @@ fn Broker.dequeue(edit self, service: Service, id: CallId) {
 // Every event begins by canceling what is overdue, so a late timer never lets a call run or be
 // answered after its deadline.
 fn Broker.start_turn(edit self, now: MonotonicTime) -> Turn {
+  claim result.now == now and @accounts_for(result.deliveries, old self, [], none)
+
   var turn = Turn { now }
   while @deadlines.first() is some((deadline, id)) and deadline <= now {
+    invariant turn.now == now and @accounts_for(turn.deliveries, old self, [], none)
+
     @cancel(edit turn, id, :deadline)
   }
 
@@ -298,9 +334,15 @@ fn Broker.start_turn(edit self, now: MonotonicTime) -> Turn {
 
 // Slots are handed out last, so that none goes to a call that the same event ends.
 fn Broker.finish_turn(edit self, take turn: Turn) -> List<Delivery> {
+  claim @accounts_for(result, old self, (old turn).deliveries, none)
+
   for service in turn.to_dispatch.keys() {
+    invariant @accounts_for(turn.deliveries, old self, (old turn).deliveries, none)
+
     while @queues.get(service)?.first() is some((_, id))
         and @workers.take_slot(@calls.at(id).service, id) is some(worker) {
+      invariant @accounts_for(turn.deliveries, old self, (old turn).deliveries, none)
+
       :queued(body) = replace(edit @calls.at_to_edit(id).stage, :running(worker, turn.now))
         else panic("a queue holds only queued calls")
       @dequeue(service, id)

@@ -10,6 +10,8 @@ type Subject = call(CallId) | slot(Service)
 // If there is a deadlock, this cancels its cheapest tree. There may be more than one, so call this
 // for as long as `may_be_deadlocked` is set.
 pub fn Broker.break_deadlock(edit self, now: MonotonicTime) -> (Deadlock?, List<Delivery>) {
+  claim @accounts_for(result.1, old self, [], none)
+
   var turn = @start_turn(now)
   found = @find_deadlock(now)
   if found is some(deadlock) {

@@ -5,6 +5,8 @@ spec fn Broker.runs(self, worker: PeerId, id: CallId) -> Bool {
   @calls.get(id)?.stage is some(:running(holder, _)) and holder == worker
 }
 
+spec fn Broker.is_caller(self, peer: PeerId, id: CallId) -> Bool { @calls.get(id)?.caller == peer }
+
 // Whether `id` is `top` or descends from it.
 spec fn Broker.is_under(self, id: CallId, top: CallId) -> Bool {
   forest.is_under(@forest.nodes, id, top)
@@ -65,4 +67,43 @@ spec fn Broker.is_due(
     and @is_under(id, top)
     and @calls.get(id) is some(call)
     and is_notice(call, if id == top { ending } else { :canceled(id, reason) }, delivery)
+}
+
+// Accepting a call and ending it both leave this as it is. So a peer is told of a call's end
+// exactly when the call closes, once, and only if that peer made it.
+spec fn Broker.balance(self, sent: [Delivery], peer: PeerId, id: CallId) -> Int {
+  Int(@is_caller(peer, id))
+    + sent.count(each => each.to == peer and ended_by(each.message) == id)
+    - sent.count(each => each.to == peer and each.message is :accepted(new, _) and new == id)
+}
+
+// How often an id has been given out, plus one if it still may be. This never grows.
+spec fn Broker.acceptances(self, sent: [Delivery], id: CallId) -> Int {
+  sent.count(each => each.message is :accepted(new, _) and new == id) + Int(id > @forest.last_id)
+}
+
+// How often a call has been given to a worker, plus one if it still may be. This never grows.
+spec fn Broker.starts(self, sent: [Delivery], id: CallId) -> Int {
+  sent.count(each => each.message is :run(started, _, _) and started == id)
+    + Int(id > @forest.last_id or @calls.get(id)?.stage is some(:queued(_)))
+}
+
+// Whether what has been sent agrees with how the calls have changed. A peer that's gone is told
+// nothing.
+spec fn Broker.accounts_for(
+  self,
+  sent: [Delivery],
+  before: Broker,
+  sent_before: [Delivery],
+  gone: PeerId?,
+) -> Bool {
+  opaque
+
+  every id: CallId {
+    @acceptances(sent, id) <= before.acceptances(sent_before, id)
+      and @starts(sent, id) <= before.starts(sent_before, id)
+      and every peer: PeerId {
+        peer == gone or @balance(sent, peer, id) == before.balance(sent_before, peer, id)
+      }
+  }
 }
