@@ -133,6 +133,29 @@ pub fn Broker.expire(edit self, now: MonotonicTime) -> List<Delivery> {
 }
 
 fn Broker.obey(edit self, edit turn: Turn, peer: PeerId, command: Command) {
+  // A refusal changes nothing.
+  claim if fails { identical(self, old self) and identical(turn, old turn) }
+
+  // Only a call's caller cancels it, and only its worker answers it or makes calls under it.
+  claim match command {
+    :cancel(id) => succeeds == (old self).is_caller(peer, id)
+    :failed(id, _) => succeeds == (old self).runs(peer, id)
+    :done(id, _) => succeeds == ((old self).runs(peer, id) and not (old self).has_children(id))
+    :call(request) =>
+      (fails :not_running) == (request.parent is some(id) and not (old self).runs(peer, id))
+    :serve(..) => true
+  }
+
+  // A command touches no open call but the one that it ends, and that call's descendants.
+  claim if succeeds {
+    match command {
+      :cancel(id) | :failed(id, _) | :done(id, _) => @has_lost_only(old self, id)
+      :call(_) | :serve(..) => every id: CallId {
+        if (old @calls).has(id) { @is_untouched(old self, id) }
+      }
+    }
+  }
+
   claim @accounts_for(turn.deliveries, old self, (old turn).deliveries, none)
 
   match command {
@@ -158,6 +181,18 @@ fn Broker.serve(edit self, edit turn: Turn, peer: PeerId, service: Service, slot
 }
 
 fn Broker.accept(edit self, edit turn: Turn, caller: PeerId, request: Request) {
+  // The new call is the child that was asked for, and its caller is told the time that it has.
+  claim if succeeds {
+    id = @forest.last_id
+    @forest.nodes.get(id) is some(node)
+      and node.parent == request.parent
+      and node.deadline <= turn.now + request.timeout
+      and @calls.get(id) == Call { caller, service: request.service, stage: :queued(request.body) }
+      and turn.deliveries
+        == (old turn).deliveries
+          + [Delivery { to: caller, message: :accepted(id, node.deadline - turn.now) }]
+  }
+
   claim @accounts_for(turn.deliveries, old self, (old turn).deliveries, none)
 
   if request.parent is some(parent) { @check_is_running(caller, parent) }
@@ -181,7 +216,10 @@ fn Broker.complete(edit self, edit turn: Turn, worker: PeerId, id: CallId, body:
   claim @accounts_for(turn.deliveries, old self, (old turn).deliveries, none)
 
   @check_is_running(worker, id)
-  if not @forest.at(id).children.is_empty() { fail Refusal.has_open_children }
+  if not @forest.at(id).children.is_empty() {
+    prove @forest.nodes.get(@forest.at(id).children[0])?.parent == id
+    fail Refusal.has_open_children
+  }
 
   proof reply_is_neutral(self, turn.deliveries, Delivery { to: worker, message: :ok })
   turn.tell(worker, :ok)
@@ -191,6 +229,15 @@ fn Broker.complete(edit self, edit turn: Turn, worker: PeerId, id: CallId, body:
 }
 
 fn Broker.give_up(edit self, edit turn: Turn, worker: PeerId, id: CallId, body: Str) {
+  claim if succeeds {
+    every delivery: Delivery {
+      turn.deliveries.count_of(delivery)
+        == (old turn).deliveries.count_of(delivery)
+          + Int(delivery == Delivery { to: worker, message: :ok })
+          + Int((old self).is_due(id, :failed(id, body), :parent_failed, delivery))
+    }
+  }
+
   claim @accounts_for(turn.deliveries, old self, (old turn).deliveries, none)
 
   @check_is_running(worker, id)
@@ -201,6 +248,15 @@ fn Broker.give_up(edit self, edit turn: Turn, worker: PeerId, id: CallId, body: 
 }
 
 fn Broker.withdraw(edit self, edit turn: Turn, caller: PeerId, id: CallId) {
+  claim if succeeds {
+    every delivery: Delivery {
+      turn.deliveries.count_of(delivery)
+        == (old turn).deliveries.count_of(delivery)
+          + Int(delivery == Delivery { to: caller, message: :ok })
+          + Int((old self).is_due(id, :canceled(id, :requested), :requested, delivery))
+    }
+  }
+
   claim @accounts_for(turn.deliveries, old self, (old turn).deliveries, none)
 
   if @calls.get(id)?.caller != caller { fail Refusal.not_open }
@@ -231,15 +287,7 @@ fn Broker.end_subtree(edit self, edit turn: Turn, top: CallId, ending: Message, 
         + Int((old self).is_due(top, ending, reason, delivery))
   }
 
-  // They are gone, and every other call is as it was.
-  claim every id: CallId {
-    if (old self).is_under(id, top) {
-      (old @calls).has(id) and not @calls.has(id) and not @forest.nodes.has(id)
-    } else {
-      @is_untouched(old self, id)
-    }
-  }
-
+  claim @has_lost_only(old self, top)
   claim @has_same_workers(old self)
   claim @accounts_for(turn.deliveries, old self, (old turn).deliveries, none)
 
@@ -334,21 +382,33 @@ fn Broker.start_turn(edit self, now: MonotonicTime) -> Turn {
 
 // Slots are handed out last, so that none goes to a call that the same event ends.
 fn Broker.finish_turn(edit self, take turn: Turn) -> List<Delivery> {
+  claim @has_only_started(result, old self, old turn)
   claim @accounts_for(result, old self, (old turn).deliveries, none)
 
   for service in turn.to_dispatch.keys() {
+    invariant turn.now == (old turn).now and @has_only_started(turn.deliveries, old self, old turn)
     invariant @accounts_for(turn.deliveries, old self, (old turn).deliveries, none)
 
-    while @queues.get(service)?.first() is some((_, id))
-        and @workers.take_slot(@calls.at(id).service, id) is some(worker) {
+    while @queues.get(service)?.first() is some((_, id)) and @start(edit turn, id) {
+      invariant turn.now == (old turn).now
+        and @has_only_started(turn.deliveries, old self, old turn)
       invariant @accounts_for(turn.deliveries, old self, (old turn).deliveries, none)
 
-      :queued(body) = replace(edit @calls.at_to_edit(id).stage, :running(worker, turn.now))
-        else panic("a queue holds only queued calls")
       @dequeue(service, id)
-      turn.tell(worker, :run(id, @forest.at(id).deadline - turn.now, body))
     }
   }
 
   turn.deliveries
+}
+
+// Gives a queued call to a worker, or returns false if its service has no free slot.
+fn Broker.start(edit self, edit turn: Turn, id: CallId) -> Bool {
+  claim turn.now == (old turn).now and @has_only_started(turn.deliveries, old self, old turn)
+  claim @accounts_for(turn.deliveries, old self, (old turn).deliveries, none)
+
+  worker = @workers.take_slot(@calls.at(id).service, id) else return false
+  :queued(body) = replace(edit @calls.at_to_edit(id).stage, :running(worker, turn.now))
+    else panic("a queue holds only queued calls")
+  turn.tell(worker, :run(id, @forest.at(id).deadline - turn.now, body))
+  true
 }

@@ -7,6 +7,10 @@ spec fn Broker.runs(self, worker: PeerId, id: CallId) -> Bool {
 
 spec fn Broker.is_caller(self, peer: PeerId, id: CallId) -> Bool { @calls.get(id)?.caller == peer }
 
+spec fn Broker.has_children(self, id: CallId) -> Bool {
+  any child: CallId { @forest.nodes.get(child)?.parent == id }
+}
+
 // Whether `id` is `top` or descends from it.
 spec fn Broker.is_under(self, id: CallId, top: CallId) -> Bool {
   forest.is_under(@forest.nodes, id, top)
@@ -15,6 +19,17 @@ spec fn Broker.is_under(self, id: CallId, top: CallId) -> Bool {
 // Whether a call has the same caller, service, body or worker, parent, tree and deadline.
 spec fn Broker.is_untouched(self, before: Broker, id: CallId) -> Bool {
   identical(@calls.get(id), before.calls.get(id)) and forest.is_unmoved(before.forest, @forest, id)
+}
+
+// Whether `top` and its descendants are gone, and every other call is as it was.
+spec fn Broker.has_lost_only(self, before: Broker, top: CallId) -> Bool {
+  every id: CallId {
+    if before.is_under(id, top) {
+      before.calls.has(id) and not @calls.has(id) and not @forest.nodes.has(id)
+    } else {
+      @is_untouched(before, id)
+    }
+  }
 }
 
 // Whether the same peers serve the same services, with as many slots.
@@ -106,4 +121,26 @@ spec fn Broker.accounts_for(
         peer == gone or @balance(sent, peer, id) == before.balance(sent_before, peer, id)
       }
   }
+}
+
+// Whether this hands a call that was queued to the worker that now runs it, with the call's own
+// body and the time that is left until its deadline.
+spec fn Broker.is_start(self, before: Broker, now: MonotonicTime, delivery: Delivery) -> Bool {
+  delivery.message is :run(id, time_left, body)
+    and @runs(delivery.to, id)
+    and before.calls.get(id)?.stage == Stage.queued(body)
+    and @forest.nodes.get(id) is some(node)
+    and time_left == node.deadline - now
+}
+
+// Whether all that has happened since `turn` is that queued calls were started.
+spec fn Broker.has_only_started(self, sent: [Delivery], before: Broker, turn: Turn) -> Bool {
+  identical(@forest, before.forest)
+    and turn.deliveries.is_prefix_of(sent)
+    and (every at in turn.deliveries.size..sent.size { @is_start(before, turn.now, sent[at]) })
+    and every id: CallId {
+      identical(@calls.get(id), before.calls.get(id))
+        or (before.calls.get(id)?.stage is some(:queued(_))
+          and @calls.get(id)?.stage is some(:running(..)))
+    }
 }
