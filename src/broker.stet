@@ -9,7 +9,7 @@ import ./protocol {
   CallId, Circle, Command, Link, Message, PeerId, Reason, Refusal, Request, Service, Slots,
 }
 import ./quotas { Quotas }
-import ./wait_graph { WaitGraph }
+import ./wait_map { Subject, WaitMap }
 import ./workers { Workers }
 
 pub data Delivery { to: PeerId, message: Message }

@@ -4,9 +4,6 @@ part of broker
 // The canceled tree, and the circle that it was caught in.
 pub data Deadlock { tree: CallId, cost: Duration, circle: Circle }
 
-// What a node of the wait graph stands for.
-type Subject = call(CallId) | slot(Service)
-
 // If there is a deadlock, this cancels its cheapest tree. There may be more than one, so call this
 // for as long as `may_be_deadlocked` is set.
 pub fn Broker.break_deadlock(edit self, now: MonotonicTime) -> (Deadlock?, List<Delivery>) {
@@ -24,51 +21,73 @@ pub fn Broker.break_deadlock(edit self, now: MonotonicTime) -> (Deadlock?, List<
 
 // A running call waits for its children, and a queued one for a slot, which any holder may free.
 // A service with no worker is in no circle, so its calls are left to their deadlines.
-fn Broker.waits_for(self, subject: Subject, full: Set<Service>) -> List<Subject> {
+fn Broker.waits_for(self, subject: Subject, map: WaitMap) -> List<Subject> {
+  proved require every service: Service {
+    if map.nodes.has(:slot(service)) { @workers.has_no_free_slot(service) }
+  }
+
+  claim every target in result { @is_waiting(subject, target) }
+  claim every id: CallId {
+    if @is_waiting(subject, :call(id)) { result.has(:call(id)) }
+  }
+
   match subject {
     :slot(service) => @workers.holders(service).map(id => :call(id))
     :call(id) => {
       call = @calls.at(id)
       match call.stage {
         :running(..) => @forest.at(id).children.map(child => :call(child))
-        :queued(_) => if full.has(call.service) { [:slot(call.service)] } else { [] }
+        :queued(_) => if map.nodes.has(:slot(call.service)) { [:slot(call.service)] } else { [] }
       }
     }
   }
 }
 
-// Returns the graph of all that the queued calls are waiting for, and the subject of each node.
-fn Broker.wait_graph(self) -> (WaitGraph, List<Subject>) {
-  var waits = WaitGraph(), subjects = List<Subject>(), nodes = Map<Subject, Size>()
-  full = Set.of(@queues.keys().filter(service => @workers.is_full(service)).sorted())
-  for service in full {
-    nodes[:slot(service)] = waits.add_node(:one)
-    subjects.push(:slot(service))
+// Returns the map of all that the queued calls are waiting for.
+fn Broker.map_waits(self) -> WaitMap {
+  claim @is_mapped_by(result)
+
+  var map = WaitMap()
+  for service in @queues.keys().sorted() {
+    invariant @is_sound(map)
+
+    if @workers.is_full(service) { _ = map.add(:slot(service)) }
   }
 
   // Every service that a call can wait for is there by now, so what is new is a call.
   var at = 0
-  while at < subjects.size {
-    for target in @waits_for(subjects[at], full) {
-      if not nodes.has(target) {
-        nodes[target] = waits.add_node(:all)
-        subjects.push(target)
-      }
+  while at < map.subjects.size {
+    invariant 0 <= at <= map.subjects.size and @is_sound(map)
+    invariant every done in 0..at { @has_all_waits(map, map.subjects[done]) }
 
-      waits.add_wait(at, nodes[target])
-    }
-
+    @add_waits(edit map, at)
     at += 1
   }
 
-  (waits, subjects)
+  map
+}
+
+fn Broker.add_waits(self, edit map: WaitMap, at: Size) {
+  require at < map.subjects.size
+  proved require @is_sound(map)
+  claim @is_sound(map) and map.extends(old map) and @has_all_waits(map, (old map).subjects[at])
+
+  targets = @waits_for(map.subjects[at], map)
+  for index, target in targets {
+    invariant @is_sound(map) and map.extends(old map)
+    invariant every added in targets[..index] { map.has_wait((old map).subjects[at], added) }
+
+    map.add_wait(at, target)
+  }
 }
 
 // A call that holds one of a deadlock's slots, with the nodes of the call and of its service.
 data Offender { tree: CallId, call_node: Size, slot_node: Size }
 
 fn Broker.find_deadlock(self, now: MonotonicTime) -> Deadlock? {
-  (waits, subjects) = @wait_graph()
+  map = @map_waits()
+  waits = map.graph
+  subjects = map.subjects
   is_stuck = waits.find_deadlock()
 
   // A tree that is only queued behind the deadlock isn't an offender, since it has no slot to free.

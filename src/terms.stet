@@ -5,6 +5,8 @@ spec fn Broker.runs(self, worker: PeerId, id: CallId) -> Bool {
   @calls.get(id)?.stage is some(:running(holder, _)) and holder == worker
 }
 
+spec fn Broker.is_running(self, id: CallId) -> Bool { @calls.get(id)?.stage is some(:running(..)) }
+
 spec fn Broker.is_caller(self, peer: PeerId, id: CallId) -> Bool { @calls.get(id)?.caller == peer }
 
 spec fn Broker.has_children(self, id: CallId) -> Bool {
@@ -143,4 +145,41 @@ spec fn Broker.has_only_started(self, sent: [Delivery], before: Broker, turn: Tu
         or (before.calls.get(id)?.stage is some(:queued(_))
           and @calls.get(id)?.stage is some(:running(..)))
     }
+}
+
+// Whether one thing is waiting for another: a running call for its child, a queued call for a full
+// service's slot, or that slot for a call that holds one.
+spec fn Broker.is_waiting(self, waiter: Subject, target: Subject) -> Bool {
+  match (waiter, target) {
+    (:call(id), :call(child)) => @is_running(id) and @forest.nodes.get(child)?.parent == id
+    (:call(id), :slot(service)) => @calls.get(id) is some(call)
+      and call.stage is :queued(_)
+      and call.service == service
+      and @workers.has_no_free_slot(service)
+    (:slot(service), :call(id)) => @is_running(id) and @calls.get(id)?.service == service
+    (:slot(_), :slot(_)) => false
+  }
+}
+
+// Whether the map has only full services and real waits.
+spec fn Broker.is_sound(self, map: WaitMap) -> Bool {
+  (every service: Service {
+    if map.nodes.has(:slot(service)) { @workers.has_no_free_slot(service) }
+  })
+    and every waiter: Subject {
+      every target: Subject {
+        if map.has_wait(waiter, target) { @is_waiting(waiter, target) }
+      }
+    }
+}
+
+// Whether it also has every child of its calls, and every holder of its services' slots.
+spec fn Broker.is_mapped_by(self, map: WaitMap) -> Bool {
+  @is_sound(map) and every subject in map.subjects { @has_all_waits(map, subject) }
+}
+
+spec fn Broker.has_all_waits(self, map: WaitMap, waiter: Subject) -> Bool {
+  every id: CallId {
+    if @is_waiting(waiter, :call(id)) { map.has_wait(waiter, :call(id)) }
+  }
 }
