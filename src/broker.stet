@@ -1,6 +1,6 @@
 // The broker's rules. They never wait and use no port: each takes an event and the time, and
 // returns the messages that it causes.
-part accounting, deadlock, terms
+part deadlock, lemmas, terms
 
 import shared_state { KeyQueue, Table, Visitor }
 import ./forest { Forest }
@@ -9,6 +9,7 @@ import ./protocol {
   CallId, Circle, Command, Link, Message, PeerId, Reason, Refusal, Request, Service, Slots,
 }
 import ./quotas { Quotas }
+import ./wait_graph
 import ./wait_map { Subject, WaitMap }
 import ./workers { Workers }
 

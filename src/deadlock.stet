@@ -10,13 +10,29 @@ pub fn Broker.break_deadlock(edit self, now: MonotonicTime) -> (Deadlock?, List<
   claim @accounts_for(result.1, old self, [], none)
 
   var turn = @start_turn(now)
-  found = @find_deadlock(now)
-  if found is some(deadlock) {
-    @end_subtree(edit turn, deadlock.tree, :deadlocked(deadlock.tree, deadlock.circle), :deadlock)
-  }
-
+  found = @cancel_deadlocked_tree(edit turn)
   @may_be_deadlocked = found is not none
   (found, @finish_turn(turn))
+}
+
+fn Broker.cancel_deadlocked_tree(edit self, edit turn: Turn) -> Deadlock? {
+  // A tree is canceled only if it's deadlocked, and then all of it goes, and nothing else.
+  claim match result {
+    some(deadlock) => (old self).is_deadlocked(deadlock.tree)
+      and @has_lost_only(old self, deadlock.tree)
+      and every id: CallId {
+        (old self).is_under(id, deadlock.tree)
+          == ((old @forest).nodes.get(id)?.root == deadlock.tree)
+      }
+    none => identical(self, old self) and identical(turn, old turn)
+  }
+
+  claim @accounts_for(turn.deliveries, old self, (old turn).deliveries, none)
+
+  deadlock = try @find_deadlock(turn.now)
+  proof tree_is_subtree(self, deadlock.tree)
+  @end_subtree(edit turn, deadlock.tree, :deadlocked(deadlock.tree, deadlock.circle), :deadlock)
+  deadlock
 }
 
 // A running call waits for its children, and a queued one for a slot, which any holder may free.
@@ -85,6 +101,8 @@ fn Broker.add_waits(self, edit map: WaitMap, at: Size) {
 data Offender { tree: CallId, call_node: Size, slot_node: Size }
 
 fn Broker.find_deadlock(self, now: MonotonicTime) -> Deadlock? {
+  claim if result is some(deadlock) { @is_deadlocked(deadlock.tree) }
+
   map = @map_waits()
   waits = map.graph
   subjects = map.subjects
@@ -93,9 +111,14 @@ fn Broker.find_deadlock(self, now: MonotonicTime) -> Deadlock? {
   // A tree that is only queued behind the deadlock isn't an offender, since it has no slot to free.
   var offenders = List<Offender>(), costs = Map<CallId, Duration>()
   for slot_node, subject in subjects {
+    invariant every offender in offenders { @is_deadlocked(offender.tree) }
+
     if subject is :call(_) or not is_stuck[slot_node] { continue }
     for call_node in waits.targets(slot_node) {
+      invariant every offender in offenders { @is_deadlocked(offender.tree) }
+
       :call(id) = subjects[call_node] else panic("only calls hold slots")
+      proof holder_is_deadlocked(self, map, is_stuck, slot_node, call_node, id)
       tree = @forest.at(id).root
       offenders.push(Offender { tree, call_node, slot_node })
       if not costs.has(tree) { costs[tree] = @cost(tree, now) }

@@ -183,3 +183,31 @@ spec fn Broker.has_all_waits(self, map: WaitMap, waiter: Subject) -> Bool {
     if @is_waiting(waiter, :call(id)) { map.has_wait(waiter, :call(id)) }
   }
 }
+
+// Whether a call could end within so many steps, if every call that can does. This speaks only of
+// the calls and the workers, and not of any graph. A queued call's service may yet gain its first
+// worker.
+spec fn Broker.can_finish(self, id: CallId, steps: Int) -> Bool {
+  decreases steps
+
+  call = @calls.get(id) else return true
+  steps > 0 and match call.stage {
+    :running(..) => every child: CallId {
+      if @forest.nodes.get(child)?.parent == id { @can_finish(child, steps - 1) }
+    }
+    :queued(_) => not @workers.has_no_free_slot(call.service) or any holder: CallId {
+      @is_running(holder)
+        and @calls.get(holder)?.service == call.service
+        and @can_finish(holder, steps - 1)
+    }
+  }
+}
+
+// Whether a call of this tree holds a slot and can never finish.
+spec fn Broker.is_deadlocked(self, tree: CallId) -> Bool {
+  any id: CallId {
+    @is_running(id)
+      and @forest.nodes.get(id)?.root == tree
+      and every steps: Int { not @can_finish(id, steps) }
+  }
+}

@@ -26,7 +26,7 @@ spec fn can_proceed(nodes: [Node], at: Int, steps: Int) -> Bool {
 }
 
 // Whether a node has to wait for as long as the marked nodes do.
-spec fn is_held(node: Node, marked: [Bool]) -> Bool {
+pub spec fn is_held(node: Node, marked: [Bool]) -> Bool {
   match node.needs {
     :all => any target in node.targets { marked.get(target) == true }
     :one => every target in node.targets { marked.get(target) == true }
@@ -34,7 +34,7 @@ spec fn is_held(node: Node, marked: [Bool]) -> Bool {
 }
 
 // A trap is a set of nodes that hold each other.
-spec fn is_trap(nodes: [Node], marked: [Bool]) -> Bool {
+pub spec fn is_trap(nodes: [Node], marked: [Bool]) -> Bool {
   marked.size == nodes.size and every at in 0..nodes.size {
     if marked[at] { is_held(nodes[at], marked) }
   }

@@ -1,0 +1,120 @@
+// The lemmas that the broker's proofs use.
+part of broker
+
+// This carries `accounts_for` from each step of an event to the next.
+proof fn accounts_add_up(
+  first: Broker,
+  first_sent: [Delivery],
+  second: Broker,
+  second_sent: [Delivery],
+  third: Broker,
+  third_sent: [Delivery],
+  gone: PeerId?,
+) {
+  about second.accounts_for(second_sent, first, first_sent, gone),
+    third.accounts_for(third_sent, second, second_sent, none)
+
+  require second.accounts_for(second_sent, first, first_sent, gone)
+  require third.accounts_for(third_sent, second, second_sent, none)
+
+  claim third.accounts_for(third_sent, first, first_sent, gone)
+}
+
+// `ok` and `refused` say nothing of any call.
+proof fn reply_is_neutral(broker: Broker, sent: [Delivery], reply: Delivery) {
+  require reply.message is :ok | :refused(_)
+  claim broker.accounts_for(sent + [reply], broker, sent, none)
+}
+
+// Nor does it matter what a peer that's gone would have been sent.
+proof fn gone_is_neutral(broker: Broker, sent: [Delivery], gone: PeerId, before: Broker) {
+  require broker.accounts_for(sent, before, [], none)
+  claim broker.accounts_for(sent.filter(delivery => delivery.to != gone), before, [], gone)
+}
+
+// A trap in the graph is a deadlock among the calls.
+proof fn never_finishes(broker: Broker, map: WaitMap, trap: [Bool], id: CallId, steps: Int) {
+  require broker.is_mapped_by(map) and wait_graph.is_trap(map.graph.nodes, trap)
+  require is_marked(map, trap, :call(id))
+  claim not broker.can_finish(id, steps)
+  decreases steps
+
+  at = map.nodes[:call(id)]
+  node = map.graph.nodes[at]
+  prove node.needs is :all and wait_graph.is_held(node, trap)
+  if node.targets.first_where(target => trap.get(target) == true) is some(next) {
+    subject = map.subjects[next]
+    prove map.has_wait(:call(id), subject) and is_marked(map, trap, subject)
+    prove broker.is_waiting(:call(id), subject)
+    if steps > 0 {
+      match subject {
+        :call(child) => never_finishes(broker, map, trap, child, steps - 1)
+        :slot(service) => {
+          prove map.graph.nodes[next].needs is :one and broker.has_all_waits(map, subject)
+          prove every holder: CallId {
+            if broker.is_running(holder) and broker.calls.get(holder)?.service == service {
+              not broker.can_finish(holder, steps - 1)
+            }
+          } by {
+            prove broker.is_waiting(subject, :call(holder))
+            prove map.has_wait(subject, :call(holder))
+            never_finishes(broker, map, trap, holder, steps - 1)
+          }
+        }
+      }
+    }
+  }
+}
+
+spec fn is_marked(map: WaitMap, trap: [Bool], subject: Subject) -> Bool {
+  map.nodes.get(subject) is some(at) and trap.get(at) == true
+}
+
+// The tree of a call that holds one of a trap's slots is deadlocked.
+proof fn holder_is_deadlocked(
+  broker: Broker,
+  map: WaitMap,
+  trap: [Bool],
+  slot: Int,
+  holder: Int,
+  id: CallId,
+) {
+  require broker.is_mapped_by(map) and wait_graph.is_trap(map.graph.nodes, trap)
+  require map.subjects.get(slot) is some(:slot(_)) and trap[slot]
+  require map.graph.nodes[slot].targets.has(holder) and map.subjects.get(holder) == Subject.call(id)
+  claim broker.forest.nodes.get(id) is some(node) and broker.is_deadlocked(node.root)
+
+  prove map.has_wait(map.subjects[slot], :call(id))
+  prove broker.is_running(id) and is_marked(map, trap, :call(id))
+  prove every steps: Int { not broker.can_finish(id, steps) } by {
+    never_finishes(broker, map, trap, id, steps)
+  }
+}
+
+// What descends from a deadlocked tree's root is that tree.
+proof fn tree_is_subtree(broker: Broker, tree: CallId) {
+  require broker.is_deadlocked(tree)
+  claim every id: CallId {
+    broker.is_under(id, tree) == (broker.forest.nodes.get(id)?.root == tree)
+  } by {
+    prove every other: CallId {
+      if broker.forest.nodes.get(other)?.root == tree {
+        broker.forest.nodes.get(tree)?.root == tree
+      }
+    } by {
+      forest.root_is_top(broker.forest, other)
+    }
+
+    if broker.forest.nodes.has(id) { forest.root_is_top(broker.forest, id) }
+  }
+}
+
+// `can_finish` isn't simply false: a call that waits for no child can finish, and so can any that
+// is queued for its service.
+pub proof fn working_call_frees_its_slot(broker: Broker, working: CallId, queued: CallId) {
+  require broker.is_running(working) and not broker.has_children(working)
+  require broker.calls.get(queued) is some(call)
+    and call.stage is :queued(_)
+    and broker.calls.get(working)?.service == call.service
+  claim broker.can_finish(working, 1) and broker.can_finish(queued, 2)
+}
