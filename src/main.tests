@@ -61,6 +61,25 @@ test "a deadlock is broken as soon as it forms, and the broker carries on" with 
   })
 }
 
+test "deadlocks that form together are all broken at once, and each is logged" with scenarios {
+  with_server(() => {
+    _ = send("worker", "serve frame 1\n")
+    _ = send("other", "serve texture 1\n")
+    _ = send("artist", "call frame - 60000\ncall texture - 60000\n")
+    since = checkpoint()
+
+    // These children would reach their deadlines if either deadlock were left for long.
+    _ = tasks.all(
+      () => send("worker", "call frame 1 50\n"),
+      () => send("other", "call texture 2 50\n"),
+    )
+    expect receive("artist").count(" waits_behind ") == 2
+    for tree in [1, 2] {
+      expect since.was_logged("deadlock: canceled tree {tree}, which cost ")
+    }
+  })
+}
+
 test "a worker that hangs up can leave a deadlock behind" with scenarios {
   with_server(() => {
     _ = send("worker", "serve frame 1\n")
@@ -142,6 +161,32 @@ test "a bad line closes the connection" with scenarios {
     reply = write_bytes("a", "{each("hello", "x".repeat(5000))}\nserve frame 1\n", 1s)
     expect reply.bytes() == "bye bad_line\n"
     expect reply.is_closed()
+  })
+}
+
+test "a line may have 4,096 bytes, and a bad one later on ends its peer's calls" with scenarios {
+  with_server(() => {
+    _ = send("worker", "serve frame 1\n")
+    longest = "call frame - 60000 ".pad_end(4096, 'x')
+    expect send("artist", "{longest}\n") == "accepted 1 60000\n"
+    _ = receive("worker")
+
+    reply = write_bytes("artist", "{each("hello", "{longest}x")}\n", 1s)
+    expect reply.bytes() == "bye bad_line\n" and reply.is_closed()
+    expect receive("worker") == "stop 1 caller_lost\n"
+  })
+}
+
+test "a worker that stops partway through a line, or stops reading, has 60 s" with scenarios {
+  with_server(() => {
+    _ = send("worker", "serve frame 20\n")
+    body = each("", "x".repeat(4000))
+    _ = send("artist", "call frame - 600000 {body}\n".repeat(20))
+    if body.is_empty() { _ = send("worker", "done 1") }
+    wait(55s)
+    expect receive("artist") == ""
+    wait(10s)
+    expect receive("artist").count(" worker_lost\n") == 20
   })
 }
 

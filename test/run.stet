@@ -183,6 +183,10 @@ fn short_of_memory(port: net.Port) {
   }
 
   if not 1000 < accepted < 10_000 { panic("{accepted} calls fitted in 64 MB") }
+  var newcomer = Peer(port)
+  newcomer.send("serve texture 1")
+  _ = newcomer.hear("refused full")
+
   artist.send("cancel {root}")
   _ = artist.hear("ok")
   _ = artist.hear("canceled {root} requested")
@@ -191,37 +195,64 @@ fn short_of_memory(port: net.Port) {
   _ = artist.call("frame", "-")
 }
 
-// Callers that stop reading are dropped before their answers fill the memory, and no one else is.
-fn stalled_callers(port: net.Port) {
-  var stalled = List.filled_by(6, _ => Peer(port)), artist = Peer(port), accepted = 0
-  var frame = worker(port, "frame", 100)
-  answer = "x".repeat(4080)
-  for edit caller in stalled {
-    for _ in 0..8_000 { caller.send("call frame - 600000") }
-    for _ in 0..8_000 {
-      if caller.hear("").starts_with("accepted ") { accepted += 1 }
-    }
-  }
+// Asks for this many frames, reads the replies, and returns how many were accepted.
+fn Peer.order(edit self, count: Int) -> Int {
+  for _ in 0..count { @send("call frame - 600000") }
+  List.filled_by(count, _ => @hear("")).count(reply => reply.starts_with("accepted "))
+}
 
-  if accepted < 20_000 { panic("only {accepted} calls were accepted") }
+// Gives this many calls an answer of about the largest size.
+fn Peer.answer(edit self, count: Int) {
+  body = "x".repeat(4080)
   var answered = 0
-  while answered < accepted {
-    match frame.hear("").words().list() {
-      ["run", id, _] => frame.send("done {id} {answer}")
+  while answered < count {
+    match @hear("").words().list() {
+      ["run", id, _] => @send("done {id} {body}")
       ["ok"] => answered += 1
       else => panic("a worker was sent something else")
     }
   }
+}
 
+// While there is memory, a caller may leave unread the answers to all the calls that it may have.
+fn late_reader(port: net.Port) {
+  var frame = worker(port, "frame", 100), artist = Peer(port)
+  if artist.order(10_001) != 10_000 { panic("a connection may have 10,000 calls open") }
+  frame.answer(10_000)
+  for id in 1..=10_000 { _ = artist.hear("done {id} x") }
+}
+
+// Callers that stop reading are dropped before their answers fill the memory, and no one else is.
+fn stalled_callers(port: net.Port) {
+  var stalled = List.filled_by(6, _ => Peer(port)), accepted = 0
+  var frame = worker(port, "frame", 100)
+  for edit caller in stalled { accepted += caller.order(8_000) }
+  if accepted < 20_000 { panic("only {accepted} calls were accepted") }
+  frame.answer(accepted)
+
+  var artist = Peer(port)
   id = artist.call("frame", "-")
-  _ = frame.hear("run {id} ")
-  frame.send("done {id} {answer}")
-  _ = artist.hear("done {id} {answer}")
+  frame.answer(1)
+  _ = artist.hear("done {id} x")
 
   // The first to stall has kept its lines waiting longest.
   var line = "done "
   while line.starts_with("done ") { line = stalled[0].hear("") }
   if line != "bye too_slow" { panic("a stalled caller was sent {line}") }
+}
+
+// Nor does a worker suffer when the stalled connections themselves take much of the memory.
+fn stalled_crowd(port: net.Port) {
+  var frame = worker(port, "frame", 100), stalled = List<Peer>(), answered = 0
+  for _ in 0..400 {
+    var caller = Peer(port)
+    accepted = caller.order(150)
+    stalled.push(caller)
+    frame.answer(accepted)
+    answered += accepted
+  }
+
+  if answered < 20_000 { panic("only {answered} calls were accepted") }
 }
 
 fn with_broker<E>(memory: Str = "1G", scene: fn(net.Port) fails E) {
@@ -252,6 +283,8 @@ fn main() {
   with_broker(largest_tree)
   with_broker(largest_circle)
   with_broker(memory: "64M", short_of_memory)
+  with_broker(memory: "256M", late_reader)
+  with_broker(memory: "32M", stalled_crowd)
   with_broker(memory: "128M", stalled_callers)
   with_broker(memory: "256M", stalled_callers)
 }
