@@ -24,13 +24,10 @@ fn Peer.next(edit self) -> Text? {
       panic("couldn't read: {e}")
     }
 
-    for byte in bytes else panic("the broker hung up") {
-      if byte == '\n' {
-        @lines.push_back(@partial.utf8_lossy())
-        @partial.clear()
-      } else {
-        @partial.push(byte)
-      }
+    @partial.extend(bytes else panic("the broker hung up"))
+    if @partial.find_last('\n') is some(end) {
+      for line in @partial[..end].split('\n') { @lines.push_back(line.utf8_lossy()) }
+      @partial.remove_range(0, end + 1)
     }
   }
 
@@ -223,8 +220,8 @@ fn late_reader(port: net.Port) {
 }
 
 // Callers that stop reading are dropped before their answers fill the memory, and no one else is.
-fn stalled_callers(port: net.Port) {
-  var stalled = List.filled_by(6, _ => Peer(port)), accepted = 0
+fn stalled_callers(port: net.Port, callers: Int) {
+  var stalled = List.filled_by(callers, _ => Peer(port)), accepted = 0
   var frame = worker(port, "frame", 100)
   for edit caller in stalled { accepted += caller.order(8_000) }
   if accepted < 20_000 { panic("only {accepted} calls were accepted") }
@@ -285,6 +282,8 @@ fn main() {
   with_broker(memory: "64M", short_of_memory)
   with_broker(memory: "256M", late_reader)
   with_broker(memory: "32M", stalled_crowd)
-  with_broker(memory: "128M", stalled_callers)
-  with_broker(memory: "256M", stalled_callers)
+  with_broker(memory: "128M", port => stalled_callers(port, 6))
+
+  // The answers have to overflow the memory however much of them the system's buffers hold.
+  with_broker(memory: "256M", port => stalled_callers(port, 8))
 }
