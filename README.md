@@ -73,22 +73,47 @@ behind.
 
 ## What is proved, and what is tested
 
-Proved, of the broker's record of which call caused which:
+The proofs are about the broker's rules, from a parsed command to the list of messages that it
+causes. They cover the events that finish. One that panics changes nothing and sends nothing.
 
-- A child's deadline is never later than its parent's. It's the sooner of that and the one asked for.
-- The list of calls to cancel has the call and each of its descendants exactly once, and no other.
-  Removing them leaves every other call with its parent and its deadline.
+**Deadlocks.** When the broker cancels a tree to break a deadlock, a call of that tree holds a slot
+and could never finish, whichever other calls finished first. All of that tree goes, and no other
+call. That is proved of the open calls and the workers themselves, so it covers building the graph of
+waits. In that graph, the search misses no deadlock, and no smaller deadlock inside the one that it
+reports leaves out any of its services.
 
-Proved, of the search for a deadlock, for any graph of who waits for whom:
+Only tested: that every deadlock gets into the graph, that a search follows each event that could
+make one, that the tree is the cheapest, and that the circle is a real one.
 
-- Nothing that it reports could ever proceed, whatever else finishes first.
-- If some calls and services hold each other, it reports a deadlock.
-- No smaller deadlock inside that one leaves out any of its services.
+**Deadlines.** A child's deadline is never later than its parent's. It's the sooner of that and the
+one asked for, and it never changes. `accepted` and `run` give the time that is left until it.
 
-Checked at run time, whenever a call starts: no worker has more calls than slots.
+Only tested: that a call is canceled when its deadline passes and no sooner, and that an overdue call
+is never started, answered or counted toward a deadlock.
 
-Only tested: building that graph from the open calls, choosing the cheapest tree, drawing the
-circle, the order of the queues, who may answer or cancel, and telling each worker and caller exactly
-once. A referee that sees only the messages checks those on random farms. The parser, the timer, the
-quotas and races between connections have tests of their own, and test/run.stet puts the built
-program under load, at its largest sizes and short of memory.
+**Canceling.** Canceling a call, for whatever reason, ends it and each of its descendants. Each one's
+caller is told exactly once, and so is its worker if it has one, and nothing else is sent. Every other
+call keeps its caller, its worker or its body, its parent, its tree and its deadline. After that, the
+event only gives free slots to queued calls.
+
+Only tested: which calls a lost peer takes with it, and that the other calls keep their places in the
+queues and on the timer.
+
+**Answers.** No id is used twice, and a call is given to a worker at most once, with its own body. Its
+caller is told of its end once, in the event that ends it, unless that event is the caller's leaving.
+Nobody else is told as if they were its caller. `cancel` is accepted just when it comes from an open
+call's caller, and `failed` just when it comes from the call's worker. So is `done`, once the call's
+children have ended. Only its worker makes calls under it, and a refused command changes nothing.
+
+Only tested: that a valid `serve` or `call` is accepted, and the quotas.
+
+**Slots.** A worker's slots are held by just the calls that it's running. Checked at run time,
+whenever a call starts: the worker serves that call's service, and has a free slot.
+
+Only tested: that no call waits beside a free slot, and the order of the queues and of the workers.
+
+**Around the rules,** all is only tested: parsing commands, writing lines, the outboxes, the timer,
+dropping slow peers, and keeping inside the memory limit. A referee that sees only the messages judges
+random farms, with a timer that is often late. Scenes on a simulated network try the time limits and
+the races between connections. test/run.stet puts the built program under load, at its largest sizes,
+short of memory, and among callers that stop reading.
