@@ -294,8 +294,6 @@ fn Broker.end_subtree(edit self, edit turn: Turn, top: CallId, ending: Message, 
 
   doomed = @forest.subtree(top)
   for at, id in doomed {
-    invariant @accounts_for(turn.deliveries, old self, (old turn).deliveries, none)
-    invariant identical(@forest, old @forest) and @has_same_workers(old self)
     invariant every other: CallId {
       if doomed[..at].has(other) {
         (old @calls).has(other) and not @calls.has(other)
@@ -373,8 +371,6 @@ fn Broker.start_turn(edit self, now: MonotonicTime) -> Turn {
 
   var turn = Turn { now }
   while @deadlines.first() is some((deadline, id)) and deadline <= now {
-    invariant turn.now == now and @accounts_for(turn.deliveries, old self, [], none)
-
     @cancel(edit turn, id, :deadline)
   }
 

@@ -73,7 +73,6 @@ fn Broker.map_waits(self) -> WaitMap {
   // Every service that a call can wait for is there by now, so what is new is a call.
   var at = 0
   while at < map.subjects.size {
-    invariant 0 <= at <= map.subjects.size and @is_sound(map)
     invariant every done in 0..at { @has_all_waits(map, map.subjects[done]) }
 
     @add_waits(edit map, at)
@@ -115,8 +114,6 @@ fn Broker.find_deadlock(self, now: MonotonicTime) -> Deadlock? {
 
     if subject is :call(_) or not is_stuck[slot_node] { continue }
     for call_node in waits.targets(slot_node) {
-      invariant every offender in offenders { @is_deadlocked(offender.tree) }
-
       :call(id) = subjects[call_node] else panic("only calls hold slots")
       proof holder_is_deadlocked(self, map, is_stuck, slot_node, call_node, id)
       tree = @forest.at(id).root

@@ -41,22 +41,18 @@ proof fn never_finishes(broker: Broker, map: WaitMap, trap: [Bool], id: CallId, 
 
   at = map.nodes[:call(id)]
   node = map.graph.nodes[at]
-  prove node.needs is :all and wait_graph.is_held(node, trap)
   if node.targets.first_where(target => trap.get(target) == true) is some(next) {
     subject = map.subjects[next]
-    prove map.has_wait(:call(id), subject) and is_marked(map, trap, subject)
     prove broker.is_waiting(:call(id), subject)
     if steps > 0 {
       match subject {
         :call(child) => never_finishes(broker, map, trap, child, steps - 1)
         :slot(service) => {
-          prove map.graph.nodes[next].needs is :one and broker.has_all_waits(map, subject)
           prove every holder: CallId {
             if broker.is_running(holder) and broker.calls.get(holder)?.service == service {
               not broker.can_finish(holder, steps - 1)
             }
           } by {
-            prove broker.is_waiting(subject, :call(holder))
             prove map.has_wait(subject, :call(holder))
             never_finishes(broker, map, trap, holder, steps - 1)
           }
@@ -84,8 +80,6 @@ proof fn holder_is_deadlocked(
   require map.graph.nodes[slot].targets.has(holder) and map.subjects.get(holder) == Subject.call(id)
   claim broker.forest.nodes.get(id) is some(node) and broker.is_deadlocked(node.root)
 
-  prove map.has_wait(map.subjects[slot], :call(id))
-  prove broker.is_running(id) and is_marked(map, trap, :call(id))
   prove every steps: Int { not broker.can_finish(id, steps) } by {
     never_finishes(broker, map, trap, id, steps)
   }
@@ -104,8 +98,6 @@ proof fn tree_is_subtree(broker: Broker, tree: CallId) {
     } by {
       forest.root_is_top(broker.forest, other)
     }
-
-    if broker.forest.nodes.has(id) { forest.root_is_top(broker.forest, id) }
   }
 }
 

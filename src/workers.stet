@@ -108,10 +108,6 @@ pub fn Workers.holders(self, service: Service) -> List<CallId> {
   members = @members.at(service)
   var calls = List<CallId>()
   for at, member in members {
-    invariant every call in calls {
-      any peer: PeerId { @serves(peer, service) and @holds(peer, call) }
-    }
-
     invariant every peer in members[..at] {
       every call: CallId {
         if @holds(peer, call) { calls.has(call) }
