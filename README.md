@@ -86,18 +86,18 @@ Only tested: that every deadlock gets into the graph, that a search follows each
 make one, that the tree is the cheapest, and that the circle is a real one.
 
 **Deadlines.** A child's deadline is never later than its parent's. It's the sooner of that and the
-one asked for, and it never changes. `accepted` and `run` give the time that is left until it.
+one asked for, and it never changes. `accepted` and `run` give the time from their event until it.
 
-Only tested: that a call is canceled when its deadline passes and no sooner, and that an overdue call
-is never started, answered or counted toward a deadlock.
+Only tested: that each event is given the right time, that a call is canceled when its deadline passes
+and no sooner, and that an overdue call is never started, answered or counted toward a deadlock.
 
-**Canceling.** Canceling a call, for whatever reason, ends it and each of its descendants. Each one's
-caller is told exactly once, and so is its worker if it has one, and nothing else is sent. Every other
-call keeps its caller, its worker or its body, its parent, its tree and its deadline. After that, the
-event only gives free slots to queued calls.
+**Canceling.** Canceling a call ends it and each of its descendants. Each one's caller is told exactly
+once, and so is its worker if it has one, and nothing else is sent. Every other call keeps its caller,
+its worker or its body, its parent, its tree and its deadline. Handing out the freed slots afterward
+only starts queued calls.
 
-Only tested: which calls a lost peer takes with it, and that the other calls keep their places in the
-queues and on the timer.
+Only tested: which calls a deadline or a lost peer cancels in that way, and that the other calls keep
+their places in the queues and on the timer.
 
 **Answers.** No id is used twice, and a call is given to a worker at most once, with its own body. Its
 caller is told of its end once, in the event that ends it, unless that event is the caller's leaving.

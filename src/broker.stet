@@ -187,7 +187,10 @@ fn Broker.accept(edit self, edit turn: Turn, caller: PeerId, request: Request) {
     id = @forest.last_id
     @forest.nodes.get(id) is some(node)
       and node.parent == request.parent
-      and node.deadline <= turn.now + request.timeout
+      and node.deadline == match request.parent {
+        some(parent) => min(turn.now + request.timeout, (old @forest).nodes.at(parent).deadline)
+        none => turn.now + request.timeout
+      }
       and @calls.get(id) == Call { caller, service: request.service, stage: :queued(request.body) }
       and turn.deliveries
         == (old turn).deliveries
@@ -356,6 +359,14 @@ fn Broker.close(edit self, edit turn: Turn, id: CallId, take ending: Message) {
   @deadlines.remove((@forest.at(id).deadline, id))
   @slot_time_spent.remove(id)
   @calls.remove(id)
+
+  // The ending makes up for the call that is gone.
+  prove every peer: PeerId {
+    every other: CallId {
+      @balance(turn.deliveries, peer, other)
+        == (old self).balance((old turn).deliveries, peer, other)
+    }
+  }
 }
 
 fn Broker.dequeue(edit self, service: Service, id: CallId) {

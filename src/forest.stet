@@ -42,6 +42,12 @@ pub type Forest {
         and every child in node.children { @nodes.get(child)?.parent == id }
     }
   }
+  // A call never changes its parent, its tree or its deadline.
+  claim every method {
+    every id: CallId {
+      if (old @nodes).has(id) and @nodes.has(id) { is_unmoved(old self, self, id) }
+    }
+  }
 
 pub spec fn has_no_repeats(ids: [CallId]) -> Bool {
   every j in 0..ids.size {
