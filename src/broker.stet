@@ -354,19 +354,16 @@ fn Broker.close(edit self, edit turn: Turn, id: CallId, take ending: Message) {
     }
   }
 
+  // A `stop` is no part of the accounts, and the ending makes up for the call that is gone.
+  prove (old self).accounts_for(turn.deliveries, old self, (old turn).deliveries, none)
+  spec sent = turn.deliveries
+  spec notice = Delivery { to: call.caller, message: ending }
   turn.tell(call.caller, ending)
   @calls_made.at_to_edit(call.caller).remove(id)
   @deadlines.remove((@forest.at(id).deadline, id))
   @slot_time_spent.remove(id)
   @calls.remove(id)
-
-  // The ending makes up for the call that is gone.
-  prove every peer: PeerId {
-    every other: CallId {
-      @balance(turn.deliveries, peer, other)
-        == (old self).balance((old turn).deliveries, peer, other)
-    }
-  }
+  proof ending_is_accounted_for(old self, sent, self, id, notice)
 }
 
 fn Broker.dequeue(edit self, service: Service, id: CallId) {

@@ -26,7 +26,24 @@ proof fn reply_is_neutral(broker: Broker, sent: [Delivery], reply: Delivery) {
   claim broker.accounts_for(sent + [reply], broker, sent, none)
 }
 
-// Nor does it matter what a peer that's gone would have been sent.
+// A call may go if its caller is told how it ended.
+proof fn ending_is_accounted_for(
+  before: Broker,
+  sent: [Delivery],
+  after: Broker,
+  id: CallId,
+  notice: Delivery,
+) {
+  require before.is_caller(notice.to, id) and ended_by(notice.message) == id
+  require not after.calls.has(id) and after.forest.last_id == before.forest.last_id
+  require every other: CallId {
+    other == id or identical(after.calls.get(other), before.calls.get(other))
+  }
+
+  claim after.accounts_for(sent + [notice], before, sent, none)
+}
+
+// It doesn't matter what a peer that's gone would have been sent.
 proof fn gone_is_neutral(broker: Broker, sent: [Delivery], gone: PeerId, before: Broker) {
   require broker.accounts_for(sent, before, [], none)
   claim broker.accounts_for(sent.filter(delivery => delivery.to != gone), before, [], gone)
