@@ -84,7 +84,7 @@ pub fn Broker.handle(
 
   var turn = @start_turn(now)
   @obey(edit turn, peer, command) catch refusal {
-    proof reply_is_neutral(self, turn.deliveries, Delivery { to: peer, message: :refused(refusal) })
+    proof is_neutral(self, turn.deliveries, Delivery { to: peer, message: :refused(refusal) })
     turn.tell(peer, :refused(refusal))
   }
 
@@ -225,7 +225,7 @@ fn Broker.complete(edit self, edit turn: Turn, worker: PeerId, id: CallId, body:
     fail Refusal.has_open_children
   }
 
-  proof reply_is_neutral(self, turn.deliveries, Delivery { to: worker, message: :ok })
+  proof is_neutral(self, turn.deliveries, Delivery { to: worker, message: :ok })
   turn.tell(worker, :ok)
   proof forest.leaf_is_alone(@forest, id)
   @close(edit turn, id, :done(id, body))
@@ -246,7 +246,7 @@ fn Broker.give_up(edit self, edit turn: Turn, worker: PeerId, id: CallId, body: 
 
   @check_is_running(worker, id)
 
-  proof reply_is_neutral(self, turn.deliveries, Delivery { to: worker, message: :ok })
+  proof is_neutral(self, turn.deliveries, Delivery { to: worker, message: :ok })
   turn.tell(worker, :ok)
   @end_subtree(edit turn, id, :failed(id, body), :parent_failed)
 }
@@ -265,7 +265,7 @@ fn Broker.withdraw(edit self, edit turn: Turn, caller: PeerId, id: CallId) {
 
   if @calls.get(id)?.caller != caller { fail Refusal.not_open }
 
-  proof reply_is_neutral(self, turn.deliveries, Delivery { to: caller, message: :ok })
+  proof is_neutral(self, turn.deliveries, Delivery { to: caller, message: :ok })
   turn.tell(caller, :ok)
   @cancel(edit turn, id, :requested)
 }
@@ -341,8 +341,14 @@ fn Broker.close(edit self, edit turn: Turn, id: CallId, take ending: Message) {
   match call.stage {
     :queued(_) => @dequeue(call.service, id)
     :running(worker, since) => {
-      if ending is :canceled(_, reason) { turn.tell(worker, :stop(id, reason)) }
-      if ending is :deadlocked(..) { turn.tell(worker, :stop(id, :deadlock)) }
+      if ending.reason() is some(reason) {
+        proof is_neutral(old self, turn.deliveries, Delivery {
+          to: worker,
+          message: :stop(id, reason),
+        })
+
+        turn.tell(worker, :stop(id, reason))
+      }
 
       // If the whole tree is ending, its root has closed already.
       if edit @slot_time_spent.get_to_edit(@forest.at(id).root) is some(spent) {
@@ -354,7 +360,7 @@ fn Broker.close(edit self, edit turn: Turn, id: CallId, take ending: Message) {
     }
   }
 
-  // A `stop` is no part of the accounts, and the ending makes up for the call that is gone.
+  // The ending makes up for the call that is gone.
   prove (old self).accounts_for(turn.deliveries, old self, (old turn).deliveries, none)
   spec sent = turn.deliveries
   spec notice = Delivery { to: call.caller, message: ending }

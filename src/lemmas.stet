@@ -20,10 +20,10 @@ proof fn accounts_add_up(
   claim third.accounts_for(third_sent, first, first_sent, gone)
 }
 
-// `ok` and `refused` say nothing of any call.
-proof fn reply_is_neutral(broker: Broker, sent: [Delivery], reply: Delivery) {
-  require reply.message is :ok | :refused(_)
-  claim broker.accounts_for(sent + [reply], broker, sent, none)
+// `ok`, `refused` and `stop` are no part of the accounts.
+proof fn is_neutral(broker: Broker, sent: [Delivery], delivery: Delivery) {
+  require delivery.message is :ok | :refused(_) | :stop(..)
+  claim broker.accounts_for(sent + [delivery], broker, sent, none)
 }
 
 // A call may go if its caller is told how it ended.

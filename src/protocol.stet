@@ -92,6 +92,15 @@ fn Words.request(edit self) -> Request? {
   Request { service, parent, timeout, body: @body() }
 }
 
+// Why a call was canceled, if this tells its caller that it was.
+pub fn Message.reason(self) -> Reason? {
+  match self {
+    :canceled(_, reason) => reason
+    :deadlocked(..) => :deadlock
+    else => none
+  }
+}
+
 pub fn Message.line(self) -> Text {
   match self {
     :ok => "ok\n"
