@@ -156,6 +156,17 @@ test "a peer that falls too far behind is told so and dropped, and its calls end
   })
 }
 
+test "a worker that has been dropped is given no more calls" with scenarios {
+  with_quotas(Quotas { backlog: 10_000 }, () => {
+    _ = send("stalled", "serve frame 100\n")
+    for _ in 0..40 { _ = send("ann", "call frame - 60000 {"x".repeat(4000)}\n") }
+    close("ann")
+    _ = send("spare", "serve frame 2\n")
+    _ = send("bo", "call frame - 60000\n".repeat(2))
+    expect receive("spare") == "run 41 60000\nrun 42 60000\n"
+  })
+}
+
 test "a bad line closes the connection" with scenarios {
   with_server(() => {
     reply = write_bytes("a", "{each("hello", "x".repeat(5000))}\nserve frame 1\n", 1s)
