@@ -14,3 +14,57 @@ test "a peer's unsent lines leave with it" {
   expect state.take_output(artist).text == "accepted 1 9000\ncanceled 1 worker_lost\n"
   expect state.unsent_memory() == 0
 }
+
+// What a peer believes, from the lines that it has read.
+type View { awaited: Set<Text> = Set(), running: Set<Text> = Set(), was_dropped: Bool = false }
+
+fn View.read(edit self, edit state: State, peer: PeerId) {
+  while not @was_dropped and state.has_output(peer) {
+    for line in state.take_output(peer).text.lines() {
+      match line.words().list() {
+        ["accepted", id, _] => @awaited.add(id)
+        ["done" | "canceled", id, ..] => @awaited.swap_remove(id)
+        ["run", id, ..] => @running.add(id)
+        ["stop", id, _] => @running.swap_remove(id)
+        ["bye", _] => self = View { was_dropped: true }
+        else => {}
+      }
+    }
+  }
+}
+
+type Peer = Int where 1 <= it <= 3
+type Step = serve(Peer) | call(Peer) | cancel(Peer, Peer) | read(Peer) | drop_slowest
+
+test "whoever is dropped, the workers that are left run just what the callers that are left await" (
+  steps: List<Step>,
+) {
+  var state = State { broker: Broker(Quotas { backlog: 60 }) }, views = Map<PeerId, View>()
+  for _ in 0..3 { views[state.join()] = View {} }
+  for step in steps {
+    match step {
+      :serve(peer) => state.send(PeerId(peer), "serve frame 2")
+      :call(peer) => state.send(PeerId(peer), "call frame - 9000")
+      :cancel(peer, id) => state.send(PeerId(peer), "cancel {id}")
+      :read(peer) => views[PeerId(peer)].read(edit state, PeerId(peer))
+      :drop_slowest => state.drop_slowest()
+    }
+  }
+
+  // With a slot for every call, none is left in the queue.
+  for peer, edit view in views { view.read(edit state, peer) }
+  for _ in 0..state.open_calls() {
+    spare = state.join()
+    state.send(spare, "serve frame 1")
+    views[spare] = View {}
+  }
+
+  var awaited = List<Text>(), running = List<Text>()
+  for peer, edit view in views {
+    view.read(edit state, peer)
+    awaited += view.awaited.keys()
+    running += view.running.keys()
+  }
+
+  expect running.sorted() == awaited.sorted()
+}
