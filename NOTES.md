@@ -40,6 +40,6 @@ SPEC.md is a brief, so these were decided here.
   of the limit, at that size.
 - When memory is that short, and unsent lines take over a sixteenth of the limit, the peer whose next
   line has waited longest is dropped with `bye too_slow`, and so on until one of those is false.
-- A peer that is dropped as too slow keeps its calls and its slots until its connection closes, which
-  is when it has read up to the `bye`, or has read nothing for 60 s.
+- A peer that is dropped as too slow loses its calls and its slots at once, and its later commands
+  are ignored. Its connection closes when it has read up to the `bye`, or has read nothing for 60 s.
 - The log has a line for each deadlock, with the first 1,000 bytes of its circle.

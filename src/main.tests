@@ -143,16 +143,20 @@ test "workers that close a circle at once lose one tree between them" with scena
 test "a peer that falls too far behind is told so and dropped, and its calls end" with scenarios {
   with_quotas(Quotas { backlog: 10_000 }, () => {
     expect send("worker", "serve frame 100\n") == "ok\n"
-    for id in 1..=60 {
-      expect send("artist", "call frame - 60000 {"x".repeat(4000)}\n") == "accepted {id} 60000\n"
-    }
+    heard = List.filled_by(60, _ => send("artist", "call frame - 60000 {"x".repeat(4000)}\n"))
+
+    // It loses its calls with the first that doesn't fit, and the later ones stay queued.
+    lost = 1 + (heard.find_where(text => text.contains("canceled")) else panic("none was lost"))
+    var expected = List.filled_by(60, at => "accepted {at + 1} 60000\n")
+    for id in 1..=lost { expected[lost - 1].add("canceled {id} worker_lost\n") }
+    expect heard == expected
 
     // The worker gets what was already on its way, with no gap, and then nothing but the goodbye.
     reply = write_bytes("worker", "", 1s)
     lines = reply.bytes().utf8_lossy().lines().map(line => line.cut_text(" 60000 ").0.text())
-    expect 1 < lines.size < 60 and reply.is_closed()
+    expect 1 < lines.size <= lost < 60 and reply.is_closed()
     expect lines == List.filled_by(lines.size - 1, at => "run {at + 1}") + ["bye too_slow"]
-    expect receive("artist") == List.filled_by(60, at => "canceled {at + 1} worker_lost\n").join("")
+    expect receive("artist") == ""
   })
 }
 

@@ -28,6 +28,6 @@ pub fn has_room_for_more() -> Bool {
 pub fn make_room() {
   limit = runtime.read(:memory_limit) else return
   while shared_state.read(Shared, State.unsent_memory) > limit / 16 and not has_room_for_more() {
-    shared_state.change(Shared, (state, _) => state.drop_slowest())
+    shared_state.change(Shared, State.drop_slowest)
   }
 }

@@ -62,6 +62,8 @@ pub fn Outboxes.remove(edit self, peer: PeerId) {
 
 pub fn Outboxes.count(self) -> Size { @outboxes.size() }
 
+pub fn Outboxes.has_overflowed(self, peer: PeerId) -> Bool { @outboxes.at(peer).has_overflowed }
+
 pub fn Outboxes.has_output(self, peer: PeerId) -> Bool {
   outbox = @outboxes.at(peer)
   outbox.has_overflowed or not outbox.lines.is_empty()
@@ -84,13 +86,14 @@ pub fn Outboxes.take_batch(edit self, peer: PeerId) -> Batch {
   batch
 }
 
-// Gives up on the peer whose next line has waited longest. That isn't always the one with the most
-// to be sent, which may be reading as fast as it can.
-pub fn Outboxes.drop_slowest(edit self) {
+// Gives up on the peer whose next line has waited longest, and returns it. That isn't always the
+// one with the most to be sent, which may be reading as fast as it can.
+pub fn Outboxes.drop_slowest(edit self) -> PeerId? {
   waiting =
     @outboxes.keys().filter_map(peer => ((try @outboxes.at(peer).lines.first()).number, peer))
-  (_, slowest) = waiting.min() else return
+  (_, slowest) = try waiting.min()
   edit outbox = @outboxes.at_to_edit(slowest)
   @memory -= outbox.memory()
   outbox.overflow()
+  slowest
 }

@@ -38,11 +38,11 @@ test "the slowest peer is the one that has kept a line waiting, however little i
   outboxes.add(ann, long, limit: 1 << 20)
   expect outboxes.take_batch(ann).text == long
 
-  outboxes.drop_slowest()
+  expect outboxes.drop_slowest() == bo
   expect outboxes.take_batch(bo) == too_slow
   expect outboxes.take_batch(ann).text == long
 
-  outboxes.drop_slowest()
+  expect outboxes.drop_slowest() is none
   expect not outboxes.has_output(ann)
 }
 
@@ -59,7 +59,7 @@ test "the memory in use is that of the lines that are left" (steps: List<Step>) 
         outboxes.remove(PeerId(peer))
         outboxes.open(PeerId(peer))
       }
-      :drop_slowest => outboxes.drop_slowest()
+      :drop_slowest => _ = outboxes.drop_slowest()
     }
 
     var memory = 0

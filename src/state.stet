@@ -34,11 +34,19 @@ pub fn State.join(edit self) -> PeerId {
 }
 
 pub fn State.leave(edit self, edit tx: Tx, peer: PeerId) {
-  @post(edit tx, @broker.leave(Clock.monotonic(), peer))
+  @dismiss(edit tx, peer)
   @outboxes.remove(peer)
 }
 
+// Takes away a peer's calls and slots. One that has been dropped loses them at once, since its
+// connection may take a minute more to close.
+fn State.dismiss(edit self, edit tx: Tx, peer: PeerId) {
+  @post(edit tx, @broker.leave(Clock.monotonic(), peer))
+}
+
 pub fn State.handle(edit self, edit tx: Tx, peer: PeerId, command: Command) {
+  if @outboxes.has_overflowed(peer) { return }
+
   deadline = @next_deadline()
   @post(edit tx, @broker.handle(Clock.monotonic(), peer, command))
   if @next_deadline() < deadline { tx.wake_all(deadline_moved) }
@@ -78,13 +86,20 @@ pub fn State.take_output(edit self, peer: PeerId) -> Batch { @outboxes.take_batc
 pub fn State.unsent_memory(self) -> Int { @outboxes.memory }
 
 // The peer's task needs no waking, since it already had lines to send.
-pub fn State.drop_slowest(edit self) { @outboxes.drop_slowest() }
+pub fn State.drop_slowest(edit self, edit tx: Tx) {
+  if @outboxes.drop_slowest() is some(peer) { @dismiss(edit tx, peer) }
+}
 
 // Every event ends here, to wake the tasks that it has made work for.
 fn State.post(edit self, edit tx: Tx, deliveries: [Delivery]) {
   if @may_be_deadlocked() { tx.wake_all(deadlock_suspected) }
+
+  var dropped = Set<PeerId>()
   for delivery in deliveries {
     if not @has_output(delivery.to) { tx.wake_all(output_added_for(delivery.to)) }
     @outboxes.add(delivery.to, delivery.message.line(), @broker.quotas.backlog)
+    if @outboxes.has_overflowed(delivery.to) { dropped.add(delivery.to) }
   }
+
+  for peer in dropped { @dismiss(edit tx, peer) }
 }

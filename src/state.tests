@@ -39,7 +39,8 @@ type Step = serve(Peer) | call(Peer) | cancel(Peer, Peer) | read(Peer) | drop_sl
 test "whoever is dropped, the workers that are left run just what the callers that are left await" (
   steps: List<Step>,
 ) {
-  var state = State { broker: Broker(Quotas { backlog: 60 }) }, views = Map<PeerId, View>()
+  var state = State { broker: Broker(Quotas { backlog: 60 }) }, tx = Tx.for_test()
+  var views = Map<PeerId, View>()
   for _ in 0..3 { views[state.join()] = View {} }
   for step in steps {
     match step {
@@ -47,7 +48,7 @@ test "whoever is dropped, the workers that are left run just what the callers th
       :call(peer) => state.send(PeerId(peer), "call frame - 9000")
       :cancel(peer, id) => state.send(PeerId(peer), "cancel {id}")
       :read(peer) => views[PeerId(peer)].read(edit state, PeerId(peer))
-      :drop_slowest => state.drop_slowest()
+      :drop_slowest => state.drop_slowest(edit tx)
     }
   }
 

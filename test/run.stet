@@ -211,6 +211,27 @@ fn Peer.answer(edit self, count: Int) {
   }
 }
 
+// Does the same until no call is left, while some of their callers are dropped.
+fn Peer.answer_all(edit self) {
+  body = "x".repeat(4080)
+  loop {
+    // The refusal of this comes after all the lines that the last answers caused.
+    @send("cancel 0")
+    var ids = List<Text>()
+    loop {
+      match @hear("").words().list() {
+        ["run", id, _] => ids.push(id)
+        ["ok"] | ["stop", _, "caller_lost"] | ["refused", "not_running"] => {}
+        ["refused", "not_open"] => break
+        else => panic("a worker was sent something else")
+      }
+    }
+
+    if ids.is_empty() { return }
+    for id in ids { @send("done {id} {body}") }
+  }
+}
+
 // While there is memory, a caller may leave unread the answers to all the calls that it may have.
 fn late_reader(port: net.Port) {
   var frame = worker(port, "frame", 100), artist = Peer(port)
@@ -225,7 +246,7 @@ fn stalled_callers(port: net.Port, callers: Int) {
   var frame = worker(port, "frame", 100)
   for edit caller in stalled { accepted += caller.order(8_000) }
   if accepted < 20_000 { panic("only {accepted} calls were accepted") }
-  frame.answer(accepted)
+  frame.answer_all()
 
   var artist = Peer(port)
   id = artist.call("frame", "-")
