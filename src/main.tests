@@ -1,5 +1,7 @@
 // These tests run the real main on a simulated network and clock, so a wait takes no time and a
 // race can be repeated.
+import net
+import streams
 import tasks
 import server/scenarios { checkpoint, close, send_sigterm, wait, write_bytes }
 
@@ -168,6 +170,41 @@ test "a worker that has been dropped is given no more calls" with scenarios {
     _ = send("spare", "serve frame 2\n")
     _ = send("bo", "call frame - 60000\n".repeat(2))
     expect receive("spare") == "run 41 60000\nrun 42 60000\n"
+  })
+}
+
+// A connection that reads only when it's told to, unlike those that `send` opens.
+fn dial() -> net.Conn { net.connect("127.0.0.1", 8090) }
+
+test "a caller that is behind in its reading can still cancel" with scenarios {
+  with_server(() => {
+    _ = send("worker", "serve frame 41\n")
+    artist = dial()
+    artist.add("call frame - 60000\n".repeat(41))
+    _ = receive("worker")
+    for id in 1..=40 { _ = send("worker", "done {id} {"x".repeat(4000)}\n") }
+
+    artist.add("cancel 41\n")
+    expect receive("worker") == "stop 41 requested\n"
+  })
+}
+
+test "a worker that answers each call before it reads the next isn't held up" with scenarios {
+  with_server(() => {
+    body = "x".repeat(4000)
+    for _ in 0..200 { _ = send("artist", "call frame - 600000 {body}\n") }
+
+    worker = dial()
+    worker.add("serve frame 200\n")
+    var lines = streams.LineReader.new(5000), answered = 0
+    while answered < 200 and worker.next_line(edit lines) {
+      if lines.line().utf8_lossy().words().list() is ["run", id, ..] {
+        worker.add("done {id} {body}\n")
+        answered += 1
+      }
+    }
+
+    expect receive("artist") == List.filled_by(200, at => "done {at + 1} {body}\n").join("")
   })
 }
 
