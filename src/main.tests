@@ -176,6 +176,13 @@ test "a worker that has been dropped is given no more calls" with scenarios {
 // A connection that reads only when it's told to, unlike those that `send` opens.
 fn dial() -> net.Conn { net.connect("127.0.0.1", 8090) }
 
+// Reads until the connection closes, or nothing has arrived for 100 ms.
+fn read_all(peer: net.Conn) -> Text {
+  var bytes = List<u8>()
+  while tasks.limit_waits(100ms, () => Net.read(peer, edit bytes, 1 << 16)) is :ok(1..) {}
+  bytes.utf8_lossy()
+}
+
 test "a caller that is behind in its reading can still cancel" with scenarios {
   with_server(() => {
     _ = send("worker", "serve frame 41\n")
@@ -186,6 +193,37 @@ test "a caller that is behind in its reading can still cancel" with scenarios {
 
     artist.add("cancel 41\n")
     expect receive("worker") == "stop 41 requested\n"
+  })
+}
+
+// Each line that a peer may send, with what the others hear of it and what the peer is sent. With
+// no line, the peer closes its sending side.
+const exchanges: List<(Text?, Text, Text)> = [
+  ("serve texture 1", "", "refused already_serving\n"),
+  ("call texture 1 5000", "run 99 5000\n", "accepted 99 5000\n"),
+  ("done 1", "done 1\n", "ok\n"),
+  ("failed 1", "failed 1\n", "ok\n"),
+  ("cancel 2", "stop 2 requested\n", "ok\ncanceled 2 requested\n"),
+  ("hello", "canceled 1 worker_lost\nstop 2 caller_lost\n", "bye bad_line\n"),
+  ("x".repeat(5000), "canceled 1 worker_lost\nstop 2 caller_lost\n", "bye bad_line\n"),
+  (none, "canceled 1 worker_lost\nstop 2 caller_lost\n", ""),
+]
+
+test "however much a peer has left unread, it's obeyed at once and loses no line" with scenarios {
+  (line, heard_by_others, reply) = each(exchanges)
+  body = "x".repeat(each(1, 700, 4000))
+  with_server(() => {
+    _ = send("texture", "serve texture 100\n")
+    _ = send("artist", "call frame - 600000\n")
+    peer = dial()
+    peer.add("serve frame 1\n" + "call texture - 600000\n".repeat(97))
+    _ = receive("texture")
+    _ = read_all(peer)
+    for id in 3..=98 { _ = send("texture", "done {id} {body}\n") }
+
+    if line is some(text) { peer.add("{text}\n") } else { Net.shutdown(peer) }
+    expect receive("artist") + receive("texture") == heard_by_others
+    expect read_all(peer) == List.filled_by(96, at => "done {at + 3} {body}\n").join("") + reply
   })
 }
 
