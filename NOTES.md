@@ -31,7 +31,8 @@ SPEC.md is a brief, so these were decided here.
   own circle would open once a smaller deadlock was broken. Several deadlocks are broken one at a
   time, in no promised order.
 - The broker never tries a call again, since it may have done part of its work.
-- A peer that closes just its sending side has left.
+- A peer that closes just its sending side has left. It's still sent the lines that it was owed.
+- In a shutdown, a peer has 3 s to read the lines that it was owed.
 - A peer may be silent for any time after its first command. Before that, or partway through a
   line, it has 60 s. It's dropped if it reads nothing for 60 s while a line is waiting for it.
 - Times are rounded down to milliseconds, so a call may be told that it has 0 left.

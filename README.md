@@ -44,7 +44,10 @@ Each command gets one reply, in order. The reply may instead be `refused` and on
 `already_serving`, `not_running`, `not_open`, `has_open_children` or `full`. Expect `not_running` or
 `not_open` whenever a command crosses with the end of its call.
 
-These lines may come at any time, so keep reading while you write:
+Commands are obeyed as they arrive, even if you're behind in your reading. Wait for the last reply
+before you close the connection, or TCP may discard your last commands.
+
+These lines may come at any time:
 
 | Line | To | Meaning |
 |-|-|-|

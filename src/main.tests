@@ -300,3 +300,27 @@ test "a shutdown doesn't wait for an idle worker" with scenarios {
     expect checkpoint().at - since.at < 1000
   })
 }
+
+test "in a shutdown, a peer that is behind has a moment to read the rest" with scenarios {
+  body = "x".repeat(4000)
+  with_server(() => {
+    _ = send("worker", "serve frame 60\n")
+    artists = List.filled_by(2, _ => dial())
+    for peer in artists {
+      peer.add("call frame - 60000\n".repeat(30))
+      _ = read_all(peer)
+    }
+
+    for id in 1..=60 { _ = send("worker", "done {id} {body}\n") }
+    since = checkpoint()
+    (heard, _) = tasks.all(() => {
+      _ = tasks.sleep(2s)
+      read_all(artists[0])
+    }, send_sigterm)
+
+    expect heard == List.filled_by(30, at => "done {at + 1} {body}\n").join("") + "bye shutdown\n"
+
+    // The other never reads, and doesn't hold the shutdown up.
+    expect since.exit_codes() == [0] and checkpoint().at - since.at < 4000
+  })
+}

@@ -12,7 +12,10 @@ const line_overhead = 64
 // A later line has a larger `number`, whichever peer it's for.
 data Line { number: Int, text: Text }
 
-type Outbox { lines: Queue<Line> = Queue(), size: Size = 0, has_overflowed: Bool = false }
+// Only an open outbox takes new lines. A closed one still sends those that it has.
+type Status = open | closed | overflowed
+
+type Outbox { lines: Queue<Line> = Queue(), size: Size = 0, status: Status = :open }
 
 // If `is_last` is set, the connection ends after `text`.
 pub data Batch { text: Text, is_last: Bool }
@@ -22,10 +25,10 @@ fn Outbox.visit_tables(edit self, edit visitor: Visitor) { @lines.visit(edit vis
 fn Outbox.memory(self) -> Int { @size + line_overhead * @lines.size() }
 
 // A peer that falls too far behind is disconnected, so that it never carries on after a gap.
-fn Outbox.overflow(edit self) { self = Outbox { has_overflowed: true } }
+fn Outbox.overflow(edit self) { self = Outbox { status: :overflowed } }
 
 fn Outbox.add(edit self, take line: Line, limit: Size) {
-  if @has_overflowed { return }
+  if @status is not :open { return }
   if @size + line.text.size > limit { return @overflow() }
 
   @size += line.text.size
@@ -33,12 +36,12 @@ fn Outbox.add(edit self, take line: Line, limit: Size) {
 }
 
 fn Outbox.take_batch(edit self) -> Batch {
-  if @has_overflowed { return Batch { text: "bye too_slow\n", is_last: true } }
+  if @status is :overflowed { return Batch { text: "bye too_slow\n", is_last: true } }
 
   var text = ""
   while text.size < batch_size and @lines.pop_front() is some(line) { text.add(line.text) }
   @size -= text.size
-  Batch { text, is_last: false }
+  Batch { text, is_last: @status is :closed and @lines.is_empty() }
 }
 
 pub type Outboxes {
@@ -55,6 +58,10 @@ pub fn Outboxes.visit_tables(edit self, edit visitor: Visitor) {
 
 pub fn Outboxes.open(edit self, peer: PeerId) { @outboxes.put(peer, Outbox {}) }
 
+pub fn Outboxes.close(edit self, peer: PeerId) {
+  if @is_open(peer) { @outboxes.at_to_edit(peer).status = :closed }
+}
+
 pub fn Outboxes.remove(edit self, peer: PeerId) {
   @memory -= @outboxes.at(peer).memory()
   @outboxes.remove(peer)
@@ -62,11 +69,11 @@ pub fn Outboxes.remove(edit self, peer: PeerId) {
 
 pub fn Outboxes.count(self) -> Size { @outboxes.size() }
 
-pub fn Outboxes.has_overflowed(self, peer: PeerId) -> Bool { @outboxes.at(peer).has_overflowed }
+pub fn Outboxes.is_open(self, peer: PeerId) -> Bool { @outboxes.at(peer).status is :open }
 
 pub fn Outboxes.has_output(self, peer: PeerId) -> Bool {
   outbox = @outboxes.at(peer)
-  outbox.has_overflowed or not outbox.lines.is_empty()
+  outbox.status is not :open or not outbox.lines.is_empty()
 }
 
 // `limit` is how many bytes the peer may fall behind.

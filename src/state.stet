@@ -8,6 +8,7 @@ import ./protocol { Command, PeerId, Refusal }
 import ./quotas { Quotas }
 
 const output_added = tasks.Notify.new()
+const dismissed = tasks.Notify.new()
 pub const deadline_moved = tasks.Notify.new()
 pub const deadlock_suspected = tasks.Notify.new()
 
@@ -26,6 +27,8 @@ pub fn new(quotas: Quotas) -> SharedState<State> {
 
 pub fn output_added_for(peer: PeerId) -> tasks.Notify { output_added.derive(Int(peer)) }
 
+pub fn dismissal_of(peer: PeerId) -> tasks.Notify { dismissed.derive(Int(peer)) }
+
 pub fn State.join(edit self) -> PeerId {
   @peers_seen += 1
   peer = PeerId(@peers_seen)
@@ -38,14 +41,19 @@ pub fn State.leave(edit self, edit tx: Tx, peer: PeerId) {
   @outboxes.remove(peer)
 }
 
-// Takes away a peer's calls and slots. One that has been dropped loses them at once, since its
-// connection may take a minute more to close.
-fn State.dismiss(edit self, edit tx: Tx, peer: PeerId) {
+// Takes away a peer's calls and slots, and obeys it no more. This doesn't wait for its connection
+// to close, since the peer may be slow to read its last lines.
+pub fn State.dismiss(edit self, edit tx: Tx, peer: PeerId) {
+  @outboxes.close(peer)
+  tx.wake_all(output_added_for(peer))
+  tx.wake_all(dismissal_of(peer))
   @post(edit tx, @broker.leave(Clock.monotonic(), peer))
 }
 
+pub fn State.is_dismissed(self, peer: PeerId) -> Bool { not @outboxes.is_open(peer) }
+
 pub fn State.handle(edit self, edit tx: Tx, peer: PeerId, command: Command) {
-  if @outboxes.has_overflowed(peer) { return }
+  if @is_dismissed(peer) { return }
 
   deadline = @next_deadline()
   @post(edit tx, @broker.handle(Clock.monotonic(), peer, command))
@@ -85,7 +93,6 @@ pub fn State.take_output(edit self, peer: PeerId) -> Batch { @outboxes.take_batc
 
 pub fn State.unsent_memory(self) -> Int { @outboxes.memory }
 
-// The peer's task needs no waking, since it already had lines to send.
 pub fn State.drop_slowest(edit self, edit tx: Tx) {
   if @outboxes.drop_slowest() is some(peer) { @dismiss(edit tx, peer) }
 }
@@ -98,7 +105,7 @@ fn State.post(edit self, edit tx: Tx, deliveries: [Delivery]) {
   for delivery in deliveries {
     if not @has_output(delivery.to) { tx.wake_all(output_added_for(delivery.to)) }
     @outboxes.add(delivery.to, delivery.message.line(), @broker.quotas.backlog)
-    if @outboxes.has_overflowed(delivery.to) { dropped.add(delivery.to) }
+    if not @outboxes.is_open(delivery.to) { dropped.add(delivery.to) }
   }
 
   for peer in dropped { @dismiss(edit tx, peer) }

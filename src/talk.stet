@@ -1,10 +1,12 @@
-// Handles one connection: it passes each command to the broker, and sends what is in the outbox.
+// Handles one connection: it passes each command to the broker, while its sender runs beside it.
 import net
 import shared_state
+import tasks
 import server/listener
 import ./memory
 import ./protocol { Command, PeerId, max_line_size }
-import ./state { Shared, output_added_for }
+import ./sender
+import ./state { Shared, dismissal_of }
 
 pub const options: listener.Options = listener.Options {
   shutdown_timeout: 4s,
@@ -32,25 +34,47 @@ pub fn handle_connection(edit connection: listener.Connection) {
 
   session = Session { peer: shared_state.change(Shared, (state, _) => state.join()) }
   run_command(session.peer, first)
-  loop {
-    while has_output(session.peer) {
-      batch = shared_state.change(Shared, (state, _) => state.take_output(session.peer))
-      connection.send(batch.text)
-      if batch.is_last { return }
-    }
 
-    connection.mark_idle()
-    line = connection.read_line_or(
-      max_line_size,
-      output_added_for(session.peer),
-      () => has_output(session.peer),
-    ) else continue
-    command = protocol.parse(line) else return connection.send("bye bad_line\n")
-    run_command(session.peer, command)
+  // Each direction has a task, so that a peer is obeyed however far behind it is in its reading.
+  socket = connection.socket
+  (ending, _) = tasks.all(
+    () => {
+      ending = obey_commands(edit connection, session.peer) catch reason { :ended(reason) }
+      shared_state.change(Shared, (state, tx) => state.dismiss(edit tx, session.peer))
+      ending
+    },
+    () => sender.send_lines(socket, session.peer),
+  )
+
+  match ending {
+    :dropped => {}
+    :bad_line => connection.send("bye bad_line\n")
+    :ended(reason) => fail reason
   }
 }
 
-fn has_output(peer: PeerId) -> Bool { shared_state.read(Shared, state => state.has_output(peer)) }
+// Why a peer's commands came to an end.
+type Ending = dropped | bad_line | ended(listener.EndReason)
+
+fn obey_commands(edit connection: listener.Connection, peer: PeerId) -> Ending {
+  loop {
+    connection.mark_idle()
+    line = next_line(edit connection, peer) else return :dropped
+    run_command(peer, protocol.parse(line) else return :bad_line)
+  }
+}
+
+// Returns none if the peer is dropped while this waits.
+fn next_line(edit connection: listener.Connection, peer: PeerId) -> List<u8>? {
+  // `read_line_or` would let the sender run between these lines, and make a write for each reply.
+  if connection.buffered().has('\n') { return connection.read_line(max_line_size) }
+
+  connection.read_line_or(
+    max_line_size,
+    dismissal_of(peer),
+    () => shared_state.read(Shared, state => state.is_dismissed(peer)),
+  )
+}
 
 fn run_command(peer: PeerId, command: Command) {
   memory.make_room()

@@ -1,0 +1,50 @@
+// Writes the lines of a peer's outbox to its socket.
+import net
+import shared_state
+import tasks
+import server/listener
+import ./protocol { PeerId }
+import ./state { Shared, output_added_for }
+
+// How long a peer may read nothing while a line is waiting for it.
+const write_timeout = 60s
+
+// How long a peer has to read its last lines in a shutdown, which has to fit in `shutdown_timeout`.
+const shutdown_grace = 3s
+
+// Returns once the peer's last line is sent, or its connection is closed.
+pub fn send_lines(socket: net.ConnId, peer: PeerId) {
+  var sender = Sender { socket, peer }
+  var outcome = sender.run()
+
+  // A shutdown cancels a session that is between commands, even if it has lines left to send.
+  if outcome is :canceled {
+    outcome = tasks.uncanceled(shutdown_grace, () => sender.run())
+  }
+
+  // A closed connection isn't a failure, which would discard the commands that came before it.
+  if outcome is not :sent | :closed { fail listener.EndReason.aborted }
+}
+
+// `unsent` is what is left of the batch that was taken last.
+type Sender { socket: net.ConnId, peer: PeerId, unsent: List<u8> = [], is_last: Bool = false }
+
+fn Sender.run(edit self) -> Net.write {
+  peer = @peer
+  while not (@is_last and @unsent.is_empty()) {
+    if @unsent.is_empty() {
+      has_output = output_added_for(peer)
+        .wait_until(forever, () => shared_state.read(Shared, state => state.has_output(peer)))
+      if not has_output { return :canceled }
+      batch = shared_state.change(Shared, (state, _) => state.take_output(peer))
+      @is_last = batch.is_last
+      @unsent = batch.text.into_bytes()
+    }
+
+    (outcome, count) = net.write_counted(@socket, @unsent, write_timeout)
+    @unsent = copy @unsent[count..]
+    if outcome is not :sent { return outcome }
+  }
+
+  :sent
+}
