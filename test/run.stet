@@ -192,6 +192,29 @@ fn short_of_memory(port: net.Port) {
   _ = artist.call("frame", "-")
 }
 
+// Makes this call until it's refused, and returns how many times it was accepted.
+fn Peer.fill(edit self, line: Str) -> Int {
+  var accepted = 0
+  loop {
+    @send(line)
+    reply = @hear("")
+    if reply == "refused full" { return accepted }
+    if not reply.starts_with("accepted ") { panic("a caller was sent {reply}") }
+    accepted += 1
+  }
+}
+
+// New trees that fill the memory leave room for a running call's child, and for that child's
+// worker.
+fn backlog_of_trees(port: net.Port) {
+  var frame = worker(port, "frame", 1), artist = Peer(port)
+  _ = artist.fill("call frame - 600000 ".pad_end(4096, 'x'))
+  _ = frame.hear("run 1 ")
+  child = frame.call("texture", "1")
+  var texture = worker(port, "texture", 1)
+  _ = texture.hear("run {child} ")
+}
+
 // Asks for this many frames, reads the replies, and returns how many were accepted.
 fn Peer.order(edit self, count: Int) -> Int {
   for _ in 0..count { @send("call frame - 600000") }
@@ -301,6 +324,7 @@ fn main() {
   with_broker(largest_tree)
   with_broker(largest_circle)
   with_broker(memory: "64M", short_of_memory)
+  with_broker(memory: "64M", backlog_of_trees)
   with_broker(memory: "256M", late_reader)
   with_broker(memory: "32M", stalled_crowd)
   with_broker(memory: "128M", port => stalled_callers(port, 6))
