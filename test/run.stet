@@ -215,6 +215,26 @@ fn backlog_of_trees(port: net.Port) {
   _ = texture.hear("run {child} ")
 }
 
+// Whatever calls fill the broker, workers that dial afterward can finish every one of them.
+fn finishes_what_it_took(port: net.Port, are_children: Bool, line_size: Size) {
+  var caller = worker(port, "shot", 1), line = "call frame - 600000 texture geometry"
+  var artist = Peer(port)
+  if are_children {
+    line = "call frame {artist.call("shot", "-")} 600000"
+    _ = caller.hear("run ")
+  }
+
+  accepted = caller.fill(line.pad_end(line_size, ' '))
+  if not 1000 < accepted < 10_000 { panic("{accepted} calls fitted") }
+
+  var workers = ["frame", "texture", "geometry"].map(service => worker(port, service, 16))
+  tasks.cancel_when_with(
+    edit workers,
+    () => for _ in 0..accepted { _ = caller.hear("done ") },
+    lent => tasks.each(edit lent, (_, peer) => work(edit peer, 16)),
+  )
+}
+
 // Asks for this many frames, reads the replies, and returns how many were accepted.
 fn Peer.order(edit self, count: Int) -> Int {
   for _ in 0..count { @send("call frame - 600000") }
@@ -325,6 +345,12 @@ fn main() {
   with_broker(largest_circle)
   with_broker(memory: "64M", short_of_memory)
   with_broker(memory: "64M", backlog_of_trees)
+  for are_children in [false, true] {
+    for line_size in [0, 500, 4096] {
+      with_broker(memory: "32M", port => finishes_what_it_took(port, are_children, line_size))
+    }
+  }
+
   with_broker(memory: "256M", late_reader)
   with_broker(memory: "32M", stalled_crowd)
   with_broker(memory: "128M", port => stalled_callers(port, 6))
