@@ -78,7 +78,8 @@ fn next_line(edit connection: listener.Connection, peer: PeerId) -> List<u8>? {
 
 fn run_command(peer: PeerId, command: Command) {
   memory.make_room()
-  if command is :serve(..) | :call(_) and not memory.has_room_for_more() {
+  if command is :call(request)
+      and not memory.has_room_for(if request.parent is none { :tree } else { :child }) {
     return shared_state.change(Shared, (state, tx) => state.refuse(edit tx, peer, :full))
   }
 

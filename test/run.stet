@@ -180,9 +180,7 @@ fn short_of_memory(port: net.Port) {
   }
 
   if not 1000 < accepted < 10_000 { panic("{accepted} calls fitted in 64 MB") }
-  var newcomer = Peer(port)
-  newcomer.send("serve texture 1")
-  _ = newcomer.hear("refused full")
+  _ = worker(port, "texture", 1)
 
   artist.send("cancel {root}")
   _ = artist.hear("ok")
