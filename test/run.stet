@@ -233,6 +233,32 @@ fn finishes_what_it_took(port: net.Port, are_children: Bool, line_size: Size) {
   )
 }
 
+// Dials more connections than fit in 32 MB, each of which sends `text`, and waits until the broker
+// has turned the last away.
+fn crowd(port: net.Port, text: Str) -> List<Peer> {
+  var peers = List.filled_by(520, _ => Peer(port)), last = Peer(port)
+
+  // It may have been turned away already.
+  for peer in peers {
+    peer.socket.add(text) catch _ {}
+  }
+
+  _ = tasks.limit_waits(1s, () => last.next())
+  peers
+}
+
+// Connections that come after the memory has filled don't take what a cancel needs.
+fn late_crowd(port: net.Port) {
+  var frame = worker(port, "frame", 1), artist = Peer(port)
+  root = artist.call("frame", "-")
+  _ = frame.hear("run ")
+  _ = frame.fill("call absent {root} 600000 ".pad_end(4096, 'x'))
+  _peers = crowd(port, "cancel 0\n")
+  artist.send("cancel {root}")
+  _ = artist.hear("ok")
+  _ = frame.hear("stop {root} requested")
+}
+
 // Asks for this many frames, reads the replies, and returns how many were accepted.
 fn Peer.order(edit self, count: Int) -> Int {
   for _ in 0..count { @send("call frame - 600000") }
@@ -349,6 +375,7 @@ fn main() {
     }
   }
 
+  with_broker(memory: "32M", late_crowd)
   with_broker(memory: "256M", late_reader)
   with_broker(memory: "32M", stalled_crowd)
   with_broker(memory: "128M", port => stalled_callers(port, 6))
