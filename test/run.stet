@@ -233,18 +233,15 @@ fn finishes_what_it_took(port: net.Port, are_children: Bool, line_size: Size) {
   )
 }
 
-// Dials more connections than fit in 32 MB, each of which sends `text`, and waits until the broker
-// has turned the last away.
-fn crowd(port: net.Port, text: Str) -> List<Peer> {
-  var peers = List.filled_by(520, _ => Peer(port)), last = Peer(port)
-
-  // It may have been turned away already.
-  for peer in peers {
-    peer.socket.add(text) catch _ {}
-  }
-
-  _ = tasks.limit_waits(1s, () => last.next())
-  peers
+// Dials more connections than fit in 32 MB, each of which sends `greeting` and waits for a reply.
+// With no greeting, they all dial at once.
+fn crowd(port: net.Port, greeting: Str) -> List<Peer> {
+  List.filled_by(520, at => {
+    var peer = Peer(port)
+    peer.socket.add(greeting) catch _ {}  // It may have been turned away already.
+    if greeting != "" or at == 519 { _ = tasks.limit_waits(1s, () => peer.next()) }
+    peer
+  })
 }
 
 // Connections that come after the memory has filled don't take what a cancel needs.
@@ -257,6 +254,38 @@ fn late_crowd(port: net.Port) {
   artist.send("cancel {root}")
   _ = artist.hear("ok")
   _ = frame.hear("stop {root} requested")
+}
+
+type Ending = requested | caller_lost | deadlock | deadline
+
+// In whichever order connections and calls fill the broker, it takes some calls, and can end them
+// all.
+fn ends_what_it_took(port: net.Port, greeting: Str, is_crowd_first: Bool, ending: Ending) {
+  var frame = worker(port, "frame", 1), spare = worker(port, "frame", 1), artist = Peer(port)
+  artist.send("call frame - {if ending is :deadline { 5000 } else { 600_000 }}")
+  _ = artist.hear("accepted 1 ")
+  _ = frame.hear("run 1 ")
+
+  // Only the spare worker's call keeps this from being a deadlock.
+  _ = artist.call("frame", "-")
+  _ = frame.call("frame", "1")
+
+  var peers = if is_crowd_first { crowd(port, greeting) } else { [] }
+  accepted = frame.fill("call absent 1 600000 ".pad_end(4096, 'x'))
+  if accepted < 500 { panic("only {accepted} calls were accepted") }
+  if not is_crowd_first { peers = crowd(port, greeting) }
+
+  match ending {
+    :requested => artist.send("cancel 1")
+    :caller_lost => Net.shutdown(artist.socket)
+    :deadlock => Net.shutdown(spare.socket)
+    :deadline => {}
+  }
+
+  tasks.limit_waits(10s, () => {
+    _ = frame.hear("stop 1 {ending.name}")
+    for id in 3..=3 + accepted { _ = frame.hear("canceled {id} {ending.name}") }
+  })
 }
 
 // Asks for this many frames, reads the replies, and returns how many were accepted.
@@ -376,6 +405,18 @@ fn main() {
   }
 
   with_broker(memory: "32M", late_crowd)
+  for ending in [Ending.requested, :caller_lost, :deadlock] {
+    for greeting in ["", "cancel 0\n"] {
+      for is_crowd_first in [false, true] {
+        with_broker(
+          memory: "32M",
+          port => ends_what_it_took(port, greeting, is_crowd_first, ending),
+        )
+      }
+    }
+  }
+
+  with_broker(memory: "32M", port => ends_what_it_took(port, "cancel 0\n", false, :deadline))
   with_broker(memory: "256M", late_reader)
   with_broker(memory: "32M", stalled_crowd)
   with_broker(memory: "128M", port => stalled_callers(port, 6))
