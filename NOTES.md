@@ -37,9 +37,11 @@ SPEC.md is a brief, so these were decided here.
   line, it has 60 s. It's dropped if it reads nothing for 60 s while a line is waiting for it.
 - Times are rounded down to milliseconds, so a call may be told that it has 0 left.
 - Near the process's memory limit, `call` is refused with `full`, early enough to leave room for
-  canceling every open call, and 32 KiB for each connection. Connections get at most half of the
-  limit, at that size. New trees are refused an eighth of the limit sooner than children, and
-  `serve` is never refused for memory, so that the broker can finish what it has taken.
+  canceling every open call, and 40 KiB for each connection. A connection that would take that room
+  gets `bye full`, and connections get at most half of the limit.
+- So that the broker can finish what it has taken, new trees are refused an eighth of the limit
+  sooner than children, and children a little sooner than connections. `serve` is never refused for
+  lack of memory.
 - When memory is too short for a new tree, and unsent lines take over a sixteenth of the limit, the peer whose next
   line has waited longest is dropped with `bye too_slow`, and so on until one of those is false.
 - A peer that is dropped as too slow loses its calls and its slots at once, and its later commands

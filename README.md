@@ -69,10 +69,13 @@ calls have held slots, and of two that cost the same, the younger is canceled.
 
 The broker holds 100,000 open calls, and refuses new trees from 50,000 on, to leave room for the
 running ones. A connection may have 10,000 calls open and fall 64 MiB behind, and 256 services may
-have workers. With 100,000 calls of the largest size, it takes about 500 MB, so give it 1 GB. Breaking
-a deadlock among that many pauses it for about half a second. When memory runs short, the peers that
-have kept their lines waiting longest are dropped as `too_slow`, even if they're less than 64 MiB
-behind.
+have workers. With 100,000 calls of the largest size, it takes about 500 MB, so give it 1 GB, and
+60 KiB more for each connection. Breaking a deadlock among that many pauses it for about half a
+second.
+
+When memory runs short, it refuses new trees first, then children, and then connections. The peers
+that have kept their lines waiting longest are dropped as `too_slow`, even if they're less than
+64 MiB behind.
 
 ## What is proved, and what is tested
 

@@ -11,7 +11,7 @@ import ./state { Shared, dismissal_of }
 pub const options: listener.Options = listener.Options {
   shutdown_timeout: 4s,
   files_per_connection: 0,
-  memory_per_connection: memory.per_connection,
+  memory_per_connection: memory.per_connection + memory.per_stack,
 }
 
 // However the connection ends, even in a panic, this is dropped and the peer leaves.
@@ -22,6 +22,11 @@ fn leave(peer: PeerId) {
 }
 
 pub fn handle_connection(edit connection: listener.Connection) {
+  // Even a silent connection takes memory, so it's counted from the start.
+  memory.make_room()
+  if not memory.has_room_for(:connection) { fail listener.EndReason.full }
+  session = Session { peer: shared_state.change(Shared, (state, _) => state.join()) }
+
   // A bad line closes the connection, since the client may be speaking some other protocol.
   connection.mark_idle()
   first = protocol.parse(connection.read_line(max_line_size))
@@ -32,7 +37,6 @@ pub fn handle_connection(edit connection: listener.Connection) {
   connection.read_timeout = connection.idle_timeout
   connection.idle_timeout = forever
 
-  session = Session { peer: shared_state.change(Shared, (state, _) => state.join()) }
   run_command(session.peer, first)
 
   // Each direction has a task, so that a peer is obeyed however far behind it is in its reading.

@@ -239,7 +239,10 @@ fn crowd(port: net.Port, greeting: Str) -> List<Peer> {
   List.filled_by(520, at => {
     var peer = Peer(port)
     peer.socket.add(greeting) catch _ {}  // It may have been turned away already.
-    if greeting != "" or at == 519 { _ = tasks.limit_waits(1s, () => peer.next()) }
+    if (greeting != "" or at == 519) and tasks.limit_waits(1s, () => peer.next()) is some(reply) {
+      if reply is not "refused not_open" | "bye full" { panic("a newcomer was sent {reply}") }
+    }
+
     peer
   })
 }
