@@ -47,6 +47,9 @@ pub fn State.dismiss(edit self, edit tx: Tx, peer: PeerId) {
   @outboxes.close(peer)
   tx.wake_all(output_added_for(peer))
   tx.wake_all(dismissal_of(peer))
+
+  // allow(may-not-terminate): `post` only dismisses a peer that it has a line for, and the broker
+  // has none for a peer that has left.
   @post(edit tx, @broker.leave(Clock.monotonic(), peer))
 }
 
