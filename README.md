@@ -121,5 +121,5 @@ Only tested: that no call waits beside a free slot, and the order of the queues 
 **Around the rules,** all is only tested: parsing commands, writing lines, the outboxes, the timer,
 dropping slow peers, and keeping inside the memory limit. A referee that sees only the messages judges
 random farms, with a timer that is often late. Scenes on a simulated network try the time limits and
-the races between connections. test/run.stet puts the built program under load, at its largest sizes,
-short of memory, and among callers that stop reading.
+the races between connections. The scripts in test/ put the built program under load, at its largest
+sizes, short of memory, and among callers that stop reading.
