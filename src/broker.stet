@@ -217,6 +217,16 @@ fn Broker.accept(edit self, edit turn: Turn, caller: PeerId, request: Request) {
 }
 
 fn Broker.complete(edit self, edit turn: Turn, worker: PeerId, id: CallId, body: Str) {
+  // The caller gets the worker's own answer, and nobody else is told anything.
+  claim if succeeds {
+    every delivery: Delivery {
+      turn.deliveries.count_of(delivery)
+        == (old turn).deliveries.count_of(delivery)
+          + Int(delivery == Delivery { to: worker, message: :ok })
+          + Int((old self).is_caller(delivery.to, id) and delivery.message == :done(id, body))
+    }
+  }
+
   claim @accounts_for(turn.deliveries, old self, (old turn).deliveries, none)
 
   @check_is_running(worker, id)
