@@ -147,7 +147,13 @@ fn stalled_callers(port: net.Port, callers: Int) {
 fn stalled_crowd(port: net.Port) {
   var frame = worker(port, "frame", 100), stalled = List<Peer>(), answered = 0
   for _ in 0..400 {
+    // Where the system's buffers take few of the answers, the last callers don't fit.
     var caller = Peer(port)
+    caller.send("cancel 0")
+    reply = caller.hear("")
+    if reply == "bye full" and stalled.size >= 350 { break }
+    if reply != "refused not_open" { panic("caller {stalled.size} was sent {reply}") }
+
     accepted = caller.order(150)
     stalled.push(caller)
     frame.answer(accepted)
