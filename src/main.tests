@@ -312,15 +312,18 @@ test "in a shutdown, a peer that is behind has a moment to read the rest" with s
     }
 
     for id in 1..=60 { _ = send("worker", "done {id} {body}\n") }
+    artists[1].add(each("", "half a line", "a bad line\n"))
+    wait(1s)
     since = checkpoint()
     (heard, _) = tasks.all(() => {
       _ = tasks.sleep(2s)
       read_all(artists[0])
     }, send_sigterm)
 
-    expect heard == List.filled_by(30, at => "done {at + 1} {body}\n").join("") + "bye shutdown\n"
-
-    // The other never reads, and doesn't hold the shutdown up.
+    // The other never reads, which may delay the goodbyes, but not past the shutdown's 4 s.
     expect since.exit_codes() == [0] and checkpoint().at - since.at < 4000
+    expect heard + read_all(artists[0])
+      == List.filled_by(30, at => "done {at + 1} {body}\n").join("") + "bye shutdown\n"
+    expect receive("worker") == "bye shutdown\n"
   })
 }

@@ -1,5 +1,6 @@
 // Writes the lines of a peer's outbox to its socket.
 import net
+import runtime
 import shared_state
 import tasks
 import server/listener
@@ -9,7 +10,7 @@ import ./state { Shared, output_added_for }
 // How long a peer may read nothing while a line is waiting for it.
 const write_timeout = 60s
 
-// How long a peer has to read its last lines in a shutdown, which has to fit in `shutdown_timeout`.
+// How long after SIGTERM a peer may still read its last lines, within `shutdown_timeout`.
 const shutdown_grace = 3s
 
 // Returns once the peer's last line is sent, or its connection is closed.
@@ -17,9 +18,11 @@ pub fn send_lines(socket: net.ConnId, peer: PeerId) {
   var sender = Sender { socket, peer }
   var outcome = sender.run()
 
-  // A shutdown cancels a session that is between commands, even if it has lines left to send.
-  if outcome is :canceled {
-    outcome = tasks.uncanceled(shutdown_grace, () => sender.run())
+  // A shutdown cancels a session that is between commands, even if it has lines left to send. That
+  // may be at its start or near its end, when there still has to be time for a goodbye.
+  if outcome is :canceled and runtime.read(:since_sigterm_ms) is some(ms) {
+    time_left = max(shutdown_grace - Duration.from_ms(ms), 100ms)
+    outcome = tasks.uncanceled(time_left, () => sender.run())
   }
 
   // A closed connection isn't a failure, which would discard the commands that came before it.
