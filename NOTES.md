@@ -6,12 +6,24 @@ SPEC.md is a brief, so these were decided here.
 - **Whose slots are they?** Each worker brings a fixed number when it dials, and a service has the
   slots of all its workers. The broker has no pool of its own.
 - **When is a call waiting?** Whenever it has a child that hasn't ended. It keeps its slot, and it
-  can't be reported done. A deadline that will pass, a worker that may give up and a worker that may
-  yet dial don't count as ways out of a deadlock.
+  can't be reported done. A deadline that will pass, a worker that may give up and more slots that
+  may yet dial don't count as ways out of a deadlock.
+- **Is a call for a service with no worker stuck?** No, since its first worker may be on its way. So
+  one misspelled service keeps a full farm waiting until that call's deadline, with no circle shown.
+  The alternative is to refuse such calls, and then callers can't start before their workers.
 - **What is a tree, and which is cheapest?** A tree is a call with no parent, and all that it caused.
   Its cost is the time for which its calls have held slots, since that is what canceling it throws
   away. Of two that cost the same, the younger goes.
-- **Who may dial?** Anyone who can reach the address. The brief has no accounts.
+- **Who may dial?** Anyone who can reach the address. The brief has no accounts. So a crowd of
+  connections, even silent or stalled ones, can get others' calls and connections refused as `full`.
+- **Do a worker's own trees leave room for its children?** No, they share its 10,000 calls. A worker
+  that also queues many trees should use a second connection. The alternative is a quota for each.
+- **Should a peer that is reading be spared when memory is short?** It isn't, so at 64 MB, workers
+  that take 2,000 of the largest calls at once may be dropped as too slow. The alternative is to give
+  every line a second, and refuse new trees meanwhile.
+- **May deadlocks wait for each other?** They're broken one at a time, and searching gets a fifth of
+  the broker's time. So 256 at once, among 90,000 calls, take 10 to 30 s. The alternative is to pause
+  everyone else for a few seconds.
 
 ## Rules that must always hold
 1. My work is called deadlocked only when no running call could free a slot that it needs.
@@ -26,13 +38,13 @@ SPEC.md is a brief, so these were decided here.
 ## Other rules
 - A canceled call's slot is free as soon as `stop` is sent. The broker doesn't wait for the worker.
 - A service's workers take turns, among those with a free slot.
-- A call for a service with no worker waits for one until its deadline. That is never a deadlock.
 - A tree that is only stuck behind a deadlock isn't canceled, however cheap it is. Nor is one whose
   own circle would open once a smaller deadlock was broken. Several deadlocks are broken one at a
   time, in no promised order.
 - The broker never tries a call again, since it may have done part of its work.
 - A peer that closes just its sending side has left. It's still sent the lines that it was owed.
-- In a shutdown, a peer has 3 s to read the lines that it was owed.
+- In a shutdown, a peer has about 3 s to read the lines that it was owed. It may be told first that
+  its calls ended as `worker_lost` or `caller_lost`.
 - A peer may be silent for any time after its first command. Before that, or partway through a
   line, it has 60 s. It's dropped if it reads nothing for 60 s while a line is waiting for it.
 - Times are rounded down to milliseconds, so a call may be told that it has 0 left.
@@ -42,8 +54,9 @@ SPEC.md is a brief, so these were decided here.
 - So that the broker can finish what it has taken, new trees are refused an eighth of the limit
   sooner than children, and children a little sooner than connections. `serve` is never refused for
   lack of memory.
-- When memory is too short for a new tree, and unsent lines take over a sixteenth of the limit, the peer whose next
-  line has waited longest is dropped with `bye too_slow`, and so on until one of those is false.
+- When memory is too short for a new tree, and unsent lines take over a sixteenth of the limit, the
+  peer whose next line has waited longest is dropped with `bye too_slow`, and so on until one of
+  those is false.
 - A peer that is dropped as too slow loses its calls and its slots at once, and its later commands
   are ignored. Its connection closes when it has read up to the `bye`, or has read nothing for 60 s.
 - The log has a line for each deadlock, with the first 1,000 bytes of its circle.

@@ -80,13 +80,14 @@ that have kept their lines waiting longest are dropped as `too_slow`, even if th
 ## What is proved, and what is tested
 
 The proofs are about the broker's rules, from a parsed command to the list of messages that it
-causes. They cover the events that finish. One that panics changes nothing and sends nothing.
+causes. They cover the events that finish. One that panics changes nothing and sends nothing. "Told"
+means that the message is in that list, so a peer that is dropped may never read it.
 
 **Deadlocks.** When the broker cancels a tree to break a deadlock, a call of that tree holds a slot
 and could never finish, whichever other calls finished first. All of that tree goes, and no other
 call. That is proved of the open calls and the workers themselves, so it covers building the graph of
-waits. In that graph, the search misses no deadlock, and no smaller deadlock inside the one that it
-reports leaves out any of its services.
+waits. If that graph has a deadlock, the search finds one, and no smaller deadlock inside it leaves
+out any of its services.
 
 Only tested: that every deadlock gets into the graph, that a search follows each event that could
 make one, that the tree is the cheapest, and that the circle is a real one.
@@ -109,9 +110,11 @@ their places in the queues and on the timer.
 caller is told of its end once, in the event that ends it, unless that event is the caller's leaving.
 Nobody else is told as if they were its caller. `cancel` is accepted just when it comes from an open
 call's caller, and `failed` just when it comes from the call's worker. So is `done`, once the call's
-children have ended. Only its worker makes calls under it, and a refused command changes nothing.
+children have ended. Either way, the caller gets the worker's own body. Only its worker makes calls
+under it, and a refused command changes nothing.
 
-Only tested: that a valid `serve` or `call` is accepted, and the quotas.
+Only tested: that each command gets just one reply, that a valid `serve` or `call` is accepted, and
+the quotas.
 
 **Slots.** A worker's slots are held by just the calls that it's running. Checked at run time,
 whenever a call starts: the worker serves that call's service, and has a free slot.
