@@ -1,29 +1,16 @@
 # Notes
 
 ## Open questions
-SPEC.md is a brief, so these were decided here.
+The operator's ticket leaves these open, so they were decided here.
 
-- **Whose slots are they?** Each worker brings a fixed number when it dials, and a service has the
-  slots of all its workers. The broker has no pool of its own.
-- **When is a call waiting?** Whenever it has a child that hasn't ended. It keeps its slot, and it
-  can't be reported done. A deadline that will pass, a worker that may give up and more slots that
-  may yet dial don't count as ways out of a deadlock.
-- **Is a call for a service with no worker stuck?** No, since its first worker may be on its way. So
-  one misspelled service keeps a full farm waiting until that call's deadline, with no circle shown.
-  The alternative is to refuse such calls, and then callers can't start before their workers.
-- **What is a tree, and which is cheapest?** A tree is a call with no parent, and all that it caused.
-  Its cost is the time for which its calls have held slots, since that is what canceling it throws
-  away. Of two that cost the same, the younger goes.
-- **Who may dial?** Anyone who can reach the address. The brief has no accounts. So a crowd of
-  connections, even silent or stalled ones, can get others' calls and connections refused as `full`.
-- **Do a worker's own trees leave room for its children?** No, they share its 10,000 calls. A worker
-  that also queues many trees should use a second connection. The alternative is a quota for each.
-- **Should a peer that is reading be spared when memory is short?** It isn't, so at 64 MB, workers
-  that take 2,000 of the largest calls at once may be dropped as too slow. The alternative is to give
-  every line a second, and refuse new trees meanwhile.
-- **May deadlocks wait for each other?** They're broken one at a time, and searching gets a fifth of
-  the broker's time. So 256 at once, among 90,000 calls, take 10 to 30 s. The alternative is to pause
-  everyone else for a few seconds.
+- **May a question hold up its asker's later commands?** It may, since replies come in order. It
+  waits for its asker's share of the broker's time, and sometimes for its asker to read (see below).
+  So an operator that floods the broker with questions should `kill` on a second connection. The
+  alternative is to refuse such questions as `full`.
+- **Is room kept for an operator to dial?** No, since nobody is known to be one until they have. Calls
+  always leave room for some connections, but a crowd of connections can take it. An operator that
+  is already connected is still answered.
+- **Are wrong keys limited?** No, and they aren't logged, so the key should be long and random.
 
 ## Rules that must always hold
 1. My work is called deadlocked only when no running call could free a slot that it needs.
@@ -33,14 +20,27 @@ SPEC.md is a brief, so these were decided here.
 4. Canceling a call reaches each of its descendants exactly once, and touches no other call.
 5. My worker is never given more calls than it has slots, and no call waits beside a free slot.
 6. Every call that I make is given to at most one worker, and I'm told exactly once how it ended.
-7. Only I can cancel my call, and only its worker can answer it or make calls under it.
+7. Only I or an operator can cancel my call or ask about it, and only its worker can answer it or
+   make calls under it.
+8. `why` never misleads me: its verdict is true at that moment, and each step of its path is a real
+   wait.
+9. Looking changes no call, and never takes the memory that canceling needs.
+10. No key is ever logged.
 
 ## Other rules
+- A service has the slots of all its workers. The broker has no pool of its own.
+- A deadline that will pass, a worker that may give up and more slots that may yet dial don't count
+  as ways out of a deadlock.
+- A call for a service with no worker waits until its deadline, and isn't a deadlock.
+- Anyone who can reach the address may dial. So a crowd of connections, even silent or stalled ones,
+  can get others' calls and connections refused as `full`.
+- A worker's own trees share its 10,000 calls with its children.
 - A canceled call's slot is free as soon as `stop` is sent. The broker doesn't wait for the worker.
 - A service's workers take turns, among those with a free slot.
 - A tree that is only stuck behind a deadlock isn't canceled, however cheap it is. Nor is one whose
   own circle would open once a smaller deadlock was broken. Several deadlocks are broken one at a
-  time, in no promised order.
+  time, in no promised order, and searching gets a fifth of the broker's time. So 256 at once, among
+  90,000 calls, take 10 to 30 s.
 - The broker never tries a call again, since it may have done part of its work.
 - A peer that closes just its sending side has left. It's still sent the lines that it was owed.
 - In a shutdown, a peer has about 3 s to read the lines that it was owed. It may be told first that
@@ -56,7 +56,21 @@ SPEC.md is a brief, so these were decided here.
   lack of memory.
 - When memory is too short for a new tree, and unsent lines take over a sixteenth of the limit, the
   peer whose next line has waited longest is dropped with `bye too_slow`, and so on until one of
-  those is false.
+  those is false. Even a peer that is reading may be, such as a worker that takes 2,000 of the
+  largest calls at once at 64 MB.
 - A peer that is dropped as too slow loses its calls and its slots at once, and its later commands
   are ignored. Its connection closes when it has read up to the `bye`, or has read nothing for 60 s.
 - The log has a line for each deadlock, with the first 1,000 bytes of its circle.
+- An operator that later gives a wrong key is refused, and stays an operator.
+- A peer that isn't an operator gets `denied` for `calls` and `kill`, whether or not the id is open.
+- A question (`services`, `calls` or `why`) is answered after what is overdue has been canceled and
+  its slots handed out, so an answer never shows an overdue call.
+- An IPv4 worker's address is shown as IPv4, even on an IPv6 listener. One that the system can't give
+  is shown as `unknown`.
+- Peers that keep asking share about a fifth of the broker's time, in equal parts.
+- When memory is too short for a new tree, or unsent answers take over a 64th of the limit, a
+  question waits until its asker has been sent its earlier answers.
+- Answers don't count toward the sixteenth above. When memory is too short for a new tree, and unsent
+  answers take over a 32nd of the limit, the slowest of the peers that are owed one is dropped.
+- No `bye` comes inside an answer. A peer that is dropped partway through one is sent the rest first,
+  or if memory is too short for that, its connection closes with no `bye`.
