@@ -2,9 +2,11 @@
 // returns the messages that it causes.
 part deadlock, lemmas, terms
 
+import addr { Addr }
 import shared_state { KeyQueue, Table, Visitor }
 import ./forest { Forest }
 import ./lineup { Lineup }
+import ./operators { OperatorKey, Operators }
 import ./protocol {
   CallId, Circle, Command, Link, Message, PeerId, Reason, Refusal, Request, Service, Slots,
 }
@@ -25,6 +27,8 @@ type Place = (CallId, CallId)
 // A call is open from when it's accepted until its caller is told how it ended.
 pub type Broker {
   pub readonly quotas: Quotas,
+  operators: Operators,
+  addresses: Table<PeerId, Addr> = Table(),
   calls: Table<CallId, Call> = Table(),
   forest: Forest = Forest(),
   workers: Workers = Workers(),
@@ -62,9 +66,13 @@ fn Turn.tell(edit self, to: PeerId, take message: Message) {
   @deliveries.push(Delivery { to, message })
 }
 
-pub fn Broker.new(quotas: Quotas = Quotas {}) -> Broker { Broker { quotas } }
+pub fn Broker.new(quotas: Quotas = Quotas {}, key: OperatorKey? = none) -> Broker {
+  Broker { quotas, operators: Operators(key) }
+}
 
 pub fn Broker.visit_tables(edit self, edit visitor: Visitor) {
+  @operators.visit_tables(edit visitor)
+  @addresses.visit(edit visitor)
   @calls.visit(edit visitor)
   @forest.visit_tables(edit visitor)
   @workers.visit_tables(edit visitor)
@@ -72,6 +80,14 @@ pub fn Broker.visit_tables(edit self, edit visitor: Visitor) {
   @deadlines.visit_tables(edit visitor)
   @calls_made.visit_with_rows(edit visitor, KeyQueue.visit)
   @slot_time_spent.visit(edit visitor)
+}
+
+pub fn Broker.join(edit self, peer: PeerId, address: Addr?) {
+  if address is some(known) { @addresses.put(peer, known) }
+}
+
+pub fn Broker.address_of(self, peer: PeerId) -> Text {
+  if @addresses.get(peer) is some(address) { "{address}" } else { "unknown" }
 }
 
 pub fn Broker.handle(
@@ -110,6 +126,8 @@ pub fn Broker.leave(edit self, now: MonotonicTime, peer: PeerId) -> List<Deliver
     @cancel(edit turn, id, :caller_lost)
   }
 
+  @operators.remove(peer)
+  @addresses.remove(peer)
   @calls_made.remove(peer)
   if @workers.get(peer) is not none {
     @workers.remove(peer)
@@ -137,7 +155,8 @@ fn Broker.obey(edit self, edit turn: Turn, peer: PeerId, command: Command) {
   // A refusal changes nothing.
   claim if fails { identical(self, old self) and identical(turn, old turn) }
 
-  // Only a call's caller cancels it, and only its worker answers it or makes calls under it.
+  // Only a call's caller cancels it, only an operator kills it, and only its worker answers it or
+  // makes calls under it.
   claim match command {
     :cancel(id) => succeeds == (old self).is_caller(peer, id)
     :failed(id, _) => succeeds == (old self).runs(peer, id)
@@ -145,13 +164,15 @@ fn Broker.obey(edit self, edit turn: Turn, peer: PeerId, command: Command) {
     :call(request) =>
       (fails :not_running) == (request.parent is some(id) and not (old self).runs(peer, id))
     :serve(..) => true
+    :operator(key) => succeeds == (old @operators).is_key(key)
+    :kill(id) => succeeds == ((old @operators).has(peer) and (old @calls).has(id))
   }
 
   // A command touches no open call but the one that it ends, and that call's descendants.
   claim if succeeds {
     match command {
-      :cancel(id) | :failed(id, _) | :done(id, _) => @has_lost_only(old self, id)
-      :call(_) | :serve(..) => every id: CallId {
+      :cancel(id) | :kill(id) | :failed(id, _) | :done(id, _) => @has_lost_only(old self, id)
+      :call(_) | :serve(..) | :operator(_) => every id: CallId {
         if (old @calls).has(id) { @is_untouched(old self, id) }
       }
     }
@@ -165,6 +186,8 @@ fn Broker.obey(edit self, edit turn: Turn, peer: PeerId, command: Command) {
     :done(id, body) => @complete(edit turn, peer, id, body)
     :failed(id, body) => @give_up(edit turn, peer, id, body)
     :cancel(id) => @withdraw(edit turn, peer, id)
+    :operator(key) => @admit(edit turn, peer, key)
+    :kill(id) => @kill(edit turn, peer, id)
   }
 }
 
@@ -278,6 +301,37 @@ fn Broker.withdraw(edit self, edit turn: Turn, caller: PeerId, id: CallId) {
   proof is_neutral(self, turn.deliveries, Delivery { to: caller, message: :ok })
   turn.tell(caller, :ok)
   @cancel(edit turn, id, :requested)
+}
+
+fn Broker.admit(edit self, edit turn: Turn, peer: PeerId, key: Str) {
+  claim @accounts_for(turn.deliveries, old self, (old turn).deliveries, none)
+
+  if not @operators.admit(peer, key) { fail Refusal.denied }
+  turn.tell(peer, :ok)
+}
+
+fn Broker.kill(edit self, edit turn: Turn, operator: PeerId, id: CallId) {
+  claim if succeeds {
+    every delivery: Delivery {
+      turn.deliveries.count_of(delivery)
+        == (old turn).deliveries.count_of(delivery)
+          + Int(delivery == Delivery { to: operator, message: :ok })
+          + Int((old self).is_due(id, :canceled(id, :killed), :killed, delivery))
+    }
+  }
+
+  claim @accounts_for(turn.deliveries, old self, (old turn).deliveries, none)
+
+  @check_is_operator(operator)
+  if not @calls.has(id) { fail Refusal.not_open }
+
+  proof is_neutral(self, turn.deliveries, Delivery { to: operator, message: :ok })
+  turn.tell(operator, :ok)
+  @cancel(edit turn, id, :killed)
+}
+
+fn Broker.check_is_operator(self, peer: PeerId) {
+  if not @operators.has(peer) { fail Refusal.denied }
 }
 
 fn Broker.check_is_running(self, worker: PeerId, id: CallId) {

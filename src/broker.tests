@@ -75,6 +75,37 @@ test "only a call's caller cancels it, and only its worker answers it or calls u
   }
 }
 
+test "an operator kills a call and its descendants, and its parent carries on" {
+  var farm = busy_farm()
+  farm.play(["op: operator sesame"])
+  expect farm.send("op: cancel 2") == ["op: refused not_open"]
+  expect farm.send("op: kill 2") == [
+    "op: ok",
+    "texture: stop 2 killed",
+    "frame: canceled 2 killed",
+    "geometry: stop 4 killed",
+    "texture: canceled 4 killed",
+    "texture: canceled 5 killed",
+  ]
+  expect farm.send(each("op: kill 2", "op: kill 99")) == ["op: refused not_open"]
+  farm.play(["texture: done 3", "frame: done 1", "frame: done 6"])
+}
+
+test "only the whole key makes an operator, who stays one until it leaves" {
+  var farm = busy_farm()
+  wrong = each("", "sesam", "sesame ", " sesame", "Sesame")
+  for line in ["operator {wrong}", "kill 1", "kill 99"] {
+    expect farm.send("ann: {line}") == ["ann: refused denied"]
+  }
+
+  farm.play(["ann: operator sesame"])
+  expect farm.send("ann: operator {wrong}") == ["ann: refused denied"]
+  expect farm.send("bo: kill 6") == ["bo: refused denied"]
+  farm.play(["ann: kill 6", "ann: serve denoise 1", "ann: call frame - 9000"])
+  _ = farm.leave("ann")
+  expect farm.send("ann: kill 1") == ["ann: refused denied"]
+}
+
 test "a lost worker's calls are canceled, with their descendants" {
   var farm = busy_farm()
   expect farm.leave("texture") == [

@@ -1,8 +1,13 @@
 // A broker that tests can drive by lines of text, with peers that have names.
 import ./broker { Broker, Delivery }
+import ./operators { OperatorKey }
 import ./protocol { PeerId }
 
-pub type Farm { pub broker: Broker = Broker(), pub now: MonotonicTime, names: List<Text> = [] }
+pub type Farm {
+  pub broker: Broker = Broker(key: OperatorKey("sesame")),
+  pub now: MonotonicTime,
+  names: List<Text> = [],
+}
 
 // Each of `services` gets a worker of the same name, with this many slots.
 pub fn Farm.new(services: [Str], slots: Int = 1) -> Farm {

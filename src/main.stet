@@ -1,11 +1,14 @@
 // broker --listen HOST:PORT
 //
-// Passes calls among render workers. README.md describes the protocol.
+// Passes calls among render workers. README.md describes the protocol. A peer that gives the
+// environment variable OPERATOR_KEY is an operator.
 
 import cli
 import net
+import settings
 import tasks
 import server/listener
+import ./operators { OperatorKey }
 import ./quotas { Quotas }
 import ./state { Shared }
 import ./talk
@@ -20,7 +23,8 @@ fn main() { serve(Quotas {}) }
 
 fn serve(quotas: Quotas) {
   Options { listen: address } = cli.read<Options>("broker")
-  with Shared = state.new(quotas) {
+  key = settings.secret("OPERATOR_KEY").map(secret => OperatorKey(secret.expose()))
+  with Shared = state.new(quotas, key) {
     has_listened = listener.serve(
       address.host,
       address.port,

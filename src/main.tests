@@ -5,7 +5,7 @@ import streams
 import tasks
 import server/scenarios { checkpoint, close, send_sigterm, wait, write_bytes }
 
-const arguments = ["--listen", "127.0.0.1:8090"]
+const arguments = ["--listen", "127.0.0.1:8090", "OPERATOR_KEY=sesame"]
 
 fn with_server(scenario: fn()) { scenarios.run(main, settings: arguments, scenario) }
 
@@ -325,5 +325,46 @@ test "in a shutdown, a peer that is behind has a moment to read the rest" with s
     expect heard + read_all(artists[0])
       == List.filled_by(30, at => "done {at + 1} {body}\n").join("") + "bye shutdown\n"
     expect receive("worker") == "bye shutdown\n"
+  })
+}
+
+test "with no key, or an empty one, nobody is an operator" with scenarios {
+  settings = each(arguments[..2], ["--listen", "127.0.0.1:8090", "OPERATOR_KEY="])
+  scenarios.run(main, settings: settings, () => {
+    expect send("a", "operator sesame\noperator\noperator \nkill 1\n")
+      == "refused denied\n".repeat(4)
+  })
+}
+
+test "a kill is logged with its operator's address, and a key never is" with scenarios {
+  since = checkpoint()
+  with_server(() => {
+    _ = send("artist", "call frame - 60000\ncall frame - 60000\n")
+    expect send("op", "kill 1\noperator barley\noperator sesame\nkill 2\nkill 2\n")
+      == "refused denied\nrefused denied\nok\nok\nrefused not_open\n"
+    expect receive("artist") == "canceled 2 killed\n"
+
+    log = since.log_lines().join("\n")
+    expect log.contains("kill: call 2, by the operator at 127.0.0.1") and log.count("kill") == 1
+    expect not log.contains("sesame") and not log.contains("barley")
+
+    close("op")
+    expect send("op", "kill 1\n") == "refused denied\n"
+  })
+}
+
+test "a call that two operators and its caller end at once ends just once" with scenarios {
+  with_server(() => {
+    _ = send("worker", "serve frame 1\n")
+    _ = send("artist", "call frame - 60000\n")
+    _ = receive("worker")
+    for name in ["op", "other"] { _ = send(name, "operator sesame\n") }
+    commands = [("op", "kill 1\n"), ("other", "kill 1\n"), ("artist", "cancel 1\n")]
+    replies = simulate(only: [], () => tasks.map(commands, ((name, line)) => send(name, line)))
+
+    reason = if replies[2].starts_with("ok") { "requested" } else { "killed" }
+    expect (replies.join("") + receive("artist")).lines().sorted()
+      == ["canceled 1 {reason}", "ok", "refused not_open", "refused not_open"]
+    expect receive("worker") == "stop 1 {reason}\n"
   })
 }

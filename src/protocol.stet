@@ -21,11 +21,20 @@ pub type Command =
   | done(id: CallId, body: Text)
   | failed(id: CallId, body: Text)
   | cancel(CallId)
+  | operator(key: Text)
+  | kill(CallId)
 
-pub type Refusal = already_serving | not_running | not_open | has_open_children | full
+pub type Refusal = already_serving | not_running | not_open | has_open_children | full | denied
 
 // Why a call was canceled. Its descendants are given the same reason.
-pub type Reason = requested | deadline | deadlock | parent_failed | worker_lost | caller_lost
+pub type Reason =
+  | requested
+  | deadline
+  | deadlock
+  | parent_failed
+  | worker_lost
+  | caller_lost
+  | killed
 
 // Each call of a circle waits for the next, and the last for the first. A running call waits for
 // its child, and a queued one for the slot that the next holds.
@@ -58,6 +67,8 @@ pub fn parse(line: [u8]) -> Command? {
     "done" => :done(try words.call_id(), words.body())
     "failed" => :failed(try words.call_id(), words.body())
     "cancel" => :cancel(try words.call_id())
+    "operator" => :operator(words.body())
+    "kill" => :kill(try words.call_id())
     else => return none
   }
 

@@ -28,3 +28,13 @@ test "a worker needs a plain name and 1 to 1,000 slots" {
 }
 
 test "no line makes the parser panic" (line: List<u8>) { _ = parse(line) }
+
+test "a key is the rest of the line, and may be left out" {
+  expect parse("operator  open sesame ") == :operator(" open sesame ")
+  expect parse(each("operator", "operator ")) == :operator("")
+}
+
+test "a kill names one call" {
+  expect parse("kill 7") == :kill(CallId(7))
+  expect parse(each("kill", "kill -", "kill 1 2", "kill 1 ")) is none
+}

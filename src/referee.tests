@@ -2,6 +2,7 @@
 // referee sees only commands and messages, and shares no logic with the broker.
 import random
 import ./broker { Broker, Delivery }
+import ./operators { OperatorKey }
 import ./protocol { CallId, Circle, Command, Message, PeerId, Request, Service, Slots }
 
 const services: List<Service> = ["frame", "texture", "geometry"]
@@ -21,7 +22,8 @@ data Offer { service: Service, slots: Int }
 
 type Referee {
   now: MonotonicTime,
-  broker: Broker = Broker(),
+  broker: Broker = Broker(key: OperatorKey("sesame")),
+  operators: Set<PeerId> = Set(),
   offers: Map<PeerId, Offer> = Map(),
   open: List<Seen> = [],
   costs: Map<CallId, Duration> = Map(),
@@ -136,6 +138,8 @@ fn Referee.send(edit self, peer: PeerId, command: Command) {
     :done(id, _) => @is_running(peer, id) and not @open.any(call => call.is_child_of(id))
     :failed(id, _) => @is_running(peer, id)
     :cancel(id) => @open.any(call => call.id == id and call.caller == peer)
+    :operator(key) => key == "sesame"
+    :kill(id) => @operators.has(peer) and @open.any(call => call.id == id)
   }
 
   replies = deliveries.filter(delivery => delivery.message is :ok | :accepted(..) | :refused(_))
@@ -147,7 +151,8 @@ fn Referee.send(edit self, peer: PeerId, command: Command) {
     match command {
       :serve(service, slots) => @offers[peer] = Offer { service, slots }
       :call(request) => @note_call(peer, request, replies[0].message)
-      :done(id, _) | :failed(id, _) | :cancel(id) => tops.push(id)
+      :done(id, _) | :failed(id, _) | :cancel(id) | :kill(id) => tops.push(id)
+      :operator(_) => @operators.add(peer)
     }
   }
 
@@ -171,6 +176,7 @@ fn Referee.note_call(edit self, caller: PeerId, request: Request, reply: Message
 fn Referee.leave(edit self, peer: PeerId) {
   deliveries = @judge_overdue(@broker.leave(@now, peer), gone: peer)
   @offers.swap_remove(peer)
+  @operators.swap_remove(peer)
   tops = @open.filter(call => call.caller == peer or call.worker == peer).map(call => call.id)
   @judge(tops, deliveries, gone: peer)
 }
@@ -256,7 +262,7 @@ fn Referee.take_random_step(edit self, edit rng: random.Rng) {
 
   // Most commands come from the peer that has the right to send them.
   worker = if rng.below(10) == 0 { anyone } else { call.worker else anyone }
-  match rng.below(40) {
+  match rng.below(43) {
     0..=4 => @send(anyone, :serve(service, Slots(1 + rng.below(2))))
     5..=9 => @send(anyone, :call(root))
     10..=25 => @send(worker, :call(Request { ..root, parent: call.id }))
@@ -264,6 +270,8 @@ fn Referee.take_random_step(edit self, edit rng: random.Rng) {
     32 => @send(worker, :failed(call.id, ""))
     33 => @send(if rng.below(4) == 0 { anyone } else { call.caller }, :cancel(call.id))
     34 => @leave(anyone)
+    35..=36 => @send(anyone, :operator(if rng.below(4) == 0 { "barley" } else { "sesame" }))
+    37 => @send(anyone, :kill(call.id))
     else => @wait(Duration.from_ms(rng.below(10)), is_timer_late: rng.below(2) == 0)
   }
 }

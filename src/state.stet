@@ -1,8 +1,10 @@
 // The state that all connections share: the broker, and an outbox for each peer. A change runs on a
 // draft, so if it panics, the state stays as it was and the other connections carry on.
+import addr { Addr }
 import shared_state { SharedState, Tx, Visitor }
 import tasks
 import ./broker { Broker, Delivery }
+import ./operators { OperatorKey }
 import ./outbox { Batch, Outboxes }
 import ./protocol { Command, PeerId, Refusal }
 import ./quotas { Quotas }
@@ -21,17 +23,18 @@ fn State.visit_tables(edit self, edit visitor: Visitor) {
   @outboxes.visit_tables(edit visitor)
 }
 
-pub fn new(quotas: Quotas) -> SharedState<State> {
-  shared_state.new(State { broker: Broker(quotas) }, State.visit_tables)
+pub fn new(quotas: Quotas, key: OperatorKey?) -> SharedState<State> {
+  shared_state.new(State { broker: Broker(quotas, key) }, State.visit_tables)
 }
 
 pub fn output_added_for(peer: PeerId) -> tasks.Notify { output_added.derive(Int(peer)) }
 
 pub fn dismissal_of(peer: PeerId) -> tasks.Notify { dismissed.derive(Int(peer)) }
 
-pub fn State.join(edit self) -> PeerId {
+pub fn State.join(edit self, address: Addr? = none) -> PeerId {
   @peers_seen += 1
   peer = PeerId(@peers_seen)
+  @broker.join(peer, address)
   @outboxes.open(peer)
   peer
 }
@@ -59,7 +62,12 @@ pub fn State.handle(edit self, edit tx: Tx, peer: PeerId, command: Command) {
   if @is_dismissed(peer) { return }
 
   deadline = @next_deadline()
-  @post(edit tx, @broker.handle(Clock.monotonic(), peer, command))
+  deliveries = @broker.handle(Clock.monotonic(), peer, command)
+  if command is :kill(id) and deliveries.has(Delivery { to: peer, message: :ok }) {
+    tx.log_after_commit("kill: call {Int(id)}, by the operator at {@broker.address_of(peer)}")
+  }
+
+  @post(edit tx, deliveries)
   if @next_deadline() < deadline { tx.wake_all(deadline_moved) }
 }
 

@@ -25,7 +25,8 @@ pub fn handle_connection(edit connection: listener.Connection) {
   // Even a silent connection takes memory, so it's counted from the start.
   memory.make_room()
   if not memory.has_room_for(:connection) { fail listener.EndReason.full }
-  session = Session { peer: shared_state.change(Shared, (state, _) => state.join()) }
+  address = connection.address()
+  session = Session { peer: shared_state.change(Shared, (state, _) => state.join(address)) }
 
   // A bad line closes the connection, since the client may be speaking some other protocol.
   connection.mark_idle()
