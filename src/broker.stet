@@ -1,6 +1,6 @@
 // The broker's rules. They never wait and use no port: each takes an event and the time, and
 // returns the messages that it causes.
-part deadlock, lemmas, terms
+part deadlock, lemmas, looking, terms
 
 import addr { Addr }
 import shared_state { KeyQueue, Table, Visitor }
@@ -8,7 +8,8 @@ import ./forest { Forest }
 import ./lineup { Lineup }
 import ./operators { OperatorKey, Operators }
 import ./protocol {
-  CallId, Circle, Command, Link, Message, PeerId, Reason, Refusal, Request, Service, Slots,
+  Activity, Answer, CallId, Circle, Command, Link, Message, PeerId, Question, Reason, Refusal,
+  Request, Service, ServiceRow, Slots,
 }
 import ./quotas { Quotas }
 import ./wait_graph
@@ -99,6 +100,10 @@ pub fn Broker.handle(
   claim @accounts_for(result, old self, [], none)
 
   var turn = @start_turn(now)
+
+  // A question is about the farm between events, so overdue calls' slots are handed out first.
+  if command is :ask(_) { turn = Turn { now, deliveries: @finish_turn(turn) } }
+
   @obey(edit turn, peer, command) catch refusal {
     proof is_neutral(self, turn.deliveries, Delivery { to: peer, message: :refused(refusal) })
     turn.tell(peer, :refused(refusal))
@@ -166,6 +171,7 @@ fn Broker.obey(edit self, edit turn: Turn, peer: PeerId, command: Command) {
     :serve(..) => true
     :operator(key) => succeeds == (old @operators).is_key(key)
     :kill(id) => succeeds == ((old @operators).has(peer) and (old @calls).has(id))
+    :ask(_) => succeeds == (old @operators).has(peer)
   }
 
   // A command touches no open call but the one that it ends, and that call's descendants.
@@ -175,6 +181,7 @@ fn Broker.obey(edit self, edit turn: Turn, peer: PeerId, command: Command) {
       :call(_) | :serve(..) | :operator(_) => every id: CallId {
         if (old @calls).has(id) { @is_untouched(old self, id) }
       }
+      :ask(_) => identical(self, old self)
     }
   }
 
@@ -188,6 +195,7 @@ fn Broker.obey(edit self, edit turn: Turn, peer: PeerId, command: Command) {
     :cancel(id) => @withdraw(edit turn, peer, id)
     :operator(key) => @admit(edit turn, peer, key)
     :kill(id) => @kill(edit turn, peer, id)
+    :ask(question) => turn.tell(peer, :answer(@answer(peer, question)))
   }
 }
 

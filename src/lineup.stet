@@ -15,6 +15,8 @@ pub fn Lineup.visit_tables(edit self, edit visitor: Visitor) {
   @order.visit(edit visitor)
 }
 
+pub fn Lineup.size(self) -> Size { @members.size() }
+
 pub fn Lineup.first(self) -> T? { copy try @order.first() }
 
 pub fn Lineup.add(edit self, item: T) {

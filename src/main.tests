@@ -368,3 +368,32 @@ test "a call that two operators and its caller end at once ends just once" with 
     expect receive("worker") == "stop 1 {reason}\n"
   })
 }
+
+test "a peer may look and kill only once it has given the key" with scenarios {
+  with_server(() => {
+    for line in ["services", "kill 1", "operator wrong"] {
+      expect send("a", "{line}\n") == "refused denied\n"
+    }
+
+    expect send("a", "operator sesame\n") == "ok\n"
+    expect send("a", "services\n") == "list 0\n"
+  })
+}
+
+// Every slot is waiting, because of one misspelled service. `o` is an operator.
+fn misspell_a_service() {
+  _ = send("o", "operator sesame\n")
+  _ = send("f", "serve frame 2\n")
+  for shot in 12..=14 { _ = send("a", "call frame - 600000 shot {shot}\n") }
+  _ = receive("f")
+  _ = send("f", "call textrue 1 600000 wood\ncall frame 2 600000\n")
+}
+
+test "an operator sees the service that has no worker" with scenarios {
+  with_server(() => {
+    misspell_a_service()
+    expect send("o", "services\n") == "list 2\nservice frame 1 2 0 2 2\nservice textrue 0 0 0 0 1\n"
+    expect send("o", "services frame\n") == "list 1\nservice textrue 0 0 0 0 1\n"
+    expect receive("a") + receive("f") == ""
+  })
+}

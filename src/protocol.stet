@@ -15,6 +15,8 @@ type TimeoutMs = Int where 1 <= it <= 30 * 24 * 60 * 60 * 1000
 
 pub data Request { service: Service, parent: CallId?, timeout: Duration, body: Text }
 
+pub type Question = services(after: Service?)
+
 pub type Command =
   | serve(service: Service, slots: Slots)
   | call(Request)
@@ -23,6 +25,7 @@ pub type Command =
   | cancel(CallId)
   | operator(key: Text)
   | kill(CallId)
+  | ask(Question)
 
 pub type Refusal = already_serving | not_running | not_open | has_open_children | full | denied
 
@@ -41,10 +44,25 @@ pub type Reason =
 pub data Link { id: CallId, service: Service, is_queued: Bool }
 pub type Circle = List<Link>
 
+// A running call is waiting if it has an open child, and otherwise working.
+pub type Activity = working | waiting | queued
+
+pub data ServiceRow {
+  name: Service,
+  workers: Int,
+  slots: Int,
+  working: Int,
+  waiting: Int,
+  queued: Int,
+}
+
+pub type Answer = services(List<ServiceRow>)
+
 pub type Message =
-  // Each command gets one of these three replies.
+  // Each command gets one of these four replies.
   | ok
   | accepted(id: CallId, time_left: Duration)
+  | answer(Answer)
   | refused(Refusal)
   // These go to a worker.
   | run(id: CallId, time_left: Duration, body: Text)
@@ -69,6 +87,7 @@ pub fn parse(line: [u8]) -> Command? {
     "cancel" => :cancel(try words.call_id())
     "operator" => :operator(words.body())
     "kill" => :kill(try words.call_id())
+    "services" => :ask(:services(if words.rest is none { none } else { try words.service() }))
     else => return none
   }
 
@@ -116,6 +135,7 @@ pub fn Message.line(self) -> Text {
   match self {
     :ok => "ok\n"
     :accepted(id, time_left) => "accepted {id} {time_left.ms()}\n"
+    :answer(answer) => answer.lines()
     :refused(refusal) => "refused {refusal.name}\n"
     :run(id, time_left, body) => with_body("run {id} {time_left.ms()}", body)
     :stop(id, reason) => "stop {id} {reason.name}\n"
@@ -124,6 +144,18 @@ pub fn Message.line(self) -> Text {
     :canceled(id, reason) => "canceled {id} {reason.name}\n"
     :deadlocked(id, circle) => "canceled {id} deadlock {describe(circle)}\n"
   }
+}
+
+fn Answer.lines(self) -> Text {
+  match self {
+    :services(rows) => list(rows.map(row => row.line()))
+  }
+}
+
+fn list(lines: [Text]) -> Text { "list {lines.size}\n{lines.join("")}" }
+
+fn ServiceRow.line(self) -> Text {
+  "service {@name} {@workers} {@slots} {@working} {@waiting} {@queued}\n"
 }
 
 // For example, "frame#1 calls frame#2 waits_behind frame#1".

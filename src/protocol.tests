@@ -38,3 +38,9 @@ test "a kill names one call" {
   expect parse("kill 7") == :kill(CallId(7))
   expect parse(each("kill", "kill -", "kill 1 2", "kill 1 ")) is none
 }
+
+test "a list of services may start after a name" {
+  expect parse("services") == :ask(:services(none))
+  expect parse("services -") == :ask(:services("-"))
+  expect parse(each("services ", "services A", "services a b")) is none
+}

@@ -3,7 +3,10 @@
 import random
 import ./broker { Broker, Delivery }
 import ./operators { OperatorKey }
-import ./protocol { CallId, Circle, Command, Message, PeerId, Request, Service, Slots }
+import ./protocol {
+  Activity, Answer, CallId, Circle, Command, Message, PeerId, Question, Request, Service,
+  ServiceRow, Slots,
+}
 
 const services: List<Service> = ["frame", "texture", "geometry"]
 
@@ -91,7 +94,7 @@ fn Referee.judge_endings(edit self, tops: [CallId], deliveries: [Delivery], gone
       }
       :canceled(id, _) | :deadlocked(id, _) => told.push(("end", id, to))
       :stop(id, _) => told.push(("free", id, to))
-      :ok | :accepted(..) | :refused(_) | :run(..) => {}
+      :ok | :accepted(..) | :answer(_) | :refused(_) | :run(..) => {}
     }
   }
 
@@ -140,6 +143,7 @@ fn Referee.send(edit self, peer: PeerId, command: Command) {
     :cancel(id) => @open.any(call => call.id == id and call.caller == peer)
     :operator(key) => key == "sesame"
     :kill(id) => @operators.has(peer) and @open.any(call => call.id == id)
+    :ask(_) => panic("`ask` judges questions")
   }
 
   replies = deliveries.filter(delivery => delivery.message is :ok | :accepted(..) | :refused(_))
@@ -153,10 +157,48 @@ fn Referee.send(edit self, peer: PeerId, command: Command) {
       :call(request) => @note_call(peer, request, replies[0].message)
       :done(id, _) | :failed(id, _) | :cancel(id) | :kill(id) => tops.push(id)
       :operator(_) => @operators.add(peer)
+      :ask(_) => {}
     }
   }
 
   @judge(tops, deliveries)
+}
+
+// The reply comes last, and all that comes before it is the late timer's work.
+fn Referee.ask(edit self, peer: PeerId, question: Question) {
+  deliveries = @judge_overdue(@broker.handle(@now, peer, :ask(question)))
+  starts = deliveries.filter(delivery => delivery.message is :run(..))
+  @judge_starts(starts)
+  expect deliveries == starts + [Delivery { to: peer, message: @reply_to(peer, question) }]
+}
+
+fn Referee.reply_to(self, peer: PeerId, question: Question) -> Message {
+  if not @operators.has(peer) { return :refused(:denied) }
+  match question {
+    :services(after) =>
+      :answer(:services(@service_rows().filter(row => row.name > (after else ""))))
+  }
+}
+
+fn Referee.activity(self, call: Seen) -> Activity {
+  if call.worker is none { return :queued }
+  if @open.any(other => other.is_child_of(call.id)) { :waiting } else { :working }
+}
+
+fn Referee.service_rows(self) -> List<ServiceRow> {
+  rows = services.sorted().map(name => {
+    activities = @open.filter(call => call.service == name).map(call => @activity(call))
+    ServiceRow {
+      name,
+      workers: @offers.values().count(offer => offer.service == name),
+      slots: @slots(name),
+      working: activities.count(activity => activity is :working),
+      waiting: activities.count(activity => activity is :waiting),
+      queued: activities.count(activity => activity is :queued),
+    }
+  })
+
+  rows.filter(row => row.workers > 0 or @open.any(call => call.service == row.name))
 }
 
 fn Referee.note_call(edit self, caller: PeerId, request: Request, reply: Message) {
@@ -276,6 +318,11 @@ fn Referee.take_random_step(edit self, edit rng: random.Rng) {
   }
 }
 
+fn Referee.ask_random_question(edit self, edit rng: random.Rng) {
+  anyone = PeerId(rng.below(6))
+  @ask(anyone, :services(if rng.below(2) == 0 { none } else { copy rng.choice(services) }))
+}
+
 // Returns how many deadlocks there were.
 fn play(seed: u32) -> Int {
   var referee = Referee { now: Clock.monotonic() }, rng = random.new(seed)
@@ -284,6 +331,7 @@ fn play(seed: u32) -> Int {
   commands_per_search = 1 + rng.below(4).pow(3)
   for _ in 0..200 {
     referee.take_random_step(edit rng)
+    if rng.below(2) == 0 { referee.ask_random_question(edit rng) }
     if rng.below(commands_per_search) == 0 { referee.break_deadlocks() }
   }
 

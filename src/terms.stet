@@ -46,7 +46,7 @@ spec fn Broker.has_same_workers(self, before: Broker) -> Bool {
 spec fn ended_by(message: Message) -> CallId? {
   match message {
     :done(id, _) | :failed(id, _) | :canceled(id, _) | :deadlocked(id, _) => id
-    :ok | :accepted(..) | :refused(_) | :run(..) | :stop(..) => none
+    :ok | :accepted(..) | :answer(_) | :refused(_) | :run(..) | :stop(..) => none
   }
 }
 

@@ -83,6 +83,14 @@ pub fn Workers.get(self, peer: PeerId) -> read Worker? { @workers.get(peer) }
 
 pub fn Workers.service_count(self) -> Size { @members.size() }
 
+pub fn Workers.services(self) -> List<Service> { @members.keys() }
+
+// How many slots each of the service's workers has.
+pub fn Workers.slots_of_each(self, service: Service) -> List<Int> {
+  members = @members.get(service) else return []
+  members.map(peer => @workers.at(peer).slots)
+}
+
 pub fn Workers.is_served(self, service: Service) -> Bool { @members.has(service) }
 
 // This may look at each of the service's workers.
