@@ -8,8 +8,8 @@ import ./forest { Forest }
 import ./lineup { Lineup }
 import ./operators { OperatorKey, Operators }
 import ./protocol {
-  Activity, Answer, CallId, Circle, Command, Link, Message, PeerId, Question, Reason, Refusal,
-  Request, Service, ServiceRow, Slots,
+  Activity, Answer, CallId, CallRow, Circle, Command, Link, Message, PeerId, Question, Reason,
+  Refusal, Request, Service, ServiceRow, Slots,
 }
 import ./quotas { Quotas }
 import ./wait_graph
@@ -18,7 +18,7 @@ import ./workers { Workers }
 
 pub data Delivery { to: PeerId, message: Message }
 
-type Stage = queued(body: Text) | running(worker: PeerId, since: MonotonicTime)
+type Stage = queued(body: Text) | running(worker: PeerId, since: MonotonicTime, label: Text)
 data Call { caller: PeerId, service: Service, stage: Stage }
 
 // A queued call's place in line: its tree, and then the call. Older trees go first, so that a slot
@@ -48,14 +48,14 @@ pub type Broker {
   }
   // A worker's slots are held by just the calls that it's running, which are for its service.
   claim every id: CallId {
-    if @calls.get(id) is some(call) and call.stage is :running(worker, _) {
+    if @calls.get(id) is some(call) and call.stage is :running(worker, _, _) {
       @workers.holds(worker, id) and @workers.serves(worker, call.service)
     }
   }
   claim every peer: PeerId {
     if @workers.workers.get(peer) is some(worker) {
       forest.has_no_repeats(worker.running) and every id in worker.running {
-        @calls.get(id)?.stage is some(:running(holder, _)) and holder == peer
+        @calls.get(id)?.stage is some(:running(holder, _, _)) and holder == peer
       }
     }
   }
@@ -171,7 +171,8 @@ fn Broker.obey(edit self, edit turn: Turn, peer: PeerId, command: Command) {
     :serve(..) => true
     :operator(key) => succeeds == (old @operators).is_key(key)
     :kill(id) => succeeds == ((old @operators).has(peer) and (old @calls).has(id))
-    :ask(_) => succeeds == (old @operators).has(peer)
+    :ask(:services(_) | :calls(none, _)) => succeeds == (old @operators).has(peer)
+    :ask(:calls(some(id), _)) => succeeds == ((old @operators).has(peer) and (old @calls).has(id))
   }
 
   // A command touches no open call but the one that it ends, and that call's descendants.
@@ -195,7 +196,7 @@ fn Broker.obey(edit self, edit turn: Turn, peer: PeerId, command: Command) {
     :cancel(id) => @withdraw(edit turn, peer, id)
     :operator(key) => @admit(edit turn, peer, key)
     :kill(id) => @kill(edit turn, peer, id)
-    :ask(question) => turn.tell(peer, :answer(@answer(peer, question)))
+    :ask(question) => turn.tell(peer, :answer(@answer(turn.now, peer, question)))
   }
 }
 
@@ -331,7 +332,7 @@ fn Broker.kill(edit self, edit turn: Turn, operator: PeerId, id: CallId) {
   claim @accounts_for(turn.deliveries, old self, (old turn).deliveries, none)
 
   @check_is_operator(operator)
-  if not @calls.has(id) { fail Refusal.not_open }
+  @check_is_open(id)
 
   proof is_neutral(self, turn.deliveries, Delivery { to: operator, message: :ok })
   turn.tell(operator, :ok)
@@ -342,8 +343,12 @@ fn Broker.check_is_operator(self, peer: PeerId) {
   if not @operators.has(peer) { fail Refusal.denied }
 }
 
+fn Broker.check_is_open(self, id: CallId) {
+  if not @calls.has(id) { fail Refusal.not_open }
+}
+
 fn Broker.check_is_running(self, worker: PeerId, id: CallId) {
-  is_running = @calls.get(id)?.stage is some(:running(holder, _)) and holder == worker
+  is_running = @calls.get(id)?.stage is some(:running(holder, _, _)) and holder == worker
   if not is_running { fail Refusal.not_running }
 }
 
@@ -412,7 +417,7 @@ fn Broker.close(edit self, edit turn: Turn, id: CallId, take ending: Message) {
   call = copy @calls.at(id)
   match call.stage {
     :queued(_) => @dequeue(call.service, id)
-    :running(worker, since) => {
+    :running(worker, since, _) => {
       if ending.reason() is some(reason) {
         proof is_neutral(old self, turn.deliveries, Delivery {
           to: worker,
@@ -490,8 +495,9 @@ fn Broker.start(edit self, edit turn: Turn, id: CallId) -> Bool {
   claim @accounts_for(turn.deliveries, old self, (old turn).deliveries, none)
 
   worker = @workers.take_slot(@calls.at(id).service, id) else return false
-  :queued(body) = replace(edit @calls.at_to_edit(id).stage, :running(worker, turn.now))
-    else panic("a queue holds only queued calls")
+  running: Stage = :running(worker, turn.now, @calls.at(id).label())
+  :queued(body) =
+    replace(edit @calls.at_to_edit(id).stage, running) else panic("a queue holds only queued calls")
   turn.tell(worker, :run(id, @forest.at(id).deadline - turn.now, body))
   true
 }

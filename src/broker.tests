@@ -257,6 +257,7 @@ test "nothing is kept once every peer has left" {
   broker = farm.broker
   expect broker.calls.is_empty() and broker.queues.is_empty() and broker.calls_made.is_empty()
   expect broker.slot_time_spent.is_empty() and broker.next_deadline() is none
+  expect broker.addresses.is_empty()
 }
 
 test "a backlog of new trees leaves room for the running ones" {

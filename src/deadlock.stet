@@ -138,7 +138,7 @@ fn Broker.link(self, id: CallId) -> Link {
 fn Broker.cost(self, tree: CallId, now: MonotonicTime) -> Duration {
   var cost = @slot_time_spent.at(tree)
   for id in @forest.subtree(tree) {
-    if @calls.at(id).stage is :running(_, since) { cost += now - since }
+    if @calls.at(id).stage is :running(_, since, _) { cost += now - since }
   }
 
   cost

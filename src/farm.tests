@@ -1,4 +1,5 @@
 // A broker that tests can drive by lines of text, with peers that have names.
+import addr
 import ./broker { Broker, Delivery }
 import ./operators { OperatorKey }
 import ./protocol { PeerId }
@@ -43,11 +44,18 @@ pub fn Farm.break_deadlocks(edit self) -> List<Text> {
   lines
 }
 
+// The first peer dials from 10.0.0.1, the second from 10.0.0.2, and so on.
 fn Farm.peer(edit self, name: Str) -> PeerId {
-  _ = @names.push_unique(name)
+  if not @names.has(name) {
+    @names.push(name)
+    @broker.join(PeerId(@names.size - 1), addr.parse("10.0.0.{@names.size}"))
+  }
+
   PeerId(@names.find(name) else panic("it was just added"))
 }
 
 fn Farm.show(self, deliveries: [Delivery]) -> List<Text> {
-  deliveries.map(delivery => "{@names[Int(delivery.to)]}: {delivery.message.line().trim_end()}")
+  deliveries.map(
+    delivery => "{@names[Int(delivery.to)]}: {delivery.message.line().trim_suffix("\n")}"
+  )
 }

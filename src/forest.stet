@@ -103,6 +103,8 @@ pub fn Forest.visit_tables(edit self, edit visitor: Visitor) { @nodes.visit(edit
 
 pub fn Forest.at(self, id: CallId) -> read Node { @nodes.at(id) }
 
+pub fn Forest.roots(self) -> List<CallId> { @nodes.keys_where((_, node) => node.parent is none) }
+
 // Opens a call. Its deadline is the one that was asked for, or its parent's if that is sooner.
 pub fn Forest.add(edit self, parent: CallId?, deadline: MonotonicTime) -> CallId {
   claim not (old @nodes).has(result) and @nodes.has(result) and @nodes.at(result).parent == parent

@@ -2,11 +2,16 @@
 part of broker
 
 const max_list_size = 1000
+const label_chars = 40
 
-fn Broker.answer(self, peer: PeerId, question: Question) -> Answer {
+fn Broker.answer(self, now: MonotonicTime, peer: PeerId, question: Question) -> Answer {
   @check_is_operator(peer)
   match question {
     :services(after) => :services(@list_services(after))
+    :calls(parent, after) => {
+      if parent is some(id) { @check_is_open(id) }
+      :calls(@list_calls(now, parent, after))
+    }
   }
 }
 
@@ -35,5 +40,33 @@ fn Broker.service_row(self, name: Service) -> ServiceRow {
     working,
     waiting: holders.size - working,
     queued: @queues.get(name)?.size() else 0,
+  }
+}
+
+fn Broker.list_calls(self, now: MonotonicTime, parent: CallId?, after: CallId?) -> List<CallRow> {
+  var ids = if parent is some(id) { copy @forest.at(id).children } else { @forest.roots() }
+  if after is some(last) { ids.retain(id => id > last) }
+  ids.sort()
+  ids.first_items(max_list_size).map(id => @call_row(now, id))
+}
+
+fn Broker.call_row(self, now: MonotonicTime, id: CallId) -> CallRow {
+  call = @calls.at(id)
+  CallRow {
+    id,
+    service: call.service,
+    activity: @activity(id),
+    address: if call.stage is :running(worker, _, _) { @address_of(worker) } else { none },
+    held: if call.stage is :running(_, since, _) { now - since } else { 0s },
+    time_left: @forest.at(id).deadline - now,
+    label: call.label(),
+  }
+}
+
+// This is all that a running call keeps of its body.
+fn Call.label(self) -> Text {
+  match @stage {
+    :queued(body) => body.first_chars(label_chars)
+    :running(_, _, label) => label
   }
 }

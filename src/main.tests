@@ -371,7 +371,7 @@ test "a call that two operators and its caller end at once ends just once" with 
 
 test "a peer may look and kill only once it has given the key" with scenarios {
   with_server(() => {
-    for line in ["services", "kill 1", "operator wrong"] {
+    for line in ["services", "calls -", "kill 1", "operator wrong"] {
       expect send("a", "{line}\n") == "refused denied\n"
     }
 
@@ -395,5 +395,50 @@ test "an operator sees the service that has no worker" with scenarios {
     expect send("o", "services\n") == "list 2\nservice frame 1 2 0 2 2\nservice textrue 0 0 0 0 1\n"
     expect send("o", "services frame\n") == "list 1\nservice textrue 0 0 0 0 1\n"
     expect receive("a") + receive("f") == ""
+  })
+}
+
+// Puts H and M for the times in these lines, but leaves a time of 0.
+fn without_times(text: Str) -> List<Text> {
+  text.lines().map(line => {
+    var words = line.split(' ').map(word => word.text())
+    if words[0] == "run" { words[2] = "M" }
+    if words[0] == "open" {
+      if words[5] != "0" { words[5] = "H" }
+      words[6] = "M"
+    }
+
+    words.join(" ")
+  })
+}
+
+test "an operator lists the roots, and a call's children" with scenarios {
+  with_server(() => {
+    misspell_a_service()
+    expect without_times(send("o", "calls -\n")) == [
+      "list 3",
+      "open 1 frame waiting 127.0.0.1 H M shot 12",
+      "open 2 frame waiting 127.0.0.1 H M shot 13",
+      "open 3 frame queued - 0 M shot 14",
+    ]
+    expect without_times(send("o", "calls - 2\n"))
+      == ["list 1", "open 3 frame queued - 0 M shot 14"]
+    expect without_times(send("o", "calls 2\n")) == ["list 1", "open 5 frame queued - 0 M"]
+    expect send("o", "calls 3\ncalls 99\n") == "list 0\nrefused not_open\n"
+  })
+}
+
+test "a list has the first 1,000 calls, and the next can start after it" with scenarios {
+  with_server(() => {
+    _ = send("o", "operator sesame\n")
+    for _ in 0..5 {
+      _ = send("a", "call frame - 600000 {"é".repeat(50)}\n".repeat(500))
+    }
+
+    rows = List.filled_by(2500, at => "open {at + 1} frame queued - 0 M {"é".repeat(40)}")
+    expect without_times(send("o", "calls -\n")) == ["list 1000"] + rows[..1000]
+    expect without_times(send("o", "calls - 2000\n")) == ["list 500"] + rows[2000..]
+    expect send("o", "calls - 2500\n") == "list 0\n"
+    expect send("o", "calls - x\n") == "bye bad_line\n"
   })
 }

@@ -15,7 +15,7 @@ type TimeoutMs = Int where 1 <= it <= 30 * 24 * 60 * 60 * 1000
 
 pub data Request { service: Service, parent: CallId?, timeout: Duration, body: Text }
 
-pub type Question = services(after: Service?)
+pub type Question = services(after: Service?) | calls(parent: CallId?, after: CallId?)
 
 pub type Command =
   | serve(service: Service, slots: Slots)
@@ -56,7 +56,18 @@ pub data ServiceRow {
   queued: Int,
 }
 
-pub type Answer = services(List<ServiceRow>)
+// A queued call has no worker's address, and has held a slot for no time.
+pub data CallRow {
+  id: CallId,
+  service: Service,
+  activity: Activity,
+  address: Text?,
+  held: Duration,
+  time_left: Duration,
+  label: Text,
+}
+
+pub type Answer = services(List<ServiceRow>) | calls(List<CallRow>)
 
 pub type Message =
   // Each command gets one of these four replies.
@@ -88,6 +99,12 @@ pub fn parse(line: [u8]) -> Command? {
     "operator" => :operator(words.body())
     "kill" => :kill(try words.call_id())
     "services" => :ask(:services(if words.rest is none { none } else { try words.service() }))
+    "calls" => :ask(
+      :calls(
+        if words.skip_dash() { none } else { try words.call_id() },
+        if words.rest is none { none } else { try words.call_id() },
+      )
+    )
     else => return none
   }
 
@@ -107,17 +124,20 @@ fn Words.number(edit self) -> Int? { (try @next()).parse_digits(10) }
 
 fn Words.call_id(edit self) -> CallId? { CallId(try @number()) }
 
+// Takes the next word if it's "-", which stands for no call.
+fn Words.skip_dash(edit self) -> Bool {
+  is_dash = @rest is some(rest) and rest.cut(' ').0 == "-"
+  if is_dash { _ = @next() }
+  is_dash
+}
+
 fn Words.service(edit self) -> Service? { Service.of(try @next()) }
 
 fn Words.body(edit self) -> Text { @rest.take() else "" }
 
 fn Words.request(edit self) -> Request? {
   service = try @service()
-  parent: CallId? = match try @next() {
-    "-" => none
-    word => CallId(try word.parse_digits(10))
-  }
-
+  parent: CallId? = if @skip_dash() { none } else { try @call_id() }
   timeout = Duration.from_ms(try TimeoutMs.of(try @number()))
   Request { service, parent, timeout, body: @body() }
 }
@@ -149,6 +169,7 @@ pub fn Message.line(self) -> Text {
 fn Answer.lines(self) -> Text {
   match self {
     :services(rows) => list(rows.map(row => row.line()))
+    :calls(rows) => list(rows.map(row => row.line()))
   }
 }
 
@@ -156,6 +177,11 @@ fn list(lines: [Text]) -> Text { "list {lines.size}\n{lines.join("")}" }
 
 fn ServiceRow.line(self) -> Text {
   "service {@name} {@workers} {@slots} {@working} {@waiting} {@queued}\n"
+}
+
+fn CallRow.line(self) -> Text {
+  times = "{@held.ms()} {@time_left.ms()}"
+  with_body("open {@id} {@service} {@activity.name} {@address else "-"} {times}", @label)
 }
 
 // For example, "frame#1 calls frame#2 waits_behind frame#1".

@@ -44,3 +44,11 @@ test "a list of services may start after a name" {
   expect parse("services -") == :ask(:services("-"))
   expect parse(each("services ", "services A", "services a b")) is none
 }
+
+test "a list of calls names a parent, and may start above an id" {
+  expect parse("calls -") == :ask(:calls(none, none))
+  expect parse("calls - 0") == :ask(:calls(none, CallId(0)))
+  expect parse("calls 7 9") == :ask(:calls(CallId(7), CallId(9)))
+  rest = each("", " ", " - ", " -1", " x", " - x", " - -", " 1 2 3")
+  expect parse("calls{rest}") is none
+}

@@ -1,10 +1,11 @@
 // Plays random farms against the broker, and judges each event by the rules in NOTES.md. The
 // referee sees only commands and messages, and shares no logic with the broker.
+import addr
 import random
 import ./broker { Broker, Delivery }
 import ./operators { OperatorKey }
 import ./protocol {
-  Activity, Answer, CallId, Circle, Command, Message, PeerId, Question, Request, Service,
+  Activity, CallId, CallRow, Circle, Command, Message, PeerId, Question, Request, Service,
   ServiceRow, Slots,
 }
 
@@ -16,7 +17,9 @@ data Seen {
   service: Service,
   ancestry: List<CallId>,  // From the root down to the call itself.
   deadline: MonotonicTime,
+  body: Text,
   worker: PeerId? = none,
+  started: MonotonicTime? = none,
 }
 
 fn Seen.is_child_of(self, id: CallId) -> Bool { @ancestry.get(@ancestry.size - 2) == id }
@@ -125,7 +128,7 @@ fn Referee.judge_start(edit self, worker: PeerId, id: CallId, time_left: Duratio
   queued = @open.filter(other => other.service == call.service and other.worker is none)
   expect queued.min_by(other => (other.ancestry[0], other.id))?.id == id
   for edit other in @open {
-    if other.id == id { other.worker = worker }
+    if other.id == id { other = Seen { ..other, worker, started: @now } }
   }
 }
 
@@ -177,6 +180,26 @@ fn Referee.reply_to(self, peer: PeerId, question: Question) -> Message {
   match question {
     :services(after) =>
       :answer(:services(@service_rows().filter(row => row.name > (after else ""))))
+    :calls(parent, after) => {
+      if parent is some(id) and not @open.any(call => call.id == id) { return :refused(:not_open) }
+      listed = @open.filter(
+        call => call.ancestry.get(call.ancestry.size - 2) == parent
+          and call.id > (after else CallId(0))
+      )
+      :answer(:calls(listed.map(call => @call_row(call))))
+    }
+  }
+}
+
+fn Referee.call_row(self, call: Seen) -> CallRow {
+  CallRow {
+    id: call.id,
+    service: call.service,
+    activity: @activity(call),
+    address: call.worker.map(worker => "10.0.0.{worker}"),
+    held: @now - (call.started else @now),
+    time_left: call.deadline - @now,
+    label: "é".repeat(min(call.body.size / 2, 40)),
   }
 }
 
@@ -212,7 +235,7 @@ fn Referee.note_call(edit self, caller: PeerId, request: Request, reply: Message
   expect @now + time_left == deadline and not @costs.has(id)
   ancestry.push(id)
   @costs[id] = 0s
-  @open.push(Seen { id, caller, service: request.service, ancestry, deadline })
+  @open.push(Seen { id, caller, service: request.service, ancestry, deadline, body: request.body })
 }
 
 fn Referee.leave(edit self, peer: PeerId) {
@@ -221,7 +244,10 @@ fn Referee.leave(edit self, peer: PeerId) {
   @operators.swap_remove(peer)
   tops = @open.filter(call => call.caller == peer or call.worker == peer).map(call => call.id)
   @judge(tops, deliveries, gone: peer)
+  @join(peer)
 }
+
+fn Referee.join(edit self, peer: PeerId) { @broker.join(peer, addr.parse("10.0.0.{peer}")) }
 
 fn Referee.wait(edit self, duration: Duration, is_timer_late: Bool) {
   @now += duration
@@ -299,7 +325,7 @@ fn Referee.take_random_step(edit self, edit rng: random.Rng) {
   service = copy services[rng.below(services.size)]
   timeout =
     Duration.from_ms(if rng.below(8) == 0 { 1 + rng.below(20) } else { 100 + rng.below(100) })
-  root = Request { service, parent: none, timeout, body: "" }
+  root = Request { service, parent: none, timeout, body: "é".repeat(rng.below(50)) }
   call = copy rng.choice(@open) else return @send(anyone, :call(root))
 
   // Most commands come from the peer that has the right to send them.
@@ -320,12 +346,20 @@ fn Referee.take_random_step(edit self, edit rng: random.Rng) {
 
 fn Referee.ask_random_question(edit self, edit rng: random.Rng) {
   anyone = PeerId(rng.below(6))
-  @ask(anyone, :services(if rng.below(2) == 0 { none } else { copy rng.choice(services) }))
+  id = rng.choice(@open)?.id
+  after = if rng.below(2) == 0 { none } else { rng.choice(@open)?.id }
+  @ask(anyone, match rng.below(4) {
+    0 => :services(if rng.below(2) == 0 { none } else { copy rng.choice(services) })
+    1 => :calls(none, after)
+    2 => :calls(CallId(rng.below(50)), after)
+    else => :calls(id, after)
+  })
 }
 
 // Returns how many deadlocks there were.
 fn play(seed: u32) -> Int {
   var referee = Referee { now: Clock.monotonic() }, rng = random.new(seed)
+  for peer in 0..6 { referee.join(PeerId(peer)) }
 
   // Several commands may come before the next search, as in the server, so deadlocks can pile up.
   commands_per_search = 1 + rng.below(4).pow(3)

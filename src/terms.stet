@@ -2,7 +2,7 @@
 part of broker
 
 spec fn Broker.runs(self, worker: PeerId, id: CallId) -> Bool {
-  @calls.get(id)?.stage is some(:running(holder, _)) and holder == worker
+  @calls.get(id)?.stage is some(:running(holder, _, _)) and holder == worker
 }
 
 spec fn Broker.is_running(self, id: CallId) -> Bool { @calls.get(id)?.stage is some(:running(..)) }
@@ -62,7 +62,7 @@ spec fn stop_for(ending: Message) -> Message? {
 // Whether this is one of the messages that are due when an open call ends with `ending`.
 spec fn is_notice(call: Call, ending: Message, delivery: Delivery) -> Bool {
   (delivery.to == call.caller and delivery.message == ending)
-    or (call.stage is :running(worker, _)
+    or (call.stage is :running(worker, _, _)
       and delivery.to == worker
       and stop_for(ending) == delivery.message)
 }
