@@ -1,6 +1,6 @@
 // The broker's rules. They never wait and use no port: each takes an event and the time, and
 // returns the messages that it causes.
-part deadlock, lemmas, looking, terms
+part deadlock, lemmas, looking, terms, why
 
 import addr { Addr }
 import shared_state { KeyQueue, Table, Visitor }
@@ -8,8 +8,8 @@ import ./forest { Forest }
 import ./lineup { Lineup }
 import ./operators { OperatorKey, Operators }
 import ./protocol {
-  Activity, Answer, CallId, CallRow, Circle, Command, Link, Message, PeerId, Question, Reason,
-  Refusal, Request, Service, ServiceRow, Slots,
+  Activity, Answer, CallId, CallRow, Chain, Circle, Command, Link, Message, PeerId, Question,
+  Reason, Refusal, Request, Service, ServiceRow, Slots, Verdict,
 }
 import ./quotas { Quotas }
 import ./wait_graph
@@ -160,8 +160,8 @@ fn Broker.obey(edit self, edit turn: Turn, peer: PeerId, command: Command) {
   // A refusal changes nothing.
   claim if fails { identical(self, old self) and identical(turn, old turn) }
 
-  // Only a call's caller cancels it, only an operator kills it, and only its worker answers it or
-  // makes calls under it.
+  // Only a call's caller or an operator cancels it or asks about it, and only its worker answers it
+  // or makes calls under it.
   claim match command {
     :cancel(id) => succeeds == (old self).is_caller(peer, id)
     :failed(id, _) => succeeds == (old self).runs(peer, id)
@@ -172,6 +172,8 @@ fn Broker.obey(edit self, edit turn: Turn, peer: PeerId, command: Command) {
     :operator(key) => succeeds == (old @operators).is_key(key)
     :kill(id) => succeeds == ((old @operators).has(peer) and (old @calls).has(id))
     :ask(:services(_) | :calls(none, _)) => succeeds == (old @operators).has(peer)
+    :ask(:why(id)) => succeeds
+      == ((old self).is_caller(peer, id) or ((old @operators).has(peer) and (old @calls).has(id)))
     :ask(:calls(some(id), _)) => succeeds == ((old @operators).has(peer) and (old @calls).has(id))
   }
 

@@ -5,12 +5,20 @@ const max_list_size = 1000
 const label_chars = 40
 
 fn Broker.answer(self, now: MonotonicTime, peer: PeerId, question: Question) -> Answer {
-  @check_is_operator(peer)
   match question {
-    :services(after) => :services(@list_services(after))
+    :services(after) => {
+      @check_is_operator(peer)
+      :services(@list_services(after))
+    }
     :calls(parent, after) => {
+      @check_is_operator(peer)
       if parent is some(id) { @check_is_open(id) }
       :calls(@list_calls(now, parent, after))
+    }
+    :why(id) => {
+      @check_is_open(id)
+      if @calls.at(id).caller != peer and not @operators.has(peer) { fail Refusal.not_open }
+      :why(@why(id))
     }
   }
 }

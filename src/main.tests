@@ -442,3 +442,24 @@ test "a list has the first 1,000 calls, and the next can start after it" with sc
     expect send("o", "calls - x\n") == "bye bad_line\n"
   })
 }
+
+test "an operator finds the misspelled call, kills it, and the farm moves again" with scenarios {
+  with_server(() => {
+    misspell_a_service()
+    expect send("o", "why 2\n")
+      == "blocked frame#2 calls frame#5 waits_behind frame#1 calls textrue#4\n"
+    expect send("o", "why 4\n") == "blocked textrue#4\n"
+    expect send("a", "why 3\n") == "blocked frame#3 waits_behind frame#1 calls textrue#4\n"
+    expect send("a", "why 4\n") == "refused not_open\n"
+
+    expect send("o", "kill 4\n") == "ok\n"
+    expect receive("f") == "canceled 4 killed\n" and receive("a") == ""
+    expect send("o", "kill 4\ncancel 2\n") == "refused not_open\n".repeat(2)
+    expect send("o", "why 2\n") == "moving frame#2 calls frame#5 waits_behind frame#1\n"
+
+    expect send("o", "kill 2\n") == "ok\n"
+    expect receive("a") == "canceled 2 killed\n"
+    expect without_times(receive("f")) == ["stop 2 killed", "canceled 5 killed", "run 3 M shot 14"]
+    expect send("o", "services\n") == "list 1\nservice frame 1 2 2 0 0\n"
+  })
+}

@@ -15,7 +15,7 @@ type TimeoutMs = Int where 1 <= it <= 30 * 24 * 60 * 60 * 1000
 
 pub data Request { service: Service, parent: CallId?, timeout: Duration, body: Text }
 
-pub type Question = services(after: Service?) | calls(parent: CallId?, after: CallId?)
+pub type Question = services(after: Service?) | calls(parent: CallId?, after: CallId?) | why(CallId)
 
 pub type Command =
   | serve(service: Service, slots: Slots)
@@ -39,10 +39,11 @@ pub type Reason =
   | caller_lost
   | killed
 
-// Each call of a circle waits for the next, and the last for the first. A running call waits for
-// its child, and a queued one for the slot that the next holds.
+// Each call of a chain waits for the next. A running call waits for its child, and a queued one for
+// the slot that the next holds. In a circle, the last also waits for the first.
 pub data Link { id: CallId, service: Service, is_queued: Bool }
-pub type Circle = List<Link>
+pub type Chain = List<Link>
+pub type Circle = Chain
 
 // A running call is waiting if it has an open child, and otherwise working.
 pub type Activity = working | waiting | queued
@@ -67,7 +68,9 @@ pub data CallRow {
   label: Text,
 }
 
-pub type Answer = services(List<ServiceRow>) | calls(List<CallRow>)
+pub type Verdict = moving(Chain) | blocked(Chain) | deadlocked
+
+pub type Answer = services(List<ServiceRow>) | calls(List<CallRow>) | why(Verdict)
 
 pub type Message =
   // Each command gets one of these four replies.
@@ -105,6 +108,7 @@ pub fn parse(line: [u8]) -> Command? {
         if words.rest is none { none } else { try words.call_id() },
       )
     )
+    "why" => :ask(:why(try words.call_id()))
     else => return none
   }
 
@@ -170,6 +174,9 @@ fn Answer.lines(self) -> Text {
   match self {
     :services(rows) => list(rows.map(row => row.line()))
     :calls(rows) => list(rows.map(row => row.line()))
+    :why(:moving(path)) => "moving {describe_chain(path)}\n"
+    :why(:blocked(path)) => "blocked {describe_chain(path)}\n"
+    :why(:deadlocked) => "deadlocked\n"
   }
 }
 
@@ -185,13 +192,20 @@ fn CallRow.line(self) -> Text {
 }
 
 // For example, "frame#1 calls frame#2 waits_behind frame#1".
-pub fn describe(circle: [Link]) -> Text {
+pub fn describe(circle: [Link]) -> Text { describe_steps(circle, circle[0]) }
+
+fn describe_chain(chain: [Link]) -> Text {
+  last = chain.size - 1
+  describe_steps(chain[..last], chain[last])
+}
+
+fn describe_steps(waiters: [Link], end: Link) -> Text {
   var text = ""
-  for link in circle {
+  for link in waiters {
     text.add("{link.service}#{link.id} {if link.is_queued { "waits_behind" } else { "calls" }} ")
   }
 
-  "{text}{circle[0].service}#{circle[0].id}"
+  "{text}{end.service}#{end.id}"
 }
 
 fn with_body(head: Str, body: Str) -> Text {

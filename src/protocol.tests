@@ -34,9 +34,10 @@ test "a key is the rest of the line, and may be left out" {
   expect parse(each("operator", "operator ")) == :operator("")
 }
 
-test "a kill names one call" {
+test "`kill` and `why` each name one call" {
   expect parse("kill 7") == :kill(CallId(7))
-  expect parse(each("kill", "kill -", "kill 1 2", "kill 1 ")) is none
+  expect parse("why 7") == :ask(:why(CallId(7)))
+  expect parse("{each("kill", "why")}{each("", " -", " 1 2", " 1 ")}") is none
 }
 
 test "a list of services may start after a name" {

@@ -5,8 +5,8 @@ import random
 import ./broker { Broker, Delivery }
 import ./operators { OperatorKey }
 import ./protocol {
-  Activity, CallId, CallRow, Circle, Command, Message, PeerId, Question, Request, Service,
-  ServiceRow, Slots,
+  Activity, CallId, CallRow, Chain, Circle, Command, Link, Message, PeerId, Question, Request,
+  Service, ServiceRow, Slots, Verdict,
 }
 
 const services: List<Service> = ["frame", "texture", "geometry"]
@@ -34,6 +34,7 @@ type Referee {
   open: List<Seen> = [],
   costs: Map<CallId, Duration> = Map(),
   deadlock_count: Int = 0,
+  verdicts: List<Verdict> = [],
 }
 
 fn Referee.call(self, id: CallId) -> read Seen {
@@ -173,10 +174,12 @@ fn Referee.ask(edit self, peer: PeerId, question: Question) {
   starts = deliveries.filter(delivery => delivery.message is :run(..))
   @judge_starts(starts)
   expect deliveries == starts + [Delivery { to: peer, message: @reply_to(peer, question) }]
+  if deliveries.last()?.message is some(:answer(:why(verdict))) { @verdicts.push(verdict) }
 }
 
 fn Referee.reply_to(self, peer: PeerId, question: Question) -> Message {
-  if not @operators.has(peer) { return :refused(:denied) }
+  is_operator = @operators.has(peer)
+  if not is_operator and question is not :why(_) { return :refused(:denied) }
   match question {
     :services(after) =>
       :answer(:services(@service_rows().filter(row => row.name > (after else ""))))
@@ -188,7 +191,53 @@ fn Referee.reply_to(self, peer: PeerId, question: Question) -> Message {
       )
       :answer(:calls(listed.map(call => @call_row(call))))
     }
+    :why(id) => {
+      may_ask = @open.any(call => call.id == id and (is_operator or call.caller == peer))
+      if may_ask { :answer(:why(@verdict(@call(id)))) } else { :refused(:not_open) }
+    }
   }
+}
+
+fn Referee.verdict(self, call: Seen) -> Verdict {
+  deadlocked = @play_out(services)
+  if deadlocked.has(call) { return :deadlocked }
+
+  var left = copy @open
+  while left.find_where(other => @slots(other.service) > 0 and @can_finish(left, services, other))
+      is some(at) {
+    _ = left.remove(at)
+  }
+
+  if left.has(call) {
+    blocked = left.filter(other => not deadlocked.has(other))
+    :blocked(best_path(call, blocked, blocked.filter(other => @slots(other.service) == 0)))
+  } else {
+    moving = @open.filter(other => not left.has(other))
+    :moving(best_path(call, moving, moving.filter(other => @activity(other) is :working)))
+  }
+}
+
+// Tries every path of one call, then every path of two, and so on.
+fn best_path(from: Seen, calls: [Seen], ends: [Seen]) -> Chain {
+  var paths: List<List<Seen>> = [[from]]
+  while not paths.any(path => ends.has(path[path.size - 1])) {
+    paths = paths.flat_map(path => {
+      last = path[path.size - 1]
+      awaited = if last.worker is none {
+        holders(calls, last.service)
+      } else {
+        calls.filter(call => call.is_child_of(last.id))
+      }
+
+      awaited.filter(call => not path.has(call)).map(call => path + [call])
+    })
+
+    expect not paths.is_empty()
+  }
+
+  paths.retain(path => ends.has(path[path.size - 1]))
+  best = paths.min_by(path => path.map(call => call.id)) else panic("one has ended")
+  best.map(call => Link { id: call.id, service: call.service, is_queued: call.worker is none })
 }
 
 fn Referee.call_row(self, call: Seen) -> CallRow {
@@ -345,19 +394,19 @@ fn Referee.take_random_step(edit self, edit rng: random.Rng) {
 }
 
 fn Referee.ask_random_question(edit self, edit rng: random.Rng) {
-  anyone = PeerId(rng.below(6))
-  id = rng.choice(@open)?.id
+  call = copy rng.choice(@open)
+  asker = if rng.below(2) == 0 and call is some(own) { own.caller } else { PeerId(rng.below(6)) }
   after = if rng.below(2) == 0 { none } else { rng.choice(@open)?.id }
-  @ask(anyone, match rng.below(4) {
+  @ask(asker, match rng.below(8) {
     0 => :services(if rng.below(2) == 0 { none } else { copy rng.choice(services) })
     1 => :calls(none, after)
     2 => :calls(CallId(rng.below(50)), after)
-    else => :calls(id, after)
+    3 => :calls(call?.id, after)
+    else => :why(call?.id else CallId(1))
   })
 }
 
-// Returns how many deadlocks there were.
-fn play(seed: u32) -> Int {
+fn play(seed: u32) -> Referee {
   var referee = Referee { now: Clock.monotonic() }, rng = random.new(seed)
   for peer in 0..6 { referee.join(PeerId(peer)) }
 
@@ -371,11 +420,18 @@ fn play(seed: u32) -> Int {
 
   for peer in 0..6 { referee.leave(PeerId(peer)) }
   expect referee.open == [] and referee.broker.next_deadline() is none
-  referee.deadlock_count
+  referee
 }
 
 test "a random farm keeps every rule" (seed: u32) { _ = play(seed) }
 
 test "random farms deadlock often enough to test that" {
-  expect List.filled_by(50, seed => play(u32(seed))).sum() >= 100
+  expect List.filled_by(50, seed => play(u32(seed)).deadlock_count).sum() >= 100
+}
+
+test "random farms give each verdict often enough to test it" {
+  verdicts = List.filled_by(50, seed => play(u32(seed)).verdicts).flat_map(each => copy each)
+  expect verdicts.count(verdict => verdict is :moving(path) and path.size > 2) >= 25
+  expect verdicts.count(verdict => verdict is :blocked(path) and path.size > 2) >= 25
+  expect verdicts.count(verdict => verdict is :deadlocked) >= 25
 }

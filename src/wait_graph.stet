@@ -186,6 +186,20 @@ fn Node.is_held_by(self, stuck: [Bool], edit passed: Size) -> Bool {
   passed < @targets.size
 }
 
+// Marks the nodes that can never proceed if the parked ones never do.
+pub fn WaitGraph.find_stuck(self, is_parked: [Bool]) -> List<Bool> {
+  var stuck = List.filled(@nodes.size, true), passed = List.filled(@nodes.size, Size(0))
+  var to_check: List<Size> = List.filled_by(@nodes.size, at => at)
+  while to_check.pop() is some(at) {
+    if stuck[at] and not is_parked[at] and not @nodes[at].is_held_by(stuck, edit passed[at]) {
+      stuck[at] = false
+      to_check.extend(@nodes[at].waiters)
+    }
+  }
+
+  stuck
+}
+
 // Returns a shortest chain of waits that stays inside a deadlock, with both of its ends.
 pub fn WaitGraph.find_chain(self, deadlock: [Bool], from: Size, to: Size) -> List<Int>? {
   inside = Graph.filled_by(@nodes.size, (edit edges, at) => {

@@ -81,3 +81,53 @@ pub fn WaitMap.add_wait(edit self, from: Size, subject: Subject) {
   to = @add(subject)
   @graph.add_wait(from, to)
 }
+
+// A call that a search has reached, and where in the search the call that waits for it is.
+data Visit { node: Size, from: Size }
+
+// Returns the fewest calls that lead from the first node to one that waits for nothing, through
+// allowed nodes. Of two such paths, it's the one with the lower id where they first differ, since
+// the search is breadth first and takes each call's successors by rising id.
+pub fn WaitMap.find_path(self, is_allowed: [Bool]) -> List<CallId> {
+  var visits: List<Visit> = [Visit { node: 0, from: 0 }], at: Size = 0
+  var is_seen = List.filled_by(@subjects.size, node => node == 0)
+  while not @graph.targets(visits[at].node).is_empty() {
+    for node in @next_calls(visits[at].node, edit is_seen) {
+      if is_allowed[node] and not is_seen[node] {
+        is_seen[node] = true
+        visits.push(Visit { node, from: at })
+      }
+    }
+
+    at += 1
+  }
+
+  var path: List<CallId> = [@call_at(visits[at].node)]
+  while at > 0 {
+    at = visits[at].from
+    path.push(@call_at(visits[at].node))
+  }
+
+  path.reversed()
+}
+
+// The calls that a call waits for, by rising id. A slot's holders are given only once, since there
+// may be very many calls queued for it.
+fn WaitMap.next_calls(self, node: Size, edit is_seen: List<Bool>) -> List<Size> {
+  var calls = List<Size>()
+  for target in @graph.targets(node) {
+    if @subjects[target] is :call(_) {
+      calls.push(target)
+    } else if not is_seen[target] {
+      is_seen[target] = true
+      calls.extend(@graph.targets(target))
+    }
+  }
+
+  calls.sorted_by(call => @call_at(call))
+}
+
+fn WaitMap.call_at(self, node: Size) -> CallId {
+  :call(id) = @subjects[node] else panic("a slot waits only for calls")
+  id
+}
