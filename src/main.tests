@@ -463,3 +463,40 @@ test "an operator finds the misspelled call, kills it, and the farm moves again"
     expect send("o", "services\n") == "list 1\nservice frame 1 2 2 0 0\n"
   })
 }
+
+// Checks that each list is whole, and returns how many there are, and the lines between them.
+fn split_lists(text: Str) -> (Int, List<Text>) {
+  lines = without_times(text)
+  rows = List.filled_by(1000, at => "open {at + 1} frame queued - 0 M")
+  var lists = 0, others = List<Text>(), at = 0
+  while at < lines.size {
+    if lines[at] == "list 1000" {
+      expect lines[at + 1..].first_items(1000) == rows
+      lists += 1
+      at += 1001
+    } else {
+      others.push(lines[at])
+      at += 1
+    }
+  }
+
+  (lists, others)
+}
+
+test "no line comes inside a list that its operator is slow to read, not even a goodbye"
+    with scenarios {
+  with_quotas(Quotas { backlog: 200_000 }, () => {
+    for _ in 0..2 { _ = send("artist", "call frame - 600000\n".repeat(500)) }
+    operator = dial()
+    operator.add("operator sesame\nserve texture 1\n" + "calls -\n".repeat(4))
+    _ = send("artist", "call texture - 600000\n")
+    expect split_lists(read_all(operator)) == (4, ["ok", "ok", "run 1001 M"])
+
+    operator.add("calls -\n".repeat(4))
+    wait(1s)
+    operator.add("calls -\n".repeat(4))
+    expect receive("artist") == "canceled 1001 worker_lost\n"
+    (lists, others) = split_lists(read_all(operator))
+    expect 0 < lists < 4 and others == ["bye too_slow"]
+  })
+}

@@ -1,6 +1,6 @@
 // The lines that each peer has yet to be sent.
 import shared_state { Queue, Table, Visitor }
-import ./protocol { PeerId }
+import ./protocol { PeerId, max_line_size }
 
 // A connection holds its batch for as long as its peer doesn't read, so this has to fit in
 // `memory.per_connection`.
@@ -9,39 +9,72 @@ const batch_size = 8 << 10
 // About what a line takes in memory besides its text.
 const line_overhead = 64
 
+// An answer to a question is kept as one line, even if it's a list, so that nothing comes inside
+// it. It may be far larger than a batch, so it's sent in pieces.
+pub type Kind = plain | answer
+
 // A later line has a larger `number`, whichever peer it's for.
-data Line { number: Int, text: Text }
+data Line { number: Int, kind: Kind, text: Text }
 
 // Only an open outbox takes new lines. A closed one still sends those that it has.
 type Status = open | closed | overflowed
 
-type Outbox { lines: Queue<Line> = Queue(), size: Size = 0, status: Status = :open }
+type Outbox {
+  lines: Queue<Line> = Queue(),
+  size: Size = 0,
+  taken: Size = 0,  // How much of the first line has gone into batches.
+  status: Status = :open,
+}
 
-// If `is_last` is set, the connection ends after `text`.
-pub data Batch { text: Text, is_last: Bool }
+// If `is_last` is set, the connection ends after `text`. If `is_cut_off` is too, that is partway
+// through an answer, where no goodbye may follow.
+pub data Batch { text: Text, is_last: Bool, is_cut_off: Bool = false }
 
 fn Outbox.visit_tables(edit self, edit visitor: Visitor) { @lines.visit(edit visitor) }
 
 fn Outbox.memory(self) -> Int { @size + line_overhead * @lines.size() }
 
-// A peer that falls too far behind is disconnected, so that it never carries on after a gap.
-fn Outbox.overflow(edit self) { self = Outbox { status: :overflowed } }
+// A peer that falls too far behind is disconnected, so that it never carries on after a gap. It's
+// still sent the rest of an answer that has begun, unless it's given up on a second time.
+fn Outbox.overflow(edit self) {
+  begun = if @taken > 0 and @status is not :overflowed { @lines.pop_front() } else { none }
+  self = Outbox { taken: @taken, status: :overflowed }
+  if take begun is some(line) { @push(line) }
+}
 
 fn Outbox.add(edit self, take line: Line, limit: Size) {
   if @status is not :open { return }
   if @size + line.text.size > limit { return @overflow() }
 
+  @push(line)
+}
+
+fn Outbox.push(edit self, take line: Line) {
   @size += line.text.size
   @lines.push_back(line)
 }
 
 fn Outbox.take_batch(edit self) -> Batch {
-  if @status is :overflowed { return Batch { text: "bye too_slow\n", is_last: true } }
+  if @status is :overflowed and @lines.is_empty() {
+    if @taken > 0 { return Batch { text: "", is_last: true, is_cut_off: true } }
+    return Batch { text: "bye too_slow\n", is_last: true }
+  }
 
   var text = ""
-  while text.size < batch_size and @lines.pop_front() is some(line) { text.add(line.text) }
-  @size -= text.size
+  while text.size < batch_size and @lines.first() is some(line) {
+    rest = line.text[@taken..]
+    piece = if line.kind is :answer { rest.first_bytes(max_line_size) } else { rest }
+    text.add(piece)
+    if piece.size < rest.size { @taken += piece.size } else { @remove_first() }
+  }
+
   Batch { text, is_last: @status is :closed and @lines.is_empty() }
+}
+
+fn Outbox.remove_first(edit self) {
+  line = @lines.pop_front() else panic("a line was just sent")
+  @size -= line.text.size
+  @taken = 0
 }
 
 pub type Outboxes {
@@ -77,11 +110,11 @@ pub fn Outboxes.has_output(self, peer: PeerId) -> Bool {
 }
 
 // `limit` is how many bytes the peer may fall behind.
-pub fn Outboxes.add(edit self, peer: PeerId, take text: Text, limit: Size) {
+pub fn Outboxes.add(edit self, peer: PeerId, take text: Text, limit: Size, kind: Kind = :plain) {
   @lines_added += 1
   edit outbox = @outboxes.at_to_edit(peer)
   before = outbox.memory()
-  outbox.add(Line { number: @lines_added, text }, limit)
+  outbox.add(Line { number: @lines_added, kind, text }, limit)
   @memory += outbox.memory() - before
 }
 
@@ -100,7 +133,8 @@ pub fn Outboxes.drop_slowest(edit self) -> PeerId? {
     @outboxes.keys().filter_map(peer => ((try @outboxes.at(peer).lines.first()).number, peer))
   (_, slowest) = try waiting.min()
   edit outbox = @outboxes.at_to_edit(slowest)
-  @memory -= outbox.memory()
+  before = outbox.memory()
   outbox.overflow()
+  @memory += outbox.memory() - before
   slowest
 }

@@ -46,6 +46,52 @@ test "the slowest peer is the one that has kept a line waiting, however little i
   expect not outboxes.has_output(ann)
 }
 
+// Several batches' worth, in characters that a piece of the usual size would split.
+const long_answer = "€".repeat(batch_size)
+
+fn Outboxes.take_all(edit self, peer: PeerId) -> Text {
+  var text = ""
+  while @has_output(peer) {
+    batch = @take_batch(peer)
+    expect batch.text.size < batch_size + max_line_size and not batch.is_cut_off
+    text.add(batch.text)
+    if batch.is_last { break }
+  }
+
+  text
+}
+
+test "a long answer is sent in pieces, with no other line among them" {
+  var outboxes = two_outboxes()
+  outboxes.add(ann, "a", limit: 1 << 20)
+  outboxes.add(ann, long_answer, limit: 1 << 20, kind: :answer)
+  first = outboxes.take_batch(ann).text
+  outboxes.add(ann, "b", limit: 1 << 20)
+  expect outboxes.memory > long_answer.size
+  expect first + outboxes.take_all(ann) == "a{long_answer}b"
+  expect outboxes.memory == 0
+}
+
+test "a peer that is dropped partway through an answer gets the rest, or else no goodbye" {
+  var outboxes = two_outboxes()
+  for _ in 0..2 {
+    outboxes.add(ann, long_answer, limit: 1 << 20, kind: :answer)
+  }
+
+  first = outboxes.take_batch(ann).text
+  if each(false, true) { _ = outboxes.drop_slowest() } else { outboxes.add(ann, "a", limit: 0) }
+  expect not outboxes.is_open(ann)
+
+  if each(false, true) {
+    expect first + outboxes.take_all(ann) == "{long_answer}bye too_slow\n"
+  } else {
+    expect outboxes.drop_slowest() == ann
+    expect outboxes.take_batch(ann) == Batch { text: "", is_last: true, is_cut_off: true }
+  }
+
+  expect outboxes.memory == 0
+}
+
 type Peer = Int where 1 <= it <= 2
 type Step = add(Peer, Text) | read(Peer) | reopen(Peer) | drop_slowest
 

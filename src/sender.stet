@@ -40,6 +40,7 @@ fn Sender.run(edit self) -> Net.write {
         .wait_until(forever, () => shared_state.read(Shared, state => state.has_output(peer)))
       if not has_output { return :canceled }
       batch = shared_state.change(Shared, (state, _) => state.take_output(peer))
+      if batch.is_cut_off { fail listener.EndReason.aborted }
       @is_last = batch.is_last
       @unsent = batch.text.into_bytes()
     }

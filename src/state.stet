@@ -5,7 +5,7 @@ import shared_state { SharedState, Tx, Visitor }
 import tasks
 import ./broker { Broker, Delivery }
 import ./operators { OperatorKey }
-import ./outbox { Batch, Outboxes }
+import ./outbox { Batch, Kind, Outboxes }
 import ./protocol { Command, PeerId, Refusal }
 import ./quotas { Quotas }
 
@@ -115,7 +115,8 @@ fn State.post(edit self, edit tx: Tx, deliveries: [Delivery]) {
   var dropped = Set<PeerId>()
   for delivery in deliveries {
     if not @has_output(delivery.to) { tx.wake_all(output_added_for(delivery.to)) }
-    @outboxes.add(delivery.to, delivery.message.line(), @broker.quotas.backlog)
+    kind: Kind = if delivery.message is :answer(_) { :answer } else { :plain }
+    @outboxes.add(delivery.to, delivery.message.line(), @broker.quotas.backlog, kind)
     if not @outboxes.is_open(delivery.to) { dropped.add(delivery.to) }
   }
 
