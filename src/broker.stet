@@ -18,7 +18,8 @@ import ./workers { Workers }
 
 pub data Delivery { to: PeerId, message: Message }
 
-type Stage = queued(body: Text) | running(worker: PeerId, since: MonotonicTime, label: Text)
+// The label is behind a pointer so that it doesn't make every call's row larger.
+type Stage = queued(body: Text) | running(worker: PeerId, since: MonotonicTime, label: Frozen<Text>)
 data Call { caller: PeerId, service: Service, stage: Stage }
 
 // A queued call's place in line: its tree, and then the call. Older trees go first, so that a slot
@@ -497,7 +498,7 @@ fn Broker.start(edit self, edit turn: Turn, id: CallId) -> Bool {
   claim @accounts_for(turn.deliveries, old self, (old turn).deliveries, none)
 
   worker = @workers.take_slot(@calls.at(id).service, id) else return false
-  running: Stage = :running(worker, turn.now, @calls.at(id).label())
+  running: Stage = :running(worker, turn.now, Frozen.of(@calls.at(id).label()))
   :queued(body) =
     replace(edit @calls.at_to_edit(id).stage, running) else panic("a queue holds only queued calls")
   turn.tell(worker, :run(id, @forest.at(id).deadline - turn.now, body))
