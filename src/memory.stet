@@ -2,8 +2,11 @@
 // connection came next.
 import runtime
 import shared_state
+import tasks
 import server/config
-import ./state { Shared, State }
+import ./outbox { Kind }
+import ./protocol { PeerId }
+import ./state { Shared, State, answers_freed }
 
 // What a connection takes for its input, and for a batch that its peer isn't reading.
 pub const per_connection = 32 << 10
@@ -12,7 +15,8 @@ pub const per_connection = 32 << 10
 pub const per_stack = 8 << 10
 
 // Canceling a tree takes memory before it frees any, about 1 KB for each call. That much has to
-// stay free, or a broker that had filled up could never empty.
+// stay free, or a broker that had filled up could never empty. A question takes less than that, and
+// gives back all but its answer before anything else runs.
 const spare_per_call = 2 << 10
 
 // One more call can make the tables double, which takes about 270 bytes for each that is open. The
@@ -39,12 +43,40 @@ pub fn has_room_for(growth: Growth) -> Bool {
   config.has_memory_for_growth(shared_state.read(Shared, state => reserve(state, growth, limit)))
 }
 
-// An answer can't be refused, so when memory is short, the peers that aren't reading pay for it.
-// Unsent lines may always have a sixteenth of the limit, so that a broker that is full of calls
-// doesn't drop a peer that is just a moment behind.
+// A worker's answer can't be refused, so when memory is short, the peers that aren't reading pay
+// for it. Unsent lines may always have a sixteenth of the limit, so that a broker that is full of
+// calls doesn't drop a peer that is just a moment behind.
 pub fn make_room() {
   limit = runtime.read(:memory_limit) else return
-  while shared_state.read(Shared, State.unsent_memory) > limit / 16 and not has_room_for(:tree) {
+  while unsent(:plain) > limit / 16 and not has_room_for(:tree) {
     shared_state.change(Shared, State.drop_slowest)
   }
+}
+
+// How long a question waits for others to read their answers, before the slowest is dropped.
+const time_to_read = 500ms
+
+// A question of a few bytes can have an answer of megabytes. So answers have an allowance of their
+// own, a 32nd of the limit, and only the peers that asked for them pay for going over it.
+pub fn make_room_for_answer(peer: PeerId) {
+  limit = runtime.read(:memory_limit) else return
+  if unsent(:answer) > limit / 64 or not has_room_for(:tree) {
+    _ = answers_freed.wait_until(forever, () => not is_behind_on_answers(peer))
+  }
+
+  allowance = limit / 32
+  while unsent(:answer) > allowance {
+    added_by = shared_state.read(Shared, State.lines_added)
+    _ = answers_freed.wait_until(time_to_read, () => unsent(:answer) <= allowance)
+    if tasks.is_canceled() { return }
+    shared_state.change(Shared, (state, tx) => state.drop_slow_askers(edit tx, allowance, added_by))
+  }
+}
+
+fn is_behind_on_answers(peer: PeerId) -> Bool {
+  shared_state.read(Shared, state => state.can_reach(peer) and state.has_unsent_answer(peer))
+}
+
+fn unsent(kind: Kind) -> Int {
+  shared_state.read(Shared, state => state.unsent_memory(kind))
 }

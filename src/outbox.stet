@@ -16,6 +16,23 @@ pub type Kind = plain | answer
 // A later line has a larger `number`, whichever peer it's for.
 data Line { number: Int, kind: Kind, text: Text }
 
+// What some lines take, in bytes.
+pub data Memory { plain: Int = 0, answers: Int = 0 }
+
+pub fn Memory.of_kind(self, kind: Kind) -> Int {
+  if kind is :answer { @answers } else { @plain }
+}
+
+fn Memory.add(edit self, kind: Kind, bytes: Int) {
+  if kind is :answer { @answers += bytes } else { @plain += bytes }
+}
+
+// Follows a change in one part of the total.
+fn Memory.update(edit self, before: Memory, after: Memory) {
+  @plain += after.plain - before.plain
+  @answers += after.answers - before.answers
+}
+
 // Only an open outbox takes new lines. A closed one still sends those that it has.
 type Status = open | closed | overflowed
 
@@ -23,7 +40,9 @@ type Outbox {
   lines: Queue<Line> = Queue(),
   size: Size = 0,
   taken: Size = 0,  // How much of the first line has gone into batches.
+  memory: Memory = Memory {},
   status: Status = :open,
+  has_hung_up: Bool = false,  // Nothing more can be sent, though commands may be left to obey.
 }
 
 // If `is_last` is set, the connection ends after `text`. If `is_cut_off` is too, that is partway
@@ -31,8 +50,6 @@ type Outbox {
 pub data Batch { text: Text, is_last: Bool, is_cut_off: Bool = false }
 
 fn Outbox.visit_tables(edit self, edit visitor: Visitor) { @lines.visit(edit visitor) }
-
-fn Outbox.memory(self) -> Int { @size + line_overhead * @lines.size() }
 
 // A peer that falls too far behind is disconnected, so that it never carries on after a gap. It's
 // still sent the rest of an answer that has begun, unless it's given up on a second time.
@@ -51,6 +68,7 @@ fn Outbox.add(edit self, take line: Line, limit: Size) {
 
 fn Outbox.push(edit self, take line: Line) {
   @size += line.text.size
+  @memory.add(line.kind, line.text.size + line_overhead)
   @lines.push_back(line)
 }
 
@@ -74,13 +92,14 @@ fn Outbox.take_batch(edit self) -> Batch {
 fn Outbox.remove_first(edit self) {
   line = @lines.pop_front() else panic("a line was just sent")
   @size -= line.text.size
+  @memory.add(line.kind, -(line.text.size + line_overhead))
   @taken = 0
 }
 
 pub type Outboxes {
   outboxes: Table<PeerId, Outbox> = Table(),
-  lines_added: Int = 0,
-  pub readonly memory: Int = 0,  // What the lines of all the outboxes take, in bytes.
+  pub readonly lines_added: Int = 0,
+  pub readonly memory: Memory = Memory {},
 }
 
 pub fn Outboxes.new() -> Outboxes { Outboxes {} }
@@ -96,13 +115,21 @@ pub fn Outboxes.close(edit self, peer: PeerId) {
 }
 
 pub fn Outboxes.remove(edit self, peer: PeerId) {
-  @memory -= @outboxes.at(peer).memory()
+  @memory.update(@outboxes.at(peer).memory, Memory {})
   @outboxes.remove(peer)
 }
 
 pub fn Outboxes.count(self) -> Size { @outboxes.size() }
 
 pub fn Outboxes.is_open(self, peer: PeerId) -> Bool { @outboxes.at(peer).status is :open }
+
+pub fn Outboxes.hang_up(edit self, peer: PeerId) { @outboxes.at_to_edit(peer).has_hung_up = true }
+
+pub fn Outboxes.can_reach(self, peer: PeerId) -> Bool {
+  @is_open(peer) and not @outboxes.at(peer).has_hung_up
+}
+
+pub fn Outboxes.has_answer(self, peer: PeerId) -> Bool { @outboxes.at(peer).memory.answers > 0 }
 
 pub fn Outboxes.has_output(self, peer: PeerId) -> Bool {
   outbox = @outboxes.at(peer)
@@ -113,28 +140,31 @@ pub fn Outboxes.has_output(self, peer: PeerId) -> Bool {
 pub fn Outboxes.add(edit self, peer: PeerId, take text: Text, limit: Size, kind: Kind = :plain) {
   @lines_added += 1
   edit outbox = @outboxes.at_to_edit(peer)
-  before = outbox.memory()
+  before = outbox.memory
   outbox.add(Line { number: @lines_added, kind, text }, limit)
-  @memory += outbox.memory() - before
+  @memory.update(before, outbox.memory)
 }
 
 pub fn Outboxes.take_batch(edit self, peer: PeerId) -> Batch {
   edit outbox = @outboxes.at_to_edit(peer)
-  before = outbox.memory()
+  before = outbox.memory
   batch = outbox.take_batch()
-  @memory += outbox.memory() - before
+  @memory.update(before, outbox.memory)
   batch
 }
 
-// Gives up on the peer whose next line has waited longest, and returns it. That isn't always the
-// one with the most to be sent, which may be reading as fast as it can.
-pub fn Outboxes.drop_slowest(edit self) -> PeerId? {
-  waiting =
-    @outboxes.keys().filter_map(peer => ((try @outboxes.at(peer).lines.first()).number, peer))
-  (_, slowest) = try waiting.min()
+// Of the peers that are owed this kind of line, gives up on the one whose next line has waited
+// longest, and returns it. That isn't always the one with the most to be sent, which may be reading
+// as fast as it can. It's spared if that line came after the first `added_by`.
+pub fn Outboxes.drop_slowest(edit self, kind: Kind = :plain, added_by: Int? = none) -> PeerId? {
+  owed = @outboxes.keys_where((_, outbox) => outbox.memory.of_kind(kind) > 0)
+  waiting = owed.filter_map(peer => ((try @outboxes.at(peer).lines.first()).number, peer))
+  (number, slowest) = try waiting.min()
+  if added_by is some(last) and number > last { return none }
+
   edit outbox = @outboxes.at_to_edit(slowest)
-  before = outbox.memory()
+  before = outbox.memory
   outbox.overflow()
-  @memory += outbox.memory() - before
+  @memory.update(before, outbox.memory)
   slowest
 }

@@ -67,9 +67,9 @@ test "a long answer is sent in pieces, with no other line among them" {
   outboxes.add(ann, long_answer, limit: 1 << 20, kind: :answer)
   first = outboxes.take_batch(ann).text
   outboxes.add(ann, "b", limit: 1 << 20)
-  expect outboxes.memory > long_answer.size
+  expect outboxes.memory.answers > long_answer.size
   expect first + outboxes.take_all(ann) == "a{long_answer}b"
-  expect outboxes.memory == 0
+  expect outboxes.memory == Memory {}
 }
 
 test "a peer that is dropped partway through an answer gets the rest, or else no goodbye" {
@@ -79,41 +79,59 @@ test "a peer that is dropped partway through an answer gets the rest, or else no
   }
 
   first = outboxes.take_batch(ann).text
-  if each(false, true) { _ = outboxes.drop_slowest() } else { outboxes.add(ann, "a", limit: 0) }
+  if each(false, true) {
+    _ = outboxes.drop_slowest(:answer)
+  } else {
+    outboxes.add(ann, "a", limit: 0)
+  }
+
   expect not outboxes.is_open(ann)
 
   if each(false, true) {
     expect first + outboxes.take_all(ann) == "{long_answer}bye too_slow\n"
   } else {
-    expect outboxes.drop_slowest() == ann
+    expect outboxes.drop_slowest(:answer) == ann
     expect outboxes.take_batch(ann) == Batch { text: "", is_last: true, is_cut_off: true }
   }
 
-  expect outboxes.memory == 0
+  expect outboxes.memory == Memory {}
+}
+
+test "only a peer that is owed an answer pays for answers, and answers cost nobody else" {
+  var outboxes = two_outboxes()
+  (first, second) = each((Kind.plain, Kind.answer), (Kind.answer, Kind.plain))
+  outboxes.add(ann, "a", limit: 9, kind: first)
+  outboxes.add(bo, "b", limit: 9, kind: second)
+  expect outboxes.drop_slowest(second, added_by: 1) is none
+  expect outboxes.drop_slowest(second, added_by: 2) == bo
+  expect outboxes.drop_slowest(second) is none
 }
 
 type Peer = Int where 1 <= it <= 2
-type Step = add(Peer, Text) | read(Peer) | reopen(Peer) | drop_slowest
+type Step = add(Peer, Text, Kind) | read(Peer) | reopen(Peer) | drop_slowest(Kind)
 
 test "the memory in use is that of the lines that are left" (steps: List<Step>) {
   var outboxes = two_outboxes()
   for step in steps {
     match step {
-      :add(peer, text) => outboxes.add(PeerId(peer), text, limit: 20)
+      :add(peer, text, kind) => outboxes.add(PeerId(peer), text, limit: 20, kind: kind)
       :read(peer) => _ = outboxes.take_batch(PeerId(peer))
       :reopen(peer) => {
         outboxes.remove(PeerId(peer))
         outboxes.open(PeerId(peer))
       }
-      :drop_slowest => _ = outboxes.drop_slowest()
+      :drop_slowest(kind) => _ = outboxes.drop_slowest(kind)
     }
 
-    var memory = 0
+    var plain = 0, answers = 0
     for peer in [ann, bo] {
       var lines = copy outboxes.outboxes.at(peer).lines
-      while lines.pop_front() is some(line) { memory += line.text.size + line_overhead }
+      while lines.pop_front() is some(line) {
+        size = line.text.size + line_overhead
+        if line.kind is :answer { answers += size } else { plain += size }
+      }
     }
 
-    expect outboxes.memory == memory
+    expect outboxes.memory == Memory { plain, answers }
   }
 }

@@ -27,6 +27,7 @@ pub fn send_lines(socket: net.ConnId, peer: PeerId) {
 
   // A closed connection isn't a failure, which would discard the commands that came before it.
   if outcome is not :sent | :closed { fail listener.EndReason.aborted }
+  shared_state.change(Shared, (state, tx) => state.hang_up(edit tx, peer))
 }
 
 // `unsent` is what is left of the batch that was taken last.
@@ -39,7 +40,7 @@ fn Sender.run(edit self) -> Net.write {
       has_output = output_added_for(peer)
         .wait_until(forever, () => shared_state.read(Shared, state => state.has_output(peer)))
       if not has_output { return :canceled }
-      batch = shared_state.change(Shared, (state, _) => state.take_output(peer))
+      batch = shared_state.change(Shared, (state, tx) => state.take_output(edit tx, peer))
       if batch.is_cut_off { fail listener.EndReason.aborted }
       @is_last = batch.is_last
       @unsent = batch.text.into_bytes()

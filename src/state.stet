@@ -11,6 +11,7 @@ import ./quotas { Quotas }
 
 const output_added = tasks.Notify.new()
 const dismissed = tasks.Notify.new()
+pub const answers_freed = tasks.Notify.new()
 pub const deadline_moved = tasks.Notify.new()
 pub const deadlock_suspected = tasks.Notify.new()
 
@@ -50,6 +51,7 @@ pub fn State.dismiss(edit self, edit tx: Tx, peer: PeerId) {
   @outboxes.close(peer)
   tx.wake_all(output_added_for(peer))
   tx.wake_all(dismissal_of(peer))
+  tx.wake_all(answers_freed)
 
   // allow(may-not-terminate): `post` only dismisses a peer that it has a line for, and the broker
   // has none for a peer that has left.
@@ -100,12 +102,37 @@ pub fn State.break_deadlock(edit self, edit tx: Tx) {
 
 pub fn State.has_output(self, peer: PeerId) -> Bool { @outboxes.has_output(peer) }
 
-pub fn State.take_output(edit self, peer: PeerId) -> Batch { @outboxes.take_batch(peer) }
+pub fn State.has_unsent_answer(self, peer: PeerId) -> Bool { @outboxes.has_answer(peer) }
 
-pub fn State.unsent_memory(self) -> Int { @outboxes.memory }
+pub fn State.take_output(edit self, edit tx: Tx, peer: PeerId) -> Batch {
+  answers = @unsent_memory(:answer)
+  batch = @outboxes.take_batch(peer)
+  if @unsent_memory(:answer) < answers { tx.wake_all(answers_freed) }
+  batch
+}
+
+pub fn State.hang_up(edit self, edit tx: Tx, peer: PeerId) {
+  @outboxes.hang_up(peer)
+  tx.wake_all(answers_freed)
+}
+
+pub fn State.can_reach(self, peer: PeerId) -> Bool { @outboxes.can_reach(peer) }
+
+pub fn State.unsent_memory(self, kind: Kind) -> Int { @outboxes.memory.of_kind(kind) }
 
 pub fn State.drop_slowest(edit self, edit tx: Tx) {
   if @outboxes.drop_slowest() is some(peer) { @dismiss(edit tx, peer) }
+}
+
+pub fn State.lines_added(self) -> Int { @outboxes.lines_added }
+
+// Drops the slowest of the peers that are owed answers, until the rest fit in `allowance` or only
+// those are left that have been sent all of the first `added_by` lines.
+pub fn State.drop_slow_askers(edit self, edit tx: Tx, allowance: Int, added_by: Int) {
+  while @unsent_memory(:answer) > allowance
+      and @outboxes.drop_slowest(:answer, added_by) is some(peer) {
+    @dismiss(edit tx, peer)
+  }
 }
 
 // Every event ends here, to wake the tasks that it has made work for.

@@ -11,16 +11,17 @@ test "a peer's unsent lines leave with it" {
   state.send(artist, "call frame - 9000")
   state.leave(edit tx, worker)
   expect state.peer_count() == 1
-  expect state.take_output(artist).text == "accepted 1 9000\ncanceled 1 worker_lost\n"
-  expect state.unsent_memory() == 0
+  expect state.take_output(edit tx, artist).text == "accepted 1 9000\ncanceled 1 worker_lost\n"
+  expect state.unsent_memory(:plain) == 0
 }
 
 // What a peer believes, from the lines that it has read.
 type View { awaited: Set<Text> = Set(), running: Set<Text> = Set(), was_dropped: Bool = false }
 
 fn View.read(edit self, edit state: State, peer: PeerId) {
+  var tx = Tx.for_test()
   while not @was_dropped and state.has_output(peer) {
-    for line in state.take_output(peer).text.lines() {
+    for line in state.take_output(edit tx, peer).text.lines() {
       match line.words().list() {
         ["accepted", id, _] => @awaited.add(id)
         ["done" | "canceled", id, ..] => @awaited.swap_remove(id)

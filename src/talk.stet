@@ -65,8 +65,18 @@ fn obey_commands(edit connection: listener.Connection, peer: PeerId) -> Ending {
   loop {
     connection.mark_idle()
     line = next_line(edit connection, peer) else return :dropped
-    run_command(peer, protocol.parse(line) else return :bad_line)
+    command = protocol.parse(line) else return :bad_line
+    if command is :ask(_) { ask(peer, command) } else { run_command(peer, command) }
   }
+}
+
+// A question is the only command that may have to wait.
+fn ask(peer: PeerId, question: Command) {
+  if not shared_state.read(Shared, state => state.can_reach(peer)) { return }
+
+  memory.make_room_for_answer(peer)
+  if tasks.is_canceled() { fail listener.EndReason.draining }
+  run_command(peer, question)
 }
 
 // Returns none if the peer is dropped while this waits.

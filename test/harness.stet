@@ -111,6 +111,20 @@ pub fn worker(port: net.Port, service: Str, slots: Int) -> Peer {
   peer
 }
 
+pub fn operator(port: net.Port) -> Peer {
+  var peer = Peer(port)
+  peer.send("operator sesame")
+  _ = peer.hear("ok")
+  peer
+}
+
+// Reads a list whose lines all start this way, and returns how many it has.
+pub fn Peer.hear_list(edit self, start: Str) -> Int {
+  count = @hear("list ").to_int() else panic("a list has a count")
+  for _ in 0..count { _ = @hear(start) }
+  count
+}
+
 // Serves calls whose body is the route that is left, such as "texture geometry".
 pub fn work(edit peer: Peer, slots: Int) {
   var running = Set<Text>(), awaiting_reply = Deque<Text>(), parents = Map<Text, Text>()
@@ -146,7 +160,10 @@ pub fn with_broker<E>(memory: Str = "1G", scene: fn(net.Port) fails E) {
   program = Env.get("PROGRAM") else panic("PROGRAM isn't set")
   port = settings.port("PORT") else panic("PORT isn't set")
   command = exec.any_program(program, ["--listen", "127.0.0.1:{port}"])
-  env: List<exec.Variable> = [exec.Variable { name: "STET_MEMORY", value: memory }]
+  env: List<exec.Variable> = [
+    exec.Variable { name: "STET_MEMORY", value: memory },
+    exec.Variable { name: "OPERATOR_KEY", value: "sesame" },
+  ]
   :started(server) =
     exec.start(command, exec.Start { output: :pipe, env }) else panic("the broker didn't start")
   if Exec.stream(server, :output)?.next() is none { panic("the broker didn't start") }
