@@ -67,10 +67,12 @@ The operator's ticket leaves these open, so they were decided here.
   its slots handed out, so an answer never shows an overdue call.
 - An IPv4 worker's address is shown as IPv4, even on an IPv6 listener. One that the system can't give
   is shown as `unknown`.
-- Peers that keep asking share about a fifth of the broker's time, in equal parts.
+- Peers that keep asking share up to half of the broker's time, in equal parts. After SIGTERM, a
+  question gets `bye shutdown`, and the commands behind it aren't obeyed.
 - When memory is too short for a new tree, or unsent answers take over a 64th of the limit, a
   question waits until its asker has been sent its earlier answers.
-- Answers don't count toward the sixteenth above. When memory is too short for a new tree, and unsent
-  answers take over a 32nd of the limit, the slowest of the peers that are owed one is dropped.
+- Answers don't count toward the sixteenth above. While unsent answers take over a 32nd of the limit,
+  every question waits. A peer that is owed one, and keeps a line waiting for half a second of that
+  wait, is dropped as too slow.
 - No `bye` comes inside an answer. A peer that is dropped partway through one is sent the rest first,
   or if memory is too short for that, its connection closes with no `bye`.

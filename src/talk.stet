@@ -1,9 +1,11 @@
 // Handles one connection: it passes each command to the broker, while its sender runs beside it.
 import net
+import runtime
 import shared_state
 import tasks
 import server/listener
 import ./memory
+import ./pace { Pace }
 import ./protocol { Command, PeerId, max_line_size }
 import ./sender
 import ./state { Shared, dismissal_of }
@@ -62,21 +64,30 @@ pub fn handle_connection(edit connection: listener.Connection) {
 type Ending = dropped | bad_line | ended(listener.EndReason)
 
 fn obey_commands(edit connection: listener.Connection, peer: PeerId) -> Ending {
+  var pace = Pace(peer)
   loop {
     connection.mark_idle()
     line = next_line(edit connection, peer) else return :dropped
     command = protocol.parse(line) else return :bad_line
-    if command is :ask(_) { ask(peer, command) } else { run_command(peer, command) }
+    if command is :ask(_) { ask(edit pace, peer, command) } else { run_command(peer, command) }
   }
 }
 
 // A question is the only command that may have to wait.
-fn ask(peer: PeerId, question: Command) {
+fn ask(edit pace: Pace, peer: PeerId, question: Command) {
   if not shared_state.read(Shared, state => state.can_reach(peer)) { return }
 
+  pace.rest()
   memory.make_room_for_answer(peer)
-  if tasks.is_canceled() { fail listener.EndReason.draining }
+
+  // A peer may have minutes' worth of questions on their way, which a shutdown can't wait for.
+  if tasks.is_canceled() or runtime.read(:since_sigterm_ms) is not none {
+    fail listener.EndReason.draining
+  }
+
+  began = Clock.monotonic()
   run_command(peer, question)
+  pace.charge(since: began)
 }
 
 // Returns none if the peer is dropped while this waits.
