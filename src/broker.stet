@@ -100,6 +100,14 @@ pub fn Broker.handle(
 ) -> List<Delivery> {
   claim @accounts_for(result, old self, [], none)
 
+  // The last message is the reply to `why`, and it's true of the farm as this event leaves it.
+  claim if command is :ask(:why(id)) {
+    result.last() is some(reply) and reply.to == peer and match reply.message {
+      :answer(:why(verdict)) => @is_explained_by(id, verdict)
+      else => reply.message is :refused(_)
+    }
+  }
+
   var turn = @start_turn(now)
 
   // A question is about the farm between events, so overdue calls' slots are handed out first.
@@ -176,6 +184,24 @@ fn Broker.obey(edit self, edit turn: Turn, peer: PeerId, command: Command) {
     :ask(:why(id)) => succeeds
       == ((old self).is_caller(peer, id) or ((old @operators).has(peer) and (old @calls).has(id)))
     :ask(:calls(some(id), _)) => succeeds == ((old @operators).has(peer) and (old @calls).has(id))
+  }
+
+  // Nobody becomes an operator but by giving the key.
+  claim every other: PeerId {
+    @operators.has(other)
+      == ((old @operators).has(other) or (succeeds and command is :operator(_) and other == peer))
+  }
+
+  // A question gets one message, which only its asker is sent.
+  claim if succeeds and command is :ask(question) {
+    turn.deliveries.last() is some(reply)
+      and identical(turn, Turn { ..old turn, deliveries: (old turn).deliveries + [reply] })
+      and reply.to == peer
+      and if question is :why(id) {
+        reply.message is :answer(:why(verdict)) and @is_explained_by(id, verdict)
+      } else {
+        true
+      }
   }
 
   // A command touches no open call but the one that it ends, and that call's descendants.
@@ -474,6 +500,10 @@ fn Broker.start_turn(edit self, now: MonotonicTime) -> Turn {
 // Slots are handed out last, so that none goes to a call that the same event ends.
 fn Broker.finish_turn(edit self, take turn: Turn) -> List<Delivery> {
   claim @has_only_started(result, old self, old turn)
+  claim if (old turn).to_dispatch.is_empty() {
+    identical(self, old self) and result == (old turn).deliveries
+  }
+
   claim @accounts_for(result, old self, (old turn).deliveries, none)
 
   for service in turn.to_dispatch.keys() {

@@ -47,6 +47,12 @@ fn Broker.waits_for(self, subject: Subject, map: WaitMap) -> List<Subject> {
     if @is_waiting(subject, :call(id)) { result.has(:call(id)) }
   }
 
+  claim every service: Service {
+    if @is_waiting(subject, :slot(service)) and map.nodes.has(:slot(service)) {
+      result.has(:slot(service))
+    }
+  }
+
   match subject {
     :slot(service) => @workers.holders(service).map(id => :call(id))
     :call(id) => {
@@ -86,6 +92,11 @@ fn Broker.add_waits(self, edit map: WaitMap, at: Size) {
   require at < map.subjects.size
   proved require @is_sound(map)
   claim @is_sound(map) and map.extends(old map) and @has_all_waits(map, (old map).subjects[at])
+  claim every service: Service {
+    if @is_waiting((old map).subjects[at], :slot(service)) and (old map).nodes.has(:slot(service)) {
+      map.has_wait((old map).subjects[at], :slot(service))
+    }
+  }
 
   targets = @waits_for(map.subjects[at], map)
   for index, target in targets {

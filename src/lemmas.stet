@@ -49,11 +49,27 @@ proof fn gone_is_neutral(broker: Broker, sent: [Delivery], gone: PeerId, before:
   claim broker.accounts_for(sent.filter(delivery => delivery.to != gone), before, [], gone)
 }
 
-// A trap in the graph is a deadlock among the calls.
-proof fn never_finishes(broker: Broker, map: WaitMap, trap: [Bool], id: CallId, steps: Int) {
-  require broker.is_mapped_by(map) and wait_graph.is_trap(map.graph.nodes, trap)
+// Whether each marked node is parked, or is held by the marked ones.
+spec fn Broker.is_trapped(self, map: WaitMap, crew: Crew, trap: [Bool]) -> Bool {
+  trap.size == map.subjects.size and every at in 0..trap.size {
+    if trap[at] {
+      @is_parked(map.subjects[at], crew) or wait_graph.is_held(map.graph.nodes[at], trap)
+    }
+  }
+}
+
+// The calls of a trap in the graph never finish.
+proof fn never_finishes(
+  broker: Broker,
+  map: WaitMap,
+  crew: Crew,
+  trap: [Bool],
+  id: CallId,
+  steps: Int,
+) {
+  require broker.is_mapped_by(map) and broker.is_trapped(map, crew, trap)
   require is_marked(map, trap, :call(id))
-  claim not broker.can_finish(id, steps)
+  claim not broker.can_finish(id, crew, steps)
   decreases steps
 
   at = map.nodes[:call(id)]
@@ -63,19 +79,78 @@ proof fn never_finishes(broker: Broker, map: WaitMap, trap: [Bool], id: CallId, 
     prove broker.is_waiting(:call(id), subject)
     if steps > 0 {
       match subject {
-        :call(child) => never_finishes(broker, map, trap, child, steps - 1)
+        :call(child) => never_finishes(broker, map, crew, trap, child, steps - 1)
         :slot(service) => {
           prove every holder: CallId {
             if broker.is_running(holder) and broker.calls.get(holder)?.service == service {
-              not broker.can_finish(holder, steps - 1)
+              not broker.can_finish(holder, crew, steps - 1)
             }
           } by {
             prove map.has_wait(subject, :call(holder))
-            never_finishes(broker, map, trap, holder, steps - 1)
+            never_finishes(broker, map, crew, trap, holder, steps - 1)
           }
         }
       }
     }
+  }
+}
+
+// A call that has a turn in the graph's schedule finishes by then.
+proof fn finishes_in_turn(
+  broker: Broker,
+  map: WaitMap,
+  crew: Crew,
+  is_parked: [Bool],
+  stuck: [Bool],
+  turns: [Int],
+  id: CallId,
+  steps: Int,
+) {
+  require broker.is_fully_mapped_by(map)
+  require every at in 0..map.subjects.size {
+    is_parked.get(at) == broker.is_parked(map.subjects[at], crew)
+  }
+
+  require wait_graph.is_schedule(map.graph.nodes, is_parked, stuck, turns)
+  require map.nodes.get(:call(id)) is some(at) and wait_graph.is_done_by(stuck, turns, at, steps)
+  claim broker.can_finish(id, crew, steps)
+  decreases steps
+
+  at = map.nodes[:call(id)]
+  prove map.subjects[at] == Subject.call(id) and 0 <= turns[at] < steps
+  if broker.is_running(id) {
+    prove every child: CallId {
+      if broker.forest.nodes.get(child)?.parent == id { broker.can_finish(child, crew, steps - 1) }
+    } by {
+      prove map.has_wait(:call(id), :call(child))
+      finishes_in_turn(broker, map, crew, is_parked, stuck, turns, child, steps - 1)
+    }
+  } else if broker.calls.get(id) is some(call) and broker.workers.has_no_free_slot(call.service) {
+    prove map.has_wait(:call(id), :slot(call.service))
+    slot = map.nodes[:slot(call.service)]
+    prove wait_graph.is_done_by(stuck, turns, slot, turns[at])
+    first = map.graph.nodes[slot].targets.first_where(
+      target => wait_graph.is_done_by(stuck, turns, target, turns[slot])
+    )
+    prove first is not none
+    if first is some(next) {
+      prove broker.is_waiting(:slot(call.service), map.subjects[next])
+      if map.subjects[next] is :call(holder) {
+        finishes_in_turn(broker, map, crew, is_parked, stuck, turns, holder, steps - 1)
+      }
+    }
+  }
+}
+
+// A step between two calls of the map is a real wait.
+proof fn step_is_real(broker: Broker, map: WaitMap, from: Int, to: Int, id: CallId, next: CallId) {
+  require broker.is_sound(map) and map.leads_to(from, to)
+  require map.subjects.get(from) == Subject.call(id) and map.subjects.get(to) == Subject.call(next)
+  claim broker.is_step(id, next)
+
+  prove every via in map.graph.nodes[from].targets {
+    map.has_wait(:call(id), map.subjects[via])
+      and (not map.graph.nodes[via].targets.has(to) or map.has_wait(map.subjects[via], :call(next)))
   }
 }
 
@@ -97,8 +172,8 @@ proof fn holder_is_deadlocked(
   require map.graph.nodes[slot].targets.has(holder) and map.subjects.get(holder) == Subject.call(id)
   claim broker.forest.nodes.get(id) is some(node) and broker.is_deadlocked(node.root)
 
-  prove every steps: Int { not broker.can_finish(id, steps) } by {
-    never_finishes(broker, map, trap, id, steps)
+  prove every steps: Int { not broker.can_finish(id, :hoped_for, steps) } by {
+    never_finishes(broker, map, :hoped_for, trap, id, steps)
   }
 }
 
@@ -125,5 +200,7 @@ pub proof fn working_call_frees_its_slot(broker: Broker, working: CallId, queued
   require broker.calls.get(queued) is some(call)
     and call.stage is :queued(_)
     and broker.calls.get(working)?.service == call.service
-  claim broker.can_finish(working, 1) and broker.can_finish(queued, 2)
+  claim every crew: Crew {
+    broker.can_finish(working, crew, 1) and broker.can_finish(queued, crew, 2)
+  }
 }

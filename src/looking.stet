@@ -5,6 +5,10 @@ const max_list_size = 1000
 const label_chars = 40
 
 fn Broker.answer(self, now: MonotonicTime, peer: PeerId, question: Question) -> Answer {
+  claim if succeeds and question is :why(id) {
+    result is :why(verdict) and @is_explained_by(id, verdict)
+  }
+
   match question {
     :services(after) => {
       @check_is_operator(peer)

@@ -184,21 +184,29 @@ spec fn Broker.has_all_waits(self, map: WaitMap, waiter: Subject) -> Bool {
   }
 }
 
+// Whether this is a call that is queued for a service in which the crew has no worker.
+spec fn Broker.is_parked(self, subject: Subject, crew: Crew) -> Bool {
+  crew is :connected
+    and subject is :call(id)
+    and @calls.get(id) is some(call)
+    and call.stage is :queued(_)
+    and not @workers.has_worker(call.service)
+}
+
 // Whether a call could end within so many steps, if every call that can does. This speaks only of
-// the calls and the workers, and not of any graph. A queued call's service may yet gain its first
-// worker.
-spec fn Broker.can_finish(self, id: CallId, steps: Int) -> Bool {
+// the calls and the workers, and not of any graph.
+spec fn Broker.can_finish(self, id: CallId, crew: Crew, steps: Int) -> Bool {
   decreases steps
 
   call = @calls.get(id) else return true
-  steps > 0 and match call.stage {
+  steps > 0 and not @is_parked(:call(id), crew) and match call.stage {
     :running(..) => every child: CallId {
-      if @forest.nodes.get(child)?.parent == id { @can_finish(child, steps - 1) }
+      if @forest.nodes.get(child)?.parent == id { @can_finish(child, crew, steps - 1) }
     }
     :queued(_) => not @workers.has_no_free_slot(call.service) or any holder: CallId {
       @is_running(holder)
         and @calls.get(holder)?.service == call.service
-        and @can_finish(holder, steps - 1)
+        and @can_finish(holder, crew, steps - 1)
     }
   }
 }
@@ -208,6 +216,66 @@ spec fn Broker.is_deadlocked(self, tree: CallId) -> Bool {
   any id: CallId {
     @is_running(id)
       and @forest.nodes.get(id)?.root == tree
-      and every steps: Int { not @can_finish(id, steps) }
+      and every steps: Int { not @can_finish(id, :hoped_for, steps) }
+  }
+}
+
+// Whether the map also has each wait of its calls for a slot.
+spec fn Broker.is_fully_mapped_by(self, map: WaitMap) -> Bool {
+  @is_mapped_by(map) and every subject in map.subjects { @has_slot_wait(map, subject) }
+}
+
+spec fn Broker.has_slot_wait(self, map: WaitMap, waiter: Subject) -> Bool {
+  every service: Service {
+    if @is_waiting(waiter, :slot(service)) { map.has_wait(waiter, :slot(service)) }
+  }
+}
+
+// Unlike a plain Int in an `any`, this may be of any size.
+spec data Steps { count: Int }
+
+spec fn Broker.finishes(self, id: CallId, crew: Crew) -> Bool {
+  any steps: Steps { @can_finish(id, crew, steps.count) }
+}
+
+// Whether a link names an open call, with its own service and stage.
+spec fn Broker.is_link(self, link: Link) -> Bool {
+  @calls.get(link.id) is some(call)
+    and link.service == call.service
+    and link.is_queued == (call.stage is :queued(_))
+}
+
+// Whether one call is running and the next is its child, or it's queued and the next holds a slot
+// of its service, which has none free.
+spec fn Broker.is_step(self, id: CallId, next: CallId) -> Bool {
+  @is_waiting(:call(id), :call(next))
+    or (@calls.get(id) is some(call)
+      and @is_waiting(:call(id), :slot(call.service))
+      and @is_waiting(:slot(call.service), :call(next)))
+}
+
+spec fn Broker.is_path(self, id: CallId, path: [Link]) -> Bool {
+  path.first()?.id == id
+    and (every link in path { @is_link(link) })
+    and every at in 1..path.size { @is_step(path[at - 1].id, path[at].id) }
+}
+
+// Whether this is a true answer to `why`.
+spec fn Broker.is_explained_by(self, id: CallId, verdict: Verdict) -> Bool {
+  opaque
+
+  match verdict {
+    :moving(path) => @is_path(id, path)
+      and (every link in path { @finishes(link.id, :connected) })
+      and path.last() is some(end)
+      and @is_running(end.id)
+      and not @has_children(end.id)
+    :blocked(path) => @is_path(id, path)
+      and (every link in path {
+        not @finishes(link.id, :connected) and @finishes(link.id, :hoped_for)
+      })
+      and path.last() is some(end)
+      and @is_parked(:call(end.id), :connected)
+    :deadlocked => not @finishes(id, :hoped_for)
   }
 }

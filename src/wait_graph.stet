@@ -186,17 +186,56 @@ fn Node.is_held_by(self, stuck: [Bool], edit passed: Size) -> Bool {
   passed < @targets.size
 }
 
+// Whether the unmarked nodes can proceed in the order of their `turns`, and none of them is parked.
+pub spec fn is_schedule(nodes: [Node], is_parked: [Bool], marked: [Bool], turns: [Int]) -> Bool {
+  marked.size == nodes.size and turns.size == nodes.size and every at in 0..nodes.size {
+    marked[at]
+      or (is_parked.get(at) == false and turns[at] >= 0 and match nodes[at].needs {
+        :all => every target in nodes[at].targets { is_done_by(marked, turns, target, turns[at]) }
+        :one => any target in nodes[at].targets { is_done_by(marked, turns, target, turns[at]) }
+      })
+  }
+}
+
+pub spec data Order { turns: List<Int> }
+
+pub spec fn is_done_by(marked: [Bool], turns: [Int], at: Int, turn: Int) -> Bool {
+  marked.get(at) == false and turns.get(at) is some(own) and own < turn
+}
+
 // Marks the nodes that can never proceed if the parked ones never do.
 pub fn WaitGraph.find_stuck(self, is_parked: [Bool]) -> List<Bool> {
+  require is_parked.size == @nodes.size
+  claim result.size == @nodes.size
+  claim every at in 0..@nodes.size {
+    if result[at] { is_parked[at] or is_held(@nodes[at], result) }
+  }
+
+  claim any order: Order { is_schedule(@nodes, is_parked, result, order.turns) }
+
+  spec var turns = @nodes.map(_ => 0)
+  spec var turn = 0
   var stuck = List.filled(@nodes.size, true), passed = List.filled(@nodes.size, Size(0))
   var to_check: List<Size> = List.filled_by(@nodes.size, at => at)
   while to_check.pop() is some(at) {
+    invariant every i in 0..@nodes.size {
+      if stuck[i] { is_parked[i] or is_held(@nodes[i], stuck) or to_check.has(i) }
+    }
+
+    invariant every i in 0..@nodes.size { has_passed(@nodes[i], stuck, passed[i]) }
+    invariant turn >= 0 and is_schedule(@nodes, is_parked, stuck, turns)
+    invariant every i in 0..@nodes.size { stuck[i] or turns[i] < turn }
+
     if stuck[at] and not is_parked[at] and not @nodes[at].is_held_by(stuck, edit passed[at]) {
+      spec turns[at] = turn
+      spec turn += 1
       stuck[at] = false
       to_check.extend(@nodes[at].waiters)
     }
   }
 
+  spec found = Order { turns }
+  prove is_schedule(@nodes, is_parked, stuck, found.turns)
   stuck
 }
 

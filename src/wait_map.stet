@@ -82,17 +82,44 @@ pub fn WaitMap.add_wait(edit self, from: Size, subject: Subject) {
   @graph.add_wait(from, to)
 }
 
+// Whether one node waits for another, or for a slot that the other holds.
+pub spec fn WaitMap.leads_to(self, from: Int, to: Int) -> Bool {
+  @graph.nodes.get(from) is some(node) and any target in node.targets {
+    target == to
+      or (@subjects.get(target) is some(:slot(_))
+        and @graph.nodes.get(target)?.targets.has(to) == true)
+  }
+}
+
 // A call that a search has reached, and where in the search the call that waits for it is.
 data Visit { node: Size, from: Size }
+
+spec fn WaitMap.is_search(self, visits: [Visit], is_allowed: [Bool]) -> Bool {
+  visits.first()?.node == 0 and every at in 0..visits.size {
+    is_allowed.get(visits[at].node) == true
+      and (at == 0
+        or (visits[at].from < at and @leads_to(visits[visits[at].from].node, visits[at].node)))
+  }
+}
 
 // Returns the fewest calls that lead from the first node to one that waits for nothing, through
 // allowed nodes. Of two such paths, it's the one with the lower id where they first differ, since
 // the search is breadth first and takes each call's successors by rising id.
-pub fn WaitMap.find_path(self, is_allowed: [Bool]) -> List<CallId> {
+pub fn WaitMap.find_path(self, is_allowed: [Bool]) -> List<Size> {
+  proved require is_allowed.get(0) == true
+  claim result.first() == 0 and every node in result { is_allowed.get(node) == true }
+  claim every step in 1..result.size { @leads_to(result[step - 1], result[step]) }
+  claim result.last() is some(end) and @graph.nodes.get(end)?.targets.is_empty() == true
+
   var visits: List<Visit> = [Visit { node: 0, from: 0 }], at: Size = 0
   var is_seen = List.filled_by(@subjects.size, node => node == 0)
   while not @graph.targets(visits[at].node).is_empty() {
-    for node in @next_calls(visits[at].node, edit is_seen) {
+    invariant @is_search(visits, is_allowed)
+
+    waiter = visits[at].node
+    for node in @next_calls(waiter, edit is_seen) {
+      invariant @is_search(visits, is_allowed) and visits.get(at)?.node == waiter
+
       if is_allowed[node] and not is_seen[node] {
         is_seen[node] = true
         visits.push(Visit { node, from: at })
@@ -102,10 +129,15 @@ pub fn WaitMap.find_path(self, is_allowed: [Bool]) -> List<CallId> {
     at += 1
   }
 
-  var path: List<CallId> = [@call_at(visits[at].node)]
+  end = visits[at].node
+  var path: List<Size> = [end]
   while at > 0 {
+    invariant at < visits.size and path.first() == end and path.last() == visits[at].node
+    invariant every node in path { is_allowed.get(node) == true }
+    invariant every step in 1..path.size { @leads_to(path[step], path[step - 1]) }
+
     at = visits[at].from
-    path.push(@call_at(visits[at].node))
+    path.push(visits[at].node)
   }
 
   path.reversed()
@@ -114,8 +146,12 @@ pub fn WaitMap.find_path(self, is_allowed: [Bool]) -> List<CallId> {
 // The calls that a call waits for, by rising id. A slot's holders are given only once, since there
 // may be very many calls queued for it.
 fn WaitMap.next_calls(self, node: Size, edit is_seen: List<Bool>) -> List<Size> {
+  claim every call in result { @leads_to(node, call) }
+
   var calls = List<Size>()
   for target in @graph.targets(node) {
+    invariant every call in calls { @leads_to(node, call) }
+
     if @subjects[target] is :call(_) {
       calls.push(target)
     } else if not is_seen[target] {
@@ -127,7 +163,7 @@ fn WaitMap.next_calls(self, node: Size, edit is_seen: List<Bool>) -> List<Size> 
   calls.sorted_by(call => @call_at(call))
 }
 
-fn WaitMap.call_at(self, node: Size) -> CallId {
+pub fn WaitMap.call_at(self, node: Size) -> CallId {
   :call(id) = @subjects[node] else panic("a slot waits only for calls")
   id
 }

@@ -48,9 +48,13 @@ pub spec fn Workers.serves(self, peer: PeerId, service: Service) -> Bool {
   @workers.get(peer)?.service == service
 }
 
+pub spec fn Workers.has_worker(self, service: Service) -> Bool {
+  any peer: PeerId { @serves(peer, service) }
+}
+
 // Whether the service has slots, and all of them are held.
 pub spec fn Workers.has_no_free_slot(self, service: Service) -> Bool {
-  (any peer: PeerId { @serves(peer, service) }) and every peer: PeerId {
+  @has_worker(service) and every peer: PeerId {
     if @serves(peer, service) { @workers.at(peer).running.size == @workers.at(peer).slots }
   }
 }
@@ -91,7 +95,12 @@ pub fn Workers.slots_of_each(self, service: Service) -> List<Int> {
   members.map(peer => @workers.at(peer).slots)
 }
 
-pub fn Workers.is_served(self, service: Service) -> Bool { @members.has(service) }
+pub fn Workers.is_served(self, service: Service) -> Bool {
+  claim result == @has_worker(service)
+
+  prove if @members.get(service) is some(members) { @serves(members[0], service) }
+  @members.has(service)
+}
 
 // This may look at each of the service's workers.
 pub fn Workers.is_full(self, service: Service) -> Bool {
