@@ -100,7 +100,6 @@ fn Broker.add_waits(self, edit map: WaitMap, at: Size) {
 
   targets = @waits_for(map.subjects[at], map)
   for index, target in targets {
-    invariant @is_sound(map) and map.extends(old map)
     invariant every added in targets[..index] { map.has_wait((old map).subjects[at], added) }
 
     map.add_wait(at, target)

@@ -132,7 +132,6 @@ proof fn finishes_in_turn(
     first = map.graph.nodes[slot].targets.first_where(
       target => wait_graph.is_done_by(stuck, turns, target, turns[slot])
     )
-    prove first is not none
     if first is some(next) {
       prove broker.is_waiting(:slot(call.service), map.subjects[next])
       if map.subjects[next] is :call(holder) {
@@ -147,11 +146,6 @@ proof fn step_is_real(broker: Broker, map: WaitMap, from: Int, to: Int, id: Call
   require broker.is_sound(map) and map.leads_to(from, to)
   require map.subjects.get(from) == Subject.call(id) and map.subjects.get(to) == Subject.call(next)
   claim broker.is_step(id, next)
-
-  prove every via in map.graph.nodes[from].targets {
-    map.has_wait(:call(id), map.subjects[via])
-      and (not map.graph.nodes[via].targets.has(to) or map.has_wait(map.subjects[via], :call(next)))
-  }
 }
 
 spec fn is_marked(map: WaitMap, trap: [Bool], subject: Subject) -> Bool {

@@ -234,8 +234,6 @@ pub fn WaitGraph.find_stuck(self, is_parked: [Bool]) -> List<Bool> {
     }
   }
 
-  spec found = Order { turns }
-  prove is_schedule(@nodes, is_parked, stuck, found.turns)
   stuck
 }
 

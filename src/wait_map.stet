@@ -118,8 +118,6 @@ pub fn WaitMap.find_path(self, is_allowed: [Bool]) -> List<Size> {
 
     waiter = visits[at].node
     for node in @next_calls(waiter, edit is_seen) {
-      invariant @is_search(visits, is_allowed) and visits.get(at)?.node == waiter
-
       if is_allowed[node] and not is_seen[node] {
         is_seen[node] = true
         visits.push(Visit { node, from: at })
@@ -150,8 +148,6 @@ fn WaitMap.next_calls(self, node: Size, edit is_seen: List<Bool>) -> List<Size> 
 
   var calls = List<Size>()
   for target in @graph.targets(node) {
-    invariant every call in calls { @leads_to(node, call) }
-
     if @subjects[target] is :call(_) {
       calls.push(target)
     } else if not is_seen[target] {

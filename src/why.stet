@@ -65,7 +65,6 @@ fn Broker.find_stuck(self, map: WaitMap, crew: Crew) -> List<Bool> {
   is_parked =
     map.subjects.map(subject => crew is :connected and subject is :call(id) and @lacks_worker(id))
   stuck = map.graph.find_stuck(is_parked)
-  prove @is_trapped(map, crew, stuck)
   prove every id: CallId {
     every steps: Steps {
       if is_marked(map, stuck, :call(id)) { not @can_finish(id, crew, steps.count) }

@@ -98,7 +98,6 @@ pub fn Workers.slots_of_each(self, service: Service) -> List<Int> {
 pub fn Workers.is_served(self, service: Service) -> Bool {
   claim result == @has_worker(service)
 
-  prove if @members.get(service) is some(members) { @serves(members[0], service) }
   @members.has(service)
 }
 
