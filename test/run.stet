@@ -87,5 +87,7 @@ fn main() {
   // How often these deadlock depends on timing, but every frame has to be rendered in the end.
   with_broker(port => { _ = busy_farm(port, 2_000, "texture geometry frame") })
   with_broker(largest_tree)
-  with_broker(largest_circle)
+
+  // README asks for 1 GB, and 60 KiB for each of these 257 connections.
+  with_broker(memory: "1039M", largest_circle)
 }
