@@ -500,3 +500,34 @@ test "no line comes inside a list that its operator is slow to read, not even a 
     expect 0 < lists < 4 and others == ["bye too_slow"]
   })
 }
+
+test "a question that races with a deadlock's end is never told that it can finish" with scenarios {
+  with_server(() => {
+    _ = send("worker", "operator sesame\nserve frame 1\ncall frame - 60000\n")
+    heard = simulate(only: [], () => send("worker", "call frame 1 500\nwhy 1\n"))
+    circle = "frame#1 calls frame#2 waits_behind frame#1"
+    ending = "stop 1 deadlock\ncanceled 1 deadlock {circle}\ncanceled 2 deadlock\n"
+    expect heard == "accepted 2 500\ndeadlocked\n{ending}"
+      or heard == "accepted 2 500\n{ending}refused not_open\n"
+  })
+}
+
+test "a question that races with a kill shows the farm before it or after it" with scenarios {
+  with_server(() => {
+    misspell_a_service()
+    (verdict, _) =
+      simulate(only: [], () => tasks.all(() => send("a", "why 3\n"), () => send("o", "kill 4\n")))
+    expect verdict == "blocked frame#3 waits_behind frame#1 calls textrue#4\n"
+      or verdict == "moving frame#3 waits_behind frame#1\n"
+  })
+}
+
+test "a peer that closes its sending side is still answered" with scenarios {
+  with_server(() => {
+    operator = dial()
+    operator.add("operator sesame\ncall frame - 60000\nwhy 1\nservices\n")
+    Net.shutdown(operator)
+    expect read_all(operator)
+      == "ok\naccepted 1 60000\nblocked frame#1\nlist 1\nservice frame 0 0 0 0 1\n"
+  })
+}
