@@ -7,6 +7,10 @@ The operator's ticket leaves these open, so they were decided here.
   waits for its asker's share of the broker's time, and sometimes for its asker to read (see below).
   So an operator that floods the broker with questions should `kill` on a second connection. The
   alternative is to refuse such questions as `full`.
+- **May a crowd's unread answers hold up an operator's question?** They may, while they're over their
+  allowance. One stalled peer costs at most half a second, but 30 that each ask for the longest paths
+  cost 4 to 8 s. A `kill` with no question ahead of it never waits. The alternative is to drop them
+  without that half second, and some peers that are reading with them.
 - **Is room kept for an operator to dial?** No, since nobody is known to be one until they have. Calls
   always leave room for some connections, but a crowd of connections can take it. An operator that
   is already connected is still answered.

@@ -3,12 +3,13 @@
 A TCP request broker for render services that call each other. Workers dial in with a fixed number
 of slots, and each call names the call that caused it. The broker passes deadlines down the chain.
 When a set of calls can never proceed, it cancels the cheapest tree among them and shows the circle.
+An operator can list the farm's work, ask why a call waits, and kill it.
 
     stet build
-    tmp/main --listen 127.0.0.1:7400
+    OPERATOR_KEY=sesame tmp/main --listen 127.0.0.1:7400
 
 It keeps nothing on disk, and has no accounts or encryption, so listen only on a network that you
-trust.
+trust. Choose a long, random `OPERATOR_KEY`. If it's unset or empty, nobody can be an operator.
 
 To see a deadlock, run this in bash. A worker with one slot calls its own service:
 
@@ -39,13 +40,19 @@ bytes below 0x20. A `BODY` is the rest of the line, and may be left out. A `SERV
 | `done ID BODY` | `ok` | Answer a call that you are running. Its children have to have ended. |
 | `failed ID BODY` | `ok` | Give up on a call that you are running, and cancel its descendants. |
 | `cancel ID` | `ok` | Cancel a call that you made, and its descendants. |
+| `why ID` | a verdict | Ask whether a call that you made can finish. An operator may ask about any. |
+| `operator KEY` | `ok` | Be an operator until you close, if the rest of the line is `OPERATOR_KEY`. |
+| `services [AFTER]` | a list | For operators: each service with a worker or an open call, in byte order. |
+| `calls PARENT [AFTER]` | a list | For operators: `PARENT`'s open children, or the roots for `-`, by rising id. |
+| `kill ID` | `ok` | For operators: cancel any call and its descendants. The log gets the id and your address. |
 
 Each command gets one reply, in order. The reply may instead be `refused` and one of
-`already_serving`, `not_running`, `not_open`, `has_open_children` or `full`. Expect `not_running` or
-`not_open` whenever a command crosses with the end of its call.
+`already_serving`, `not_running`, `not_open`, `has_open_children`, `full` or `denied`. Expect
+`not_running` or `not_open` whenever a command crosses with the end of its call.
 
 Commands are obeyed as they arrive, even if you're behind in your reading. Wait for the last reply
-before you close the connection, or TCP may discard your last commands.
+before you close the connection, or TCP may discard your last commands. Only a question (`why`,
+`services` or `calls`) may wait, and your later commands with it: see Limits.
 
 These lines may come at any time:
 
@@ -57,13 +64,37 @@ These lines may come at any time:
 | `canceled ID REASON` | the caller | There will be no answer. |
 | `bye WHY` | anyone | The connection is closing: `bad_line`, `idle`, `too_slow`, `full` or `shutdown`. |
 
-A `REASON` is `requested`, `deadline`, `deadlock`, `parent_failed`, `worker_lost` or `caller_lost`,
-and a call's descendants get the same one. For the root of a deadlocked tree, the circle follows
-`canceled ID deadlock`, on a line that may be long. In it, `a#1 calls b#2` means that 2 is a child of
-1, and `b#2 waits_behind b#3` that 2 is queued for a slot that 3 holds.
+A `REASON` is `requested`, `deadline`, `deadlock`, `parent_failed`, `worker_lost`, `caller_lost` or
+`killed`, and a call's descendants get the same one. For the root of a deadlocked tree, the circle
+follows `canceled ID deadlock`, on a line that may be long. In it, `a#1 calls b#2` means that 2 is a
+child of 1, and `b#2 waits_behind b#3` that 2 is queued for a slot that 3 holds.
 
 A free slot goes to the queued call whose tree is oldest. A tree's cost is the time for which its
 calls have held slots, and of two that cost the same, the younger is canceled.
+
+### Looking at the farm
+
+A list is `list N` and then N lines, which show one moment, with no other line among them. It has the
+first 1,000 at most, so for the next ones, give the last name or id as `AFTER`.
+
+    service NAME WORKERS SLOTS WORKING WAITING QUEUED
+    open ID SERVICE STATE WORKER HELD_MS MS_LEFT LABEL
+
+A call's `STATE` is `working` if it's running with no open child, `waiting` if it's running with one,
+and otherwise `queued`. `WORKER` is its worker's IP address and `HELD_MS` is how long it has held its
+slot, or `-` and 0 if it's queued. `LABEL` is the first 40 code points of its body, if it has one.
+
+| Verdict | Meaning | `PATH` ends at |
+|-|-|-|
+| `moving PATH` | It can finish with the workers now connected. | a working call |
+| `blocked PATH` | It can finish only once some services that have no worker get one. | a call queued for one |
+| `deadlocked` | Even that wouldn't do, because a deadlock is yet to be broken. | |
+
+`PATH` starts at the call, is written like a circle, and holds only calls with the same verdict. It's
+the shortest, and of those, the one with the lower id where they first differ. This one shows a
+misspelled service, which `kill 4` would clear:
+
+    blocked frame#3 waits_behind frame#1 calls textrue#4
 
 ## Limits
 
@@ -76,6 +107,11 @@ second.
 When memory runs short, it refuses new trees first, then children, and then connections. The peers
 that have kept their lines waiting longest are dropped as `too_slow`, even if they're less than
 64 MiB behind.
+
+Questions are answered even then. Among 100,000 calls, one takes up to about 70 ms, and a path may be
+8 MB long. A peer that keeps asking waits between its questions, so that askers get at most half of
+the broker's time. Unsent answers have a 32nd of the memory limit, so read yours: a question may wait
+until you do, and a peer whose unread answers hold up others' questions is dropped as `too_slow`.
 
 ## What is proved, and what is tested
 
@@ -98,7 +134,7 @@ one asked for, and it never changes. `accepted` and `run` give the time from the
 Only tested: that each event is given the right time, that a call is canceled when its deadline passes
 and no sooner, and that an overdue call is never started, answered or counted toward a deadlock.
 
-**Canceling.** Canceling a call ends it and each of its descendants. Each one's caller is told exactly
+**Canceling.** Canceling or killing a call ends it and each of its descendants. Each one's caller is told exactly
 once, and so is its worker if it has one, and nothing else is sent. Every other call keeps its caller,
 its worker or its body, its parent, its tree and its deadline. Handing out the freed slots afterward
 only starts queued calls.
@@ -116,13 +152,29 @@ under it, and a refused command changes nothing.
 Only tested: that each command gets just one reply, that a valid `serve` or `call` is accepted, and
 the quotas.
 
+**Operators.** A peer's command makes it an operator just when the key check passes, and makes nobody
+else one. `kill` is accepted just when it comes from an operator and the call is open, and the lists
+are given only to operators. `why` is answered just when it comes from an open call's caller, or from
+an operator about an open call. Answering a question changes nothing in the broker, and sends one
+message, to the asker. Like any event, it first cancels what is overdue and hands out those slots.
+
+Only tested: the key check itself, that an operator's rights end with its connection, what the lists
+hold, and the log.
+
+**Why.** The verdict is true of the open calls and the workers as its event leaves them, judged as for
+deadlocks. The path starts at the call, each step is a real wait, and each of its calls has that
+verdict. A `blocked` path ends at a call queued for a service with no worker. Checked at run time, on
+every answer: a `moving` path ends at a working call.
+
+Only tested: that a path is always found, and that it's the shortest, with the lowest ids.
+
 **Slots.** A worker's slots are held by just the calls that it's running. Checked at run time,
 whenever a call starts: the worker serves that call's service, and has a free slot.
 
 Only tested: that no call waits beside a free slot, and the order of the queues and of the workers.
 
 **Around the rules,** all is only tested: parsing commands, writing lines, the outboxes, the timer,
-dropping slow peers, and keeping inside the memory limit. A referee that sees only the messages judges
+dropping slow peers, pacing questions, and keeping inside the memory limit. A referee that sees only the messages judges
 random farms, with a timer that is often late. Scenes on a simulated network try the time limits and
 the races between connections. The scripts in test/ put the built program under load, at its largest
-sizes, short of memory, and among callers that stop reading.
+sizes, short of memory, among callers that stop reading, and beside peers that never stop asking.
