@@ -108,7 +108,7 @@ When memory runs short, it refuses new trees first, then children, and then conn
 that have kept their lines waiting longest are dropped as `too_slow`, even if they're less than
 64 MiB behind.
 
-Questions are answered even then. Among 100,000 calls, one takes up to about 70 ms, and a path may be
+Questions are answered even then. Among 100,000 calls, one takes up to about 0.1 s, and a path may be
 8 MB long. A peer that keeps asking waits between its questions, so that askers get at most half of
 the broker's time. Unsent answers have a 32nd of the memory limit, so read yours: a question may wait
 until you do, and a peer whose unread answers hold up others' questions is dropped as `too_slow`.
