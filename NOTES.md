@@ -1,20 +1,19 @@
 # Notes
 
 ## Open questions
-The operator's ticket leaves these open, so they were decided here.
+The ticket for `slots` leaves these open, so they were decided here.
 
-- **May a question hold up its asker's later commands?** It may, since replies come in order. It
-  waits for its asker's share of the broker's time, and sometimes for its asker to read (see below).
-  So an operator that floods the broker with questions should `kill` on a second connection. The
-  alternative is to refuse such questions as `full`.
-- **May a crowd's unread answers hold up an operator's question?** They may, while they're over their
-  allowance. One stalled peer costs at most half a second, but 30 that each ask for the longest paths
-  cost 4 to 8 s. A `kill` with no question ahead of it never waits. The alternative is to drop them
-  without that half second, and some peers that are reading with them.
-- **Is room kept for an operator to dial?** No, since nobody is known to be one until they have. Calls
-  always leave room for some connections, but a crowd of connections can take it. An operator that
-  is already connected is still answered.
-- **Are wrong keys limited?** No, and they aren't logged, so the key should be long and random.
+- **May `slots` cost a worker its calls, by making a deadlock?** It may, by rule 2. A worker with 1
+  slot and two frames has room only once both have ended. If one waits for a preview that only this
+  worker could run, it's canceled at once, even while the other works. The alternative is to count on
+  the worker raising its slots again. With 0 slots in the whole service the preview just waits, as
+  the ticket says, so going from 0 to 1 can make that deadlock too.
+- **Is the cheapest tree canceled even if that alone frees no slot?** It is, and then the cheapest of
+  what is still deadlocked. So a worker that is over its number can lose several trees, some of them
+  in vain if the slot then comes from another worker. The alternative is to look for the cheapest set
+  of trees that frees a slot.
+- **May `why` lead behind a call whose worker will never have room?** No, even if that call has the
+  same verdict and the path would be shorter, since its end wouldn't help (rule 8).
 
 ## Rules that must always hold
 1. My work is called deadlocked only when no running call could free a slot that it needs.
@@ -22,7 +21,8 @@ The operator's ticket leaves these open, so they were decided here.
    a circle of calls that really were waiting for each other.
 3. A call's deadline is never later than its parent's.
 4. Canceling a call reaches each of its descendants exactly once, and touches no other call.
-5. My worker is never given more calls than it has slots, and no call waits beside a free slot.
+5. My worker is sent no new call while it's running as many as its slots, or more, by the last number
+   that got `ok`. No call waits beside a free slot.
 6. Every call that I make is given to at most one worker, and I'm told exactly once how it ended.
 7. Only I or an operator can cancel my call or ask about it, and only its worker can answer it or
    make calls under it.
@@ -30,17 +30,23 @@ The operator's ticket leaves these open, so they were decided here.
    wait.
 9. Looking changes no call, and never takes the memory that canceling needs.
 10. No key is ever logged.
+11. Nobody but my worker can change its slots.
 
 ## Other rules
 - A service has the slots of all its workers. The broker has no pool of its own.
-- A deadline that will pass, a worker that may give up and more slots that may yet dial don't count
-  as ways out of a deadlock.
-- A call for a service with no worker waits until its deadline, and isn't a deadlock.
+- A deadline that will pass, a worker that may give up or raise its slots, and one that may yet dial
+  don't count as ways out of a deadlock.
+- A call for a service with no slots waits until its deadline, and isn't a deadlock. `why` calls it
+  `blocked`, whether the service has no worker or only workers with 0 slots.
+- A call's end frees a slot only if it leaves its worker running fewer calls than its number. So
+  nothing waits behind the calls of a worker with 0 slots.
+- A worker with 0 slots still counts its service toward the 256 that may have workers.
 - Anyone who can reach the address may dial. So a crowd of connections, even silent or stalled ones,
   can get others' calls and connections refused as `full`.
 - A worker's own trees share its 10,000 calls with its children.
-- A canceled call's slot is free as soon as `stop` is sent. The broker doesn't wait for the worker.
-- A service's workers take turns, among those with a free slot.
+- A canceled call gives up its slot as soon as `stop` is sent. The broker doesn't wait for the worker.
+- A service's workers take turns, among those with a free slot. One that has a free slot both before
+  and after its `slots` keeps its turn.
 - A tree that is only stuck behind a deadlock isn't canceled, however cheap it is. Nor is one whose
   own circle would open once a smaller deadlock was broken. Several deadlocks are broken one at a
   time, in no promised order, and searching gets a fifth of the broker's time. So 256 at once, among
@@ -56,8 +62,8 @@ The operator's ticket leaves these open, so they were decided here.
   canceling every open call, and 40 KiB for each connection. A connection that would take that room
   gets `bye full`, and connections get at most half of the limit.
 - So that the broker can finish what it has taken, new trees are refused an eighth of the limit
-  sooner than children, and children a little sooner than connections. `serve` is never refused for
-  lack of memory.
+  sooner than children, and children a little sooner than connections. `serve` and `slots` are never
+  refused for lack of memory.
 - When memory is too short for a new tree, and unsent lines take over a sixteenth of the limit, the
   peer whose next line has waited longest is dropped with `bye too_slow`, and so on until one of
   those is false. Even a peer that is reading may be, such as a worker that takes 2,000 of the
@@ -65,18 +71,24 @@ The operator's ticket leaves these open, so they were decided here.
 - A peer that is dropped as too slow loses its calls and its slots at once, and its later commands
   are ignored. Its connection closes when it has read up to the `bye`, or has read nothing for 60 s.
 - The log has a line for each deadlock, with the first 1,000 bytes of its circle.
+- No room is kept for an operator to dial, so a crowd of connections can shut one out. An operator
+  that is already connected is still answered.
+- Wrong keys are neither limited nor logged.
 - An operator that later gives a wrong key is refused, and stays an operator.
 - A peer that isn't an operator gets `denied` for `calls` and `kill`, whether or not the id is open.
 - A question (`services`, `calls` or `why`) is answered after what is overdue has been canceled and
   its slots handed out, so an answer never shows an overdue call.
 - An IPv4 worker's address is shown as IPv4, even on an IPv6 listener. One that the system can't give
   is shown as `unknown`.
+- A question that waits holds up its asker's later commands, since replies come in order. A `kill`
+  with no question ahead of it never waits.
 - Peers that keep asking share up to half of the broker's time, in equal parts. After SIGTERM, a
   question gets `bye shutdown`, and the commands behind it aren't obeyed.
 - When memory is too short for a new tree, or unsent answers take over a 64th of the limit, a
   question waits until its asker has been sent its earlier answers.
 - Answers don't count toward the sixteenth above. While unsent answers take over a 32nd of the limit,
   every question waits. A peer that is owed one, and keeps a line waiting for half a second of that
-  wait, is dropped as too slow.
+  wait, is dropped as too slow. So 30 stalled peers that each ask for the longest paths hold up even
+  an operator's question for 4 to 8 s.
 - No `bye` comes inside an answer. A peer that is dropped partway through one is sent the rest first,
   or if memory is too short for that, its connection closes with no `bye`.
