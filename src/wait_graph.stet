@@ -1,8 +1,11 @@
 // Who is waiting for whom, and which of them can never proceed.
 import graph { Graph }
 
-// A call needs all that it waits for. A full service needs just one of its calls to end.
-pub type Needs = all | one
+// A node can proceed once all of its targets have, or one has, or fewer than so many are left.
+pub type Needs = all | one | fewer_left_than(Limit)
+
+// With a limit of 0, a node would be a deadlock by itself, and have no circle.
+pub type Limit = Int where it >= 1
 
 pub data Node { needs: Needs, targets: List<Size> = [], waiters: List<Size> = [] }
 
@@ -13,6 +16,11 @@ pub type WaitGraph { pub readonly nodes: List<Node> = [] }
   claim every at in 0..@nodes.size {
     every target in @nodes[at].targets { target < @nodes.size and @nodes[target].waiters.has(at) }
   }
+  claim every at in 0..@nodes.size {
+    every target in 0..@nodes.size {
+      @nodes[at].targets.count_of(target) == @nodes[target].waiters.count_of(at)
+    }
+  }
 
 // Whether a node could proceed within so many steps, if all that can proceed does.
 spec fn can_proceed(nodes: [Node], at: Int, steps: Int) -> Bool {
@@ -22,6 +30,8 @@ spec fn can_proceed(nodes: [Node], at: Int, steps: Int) -> Bool {
   steps > 0 and match node.needs {
     :all => every target in node.targets { can_proceed(nodes, target, steps - 1) }
     :one => any target in node.targets { can_proceed(nodes, target, steps - 1) }
+    :fewer_left_than(limit) =>
+      node.targets.count(target => not can_proceed(nodes, target, steps - 1)) < limit
   }
 }
 
@@ -30,7 +40,12 @@ pub spec fn is_held(node: Node, marked: [Bool]) -> Bool {
   match node.needs {
     :all => any target in node.targets { marked.get(target) == true }
     :one => every target in node.targets { marked.get(target) == true }
+    :fewer_left_than(limit) => count_marked(node.targets, marked) >= limit
   }
+}
+
+pub spec fn count_marked(targets: [Size], marked: [Bool]) -> Int {
+  targets.count(target => marked.get(target) == true)
 }
 
 // A trap is a set of nodes that hold each other.
@@ -101,31 +116,31 @@ pub fn WaitGraph.find_deadlock(self) -> List<Bool> {
     if @nodes[at].needs is :one and result[at] { is_needed(@nodes, result, at) }
   }
 
-  var stuck = List.filled(@nodes.size, true)
-  @release(edit stuck, List.filled_by(@nodes.size, at => at))
+  var marks = @mark_all()
+  @release(edit marks, List.filled_by(@nodes.size, at => at))
   for at, node in @nodes {
-    invariant is_trap(@nodes, stuck)
+    invariant is_trap(@nodes, marks.stuck) and is_counted(@nodes, marks)
     invariant every i in 0..at {
-      if @nodes[i].needs is :one and stuck[i] { is_needed(@nodes, stuck, i) }
+      if @nodes[i].needs is :one and marks.stuck[i] { is_needed(@nodes, marks.stuck, i) }
     }
 
-    if node.needs is :all or not stuck[at] { continue }
+    if node.needs is not :one or not marks.stuck[at] { continue }
 
-    var rest = copy stuck
-    rest[at] = false
+    var rest = copy marks
+    @unmark(edit rest, at)
     @release(edit rest, node.waiters)
-    if rest.has(true) { stuck = rest }
+    if rest.stuck.has(true) { marks = rest }
   }
 
   prove every at in 0..@nodes.size {
     every steps: Int {
-      if stuck[at] { not can_proceed(@nodes, at, steps) }
+      if marks.stuck[at] { not can_proceed(@nodes, at, steps) }
     }
   } by {
-    never_proceeds(@nodes, stuck, at, steps)
+    never_proceeds(@nodes, marks.stuck, at, steps)
   }
 
-  stuck
+  marks.stuck
 }
 
 proof fn never_proceeds(nodes: [Node], trap: [Bool], at: Int, steps: Int) {
@@ -142,48 +157,71 @@ proof fn never_proceeds(nodes: [Node], trap: [Bool], at: Int, steps: Int) {
   }
 }
 
+// Which nodes are marked, and how many of each one's targets are. Without the counts, a node with
+// many targets would look at them all again each time that one was released.
+data Marks { stuck: List<Bool>, targets_left: List<Int> }
+
+spec fn is_counted(nodes: [Node], marks: Marks) -> Bool {
+  marks.stuck.size == nodes.size
+    and marks.targets_left.size == nodes.size
+    and every at in 0..nodes.size {
+      marks.targets_left[at] == count_marked(nodes[at].targets, marks.stuck)
+    }
+}
+
+fn WaitGraph.mark_all(self) -> Marks {
+  claim is_counted(@nodes, result) and every at in 0..@nodes.size { result.stuck[at] }
+
+  Marks {
+    stuck: List.filled(@nodes.size, true),
+    targets_left: @nodes.map(node => node.targets.size),
+  }
+}
+
+fn WaitGraph.unmark(self, edit marks: Marks, at: Size) {
+  proved require is_counted(@nodes, marks) and marks.stuck.get(at) == true
+  claim is_counted(@nodes, marks) and marks.stuck == (old marks).stuck.with_item_at(at, false)
+
+  marks.stuck[at] = false
+  for waiter in @nodes[at].waiters { marks.targets_left[waiter] -= 1 }
+}
+
+fn WaitGraph.is_held_by(self, marks: Marks, at: Size) -> Bool {
+  proved require is_counted(@nodes, marks)
+  claim result == is_held(@nodes[at], marks.stuck)
+
+  left = marks.targets_left[at]
+  match @nodes[at].needs {
+    :all => left > 0
+    :one => left == @nodes[at].targets.size
+    :fewer_left_than(limit) => left >= limit
+  }
+}
+
 // Unmarks each node that the marked ones don't hold, until what is left is a trap.
-fn WaitGraph.release(self, edit stuck: List<Bool>, take to_check: List<Size>) {
-  proved require stuck.size == @nodes.size
+fn WaitGraph.release(self, edit marks: Marks, take to_check: List<Size>) {
+  proved require is_counted(@nodes, marks)
   proved require every at in 0..@nodes.size {
-    if stuck[at] { is_held(@nodes[at], stuck) or to_check.has(at) }
+    if marks.stuck[at] { is_held(@nodes[at], marks.stuck) or to_check.has(at) }
   }
 
-  claim is_trap(@nodes, stuck) and is_inside(stuck, old stuck)
+  claim is_counted(@nodes, marks)
+  claim is_trap(@nodes, marks.stuck) and is_inside(marks.stuck, (old marks).stuck)
   claim every trap: List<Bool> {
-    if is_trap(@nodes, trap) and is_inside(trap, old stuck) { is_inside(trap, stuck) }
+    if is_trap(@nodes, trap) and is_inside(trap, (old marks).stuck) { is_inside(trap, marks.stuck) }
   }
 
-  // How many of each node's first targets are known to be free. Without this, a call with many
-  // children would look at them all again each time that one was released.
-  var passed = List.filled(@nodes.size, Size(0))
   while to_check.pop() is some(at) {
+    invariant is_counted(@nodes, marks)
     invariant every i in 0..@nodes.size {
-      if stuck[i] { is_held(@nodes[i], stuck) or to_check.has(i) }
+      if marks.stuck[i] { is_held(@nodes[i], marks.stuck) or to_check.has(i) }
     }
 
-    invariant every i in 0..@nodes.size { has_passed(@nodes[i], stuck, passed[i]) }
-
-    if stuck[at] and not @nodes[at].is_held_by(stuck, edit passed[at]) {
-      stuck[at] = false
+    if marks.stuck[at] and not @is_held_by(marks, at) {
+      @unmark(edit marks, at)
       to_check.extend(@nodes[at].waiters)
     }
   }
-}
-
-spec fn has_passed(node: Node, stuck: [Bool], passed: Int) -> Bool {
-  0 <= passed <= node.targets.size and every i in 0..passed { stuck.get(node.targets[i]) != true }
-}
-
-fn Node.is_held_by(self, stuck: [Bool], edit passed: Size) -> Bool {
-  proved require has_passed(self, stuck, passed)
-  claim has_passed(self, stuck, passed)
-  claim result == is_held(self, stuck)
-
-  if @needs is :one { return @targets.all(target => stuck[target]) }
-
-  while passed < @targets.size and not stuck[@targets[passed]] { passed += 1 }
-  passed < @targets.size
 }
 
 // Whether the unmarked nodes can proceed in the order of their `turns`, and none of them is parked.
@@ -193,6 +231,9 @@ pub spec fn is_schedule(nodes: [Node], is_parked: [Bool], marked: [Bool], turns:
       or (is_parked.get(at) == false and turns[at] >= 0 and match nodes[at].needs {
         :all => every target in nodes[at].targets { is_done_by(marked, turns, target, turns[at]) }
         :one => any target in nodes[at].targets { is_done_by(marked, turns, target, turns[at]) }
+        :fewer_left_than(limit) => nodes[at].targets.count(
+          target => not is_done_by(marked, turns, target, turns[at])
+        ) < limit
       })
   }
 }
@@ -215,26 +256,28 @@ pub fn WaitGraph.find_stuck(self, is_parked: [Bool]) -> List<Bool> {
 
   spec var turns = @nodes.map(_ => 0)
   spec var turn = 0
-  var stuck = List.filled(@nodes.size, true), passed = List.filled(@nodes.size, Size(0))
+  var marks = @mark_all()
   var to_check: List<Size> = List.filled_by(@nodes.size, at => at)
   while to_check.pop() is some(at) {
+    invariant is_counted(@nodes, marks)
     invariant every i in 0..@nodes.size {
-      if stuck[i] { is_parked[i] or is_held(@nodes[i], stuck) or to_check.has(i) }
+      if marks.stuck[i] {
+        is_parked[i] or is_held(@nodes[i], marks.stuck) or to_check.has(i)
+      }
     }
 
-    invariant every i in 0..@nodes.size { has_passed(@nodes[i], stuck, passed[i]) }
-    invariant turn >= 0 and is_schedule(@nodes, is_parked, stuck, turns)
-    invariant every i in 0..@nodes.size { stuck[i] or turns[i] < turn }
+    invariant turn >= 0 and is_schedule(@nodes, is_parked, marks.stuck, turns)
+    invariant every i in 0..@nodes.size { marks.stuck[i] or turns[i] < turn }
 
-    if stuck[at] and not is_parked[at] and not @nodes[at].is_held_by(stuck, edit passed[at]) {
+    if marks.stuck[at] and not is_parked[at] and not @is_held_by(marks, at) {
       spec turns[at] = turn
       spec turn += 1
-      stuck[at] = false
+      @unmark(edit marks, at)
       to_check.extend(@nodes[at].waiters)
     }
   }
 
-  stuck
+  marks.stuck
 }
 
 // Returns a shortest chain of waits that stays inside a deadlock, with both of its ends.

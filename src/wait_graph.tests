@@ -29,3 +29,19 @@ test "a circle that another deadlock's end would release isn't part of it" {
   waits = graph_of([(:one, [2, 3]), (:one, [4]), (:all, [0]), (:all, [1]), (:all, [0, 1])])
   expect waits.find_deadlock()[..2] == [false, true]
 }
+
+test "a node may need several of its targets, and not mind which" {
+  // Node 1 waits for 2, 3 and 4, of which only 4 can proceed without it.
+  limit: Limit = each(1..=3)
+  waits = graph_of([
+    (:one, [1]),
+    (:fewer_left_than(limit), [2, 3, 4]),
+    (:all, [0]),
+    (:all, [0]),
+    (:all, []),
+  ])
+  expected = List.filled(4, limit <= 2) + [false]
+  expect waits.find_deadlock() == expected
+  expect waits.find_stuck(List.filled(5, false)) == expected
+  expect waits.find_stuck([false, false, false, false, true]) == List.filled(5, true)
+}
