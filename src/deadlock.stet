@@ -35,8 +35,9 @@ fn Broker.cancel_deadlocked_tree(edit self, edit turn: Turn) -> Deadlock? {
   deadlock
 }
 
-// A running call waits for its children, and a queued one for a slot, which any holder may free.
-// A service with no worker is in no circle, so its calls are left to their deadlines.
+// A running call waits for its children, and a queued one for a slot, which any of the service's
+// workers may have room for. A service with no worker is in no circle, so its calls are left to
+// their deadlines.
 fn Broker.waits_for(self, subject: Subject, map: WaitMap) -> List<Subject> {
   proved require every service: Service {
     if map.nodes.has(:slot(service)) { @workers.has_no_free_slot(service) }
@@ -54,7 +55,8 @@ fn Broker.waits_for(self, subject: Subject, map: WaitMap) -> List<Subject> {
   }
 
   match subject {
-    :slot(service) => @workers.holders(service).map(id => :call(id))
+    :slot(service) => @workers.lenders_of(service).map(peer => :room(peer, @workers.at(peer).slots))
+    :room(peer, _) => @workers.at(peer).running.map(id => :call(id))
     :call(id) => {
       call = @calls.at(id)
       match call.stage {
@@ -122,9 +124,9 @@ fn Broker.find_deadlock(self, now: MonotonicTime) -> Deadlock? {
   for slot_node, subject in subjects {
     invariant every offender in offenders { @is_deadlocked(offender.tree) }
 
-    if subject is :call(_) or not is_stuck[slot_node] { continue }
-    for call_node in waits.targets(slot_node) {
-      :call(id) = subjects[call_node] else panic("only calls hold slots")
+    if subject is not :slot(_) or not is_stuck[slot_node] { continue }
+    for call_node in map.holders(slot_node, is_stuck) {
+      id = map.call_at(call_node)
       proof holder_is_deadlocked(self, map, is_stuck, slot_node, call_node, id)
       tree = @forest.at(id).root
       offenders.push(Offender { tree, call_node, slot_node })

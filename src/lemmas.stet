@@ -80,6 +80,7 @@ proof fn never_finishes(
     if steps > 0 {
       match subject {
         :call(child) => never_finishes(broker, map, crew, trap, child, steps - 1)
+        :room(..) => {}
         :slot(service) => {
           prove every holder: CallId {
             if broker.is_running(holder) and broker.calls.get(holder)?.service == service {

@@ -148,7 +148,8 @@ spec fn Broker.has_only_started(self, sent: [Delivery], before: Broker, turn: Tu
 }
 
 // Whether one thing is waiting for another: a running call for its child, a queued call for a full
-// service's slot, or that slot for a call that holds one.
+// service's slot, that slot for room at a worker, or that room for a call that the worker is
+// running.
 spec fn Broker.is_waiting(self, waiter: Subject, target: Subject) -> Bool {
   match (waiter, target) {
     (:call(id), :call(child)) => @is_running(id) and @forest.nodes.get(child)?.parent == id
@@ -156,8 +157,10 @@ spec fn Broker.is_waiting(self, waiter: Subject, target: Subject) -> Bool {
       and call.stage is :queued(_)
       and call.service == service
       and @workers.has_no_free_slot(service)
-    (:slot(service), :call(id)) => @is_running(id) and @calls.get(id)?.service == service
-    (:slot(_), :slot(_)) => false
+    (:slot(service), :room(peer, slots)) =>
+      @workers.serves(peer, service) and @workers.workers.get(peer)?.slots == slots
+    (:room(peer, _), :call(id)) => @runs(peer, id)
+    else => false
   }
 }
 
@@ -251,7 +254,7 @@ spec fn Broker.is_step(self, id: CallId, next: CallId) -> Bool {
   @is_waiting(:call(id), :call(next))
     or (@calls.get(id) is some(call)
       and @is_waiting(:call(id), :slot(call.service))
-      and @is_waiting(:slot(call.service), :call(next)))
+      and any peer: PeerId { @workers.serves(peer, call.service) and @runs(peer, next) })
 }
 
 spec fn Broker.is_path(self, id: CallId, path: [Link]) -> Bool {

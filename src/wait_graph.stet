@@ -280,11 +280,19 @@ pub fn WaitGraph.find_stuck(self, is_parked: [Bool]) -> List<Bool> {
   marks.stuck
 }
 
-// Returns a shortest chain of waits that stays inside a deadlock, with both of its ends.
+// Returns a shortest chain of waits that stays inside a deadlock, with both of its ends. It steps
+// over the workers, so that they don't count toward its length.
 pub fn WaitGraph.find_chain(self, deadlock: [Bool], from: Size, to: Size) -> List<Int>? {
   inside = Graph.filled_by(@nodes.size, (edit edges, at) => {
     for target in @nodes[at].targets {
-      if deadlock[target] { edges.add(target) }
+      if not deadlock[target] { continue }
+      if @nodes[target].needs is :fewer_left_than(_) {
+        for next in @nodes[target].targets {
+          if deadlock[next] { edges.add(next) }
+        }
+      } else {
+        edges.add(target)
+      }
     }
   })
 

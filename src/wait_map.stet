@@ -1,12 +1,17 @@
-// A wait graph whose nodes stand for calls and for services' slots.
-import ./protocol { CallId, Service }
-import ./wait_graph { Needs, WaitGraph }
+// A wait graph whose nodes stand for calls, for services' slots and for room at workers.
+import ./protocol { CallId, PeerId, Service }
+import ./wait_graph { Limit, Needs, WaitGraph }
 
-pub type Subject = call(CallId) | slot(Service)
+pub type Subject = call(CallId) | slot(Service) | room(worker: PeerId, slots: Limit)
 
-// A call needs all that it waits for, and a slot needs just one of its holders to end.
-fn Subject.needs(self) -> Needs {
-  if self is :call(_) { :all } else { :one }
+// A call needs all that it waits for, and a slot needs room at just one worker. A worker has room
+// once it's running fewer calls than it has slots.
+pub fn Subject.needs(self) -> Needs {
+  match self {
+    :call(_) => :all
+    :slot(_) => :one
+    :room(_, slots) => :fewer_left_than(slots)
+  }
 }
 
 pub type WaitMap {
@@ -20,9 +25,7 @@ pub type WaitMap {
   claim every subject: Subject {
     if @nodes.get(subject) is some(at) { @subjects.get(at) == subject }
   }
-  claim every at in 0..@subjects.size {
-    (@graph.nodes.get(at)?.needs == Needs.all) == (@subjects[at] is :call(_))
-  }
+  claim every at in 0..@subjects.size { @graph.nodes.get(at)?.needs == @subjects[at].needs() }
 
 pub spec fn WaitMap.has_wait(self, waiter: Subject, target: Subject) -> Bool {
   @nodes.get(waiter) is some(from)
@@ -82,12 +85,16 @@ pub fn WaitMap.add_wait(edit self, from: Size, subject: Subject) {
   @graph.add_wait(from, to)
 }
 
+// Whether a slot waits for room at a worker that is running this call.
+pub spec fn WaitMap.is_held_by(self, slot: Int, call: Int) -> Bool {
+  @graph.nodes.get(slot) is some(node)
+    and any room in node.targets { @graph.nodes.get(room)?.targets.has(call) == true }
+}
+
 // Whether one node waits for another, or for a slot that the other holds.
 pub spec fn WaitMap.leads_to(self, from: Int, to: Int) -> Bool {
   @graph.nodes.get(from) is some(node) and any target in node.targets {
-    target == to
-      or (@subjects.get(target) is some(:slot(_))
-        and @graph.nodes.get(target)?.targets.has(to) == true)
+    target == to or (@subjects.get(target) is some(:slot(_)) and @is_held_by(target, to))
   }
 }
 
@@ -117,7 +124,7 @@ pub fn WaitMap.find_path(self, is_allowed: [Bool]) -> List<Size> {
     invariant @is_search(visits, is_allowed)
 
     waiter = visits[at].node
-    for node in @next_calls(waiter, edit is_seen) {
+    for node in @next_calls(waiter, is_allowed, edit is_seen) {
       if is_allowed[node] and not is_seen[node] {
         is_seen[node] = true
         visits.push(Visit { node, from: at })
@@ -143,7 +150,12 @@ pub fn WaitMap.find_path(self, is_allowed: [Bool]) -> List<Size> {
 
 // The calls that a call waits for, by rising id. A slot's holders are given only once, since there
 // may be very many calls queued for it.
-fn WaitMap.next_calls(self, node: Size, edit is_seen: List<Bool>) -> List<Size> {
+fn WaitMap.next_calls(
+  self,
+  node: Size,
+  is_allowed: [Bool],
+  edit is_seen: List<Bool>,
+) -> List<Size> {
   claim every call in result { @leads_to(node, call) }
 
   var calls = List<Size>()
@@ -152,14 +164,28 @@ fn WaitMap.next_calls(self, node: Size, edit is_seen: List<Bool>) -> List<Size> 
       calls.push(target)
     } else if not is_seen[target] {
       is_seen[target] = true
-      calls.extend(@graph.targets(target))
+      calls.extend(@holders(target, is_allowed))
     }
   }
 
   calls.sorted_by(call => @call_at(call))
 }
 
+// The allowed calls that hold a service's slots, at its allowed workers.
+pub fn WaitMap.holders(self, slot: Size, is_allowed: [Bool]) -> List<Size> {
+  claim every call in result { @is_held_by(slot, call) and is_allowed.get(call) == true }
+
+  var calls = List<Size>()
+  for room in @graph.targets(slot) {
+    if is_allowed[room] {
+      calls.extend(@graph.targets(room).filter(call => is_allowed[call]))
+    }
+  }
+
+  calls
+}
+
 pub fn WaitMap.call_at(self, node: Size) -> CallId {
-  :call(id) = @subjects[node] else panic("a slot waits only for calls")
+  :call(id) = @subjects[node] else panic("only calls hold slots")
   id
 }

@@ -85,6 +85,11 @@ pub fn Workers.visit_tables(edit self, edit visitor: Visitor) {
 
 pub fn Workers.get(self, peer: PeerId) -> read Worker? { @workers.get(peer) }
 
+pub fn Workers.at(self, peer: PeerId) -> read Worker { @workers.at(peer) }
+
+// The workers whose slots the service has.
+pub fn Workers.lenders_of(self, service: Service) -> [PeerId] { @members.at(service) }
+
 pub fn Workers.service_count(self) -> Size { @members.size() }
 
 pub fn Workers.services(self) -> List<Service> { @members.keys() }
