@@ -8,8 +8,8 @@ import ./forest { Forest }
 import ./lineup { Lineup }
 import ./operators { OperatorKey, Operators }
 import ./protocol {
-  Activity, Answer, CallId, CallRow, Chain, Circle, Command, Link, Message, PeerId, Question,
-  Reason, Refusal, Request, Service, ServiceRow, Slots, Verdict,
+  Activity, Answer, CallId, CallRow, Chain, Circle, Command, FirstSlots, Link, Message, PeerId,
+  Question, Reason, Refusal, Request, Service, ServiceRow, Slots, Verdict,
 }
 import ./quotas { Quotas }
 import ./wait_graph
@@ -41,7 +41,8 @@ pub type Broker {
   // For each open tree, how long its calls that have ended held their slots.
   slot_time_spent: Table<CallId, Duration> = Table(),
 
-  // A deadlock can only form when a running call begins to wait, or a service loses a worker.
+  // A deadlock can only form when a running call begins to wait, or a worker leaves or changes its
+  // slots.
   pub readonly may_be_deadlocked: Bool = false,
 }
   claim every id: CallId {
@@ -178,6 +179,7 @@ fn Broker.obey(edit self, edit turn: Turn, peer: PeerId, command: Command) {
     :call(request) =>
       (fails :not_running) == (request.parent is some(id) and not (old self).runs(peer, id))
     :serve(..) => true
+    :slots(_) => succeeds == (old @workers).workers.has(peer)
     :operator(key) => succeeds == (old @operators).is_key(key)
     :kill(id) => succeeds == ((old @operators).has(peer) and (old @calls).has(id))
     :ask(:services(_) | :calls(none, _)) => succeeds == (old @operators).has(peer)
@@ -208,7 +210,7 @@ fn Broker.obey(edit self, edit turn: Turn, peer: PeerId, command: Command) {
   claim if succeeds {
     match command {
       :cancel(id) | :kill(id) | :failed(id, _) | :done(id, _) => @has_lost_only(old self, id)
-      :call(_) | :serve(..) | :operator(_) => every id: CallId {
+      :call(_) | :serve(..) | :slots(_) | :operator(_) => every id: CallId {
         if (old @calls).has(id) { @is_untouched(old self, id) }
       }
       :ask(_) => identical(self, old self)
@@ -219,6 +221,7 @@ fn Broker.obey(edit self, edit turn: Turn, peer: PeerId, command: Command) {
 
   match command {
     :serve(service, slots) => @serve(edit turn, peer, service, slots)
+    :slots(slots) => @set_slots(edit turn, peer, slots)
     :call(request) => @accept(edit turn, peer, request)
     :done(id, body) => @complete(edit turn, peer, id, body)
     :failed(id, body) => @give_up(edit turn, peer, id, body)
@@ -229,7 +232,7 @@ fn Broker.obey(edit self, edit turn: Turn, peer: PeerId, command: Command) {
   }
 }
 
-fn Broker.serve(edit self, edit turn: Turn, peer: PeerId, service: Service, slots: Slots) {
+fn Broker.serve(edit self, edit turn: Turn, peer: PeerId, service: Service, slots: FirstSlots) {
   claim @accounts_for(turn.deliveries, old self, (old turn).deliveries, none)
 
   if @workers.get(peer) is not none { fail Refusal.already_serving }
@@ -239,6 +242,18 @@ fn Broker.serve(edit self, edit turn: Turn, peer: PeerId, service: Service, slot
 
   @workers.add(peer, service, slots)
   turn.to_dispatch.add(service)
+  turn.tell(peer, :ok)
+}
+
+fn Broker.set_slots(edit self, edit turn: Turn, peer: PeerId, slots: Slots) {
+  claim @accounts_for(turn.deliveries, old self, (old turn).deliveries, none)
+
+  worker = @workers.get(peer) else fail Refusal.not_serving
+
+  // Even a raise can close a circle, since a service with no slots is in none.
+  if slots != worker.slots and slots <= worker.running.size { @may_be_deadlocked = true }
+  turn.to_dispatch.add(worker.service)
+  @workers.set_slots(peer, slots)
   turn.tell(peer, :ok)
 }
 

@@ -36,7 +36,7 @@ fn Broker.cancel_deadlocked_tree(edit self, edit turn: Turn) -> Deadlock? {
 }
 
 // A running call waits for its children, and a queued one for a slot, which any of the service's
-// workers may have room for. A service with no worker is in no circle, so its calls are left to
+// workers may have room for. A service with no slots is in no circle, so its calls are left to
 // their deadlines.
 fn Broker.waits_for(self, subject: Subject, map: WaitMap) -> List<Subject> {
   proved require every service: Service {

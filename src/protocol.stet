@@ -5,7 +5,8 @@ pub const max_line_size = 4096
 
 pub type PeerId = distinct Int
 pub type CallId = distinct Int  // A later call has a larger id.
-pub type Slots = Int where 1 <= it <= 1000
+pub type Slots = Int where 0 <= it <= 1000
+pub type FirstSlots = Slots where it >= 1
 pub type Service = Text where 1 <= it.size <= 64 and it.bytes.all(byte => is_name_byte(byte))
 
 fn is_name_byte(byte: u8) -> Bool { byte is 'a'..='z' | '0'..='9' | '_' | '-' | '.' }
@@ -18,7 +19,8 @@ pub data Request { service: Service, parent: CallId?, timeout: Duration, body: T
 pub type Question = services(after: Service?) | calls(parent: CallId?, after: CallId?) | why(CallId)
 
 pub type Command =
-  | serve(service: Service, slots: Slots)
+  | serve(service: Service, slots: FirstSlots)
+  | slots(Slots)
   | call(Request)
   | done(id: CallId, body: Text)
   | failed(id: CallId, body: Text)
@@ -27,7 +29,14 @@ pub type Command =
   | kill(CallId)
   | ask(Question)
 
-pub type Refusal = already_serving | not_running | not_open | has_open_children | full | denied
+pub type Refusal =
+  | already_serving
+  | not_serving
+  | not_running
+  | not_open
+  | has_open_children
+  | full
+  | denied
 
 // Why a call was canceled. Its descendants are given the same reason.
 pub type Reason =
@@ -94,7 +103,8 @@ pub fn parse(line: [u8]) -> Command? {
 
   var words = Words { rest: try line.utf8() }
   command: Command = match try words.next() {
-    "serve" => :serve(try words.service(), try Slots.of(try words.number()))
+    "serve" => :serve(try words.service(), try FirstSlots.of(try words.number()))
+    "slots" => :slots(try Slots.of(try words.number()))
     "call" => :call(try words.request())
     "done" => :done(try words.call_id(), words.body())
     "failed" => :failed(try words.call_id(), words.body())

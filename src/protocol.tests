@@ -53,3 +53,11 @@ test "a list of calls names a parent, and may start above an id" {
   rest = each("", " ", " - ", " -1", " x", " - x", " - -", " 1 2 3")
   expect parse("calls{rest}") is none
 }
+
+test "`slots` takes one number, from 0 to 1,000" {
+  count: Slots = each(0, 1, 1000)
+  expect parse("slots {count}") == :slots(count)
+  expect parse(
+    "slots{each("", " ", " 1001", " -1", " +1", " x", " 2 3", " 2 ", " 99999999999999999999")}"
+  ) is none
+}

@@ -141,6 +141,7 @@ fn Referee.send(edit self, peer: PeerId, command: Command) {
   deliveries = @judge_overdue(@broker.handle(@now, peer, command))
   is_allowed = match command {
     :serve(..) => not @offers.has(peer)
+    :slots(_) => @offers.has(peer)
     :call(request) => if request.parent is some(id) { @is_running(peer, id) } else { true }
     :done(id, _) => @is_running(peer, id) and not @open.any(call => call.is_child_of(id))
     :failed(id, _) => @is_running(peer, id)
@@ -158,6 +159,7 @@ fn Referee.send(edit self, peer: PeerId, command: Command) {
   if is_allowed {
     match command {
       :serve(service, slots) => @offers[peer] = Offer { service, slots }
+      :slots(slots) => @offers[peer].slots = slots
       :call(request) => @note_call(peer, request, replies[0].message)
       :done(id, _) | :failed(id, _) | :cancel(id) | :kill(id) => tops.push(id)
       :operator(_) => @operators.add(peer)

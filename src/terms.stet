@@ -187,13 +187,13 @@ spec fn Broker.has_all_waits(self, map: WaitMap, waiter: Subject) -> Bool {
   }
 }
 
-// Whether this is a call that is queued for a service in which the crew has no worker.
+// Whether this is a call that is queued for a service in which the crew has no slots.
 spec fn Broker.is_parked(self, subject: Subject, crew: Crew) -> Bool {
   crew is :connected
     and subject is :call(id)
     and @calls.get(id) is some(call)
     and call.stage is :queued(_)
-    and not @workers.has_worker(call.service)
+    and not @workers.has_lender(call.service)
 }
 
 // Whether a call could end within so many steps, if every call that can does. This speaks only of

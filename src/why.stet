@@ -1,7 +1,7 @@
 // Whether a call can finish, and the chain of waits that shows why.
 part of broker
 
-// Whom to count on: the workers that are connected, or also a first one for each service with none.
+// Whom to count on: the workers as they are, or also a new one for each service with no slots.
 type Crew = connected | hoped_for
 
 fn Broker.why(self, id: CallId) -> Verdict {
@@ -50,8 +50,8 @@ fn Broker.queued_for(self, id: CallId) -> read Service? {
   if call.stage is :queued(_) { call.service } else { none }
 }
 
-fn Broker.lacks_worker(self, id: CallId) -> Bool {
-  @queued_for(id) is some(service) and not @workers.is_served(service)
+fn Broker.lacks_slots(self, id: CallId) -> Bool {
+  @queued_for(id) is some(service) and not @workers.has_slots(service)
 }
 
 // Marks the nodes that can't finish with this crew.
@@ -63,7 +63,7 @@ fn Broker.find_stuck(self, map: WaitMap, crew: Crew) -> List<Bool> {
   }
 
   is_parked =
-    map.subjects.map(subject => crew is :connected and subject is :call(id) and @lacks_worker(id))
+    map.subjects.map(subject => crew is :connected and subject is :call(id) and @lacks_slots(id))
   stuck = map.graph.find_stuck(is_parked)
   prove every id: CallId {
     every steps: Steps {
@@ -89,7 +89,7 @@ fn Broker.find_stuck(self, map: WaitMap, crew: Crew) -> List<Bool> {
   stuck
 }
 
-// A path ends at a call that waits for no other: one that is working, or queued with no worker.
+// A path ends at a call that waits for no other: one that is working, or queued with no slots.
 fn Broker.find_path(self, map: WaitMap, is_allowed: [Bool], end: Activity) -> Chain {
   proved require @is_sound(map) and is_allowed.get(0) == true
   claim map.subjects.first() is some(:call(id)) and @is_path(id, result)

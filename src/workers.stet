@@ -1,14 +1,14 @@
 // The workers of each service, and which calls hold their slots.
 import shared_state { KeyQueue, Table, Visitor }
-import ./protocol { CallId, PeerId, Service, Slots }
+import ./protocol { CallId, FirstSlots, PeerId, Service, Slots }
 
 pub type Worker {
   pub readonly service: Service,
   pub readonly slots: Slots,
   pub readonly running: List<CallId> = [],
 }
-  // No worker has more calls than slots.
-  claim @running.size <= @slots
+  // A worker may lower its slots below its calls, but it never gains a call beyond them.
+  claim every method { @running.size <= max(old @running.size, @slots) }
 
 fn Worker.has_free_slot(self) -> Bool { @running.size < @slots }
 
@@ -21,9 +21,14 @@ fn Worker.start(edit self, service: Service, call: CallId) {
 
 fn Worker.stop(edit self, call: CallId) { @running.retain(other => other != call) }
 
+fn Worker.set_slots(edit self, slots: Slots) { @slots = slots }
+
 pub type Workers {
   pub readonly workers: Table<PeerId, Worker> = Table(),
   members: Table<Service, List<PeerId>> = Table(),
+
+  // Each service's workers with more than 0 slots.
+  lenders: Table<Service, List<PeerId>> = Table(),
 
   // Each service's workers with a free slot, who take turns.
   ready: Table<Service, KeyQueue<PeerId>> = Table(),
@@ -39,6 +44,19 @@ pub type Workers {
       members.size > 0 and every peer in members { @workers.get(peer)?.service == service }
     }
   }
+  // The same goes for those that have slots.
+  claim every peer: PeerId {
+    if @workers.get(peer) is some(worker) and worker.slots > 0 {
+      @lenders.get(worker.service) is some(lenders) and lenders.has(peer)
+    }
+  }
+  claim every service: Service {
+    if @lenders.get(service) is some(lenders) {
+      lenders.size > 0 and every peer in lenders {
+        @workers.get(peer) is some(worker) and worker.service == service and worker.slots > 0
+      }
+    }
+  }
 
 pub spec fn Workers.holds(self, peer: PeerId, call: CallId) -> Bool {
   @workers.get(peer) is some(worker) and worker.running.has(call)
@@ -52,10 +70,18 @@ pub spec fn Workers.has_worker(self, service: Service) -> Bool {
   any peer: PeerId { @serves(peer, service) }
 }
 
+pub spec fn Workers.lends(self, peer: PeerId, service: Service) -> Bool {
+  @workers.get(peer) is some(worker) and worker.service == service and worker.slots > 0
+}
+
+pub spec fn Workers.has_lender(self, service: Service) -> Bool {
+  any peer: PeerId { @lends(peer, service) }
+}
+
 // Whether the service has slots, and all of them are held.
 pub spec fn Workers.has_no_free_slot(self, service: Service) -> Bool {
-  @has_worker(service) and every peer: PeerId {
-    if @serves(peer, service) { @workers.at(peer).running.size == @workers.at(peer).slots }
+  @has_lender(service) and every peer: PeerId {
+    if @serves(peer, service) { @workers.at(peer).running.size >= @workers.at(peer).slots }
   }
 }
 
@@ -80,6 +106,7 @@ pub fn Workers.new() -> Workers { Workers {} }
 pub fn Workers.visit_tables(edit self, edit visitor: Visitor) {
   @workers.visit(edit visitor)
   @members.visit(edit visitor)
+  @lenders.visit(edit visitor)
   @ready.visit_with_rows(edit visitor, KeyQueue.visit)
 }
 
@@ -88,7 +115,7 @@ pub fn Workers.get(self, peer: PeerId) -> read Worker? { @workers.get(peer) }
 pub fn Workers.at(self, peer: PeerId) -> read Worker { @workers.at(peer) }
 
 // The workers whose slots the service has.
-pub fn Workers.lenders_of(self, service: Service) -> [PeerId] { @members.at(service) }
+pub fn Workers.lenders_of(self, service: Service) -> [PeerId] { @lenders.at(service) }
 
 pub fn Workers.service_count(self) -> Size { @members.size() }
 
@@ -106,13 +133,19 @@ pub fn Workers.is_served(self, service: Service) -> Bool {
   @members.has(service)
 }
 
+pub fn Workers.has_slots(self, service: Service) -> Bool {
+  claim result == @has_lender(service)
+
+  @lenders.has(service)
+}
+
 // This may look at each of the service's workers.
 pub fn Workers.is_full(self, service: Service) -> Bool {
   claim result == @has_no_free_slot(service)
 
-  members = @members.get(service) else return false
-  prove @serves(members[0], service)
-  members.all(peer => not @workers.at(peer).has_free_slot())
+  lenders = @lenders.get(service) else return false
+  prove @lends(lenders[0], service)
+  lenders.all(peer => not @workers.at(peer).has_free_slot())
 }
 
 pub fn Workers.holders(self, service: Service) -> List<CallId> {
@@ -141,27 +174,44 @@ pub fn Workers.holders(self, service: Service) -> List<CallId> {
   calls
 }
 
-pub fn Workers.add(edit self, peer: PeerId, service: Service, slots: Slots) {
+pub fn Workers.add(edit self, peer: PeerId, service: Service, slots: FirstSlots) {
   require not @workers.has(peer)
   claim @workers.get(peer) == Worker { service, slots } and @differs_only_in(old self, peer)
 
   @workers.put(peer, Worker { service, slots })
   @members.get_or_insert(service, []).push(peer)
+  @lenders.get_or_insert(service, []).push(peer)
   @ready.get_or_insert(service, KeyQueue()).push_back(peer)
+}
+
+pub fn Workers.set_slots(edit self, peer: PeerId, slots: Slots) {
+  claim @workers.get(peer) == Worker { ..(old @workers).at(peer), slots }
+  claim @differs_only_in(old self, peer)
+
+  edit worker = @workers.at_to_edit(peer)
+  if worker.slots == 0 and slots > 0 { @lenders.get_or_insert(worker.service, []).push(peer) }
+  if worker.slots > 0 and slots == 0 { unlist(edit @lenders, worker.service, peer) }
+  worker.set_slots(slots)
+
+  edit ready = @ready.at_to_edit(worker.service)
+  if worker.has_free_slot() { ready.push_back(peer) } else { ready.remove(peer) }
 }
 
 pub fn Workers.remove(edit self, peer: PeerId) {
   claim not @workers.has(peer) and @differs_only_in(old self, peer)
 
   service = @workers.at(peer).service
-  @members.at_to_edit(service).retain(other => other != peer)
+  unlist(edit @members, service, peer)
+  if @workers.at(peer).slots > 0 { unlist(edit @lenders, service, peer) }
   @ready.at_to_edit(service).remove(peer)
-  if @members.at(service).is_empty() {
-    @members.remove(service)
-    @ready.remove(service)
-  }
-
+  if not @members.has(service) { @ready.remove(service) }
   @workers.remove(peer)
+}
+
+// Takes a worker off its service's list, and drops the list if that was the last.
+fn unlist(edit lists: Table<Service, List<PeerId>>, service: Service, peer: PeerId) {
+  lists.at_to_edit(service).retain(other => other != peer)
+  if lists.at(service).is_empty() { lists.remove(service) }
 }
 
 // Gives the call a slot and returns whose it is, or returns none if the service has none free.
@@ -185,5 +235,5 @@ pub fn Workers.free_slot(edit self, peer: PeerId, call: CallId) {
 
   edit worker = @workers.at_to_edit(peer)
   worker.stop(call)
-  @ready.at_to_edit(worker.service).push_back(peer)
+  if worker.has_free_slot() { @ready.at_to_edit(worker.service).push_back(peer) }
 }
