@@ -250,6 +250,65 @@ test "two separate deadlocks lose one tree each" {
   ]
 }
 
+test "lowering the only slots that could come free makes a deadlock" {
+  var farm = Farm(["frame"])
+  farm.play(["spare: serve frame 1", "ann: call frame - 9000", "bo: call frame - 9000"])
+  farm.play(["frame: call frame 1 9000"])
+  expect farm.break_deadlocks() == []
+
+  farm.play(["spare: slots 0"])
+  expect farm.circles() == ["ann: canceled 1 deadlock frame#1 calls frame#3 waits_behind frame#1"]
+  farm.play(["spare: done 2"])
+}
+
+test "a working call whose end would free no slot is no way out of a deadlock, and no part of it" {
+  var farm = Farm(["frame"], slots: 2)
+  farm.play(["ann: call frame - 9000", "bo: call frame - 9000", "frame: call frame 1 9000"])
+  farm.play(["frame: slots {each(0, 2)}"])
+  expect farm.break_deadlocks() == []
+
+  farm.play(["frame: slots 1"])
+  expect farm.circles() == ["ann: canceled 1 deadlock frame#1 calls frame#3 waits_behind frame#1"]
+  farm.play(["frame: done 2"])
+}
+
+test "a cheaper tree is spared if its worker has no slots to free" {
+  var farm = Farm(["frame"])
+  farm.play(["spare: serve frame 1", "ann: call frame - 9000", "bo: call frame - 9000"])
+  farm.play(["spare: slots 0", "frame: call frame 1 9000", "spare: call frame 2 9000"])
+  expect farm.circles() == ["ann: canceled 1 deadlock frame#1 calls frame#3 waits_behind frame#1"]
+  farm.play(["frame: done 4", "spare: done 2"])
+}
+
+test "a deadlocked worker that is over its number loses trees until it has room" {
+  var farm = Farm(["frame"], slots: 3)
+  for _ in 1..=3 { farm.play(["ann: call frame - 9000"]) }
+  farm.play(["frame: slots 2"])
+  for id in 1..=3 { farm.play(["frame: call frame {id} 9000"]) }
+  expect farm.circles() == [
+    "ann: canceled 3 deadlock frame#3 calls frame#6 waits_behind frame#3",
+    "ann: canceled 2 deadlock frame#2 calls frame#5 waits_behind frame#2",
+  ]
+  farm.play(["frame: done 4", "frame: done 1"])
+}
+
+test "one worker's calls over its number take no room from another" {
+  var farm = Farm(["frame"], slots: 3)
+  for _ in 1..=4 { farm.play(["ann: call frame - 9000"]) }
+  farm.play(["frame: slots 1", "spare: serve frame 1"])
+  for id in 1..=3 { farm.play(["frame: call frame {id} 9000"]) }
+  expect farm.break_deadlocks() == []
+  expect farm.send("spare: done 4") == ["spare: ok", "ann: done 4", "spare: run 5 9000"]
+}
+
+test "an overdue call's slot isn't handed out after it was given up, even if the timer is late" {
+  var farm = Farm(["frame"])
+  farm.play(["ann: call frame - 1000", "ann: call frame - 9000"])
+  farm.now += 1s
+  expect farm.send("frame: slots 0")
+    == ["frame: stop 1 deadline", "ann: canceled 1 deadline", "frame: ok"]
+}
+
 test "nothing is kept once every peer has left" {
   var farm = busy_farm()
   for name in ["ann", "frame", "texture", "geometry", "bo"] { _ = farm.leave(name) }
@@ -282,5 +341,6 @@ test "the limit on services doesn't limit their workers" {
   var farm = Farm([])
   farm.broker = Broker(Quotas { services: 1 })
   farm.play(["a: serve frame 1", "b: serve frame 1"])
+  if each(false, true) { farm.play(["a: slots 0", "b: slots 0"]) }
   expect farm.send("c: serve texture 1") == ["c: refused full"]
 }

@@ -623,3 +623,15 @@ test "a worker with 0 slots still makes calls and answers its own" with scenario
     expect receive("a") == "done 1 image\n"
   })
 }
+
+test "a call that races with a drain is sent before the `ok`, or waits" with scenarios {
+  with_server(() => {
+    order_frames(1, [])
+    (reply, _) = simulate(
+      only: [],
+      () => tasks.all(() => send("f", "slots 0\n"), () => send("a", "call frame - 600000\n")),
+    )
+    outcome = (without_times(reply + receive("f")), without_times(send("f", "slots 1\n")))
+    expect outcome == (["run 1 M", "ok"], ["ok"]) or outcome == (["ok"], ["ok", "run 1 M"])
+  })
+}

@@ -5,8 +5,8 @@ import random
 import ./broker { Broker, Delivery }
 import ./operators { OperatorKey }
 import ./protocol {
-  Activity, CallId, CallRow, Chain, Circle, Command, Link, Message, PeerId, Question, Request,
-  Service, ServiceRow, Slots, Verdict,
+  Activity, CallId, CallRow, Chain, Circle, Command, FirstSlots, Link, Message, PeerId, Question,
+  Request, Service, ServiceRow, Slots, Verdict,
 }
 
 const services: List<Service> = ["frame", "texture", "geometry"]
@@ -45,8 +45,8 @@ fn Referee.slots(self, service: Str) -> Int {
   @offers.values().sum(offer => if offer.service == service { offer.slots } else { 0 })
 }
 
-fn holders(calls: [Seen], service: Str) -> List<Seen> {
-  calls.filter(call => call.service == service and call.worker is not none)
+fn holders(calls: [Seen], service: Str, workers: [PeerId]) -> List<Seen> {
+  calls.filter(call => call.service == service and call.worker is some(peer) and workers.has(peer))
 }
 
 // Lets every call finish that can, with more workers for all but the `fixed` services, and returns
@@ -59,8 +59,14 @@ fn Referee.play_out(self, fixed: [Service]) -> List<Seen> {
 
 fn Referee.can_finish(self, left: [Seen], fixed: [Service], call: Seen) -> Bool {
   if call.worker is not none { return not left.any(other => other.is_child_of(call.id)) }
-  slots = @slots(call.service)
-  slots == 0 or not fixed.has(call.service) or holders(left, call.service).size < slots
+  @slots(call.service) == 0
+    or not fixed.has(call.service)
+    or @with_room(left).any(peer => @offers[peer].service == call.service)
+}
+
+// The workers that could take a call, if just these calls were open.
+fn Referee.with_room(self, calls: [Seen]) -> List<PeerId> {
+  @offers.keys().filter(peer => calls.count(call => call.worker == peer) < @offers[peer].slots)
 }
 
 // The timer may be late, so any event has to begin by ending what is overdue. Returns the messages
@@ -112,10 +118,8 @@ fn Referee.judge_starts(edit self, deliveries: [Delivery]) {
     if message is :run(id, time_left, _) { @judge_start(to, id, time_left) }
   }
 
-  for call in @open {
-    if call.worker is none {
-      expect holders(@open, call.service).size == @slots(call.service)
-    }
+  for peer in @with_room(@open) {
+    expect not @open.any(call => call.worker is none and call.service == @offers[peer].service)
   }
 }
 
@@ -200,33 +204,37 @@ fn Referee.reply_to(self, peer: PeerId, question: Question) -> Message {
   }
 }
 
+fn Referee.is_parked(self, call: Seen) -> Bool { call.worker is none and @slots(call.service) == 0 }
+
 fn Referee.verdict(self, call: Seen) -> Verdict {
   deadlocked = @play_out(services)
   if deadlocked.has(call) { return :deadlocked }
 
   var left = copy @open
-  while left.find_where(other => @slots(other.service) > 0 and @can_finish(left, services, other))
+  while left.find_where(other => not @is_parked(other) and @can_finish(left, services, other))
       is some(at) {
     _ = left.remove(at)
   }
 
   if left.has(call) {
     blocked = left.filter(other => not deadlocked.has(other))
-    :blocked(best_path(call, blocked, blocked.filter(other => @slots(other.service) == 0)))
+    ends = blocked.filter(other => @is_parked(other))
+    :blocked(best_path(call, blocked, @with_room(deadlocked), ends))
   } else {
     moving = @open.filter(other => not left.has(other))
-    :moving(best_path(call, moving, moving.filter(other => @activity(other) is :working)))
+    ends = moving.filter(other => @activity(other) is :working)
+    :moving(best_path(call, moving, @with_room(left), ends))
   }
 }
 
 // Tries every path of one call, then every path of two, and so on.
-fn best_path(from: Seen, calls: [Seen], ends: [Seen]) -> Chain {
+fn best_path(from: Seen, calls: [Seen], workers: [PeerId], ends: [Seen]) -> Chain {
   var paths: List<List<Seen>> = [[from]]
   while not paths.any(path => ends.has(path[path.size - 1])) {
     paths = paths.flat_map(path => {
       last = path[path.size - 1]
       awaited = if last.worker is none {
-        holders(calls, last.service)
+        holders(calls, last.service, workers)
       } else {
         calls.filter(call => call.is_child_of(last.id))
       }
@@ -343,7 +351,7 @@ fn Referee.judge_circle(self, tree: CallId, circle: Circle) {
       and link.service == call.service
       and link.is_queued == (call.worker is none)
     expect if link.is_queued {
-      holders(@open, call.service).has(next)
+      holders(@open, call.service, @with_room([])).has(next)
     } else {
       next.is_child_of(call.id)
     }
@@ -366,7 +374,9 @@ fn Referee.fair_victims(self) -> List<CallId> {
     )
   )
   minimal.map(set => {
-    trees = set.flat_map(service => holders(@open, service)).map(call => call.ancestry[0])
+    stuck = @play_out(set)
+    trees =
+      set.flat_map(service => holders(stuck, service, @with_room([]))).map(call => call.ancestry[0])
     trees.min_by(tree => (@costs[tree], -Int(tree))) else panic("a deadlock has holders")
   })
 }
@@ -381,8 +391,8 @@ fn Referee.take_random_step(edit self, edit rng: random.Rng) {
 
   // Most commands come from the peer that has the right to send them.
   worker = if rng.below(10) == 0 { anyone } else { call.worker else anyone }
-  match rng.below(43) {
-    0..=4 => @send(anyone, :serve(service, Slots(1 + rng.below(2))))
+  match rng.below(47) {
+    0..=4 => @send(anyone, :serve(service, FirstSlots(1 + rng.below(2))))
     5..=9 => @send(anyone, :call(root))
     10..=25 => @send(worker, :call(Request { ..root, parent: call.id }))
     26..=31 => @send(worker, :done(call.id, ""))
@@ -391,6 +401,7 @@ fn Referee.take_random_step(edit self, edit rng: random.Rng) {
     34 => @leave(anyone)
     35..=36 => @send(anyone, :operator(if rng.below(4) == 0 { "barley" } else { "sesame" }))
     37 => @send(anyone, :kill(call.id))
+    38..=41 => @send(worker, :slots(Slots(rng.below(4))))
     else => @wait(Duration.from_ms(rng.below(10)), is_timer_late: rng.below(2) == 0)
   }
 }

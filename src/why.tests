@@ -69,3 +69,30 @@ test "a peer that isn't an operator may ask only about the calls that it made" {
   expect farm.send("{name}: why {id}") == ["{name}: refused not_open"]
   expect farm.why(3) == "refused not_open"
 }
+
+test "a call is blocked while its service has no slots, even behind a working call" {
+  var farm = Farm(["frame"])
+  farm.play(["ann: call frame - 9000", "ann: call frame - 9000", "frame: slots 0"])
+  expect farm.why(1) == "moving frame#1"
+  expect farm.why(2) == "blocked frame#2"
+
+  farm.play(["frame: call frame 1 9000"])
+  expect farm.why(1) == "blocked frame#1 calls frame#3"
+}
+
+test "a queued call is moving only if enough of one worker's calls are" {
+  var farm = Farm(["frame"], slots: 3)
+  for _ in 1..=4 { farm.play(["ann: call frame - 9000"]) }
+  farm.play(["frame: call absent 3 9000", "frame: slots 2"])
+  expect farm.why(4) == "moving frame#4 waits_behind frame#1"
+
+  farm.play(["frame: slots 1"])
+  expect farm.why(4) == "blocked frame#4 waits_behind frame#3 calls absent#5"
+}
+
+test "a path doesn't lead behind a call whose worker will never have room" {
+  var farm = Farm(["frame"], slots: 2)
+  for _ in 1..=4 { farm.play(["ann: call frame - 9000"]) }
+  farm.play(["spare: serve frame 1", "frame: call absent 2 9000", "frame: slots {each(0, 1)}"])
+  expect farm.why(4) == "moving frame#4 waits_behind frame#3"
+}
