@@ -13,8 +13,9 @@ const line_overhead = 64
 // it. It may be far larger than a batch, so it's sent in pieces.
 pub type Kind = plain | answer
 
-// A later line has a larger `number`, whichever peer it's for.
-data Line { number: Int, kind: Kind, text: Text }
+// A later line has a larger `number`, whichever peer it's for. The text is frozen so that a commit
+// doesn't copy it, since one command may start 1,000 of the largest calls when memory is short.
+data Line { number: Int, kind: Kind, text: Frozen<Text> }
 
 // What some lines take, in bytes.
 pub data Memory { plain: Int = 0, answers: Int = 0 }
@@ -141,7 +142,7 @@ pub fn Outboxes.add(edit self, peer: PeerId, take text: Text, limit: Size, kind:
   @lines_added += 1
   edit outbox = @outboxes.at_to_edit(peer)
   before = outbox.memory
-  outbox.add(Line { number: @lines_added, kind, text }, limit)
+  outbox.add(Line { number: @lines_added, kind, text: Frozen.of(text) }, limit)
   @memory.update(before, outbox.memory)
 }
 

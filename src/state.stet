@@ -151,11 +151,11 @@ pub fn State.drop_slow_askers(edit self, edit tx: Tx, allowance: Int, added_by: 
 }
 
 // Every event ends here, to wake the tasks that it has made work for.
-fn State.post(edit self, edit tx: Tx, deliveries: [Delivery]) {
+fn State.post(edit self, edit tx: Tx, take deliveries: List<Delivery>) {
   if @may_be_deadlocked() { tx.wake_all(deadlock_suspected) }
 
   var dropped = Set<PeerId>()
-  for delivery in deliveries {
+  for delivery in take deliveries {
     if not @has_output(delivery.to) { tx.wake_all(output_added_for(delivery.to)) }
     kind: Kind = if delivery.message is :answer(_) { :answer } else { :plain }
     @outboxes.add(delivery.to, delivery.message.line(), @broker.quotas.backlog, kind)

@@ -1,0 +1,95 @@
+// Tries `slots` on the built broker, at its largest sizes and short of memory.
+import net
+import tasks
+import ./harness { Peer, operator, with_broker, worker }
+
+fn set_slots(edit peer: Peer, slots: Int) {
+  peer.send("slots {slots}")
+  _ = peer.hear("ok")
+}
+
+// With the memory full, a worker can change its slots any number of times, and then take its calls.
+fn slots_when_full(port: net.Port) {
+  var frame = worker(port, "frame", 1), texture = worker(port, "texture", 1), artist = Peer(port)
+  set_slots(edit texture, 0)
+  root = artist.call("frame", "-")
+  _ = frame.hear("run ")
+  accepted = frame.fill("call texture {root} 600000 ".pad_end(4096, 'x'))
+  if not 1000 < accepted < 10_000 { panic("{accepted} calls fitted") }
+
+  for _ in 0..100 {
+    frame.socket.add("slots 0\nslots 1000\nslots 1000\n".repeat(1000))
+    for _ in 0..3000 { _ = frame.hear("ok") }
+  }
+
+  // Under 64 MB, these lines are over their allowance. So a search for deadlocks that was still to
+  // come would drop their worker as too slow.
+  _ = tasks.sleep(1s)
+  set_slots(edit texture, 1000)
+  for id in 2..=1001 { _ = texture.hear("run {id} ") }
+}
+
+// Returns workers that each run 1,000 frames, in the order of their ids, and have 0 slots. Each
+// made its own calls, and has called for a preview under each.
+fn draining_workers(port: net.Port, count: Int) -> List<Peer> {
+  var workers = List.filled_by(count, _ => {
+    var peer = worker(port, "frame", 1000)
+    peer.socket.add("call frame - 600000\n".repeat(1000))
+    for _ in 0..2000 { _ = peer.hear("") }
+    set_slots(edit peer, 0)
+    peer
+  })
+
+  for at, edit peer in workers {
+    peer.socket.add(List.filled_by(1000, n => "call frame {at * 1000 + n + 1} 600000\n").join(""))
+    for _ in 0..1000 { _ = peer.hear("accepted ") }
+  }
+
+  workers
+}
+
+// 100,000 calls wait for a service with no slots, and then behind workers that are over their
+// numbers. They deadlock when the only slot that could come free is given up.
+fn largest_drain(port: net.Port) {
+  var workers = draining_workers(port, 50), asker = operator(port)
+  asker.send("services\nwhy 1")
+  _ = asker.hear_list("service frame 50 0 0 50000 50000")
+  _ = asker.hear("blocked frame#1 calls frame#50001")
+
+  var spare = worker(port, "frame", 1)
+  _ = spare.hear("run 50001 ")
+  for at, edit peer in workers {
+    set_slots(edit peer, if at == 49 { 1000 } else { 500 })
+  }
+
+  asker.send("why 100000")
+  _ = asker.hear("moving frame#100000 waits_behind frame#50001")
+
+  began = Clock.monotonic()
+  set_slots(edit spare, 0)
+  _ = workers[49].hear("stop 50000 deadlock")
+  _ = workers[49].hear("canceled 50000 deadlock frame#50000 calls frame#100000 waits_behind ")
+  _ = workers[49].hear("canceled 100000 deadlock")
+  _ = workers[49].hear("run 50002 ")
+  Console.line("a drain that deadlocks 100,000 calls: broken in {Clock.monotonic() - began}")
+}
+
+// A deadlocked worker that is as far over its number as any can be loses each tree in turn.
+fn furthest_over(port: net.Port, count: Int) {
+  var workers = draining_workers(port, count)
+  began = Clock.monotonic()
+  set_slots(edit workers[0], 1)
+  for id in reverse 1..=1000 {
+    _ = workers[0].hear("stop {id} deadlock")
+    for _ in 0..2 { _ = workers[0].hear("canceled ") }
+  }
+
+  Console.line("1,000 deadlocked trees on one slot: canceled in {Clock.monotonic() - began}")
+}
+
+fn main() {
+  with_broker(largest_drain)
+  with_broker(port => furthest_over(port, 1))
+  with_broker(memory: "64M", slots_when_full)
+  with_broker(memory: "32M", slots_when_full)
+}
