@@ -44,8 +44,8 @@ fn Broker.waits_for(self, subject: Subject, map: WaitMap) -> List<Subject> {
   }
 
   claim every target in result { @is_waiting(subject, target) }
-  claim every id: CallId {
-    if @is_waiting(subject, :call(id)) { result.has(:call(id)) }
+  claim every target: Subject {
+    if target is not :slot(_) and @is_waiting(subject, target) { result.has(target) }
   }
 
   claim every service: Service {
@@ -53,6 +53,8 @@ fn Broker.waits_for(self, subject: Subject, map: WaitMap) -> List<Subject> {
       result.has(:slot(service))
     }
   }
+
+  claim if subject is :room(peer, _) { result == @calls_of(peer).map(id => Subject.call(id)) }
 
   match subject {
     :slot(service) => @workers.lenders_of(service).map(peer => :room(peer, @workers.at(peer).slots))
@@ -73,7 +75,7 @@ fn Broker.map_waits(self) -> WaitMap {
 
   var map = WaitMap()
   for service in @queues.keys().sorted() {
-    invariant @is_sound(map)
+    invariant @is_sound(map) and @counts_calls_once(map, 0)
 
     if @workers.is_full(service) { _ = map.add(:slot(service)) }
   }
@@ -82,6 +84,7 @@ fn Broker.map_waits(self) -> WaitMap {
   var at = 0
   while at < map.subjects.size {
     invariant every done in 0..at { @has_all_waits(map, map.subjects[done]) }
+    invariant @counts_calls_once(map, at)
 
     @add_waits(edit map, at)
     at += 1
@@ -92,7 +95,8 @@ fn Broker.map_waits(self) -> WaitMap {
 
 fn Broker.add_waits(self, edit map: WaitMap, at: Size) {
   require at < map.subjects.size
-  proved require @is_sound(map)
+  proved require @is_sound(map) and @counts_calls_once(map, at)
+  claim @counts_calls_once(map, at + 1)
   claim @is_sound(map) and map.extends(old map) and @has_all_waits(map, (old map).subjects[at])
   claim every service: Service {
     if @is_waiting((old map).subjects[at], :slot(service)) and (old map).nodes.has(:slot(service)) {
@@ -103,6 +107,12 @@ fn Broker.add_waits(self, edit map: WaitMap, at: Size) {
   targets = @waits_for(map.subjects[at], map)
   for index, target in targets {
     invariant every added in targets[..index] { map.has_wait((old map).subjects[at], added) }
+    invariant every node: Int {
+      node == at or map.targets_of(node) == (old map).targets_of(node)
+    }
+
+    invariant map.targets_of(at).size == index
+    invariant every i in 0..index { map.subjects.get(map.targets_of(at)[i]) == targets[i] }
 
     map.add_wait(at, target)
   }

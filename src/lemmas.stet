@@ -82,18 +82,44 @@ proof fn never_finishes(
         :call(child) => never_finishes(broker, map, crew, trap, child, steps - 1)
         :room(..) => {}
         :slot(service) => {
-          prove every holder: CallId {
-            if broker.is_running(holder) and broker.calls.get(holder)?.service == service {
-              not broker.can_finish(holder, crew, steps - 1)
+          prove every peer: PeerId {
+            if broker.workers.lends(peer, service) and broker.slots_of(peer) is some(slots) {
+              broker.calls_of(peer).count(holder => not broker.can_finish(holder, crew, steps - 1))
+                >= slots
             }
           } by {
-            prove map.has_wait(subject, :call(holder))
-            never_finishes(broker, map, crew, trap, holder, steps - 1)
+            spec room = Subject.room(peer, broker.workers.at(peer).slots)
+            prove map.has_wait(subject, room) and is_marked(map, trap, room)
+            prove every holder: CallId {
+              if is_marked(map, trap, :call(holder)) {
+                not broker.can_finish(holder, crew, steps - 1)
+              }
+            } by {
+              never_finishes(broker, map, crew, trap, holder, steps - 1)
+            }
+
+            counts_no_more(
+              map.targets_of(map.nodes[room]),
+              broker.calls_of(peer),
+              target => trap.get(target) == true,
+              holder => not broker.can_finish(holder, crew, steps - 1),
+            )
           }
         }
       }
     }
   }
+}
+
+// This carries a count between a worker's calls and their nodes.
+proof fn counts_no_more<A: Exact, B: Exact>(xs: [A], ys: [B], f: fn(A) -> Bool, g: fn(B) -> Bool) {
+  require xs.size == ys.size and every i in 0..xs.size {
+    if f(xs[i]) { g(ys[i]) }
+  }
+
+  claim xs.count(f) <= ys.count(g)
+
+  if xs.size > 0 { counts_no_more(xs[..xs.size - 1], ys[..ys.size - 1], f, g) }
 }
 
 // A call that has a turn in the graph's schedule finishes by then.
@@ -135,8 +161,29 @@ proof fn finishes_in_turn(
     )
     if first is some(next) {
       prove broker.is_waiting(:slot(call.service), map.subjects[next])
-      if map.subjects[next] is :call(holder) {
-        finishes_in_turn(broker, map, crew, is_parked, stuck, turns, holder, steps - 1)
+      if map.subjects[next] is :room(peer, slots) {
+        turn = turns[next]
+        prove map.graph.nodes[next].needs == wait_graph.Needs.fewer_left_than(slots)
+        prove map.targets_of(next)
+            .count(target => not wait_graph.is_done_by(stuck, turns, target, turn))
+          < slots
+        prove every holder: CallId {
+          if map.nodes.get(:call(holder)) is some(node)
+              and wait_graph.is_done_by(stuck, turns, node, turn) {
+            broker.can_finish(holder, crew, steps - 1)
+          }
+        } by {
+          finishes_in_turn(broker, map, crew, is_parked, stuck, turns, holder, steps - 1)
+        }
+
+        counts_no_more(
+          broker.calls_of(peer),
+          map.targets_of(next),
+          holder => not broker.can_finish(holder, crew, steps - 1),
+          target => not wait_graph.is_done_by(stuck, turns, target, turn),
+        )
+        prove broker.calls_of(peer).count(holder => not broker.can_finish(holder, crew, steps - 1))
+          < slots
       }
     }
   }
@@ -163,8 +210,8 @@ proof fn holder_is_deadlocked(
   id: CallId,
 ) {
   require broker.is_mapped_by(map) and wait_graph.is_trap(map.graph.nodes, trap)
-  require map.subjects.get(slot) is some(:slot(_)) and trap[slot]
-  require map.graph.nodes[slot].targets.has(holder) and map.subjects.get(holder) == Subject.call(id)
+  require map.subjects.get(slot) is some(:slot(_)) and map.is_held_by(slot, holder)
+  require trap.get(holder) == true and map.subjects.get(holder) == Subject.call(id)
   claim broker.forest.nodes.get(id) is some(node) and broker.is_deadlocked(node.root)
 
   prove every steps: Int { not broker.can_finish(id, :hoped_for, steps) } by {
@@ -188,14 +235,30 @@ proof fn tree_is_subtree(broker: Broker, tree: CallId) {
   }
 }
 
-// `can_finish` isn't simply false: a call that waits for no child can finish, and so can any that
-// is queued for its service.
-pub proof fn working_call_frees_its_slot(broker: Broker, working: CallId, queued: CallId) {
-  require broker.is_running(working) and not broker.has_children(working)
+// `can_finish` isn't simply false: a call that waits for no child can finish, and unless its worker
+// is over its number, so can any that is queued for its service.
+pub proof fn working_call_frees_its_slot(
+  broker: Broker,
+  peer: PeerId,
+  working: CallId,
+  queued: CallId,
+) {
+  require broker.runs(peer, working) and not broker.has_children(working)
+  require broker.slots_of(peer) is some(slots) and broker.calls_of(peer).size <= slots
   require broker.calls.get(queued) is some(call)
     and call.stage is :queued(_)
     and broker.calls.get(working)?.service == call.service
   claim every crew: Crew {
     broker.can_finish(working, crew, 1) and broker.can_finish(queued, crew, 2)
   }
+}
+
+// However far a worker is over its number, it traps no call if it has a slot and its own are
+// working.
+pub proof fn working_worker_will_have_room(broker: Broker, peer: PeerId, queued: CallId) {
+  require every id in broker.calls_of(peer) { not broker.has_children(id) }
+  require broker.calls.get(queued) is some(call)
+    and call.stage is :queued(_)
+    and broker.workers.lends(peer, call.service)
+  claim every crew: Crew { broker.can_finish(queued, crew, 2) }
 }

@@ -7,6 +7,12 @@ spec fn Broker.runs(self, worker: PeerId, id: CallId) -> Bool {
 
 spec fn Broker.is_running(self, id: CallId) -> Bool { @calls.get(id)?.stage is some(:running(..)) }
 
+spec fn Broker.slots_of(self, peer: PeerId) -> Int? { @workers.workers.get(peer)?.slots }
+
+spec fn Broker.calls_of(self, peer: PeerId) -> [CallId] {
+  if @workers.workers.get(peer) is some(worker) { worker.running } else { [] }
+}
+
 spec fn Broker.is_caller(self, peer: PeerId, id: CallId) -> Bool { @calls.get(id)?.caller == peer }
 
 spec fn Broker.has_children(self, id: CallId) -> Bool {
@@ -158,7 +164,7 @@ spec fn Broker.is_waiting(self, waiter: Subject, target: Subject) -> Bool {
       and call.service == service
       and @workers.has_no_free_slot(service)
     (:slot(service), :room(peer, slots)) =>
-      @workers.serves(peer, service) and @workers.workers.get(peer)?.slots == slots
+      @workers.serves(peer, service) and @slots_of(peer) == slots
     (:room(peer, _), :call(id)) => @runs(peer, id)
     else => false
   }
@@ -176,14 +182,31 @@ spec fn Broker.is_sound(self, map: WaitMap) -> Bool {
     }
 }
 
-// Whether it also has every child of its calls, and every holder of its services' slots.
+// Whether it also has every child of its calls, every worker of its services that has slots, and
+// every call of those workers.
 spec fn Broker.is_mapped_by(self, map: WaitMap) -> Bool {
-  @is_sound(map) and every subject in map.subjects { @has_all_waits(map, subject) }
+  @is_sound(map)
+    and (every subject in map.subjects { @has_all_waits(map, subject) })
+    and @counts_calls_once(map, map.subjects.size)
 }
 
 spec fn Broker.has_all_waits(self, map: WaitMap, waiter: Subject) -> Bool {
-  every id: CallId {
-    if @is_waiting(waiter, :call(id)) { map.has_wait(waiter, :call(id)) }
+  every target: Subject {
+    if target is not :slot(_) and @is_waiting(waiter, target) { map.has_wait(waiter, target) }
+  }
+}
+
+// Whether each worker among the first nodes waits for each of its calls just once, and the other
+// nodes wait for nothing yet.
+spec fn Broker.counts_calls_once(self, map: WaitMap, done: Int) -> Bool {
+  every at: Int {
+    if at >= done {
+      map.targets_of(at).size == 0
+    } else if map.subjects.get(at) is some(:room(peer, _)) {
+      map.lists(at, @calls_of(peer))
+    } else {
+      true
+    }
   }
 }
 
@@ -206,10 +229,10 @@ spec fn Broker.can_finish(self, id: CallId, crew: Crew, steps: Int) -> Bool {
     :running(..) => every child: CallId {
       if @forest.nodes.get(child)?.parent == id { @can_finish(child, crew, steps - 1) }
     }
-    :queued(_) => not @workers.has_no_free_slot(call.service) or any holder: CallId {
-      @is_running(holder)
-        and @calls.get(holder)?.service == call.service
-        and @can_finish(holder, crew, steps - 1)
+    :queued(_) => not @workers.has_no_free_slot(call.service) or any peer: PeerId {
+      @workers.serves(peer, call.service)
+        and @slots_of(peer) is some(slots)
+        and @calls_of(peer).count(holder => not @can_finish(holder, crew, steps - 1)) < slots
     }
   }
 }
@@ -254,7 +277,7 @@ spec fn Broker.is_step(self, id: CallId, next: CallId) -> Bool {
   @is_waiting(:call(id), :call(next))
     or (@calls.get(id) is some(call)
       and @is_waiting(:call(id), :slot(call.service))
-      and any peer: PeerId { @workers.serves(peer, call.service) and @runs(peer, next) })
+      and any peer: PeerId { @workers.lends(peer, call.service) and @runs(peer, next) })
 }
 
 spec fn Broker.is_path(self, id: CallId, path: [Link]) -> Bool {

@@ -183,7 +183,26 @@ fn WaitGraph.unmark(self, edit marks: Marks, at: Size) {
   claim is_counted(@nodes, marks) and marks.stuck == (old marks).stuck.with_item_at(at, false)
 
   marks.stuck[at] = false
-  for waiter in @nodes[at].waiters { marks.targets_left[waiter] -= 1 }
+  waiters = @nodes[at].waiters
+  for done, waiter in waiters {
+    invariant every i in 0..@nodes.size {
+      marks.targets_left[i] == (old marks).targets_left[i] - waiters[..done].count_of(i)
+    }
+
+    marks.targets_left[waiter] -= 1
+  }
+
+  prove every i in 0..@nodes.size {
+    marks.targets_left[i] == count_marked(@nodes[i].targets, marks.stuck)
+  } by {
+    unmarking_lowers_count(@nodes[i].targets, (old marks).stuck, at)
+  }
+}
+
+proof fn unmarking_lowers_count(targets: [Size], marked: [Bool], at: Size) {
+  require marked.get(at) == true
+  claim count_marked(targets, marked.with_item_at(at, false))
+    == count_marked(targets, marked) - targets.count_of(at)
 }
 
 fn WaitGraph.is_held_by(self, marks: Marks, at: Size) -> Bool {

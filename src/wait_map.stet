@@ -34,6 +34,17 @@ pub spec fn WaitMap.has_wait(self, waiter: Subject, target: Subject) -> Bool {
     and node.targets.has(to)
 }
 
+// A node that has yet to be added has none.
+pub spec fn WaitMap.targets_of(self, at: Int) -> [Size] {
+  if @graph.nodes.get(at) is some(node) { node.targets } else { [] }
+}
+
+// Whether a node waits for just these calls, in this order.
+pub spec fn WaitMap.lists(self, at: Int, calls: [CallId]) -> Bool {
+  @targets_of(at).size == calls.size
+    and every i in 0..calls.size { @subjects.get(@targets_of(at)[i]) == Subject.call(calls[i]) }
+}
+
 pub spec fn WaitMap.extends(self, before: WaitMap) -> Bool {
   before.subjects.is_prefix_of(@subjects) and every waiter: Subject {
     every target: Subject {
@@ -58,6 +69,8 @@ pub fn WaitMap.add(edit self, subject: Subject) -> Size {
     }
   }
 
+  claim every node: Int { @targets_of(node) == (old self).targets_of(node) }
+
   if @nodes.get(subject) is some(at) { return at }
   at = @graph.add_node(subject.needs())
   @subjects.push(subject)
@@ -79,6 +92,11 @@ pub fn WaitMap.add_wait(edit self, from: Size, subject: Subject) {
         == ((old self).has_wait(waiter, target)
           or (waiter == @subjects[from] and target == subject))
     }
+  }
+
+  claim @targets_of(from) == (old self).targets_of(from) + [@nodes[subject]]
+  claim every node: Int {
+    node == from or @targets_of(node) == (old self).targets_of(node)
   }
 
   to = @add(subject)
@@ -160,7 +178,9 @@ fn WaitMap.next_calls(
 
   var calls = List<Size>()
   for target in @graph.targets(node) {
-    if @subjects[target] is :call(_) {
+    invariant every call in calls { @leads_to(node, call) }
+
+    if @subjects[target] is not :slot(_) {
       calls.push(target)
     } else if not is_seen[target] {
       is_seen[target] = true

@@ -31,6 +31,7 @@ fn Broker.map_waits_of(self, id: CallId) -> WaitMap {
     invariant @is_sound(map) and map.subjects.first() == Subject.call(id)
     invariant every done in 0..at { @has_all_waits(map, map.subjects[done]) }
     invariant every done in 0..at { @has_slot_wait(map, map.subjects[done]) }
+    invariant @counts_calls_once(map, at)
 
     if map.subjects[at] is :call(waiter) and @queued_for(waiter) is some(service) {
       if not map.nodes.has(:slot(service)) and @workers.is_full(service) {
