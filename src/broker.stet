@@ -101,6 +101,9 @@ pub fn Broker.handle(
 ) -> List<Delivery> {
   claim @accounts_for(result, old self, [], none)
 
+  // Only a worker's own command changes its slots, and `slots` always does.
+  claim @has_slots_as_asked(old self, peer, command)
+
   // The last message is the reply to `why`, and it's true of the farm as this event leaves it.
   claim if command is :ask(:why(id)) {
     result.last() is some(reply) and reply.to == peer and match reply.message {
@@ -126,6 +129,9 @@ pub fn Broker.handle(
 // done part of its work.
 pub fn Broker.leave(edit self, now: MonotonicTime, peer: PeerId) -> List<Delivery> {
   claim @accounts_for(result, old self, [], peer)
+  claim every other: PeerId {
+    other == peer or @slots_of(other) == (old self).slots_of(other)
+  }
 
   var turn = @start_turn(now)
   while @workers.get(peer)?.running.first() is some(id) {
@@ -161,6 +167,7 @@ pub fn Broker.next_deadline(self) -> MonotonicTime? { (try @deadlines.first()).0
 // Cancels the calls whose time is up.
 pub fn Broker.expire(edit self, now: MonotonicTime) -> List<Delivery> {
   claim @accounts_for(result, old self, [], none)
+  claim @has_same_workers(old self)
 
   turn = @start_turn(now)
   @finish_turn(turn)
@@ -187,6 +194,8 @@ fn Broker.obey(edit self, edit turn: Turn, peer: PeerId, command: Command) {
       == ((old self).is_caller(peer, id) or ((old @operators).has(peer) and (old @calls).has(id)))
     :ask(:calls(some(id), _)) => succeeds == ((old @operators).has(peer) and (old @calls).has(id))
   }
+
+  claim @has_slots_as_asked(old self, peer, command)
 
   // Nobody becomes an operator but by giving the key.
   claim every other: PeerId {
@@ -503,6 +512,7 @@ fn Broker.dequeue(edit self, service: Service, id: CallId) {
 // answered after its deadline.
 fn Broker.start_turn(edit self, now: MonotonicTime) -> Turn {
   claim result.now == now and @accounts_for(result.deliveries, old self, [], none)
+  claim @has_same_workers(old self)
 
   var turn = Turn { now }
   while @deadlines.first() is some((deadline, id)) and deadline <= now {
@@ -515,6 +525,7 @@ fn Broker.start_turn(edit self, now: MonotonicTime) -> Turn {
 // Slots are handed out last, so that none goes to a call that the same event ends.
 fn Broker.finish_turn(edit self, take turn: Turn) -> List<Delivery> {
   claim @has_only_started(result, old self, old turn)
+  claim @has_same_workers(old self)
   claim if (old turn).to_dispatch.is_empty() {
     identical(self, old self) and result == (old turn).deliveries
   }
@@ -541,6 +552,7 @@ fn Broker.finish_turn(edit self, take turn: Turn) -> List<Delivery> {
 fn Broker.start(edit self, edit turn: Turn, id: CallId) -> Bool {
   claim turn.now == (old turn).now and @has_only_started(turn.deliveries, old self, old turn)
   claim @accounts_for(turn.deliveries, old self, (old turn).deliveries, none)
+  claim @has_same_workers(old self)
 
   worker = @workers.take_slot(@calls.at(id).service, id) else return false
   running: Stage = :running(worker, turn.now, Frozen.of(@calls.at(id).label()))

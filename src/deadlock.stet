@@ -8,6 +8,7 @@ pub data Deadlock { tree: CallId, cost: Duration, circle: Circle }
 // for as long as `may_be_deadlocked` is set.
 pub fn Broker.break_deadlock(edit self, now: MonotonicTime) -> (Deadlock?, List<Delivery>) {
   claim @accounts_for(result.1, old self, [], none)
+  claim @has_same_workers(old self)
 
   var turn = @start_turn(now)
   found = @cancel_deadlocked_tree(edit turn)

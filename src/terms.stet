@@ -48,6 +48,16 @@ spec fn Broker.has_same_workers(self, before: Broker) -> Bool {
   }
 }
 
+// Whether every worker has the slots that it had, but for one that asked for others.
+spec fn Broker.has_slots_as_asked(self, before: Broker, sender: PeerId, command: Command) -> Bool {
+  (every peer: PeerId { peer == sender or @slots_of(peer) == before.slots_of(peer) })
+    and match (command, before.slots_of(sender)) {
+      (:slots(slots), some(_)) => @slots_of(sender) == slots
+      (:serve(_, slots), none) => @slots_of(sender) == slots or @slots_of(sender) is none
+      else => @slots_of(sender) == before.slots_of(sender)
+    }
+}
+
 // The call whose caller this message tells of its end.
 spec fn ended_by(message: Message) -> CallId? {
   match message {
