@@ -8,10 +8,11 @@ The ticket for `slots` leaves these open, so they were decided here.
   worker could run, it's canceled at once, even while the other works. The alternative is to count on
   the worker raising its slots again. With 0 slots in the whole service the preview just waits, as
   the ticket says, so going from 0 to 1 can make that deadlock too.
-- **Is the cheapest tree canceled even if that alone frees no slot?** It is, and then the cheapest of
-  what is still deadlocked. So a worker that is over its number can lose several trees, some of them
-  in vain if the slot then comes from another worker. The alternative is to look for the cheapest set
-  of trees that frees a slot.
+- **Is the cheapest tree canceled even if that alone frees no slot?** It is, as rule 2 says, and then
+  the cheapest of what is still deadlocked, until some worker has room. That can waste a lot. If 500
+  workers go from 8 slots to 2 while all their frames wait for previews, 3,000 frames can go, over
+  20 s, where 7 on one worker would have done. At the largest size it would take an hour or so. The
+  alternative is to change rule 2, and cancel only at the worker where room is cheapest to make.
 - **May `why` lead behind a call whose worker will never have room?** No, even if that call has the
   same verdict and the path would be shorter, since its end wouldn't help (rule 8).
 
@@ -67,7 +68,7 @@ The ticket for `slots` leaves these open, so they were decided here.
 - When memory is too short for a new tree, and unsent lines take over a sixteenth of the limit, the
   peer whose next line has waited longest is dropped with `bye too_slow`, and so on until one of
   those is false. Even a peer that is reading may be, such as a worker that takes 2,000 of the
-  largest calls at once at 64 MB.
+  largest calls at once at 64 MB, or under 64 MB, one whose `serve` or `slots` starts 1,000.
 - A peer that is dropped as too slow loses its calls and its slots at once, and its later commands
   are ignored. Its connection closes when it has read up to the `bye`, or has read nothing for 60 s.
 - The log has a line for each deadlock, with the first 1,000 bytes of its circle.

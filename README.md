@@ -1,9 +1,9 @@
 # Workers Calling Workers
 
-A TCP request broker for render services that call each other. Workers dial in with a fixed number
-of slots, and each call names the call that caused it. The broker passes deadlines down the chain.
-When a set of calls can never proceed, it cancels the cheapest tree among them and shows the circle.
-An operator can list the farm's work, ask why a call waits, and kill it.
+A TCP request broker for render services that call each other. Workers dial in with a number of
+slots, and each call names the call that caused it. The broker passes deadlines down the chain. When
+a set of calls can never proceed, it cancels the cheapest tree among them and shows the circle. An
+operator can list the farm's work, ask why a call waits, and kill it.
 
     stet build
     OPERATOR_KEY=sesame tmp/main --listen 127.0.0.1:7400
@@ -36,6 +36,7 @@ bytes below 0x20. A `BODY` is the rest of the line, and may be left out. A `SERV
 | Command | Reply | Meaning |
 |-|-|-|
 | `serve SERVICE SLOTS` | `ok` | Run up to `SLOTS` (1 to 1,000) of this service's calls at once. |
+| `slots N` | `ok` | For workers: have `N` slots (0 to 1,000) from now on. |
 | `call SERVICE PARENT MS BODY` | `accepted ID MS_LEFT` | `PARENT` is a call that you are running, or `-`. `MS` is the timeout, from 1 ms to 30 days. |
 | `done ID BODY` | `ok` | Answer a call that you are running. Its children have to have ended. |
 | `failed ID BODY` | `ok` | Give up on a call that you are running, and cancel its descendants. |
@@ -47,8 +48,8 @@ bytes below 0x20. A `BODY` is the rest of the line, and may be left out. A `SERV
 | `kill ID` | `ok` | For operators: cancel any call and its descendants. The log gets the id and your address. |
 
 Each command gets one reply, in order. The reply may instead be `refused` and one of
-`already_serving`, `not_running`, `not_open`, `has_open_children`, `full` or `denied`. Expect
-`not_running` or `not_open` whenever a command crosses with the end of its call.
+`already_serving`, `not_serving`, `not_running`, `not_open`, `has_open_children`, `full` or `denied`.
+Expect `not_running` or `not_open` whenever a command crosses with the end of its call.
 
 Commands are obeyed as they arrive, even if you're behind in your reading. Wait for the last reply
 before you close the connection, or TCP may discard your last commands. Only a question (`why`,
@@ -72,6 +73,31 @@ child of 1, and `b#2 waits_behind b#3` that 2 is queued for a slot that 3 holds.
 A free slot goes to the queued call whose tree is oldest. A tree's cost is the time for which its
 calls have held slots, and of two that cost the same, the younger is canceled.
 
+### Changing slots, and draining a machine
+
+If `slots N` gives you room, queued calls start at once, and their `run` lines follow the `ok`. Calls
+over the new number carry on, and you get no new one until you're running fewer than `N`. A worker
+with 0 slots still answers its calls and makes calls under them. If all of a service's workers have
+0, its queued calls wait as if it had no worker.
+
+To drain a machine, have each of its workers do this, where `>` marks what it sends:
+
+    > slots 0
+    run 8 59000 shot 13
+    ok
+    > done 7 shot12.exr
+    ok
+    > done 8 shot13.exr
+    ok
+
+A `run` may still come before the first `ok`, as 8 does here, but none comes after it. Once each call
+is answered or stopped, and any calls of your own have ended, hang up, and nothing is canceled. To go
+back to work instead, send `slots 8`.
+
+Slots that you give up are no way out of a deadlock, so `slots` can make one, which is broken like any
+other. A worker that runs 8 calls with 2 slots has room only once 7 have ended, so that may cost
+several trees. The calls of a worker with 0 slots are never canceled to make room there.
+
 ### Looking at the farm
 
 A list is `list N` and then N lines, which show one moment, with no other line among them. It has the
@@ -80,19 +106,23 @@ first 1,000 at most, so for the next ones, give the last name or id as `AFTER`.
     service NAME WORKERS SLOTS WORKING WAITING QUEUED
     open ID SERVICE STATE WORKER HELD_MS MS_LEFT LABEL
 
+`WORKERS` includes those with 0 slots, and `SLOTS` adds up their present numbers, so it may be less
+than the calls that are running.
+
 A call's `STATE` is `working` if it's running with no open child, `waiting` if it's running with one,
 and otherwise `queued`. `WORKER` is its worker's IP address and `HELD_MS` is how long it has held its
 slot, or `-` and 0 if it's queued. `LABEL` is the first 40 code points of its body, if it has one.
 
 | Verdict | Meaning | `PATH` ends at |
 |-|-|-|
-| `moving PATH` | It can finish with the workers now connected. | a working call |
-| `blocked PATH` | It can finish only once some services that have no worker get one. | a call queued for one |
+| `moving PATH` | It can finish with the workers and slots that there are now. | a working call |
+| `blocked PATH` | It can finish only once some services that have no slots get one. | a call queued for one |
 | `deadlocked` | Even that wouldn't do, because a deadlock is yet to be broken. | |
 
-`PATH` starts at the call, is written like a circle, and holds only calls with the same verdict. It's
-the shortest, and of those, the one with the lower id where they first differ. This one shows a
-misspelled service, which `kill 4` would clear:
+`PATH` starts at the call, is written like a circle, and holds only calls with the same verdict. It
+waits behind a call only if that call's worker will have room, once its `moving` calls have ended, or
+on a `blocked` path its `blocked` ones too. It's the shortest, and of those, the one with the lower id
+where they first differ. This one shows a misspelled service, which `kill 4` would clear:
 
     blocked frame#3 waits_behind frame#1 calls textrue#4
 
@@ -102,7 +132,8 @@ The broker holds 100,000 open calls, and refuses new trees from 50,000 on, to le
 running ones. A connection may have 10,000 calls open and fall 64 MiB behind, and 256 services may
 have workers. With 100,000 calls of the largest size, it takes about 500 MB, so give it 1 GB, and
 60 KiB more for each connection. Breaking a deadlock among that many pauses it for about half a
-second.
+second. Trees are canceled one at a time, about 7 a second at that size, so a deadlock among workers
+that are far over their numbers takes that much longer to end.
 
 When memory runs short, it refuses new trees first, then children, and then connections. The peers
 that have kept their lines waiting longest are dropped as `too_slow`, even if they're less than
@@ -120,13 +151,14 @@ causes. They cover the events that finish. One that panics changes nothing and s
 means that the message is in that list, so a peer that is dropped may never read it.
 
 **Deadlocks.** When the broker cancels a tree to break a deadlock, a call of that tree holds a slot
-and could never finish, whichever other calls finished first. All of that tree goes, and no other
-call. That is proved of the open calls and the workers themselves, so it covers building the graph of
-waits. If that graph has a deadlock, the search finds one, and no smaller deadlock inside it leaves
-out any of its services.
+and could never finish, whichever other calls finished first. A queued call counts as able to finish
+if any worker of its service could come to run fewer calls than it has slots, or if the service has
+no slots at all. All of that tree goes, and no other call. That is proved of the open calls and the
+workers themselves, so it covers building the graph of waits. If that graph has a deadlock, the
+search finds one, and no smaller deadlock inside it leaves out any of its services.
 
 Only tested: that every deadlock gets into the graph, that a search follows each event that could
-make one, that the tree is the cheapest, and that the circle is a real one.
+make one, that the tree is the cheapest of those in the way, and that the circle is a real one.
 
 **Deadlines.** A child's deadline is never later than its parent's. It's the sooner of that and the
 one asked for, and it never changes. `accepted` and `run` give the time from their event until it.
@@ -163,13 +195,16 @@ hold, and the log.
 
 **Why.** The verdict is true of the open calls and the workers as its event leaves them, judged as for
 deadlocks. The path starts at the call, each step is a real wait, and each of its calls has that
-verdict. A `blocked` path ends at a call queued for a service with no worker. Checked at run time, on
+verdict. A `blocked` path ends at a call queued for a service with no slots. Checked at run time, on
 every answer: a `moving` path ends at a working call.
 
-Only tested: that a path is always found, and that it's the shortest, with the lowest ids.
+Only tested: that a path is always found, that each worker that it waits behind will have room (it's
+proved to have slots), and that it's the shortest, with the lowest ids.
 
-**Slots.** A worker's slots are held by just the calls that it's running. Checked at run time,
-whenever a call starts: the worker serves that call's service, and has a free slot.
+**Slots.** A worker's slots are held by just the calls that it's running. Their number changes only
+by its own `serve` or `slots`, or its leaving. `slots` is accepted just when it comes from a worker,
+which then has that number, and the command itself ends no call. Checked at run time, whenever a call
+starts: the worker serves that call's service, and is running fewer calls than it has slots.
 
 Only tested: that no call waits beside a free slot, and the order of the queues and of the workers.
 
