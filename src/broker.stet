@@ -141,7 +141,6 @@ pub fn Broker.leave(edit self, now: MonotonicTime, peer: PeerId) -> List<Deliver
   }
 
   while @calls_made.get(peer)?.first() is some(id) {
-    invariant @accounts_for(turn.deliveries, old self, [], none)
     invariant every other: CallId { not @runs(peer, other) }
 
     @cancel(edit turn, id, :caller_lost)

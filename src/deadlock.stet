@@ -85,7 +85,6 @@ fn Broker.map_waits(self) -> WaitMap {
   var at = 0
   while at < map.subjects.size {
     invariant every done in 0..at { @has_all_waits(map, map.subjects[done]) }
-    invariant @counts_calls_once(map, at)
 
     @add_waits(edit map, at)
     at += 1

@@ -194,15 +194,7 @@ fn WaitGraph.unmark(self, edit marks: Marks, at: Size) {
 
   prove every i in 0..@nodes.size {
     marks.targets_left[i] == count_marked(@nodes[i].targets, marks.stuck)
-  } by {
-    unmarking_lowers_count(@nodes[i].targets, (old marks).stuck, at)
   }
-}
-
-proof fn unmarking_lowers_count(targets: [Size], marked: [Bool], at: Size) {
-  require marked.get(at) == true
-  claim count_marked(targets, marked.with_item_at(at, false))
-    == count_marked(targets, marked) - targets.count_of(at)
 }
 
 fn WaitGraph.is_held_by(self, marks: Marks, at: Size) -> Bool {

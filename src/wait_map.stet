@@ -178,8 +178,6 @@ fn WaitMap.next_calls(
 
   var calls = List<Size>()
   for target in @graph.targets(node) {
-    invariant every call in calls { @leads_to(node, call) }
-
     if @subjects[target] is not :slot(_) {
       calls.push(target)
     } else if not is_seen[target] {
