@@ -13,9 +13,23 @@ const line_overhead = 64
 // it. It may be far larger than a batch, so it's sent in pieces.
 pub type Kind = plain | answer
 
-// A later line has a larger `number`, whichever peer it's for. The text is frozen so that a commit
-// doesn't copy it, since one command may start 1,000 of the largest calls when memory is short.
-data Line { number: Int, kind: Kind, text: Frozen<Text> }
+// A commit copies all that isn't frozen, and one command may start 1,000 of the largest calls when
+// memory is short. A short text is quicker to copy than to freeze.
+type Stored = short(Text) | long(Frozen<Text>)
+
+fn Stored.new(take text: Text) -> Stored {
+  if text.size < 256 { :short(text) } else { :long(Frozen.of(text)) }
+}
+
+// A later line has a larger `number`, whichever peer it's for.
+data Line { number: Int, kind: Kind, stored: Stored }
+
+fn Line.text(self) -> Str {
+  match @stored {
+    :short(text) => text
+    :long(text) => text
+  }
+}
 
 // What some lines take, in bytes.
 pub data Memory { plain: Int = 0, answers: Int = 0 }
@@ -62,14 +76,14 @@ fn Outbox.overflow(edit self) {
 
 fn Outbox.add(edit self, take line: Line, limit: Size) {
   if @status is not :open { return }
-  if @size + line.text.size > limit { return @overflow() }
+  if @size + line.text().size > limit { return @overflow() }
 
   @push(line)
 }
 
 fn Outbox.push(edit self, take line: Line) {
-  @size += line.text.size
-  @memory.add(line.kind, line.text.size + line_overhead)
+  @size += line.text().size
+  @memory.add(line.kind, line.text().size + line_overhead)
   @lines.push_back(line)
 }
 
@@ -81,7 +95,7 @@ fn Outbox.take_batch(edit self) -> Batch {
 
   var text = ""
   while text.size < batch_size and @lines.first() is some(line) {
-    rest = line.text[@taken..]
+    rest = line.text()[@taken..]
     piece = if line.kind is :answer { rest.first_bytes(max_line_size) } else { rest }
     text.add(piece)
     if piece.size < rest.size { @taken += piece.size } else { @remove_first() }
@@ -92,8 +106,8 @@ fn Outbox.take_batch(edit self) -> Batch {
 
 fn Outbox.remove_first(edit self) {
   line = @lines.pop_front() else panic("a line was just sent")
-  @size -= line.text.size
-  @memory.add(line.kind, -(line.text.size + line_overhead))
+  @size -= line.text().size
+  @memory.add(line.kind, -(line.text().size + line_overhead))
   @taken = 0
 }
 
@@ -142,7 +156,7 @@ pub fn Outboxes.add(edit self, peer: PeerId, take text: Text, limit: Size, kind:
   @lines_added += 1
   edit outbox = @outboxes.at_to_edit(peer)
   before = outbox.memory
-  outbox.add(Line { number: @lines_added, kind, text: Frozen.of(text) }, limit)
+  outbox.add(Line { number: @lines_added, kind, stored: Stored(text) }, limit)
   @memory.update(before, outbox.memory)
 }
 

@@ -127,7 +127,7 @@ test "the memory in use is that of the lines that are left" (steps: List<Step>) 
     for peer in [ann, bo] {
       var lines = copy outboxes.outboxes.at(peer).lines
       while lines.pop_front() is some(line) {
-        size = line.text.size + line_overhead
+        size = line.text().size + line_overhead
         if line.kind is :answer { answers += size } else { plain += size }
       }
     }
