@@ -146,70 +146,75 @@ until you do, and a peer whose unread answers hold up others' questions is dropp
 
 ## What is proved, and what is tested
 
-The proofs are about the broker's rules, from a parsed command to the list of messages that it
-causes. They cover the events that finish. One that panics changes nothing and sends nothing. "Told"
-means that the message is in that list, so a peer that is dropped may never read it.
+The proofs are about how the broker's rules handle one event, such as a command, a deadline or a lost
+peer. Three gaps apply to all of them:
 
-**Deadlocks.** When the broker cancels a tree to break a deadlock, a call of that tree holds a slot
-and could never finish, whichever other calls finished first. A queued call counts as able to finish
-if any worker of its service could come to run fewer calls than it has slots, or if the service has
-no slots at all. All of that tree goes, and no other call. That is proved of the open calls and the
-workers themselves, so it covers building the graph of waits. If that graph has a deadlock, the
-search finds one, and no smaller deadlock inside it leaves out any of its services.
+- They say nothing of an event that panics or runs out of memory. It's undone, but the connection that
+  caused it is reset. A cancel can fail that way when memory is full: see REVIEWS.md.
+- Most are about the step that does one job, such as canceling. That each command reaches its step
+  unchanged, and that all of the step's messages are passed on, is only tested.
+- "Told" means that the rules produce the message. A peer that is dropped may never read it.
 
-Only tested: that every deadlock gets into the graph, that a search follows each event that could
-make one, that the tree is the cheapest of those in the way, and that the circle is a real one.
+**Deadlocks.** A tree is canceled as deadlocked only if one of its calls holds a slot and could never
+finish, whichever other calls finished first. All of that tree goes, and no other call. This is judged
+by the workers and slots that there are now. A queued call can finish if some worker of its service
+could come to run fewer calls than it has slots. One whose service has no slots at all is never taken
+for a deadlock. The search misses no deadlock among the waits that it's given.
+
+Only tested: that every deadlock is noticed and broken, that the canceled tree is part of it and not
+just stuck behind it, that it's the cheapest such tree, and that the circle is a real one.
 
 **Deadlines.** A child's deadline is never later than its parent's. It's the sooner of that and the
-one asked for, and it never changes. `accepted` and `run` give the time from their event until it.
+one asked for, and it never changes. `accepted` and `run` give the time that is left until it.
 
 Only tested: that each event is given the right time, that a call is canceled when its deadline passes
 and no sooner, and that an overdue call is never started, answered or counted toward a deadlock.
 
-**Canceling.** Canceling or killing a call ends it and each of its descendants. Each one's caller is told exactly
-once, and so is its worker if it has one, and nothing else is sent. Every other call keeps its caller,
-its worker or its body, its parent, its tree and its deadline. Handing out the freed slots afterward
-only starts queued calls.
+**Canceling.** Canceling or killing a call ends it and each of its descendants. Each one's caller is
+told exactly once, and so is its worker if it has one, and nobody else is told. Every other call keeps
+its caller, its worker or its body, its parent, its tree and its deadline. Handing out the freed slots
+afterward only starts queued calls.
 
 Only tested: which calls a deadline or a lost peer cancels in that way, and that the other calls keep
 their places in the queues and on the timer.
 
-**Answers.** No id is used twice, and a call is given to a worker at most once, with its own body. Its
-caller is told of its end once, in the event that ends it, unless that event is the caller's leaving.
-Nobody else is told as if they were its caller. `cancel` is accepted just when it comes from an open
-call's caller, and `failed` just when it comes from the call's worker. So is `done`, once the call's
-children have ended. Either way, the caller gets the worker's own body. Only its worker makes calls
-under it, and a refused command changes nothing.
+**Answers.** No id is used twice until the broker restarts, when they begin again at 1. A call is given
+to a worker at most once, with its own body. When it ends, its caller is told once, unless the caller
+has left. Only its caller can `cancel` it. Only its worker can make calls under it or answer it, and
+the caller gets that worker's own body. While the call is open, its caller's `cancel` and its worker's
+`failed` are always accepted, and so is `done` once its children have ended. A refused command changes
+nothing.
 
 Only tested: that each command gets just one reply, that a valid `serve` or `call` is accepted, and
 the quotas.
 
-**Operators.** A peer's command makes it an operator just when the key check passes, and makes nobody
-else one. `kill` is accepted just when it comes from an operator and the call is open, and the lists
-are given only to operators. `why` is answered just when it comes from an open call's caller, or from
-an operator about an open call. Answering a question changes nothing in the broker, and sends one
-message, to the asker. Like any event, it first cancels what is overdue and hands out those slots.
+**Operators.** A peer becomes an operator only by passing the key check itself. Only an operator gets
+the lists or can `kill`, and it can kill any open call. `why` is answered for an open call's caller
+and for operators, and for nobody else. Answering a question changes no call, and sends one message,
+to the asker.
 
-Only tested: the key check itself, that an operator's rights end with its connection, what the lists
-hold, and the log.
+Only tested: the key check itself, that an operator's rights end with its connection, that no answer
+shows an overdue call, what the lists hold, and the log.
 
-**Why.** The verdict is true of the open calls and the workers as its event leaves them, judged as for
-deadlocks. The path starts at the call, each step is a real wait, and each of its calls has that
-verdict. A `blocked` path ends at a call queued for a service with no slots. Checked at run time, on
-every answer: a `moving` path ends at a working call.
+**Why.** The verdict is true at that moment, judged as for deadlocks, so a `moving` call may still
+deadlock once more calls are made. The path starts at the call, each step is a real wait, and each of
+its calls has that verdict. A `blocked` path ends at a call queued for a service with no slots.
+Checked at run time, on every answer: a `moving` path ends at a working call.
 
-Only tested: that a path is always found, that each worker that it waits behind will have room (it's
-proved to have slots), and that it's the shortest, with the lowest ids.
+Only tested: that a path is always found, that each worker that it waits behind will have room, and
+that it's the shortest, with the lowest ids.
 
 **Slots.** A worker's slots are held by just the calls that it's running. Their number changes only
-by its own `serve` or `slots`, or its leaving. `slots` is accepted just when it comes from a worker,
-which then has that number, and the command itself ends no call. Checked at run time, whenever a call
-starts: the worker serves that call's service, and is running fewer calls than it has slots.
+by its own `serve` or `slots`, or its leaving. A worker's `slots` is always accepted and gives it that
+number, and anyone else's is refused. The command ends no call, though a deadlock that it makes will.
+Checked at run time, whenever a call starts: the worker serves that call's service, and is running
+fewer calls than it has slots.
 
 Only tested: that no call waits beside a free slot, and the order of the queues and of the workers.
 
-**Around the rules,** all is only tested: parsing commands, writing lines, the outboxes, the timer,
-dropping slow peers, pacing questions, and keeping inside the memory limit. A referee that sees only the messages judges
-random farms, with a timer that is often late. Scenes on a simulated network try the time limits and
-the races between connections. The scripts in test/ put the built program under load, at its largest
-sizes, short of memory, among callers that stop reading, and beside peers that never stop asking.
+**Everything else** is only tested: parsing commands, telling which peer sent them, writing and sending
+lines, the timer, dropping slow peers, pacing questions, and keeping inside the memory limit. A referee
+that sees only the messages judges random farms, with a timer that is often late. Scenes on a simulated
+network try the time limits and the races between connections. The scripts in test/ put the built
+program under load, at its largest sizes, short of memory, among callers that stop reading, and beside
+peers that never stop asking.
