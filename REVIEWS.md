@@ -75,3 +75,77 @@ Each of these was seen, and could hurt a user. README.md or NOTES.md names all b
 - **The key can be guessed quickly, with nothing in the log.** One connection tried 780,000 a second.
 - **Ids start again at 1 after a restart.** So a `kill`, `cancel` or `done` that is sent again on a new
   connection may name a different call.
+
+## 2027-01-07, a second review, of 54d1be0
+
+The code is the same, so the bugs above still stand. This review looked elsewhere, on the built program
+over real sockets. Both of its bugs are at the `STET_MEMORY=1G` that README.md recommends.
+
+- **Which tree is cheapest.** 200 random farms in real time, against a model that adds up slot time.
+  All 4,408 deadlocks agreed, within the error of my timing, and 1,959 of them had a choice of trees.
+  In the 43 that cost several trees, only one was judged.
+- **Whole jobs.** Up to 40,000 frames on 800 workers that make nested calls and answer them. Every
+  accepted frame ended, and a job lost at most 6 to deadlocks.
+- **Many at once.** 8,000 workers hanging up, 99,900 deadlines passing while the process was stopped,
+  canceling a backlog (bug 1), and hundreds of askers (bug 2).
+- **The rest.** Speed after a peak, memory after 300 peaks, a log that nobody reads, running out of file
+  descriptors, bodies that look like HTTP, and peers that read slowly but steadily.
+
+### Bugs
+
+**1. Canceling your own queued calls can end someone else's running call.**
+
+1. F sends `serve frame 2`, and reads without pause at 12 MB/s, as on a 100 Mbit link.
+2. Z sends `call frame - 600000` (1), which F runs.
+3. A and then B each send `call frame - 600000 xxx…` 10,000 times, with bodies of 4,000 bytes.
+4. A and then B `cancel` each of their own calls, oldest first.
+
+Call 1 should carry on. SPEC.md says that canceling "touches no unrelated call", everyone kept inside
+the limits, and F never had more than two calls. But within 0.2 s, Z got `canceled 1 worker_lost`. F got
+a stream of `run` and `stop` for the canceled calls, and then `bye too_slow`. Nothing was logged.
+README.md does limit a peer to 64 MiB behind, but here others put it there, and it can't keep up.
+
+It's the same if each `cancel` waits for its reply, if an operator clears the backlog with `kill`, or
+with 40,000 calls and F reading at up to 120 MB/s. One stranger did it alone in 1.3 s, by making a call
+and canceling it about 20,000 times. It didn't happen with 10,000 calls, when they were canceled newest
+first, when the callers hung up, or when F read as fast as the loopback allows.
+
+**2. Callers that ask `why` now and then can take all of the broker's time, and finished work is lost.**
+
+1. R serves `other` and L serves `light`, with 1 slot each. Z calls `other` (1).
+2. 49 workers each `serve frame 1000`, and run 49,000 frames. Another 700 callers each queue one frame.
+3. Each running frame calls the misspelled `textrue`. All of these calls ask for 6000000 ms.
+4. R keeps calling `light` under 1, one call at a time, and L answers each at once.
+5. Some of the 700 callers ask `why` about their own frames, and read the answers.
+
+README.md says that "askers get at most half of the broker's time", and NOTES.md says the same. So R
+should keep about half of its speed. It does beside one asker that never pauses, but not beside these:
+
+| Who asks | R's calls a second | Longest wait for a bystander's reply |
+|-|-|-|
+| Nobody | 11,500 | 0.03 s |
+| One caller, without pause | 6,200 | 0.06 s |
+| 300 callers, each every 10 s, evenly spread | 60 | 0.5 s |
+| 500 callers, in the same way | 0.3 | 8.3 s |
+| One operator, who dials again for each question | 21 | 0.07 s |
+
+When 500 callers asked just once, together, a bystander's reply took 14 s.
+
+To lose work, replace steps 4 and 5. R sends `call light 1 3000`, 300 callers each send one `why`, and L
+sends its `done` after 1 s, with 2 s to spare. R should get that answer. In three runs of three, L got
+`stop ID deadline` and R got `canceled ID deadline`, about 5 s after the call.
+
+### For the owner to decide
+
+Each of these was seen, and follows from a rule in README.md or NOTES.md, but could hurt a user.
+
+- **One tab costs a worker all of its calls.** A worker with 8 frames sent `failed 1` with a tab in its
+  body, as a stack trace may have. It got `bye bad_line`, and all 8 ended as `worker_lost`. A `done`
+  that was one byte too long did the same.
+- **A worker that hangs up while its question waits is still given calls.** On bug 2's farm, beside 100
+  askers, that lasted 5 s. Two of four new calls went to it and ended as `worker_lost`, though a live
+  worker had room for them.
+- **A caller that reads slowly counts as reading nothing.** One was owed 3,000 results of 4,000 bytes,
+  and read one every 5 s. After 110 s it was reset with no `bye`, lost all but 115 of them, and its
+  running frame was stopped. At one a second it was still connected after 200 s. TCP hides such small
+  reads, so NOTES.md's "reads nothing for 60 s" promises more than the broker can tell.
