@@ -40,6 +40,22 @@ pub fn Peer.hear(edit self, start: Str) -> Text {
   line.strip_prefix(start) else panic("expected {start}, and got {line.first_bytes(99)}")
 }
 
+pub fn Peer.hear_many(edit self, count: Int, start: Str) {
+  for _ in 0..count { _ = @hear(start) }
+}
+
+// Returns the lines that the peer is owed, and checks that it's still obeyed.
+pub fn Peer.catch_up(edit self) -> List<Text> {
+  var lines = List<Text>()
+  @send("cancel 0")
+  loop {
+    line = @hear("")
+    if line == "refused not_open" { return lines }
+    if line.starts_with("bye ") { panic("a peer was sent {line}") }
+    lines.push(line)
+  }
+}
+
 pub fn Peer.call(edit self, service: Str, parent: Str, body: Str = "") -> Text {
   @send("call {service} {parent} 600000 {body}")
   @hear("accepted ").cut(' ').0
