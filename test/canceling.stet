@@ -1,40 +1,64 @@
 // Tries canceling on the built broker, which has to work at any size and end no unrelated call.
 import net
+import random
 import tasks
 import ./harness { Peer, operator, with_broker, worker }
 
 type Ending = deadline | killed | requested | caller_lost
 
-// Tree 1 holds 5,000 slots, and the calls that are queued for them fill the memory.
-fn large_tree_when_full(port: net.Port, ending: Ending) {
-  var textures = List.filled_by(50, _ => worker(port, "texture", 100))
+// Tree 1 holds every texture slot, and calls with lines of `line_size` queue for those slots until
+// the memory is full.
+data FullFarm { workers: Size, slots: Size, line_size: Size, ending: Ending }
+
+// Ends tree 1, and returns how many calls were queued behind it.
+fn end_tree_when_full(port: net.Port, farm: FullFarm) -> Int {
+  var textures = List.filled_by(farm.workers, _ => worker(port, "texture", farm.slots))
   var frame = worker(port, "frame", 1), other = worker(port, "other", 1)
   var ann = Peer(port), bo = Peer(port), admin = operator(port)
-  ann.send("call frame - {if ending is :deadline { 5000 } else { 600_000 }}")
+  ann.send("call frame - {if farm.ending is :deadline { 5000 } else { 600_000 }}")
   _ = ann.hear("accepted 1 ")
   _ = bo.call("other", "-")
   _ = frame.hear("run 1 ")
   _ = other.hear("run 2 ")
-  frame.socket.add("call texture 1 600000\n".repeat(5000))
-  frame.hear_many(5000, "accepted ")
-  for edit peer in textures { peer.hear_many(100, "run ") }
-  queued = other.fill("call texture 2 600000 ".pad_end(4096, 'x'))
-  if not 3000 < queued < 5000 { panic("{queued} calls fitted") }
 
-  end_first_tree(edit ann, edit admin, ending)
-  _ = frame.hear("stop 1 {ending.name}")
-  for id in 3..=5002 { _ = frame.hear("canceled {id} {ending.name}") }
+  held = farm.workers * farm.slots
+  frame.socket.add("call texture 1 600000\n".repeat(held))
+  frame.hear_many(held, "accepted ")
+  for edit peer in textures { peer.hear_many(farm.slots, "run ") }
+  queued = other.fill("call texture 2 600000 ".pad_end(farm.line_size, 'x'))
+  if not 0 < queued < 10_000 { panic("{queued} calls fitted") }
+
+  end_first_tree(edit ann, edit admin, farm.ending)
+  _ = frame.hear("stop 1 {farm.ending.name}")
+  for id in 3..3 + held { _ = frame.hear("canceled {id} {farm.ending.name}") }
+
+  // This comes while the workers have yet to read their new calls.
+  due = min(queued, held)
   admin.send("services other")
-  if admin.hear_list("service texture 50 5000 {queued} 0 0") != 1 { panic("no texture workers") }
+  _ = admin.hear("list 1")
+  _ = admin.hear("service texture {farm.workers} {held} {due} 0 {queued - due}")
 
   var started = 0
   for edit peer in textures {
-    peer.hear_many(100, "stop ")
+    peer.hear_many(farm.slots, "stop ")
     started += peer.catch_up().count(line => line.starts_with("run "))
   }
 
-  if started != queued { panic("{started} of {queued} calls started") }
+  if started != due { panic("{started} of {due} calls started") }
   if other.catch_up() + bo.catch_up() != [] { panic("an unrelated call ended") }
+  queued
+}
+
+// The tree takes from a fifth to a half of the room that there is for calls.
+fn random_full_farm(edit rng: random.Rng, megabytes: Int) -> FullFarm {
+  held = megabytes * (40 + rng.below(60))
+  workers = held.ceil_div(1000) * [1, 1, 3, 10][rng.below(4)]
+  FullFarm {
+    workers,
+    slots: held / workers,
+    line_size: [0, 250, 1000, 4096, 4096, 4096][rng.below(6)],
+    ending: [Ending.killed, :requested, :caller_lost][rng.below(3)],
+  }
 }
 
 fn end_first_tree(edit caller: Peer, edit admin: Peer, ending: Ending) {
@@ -55,7 +79,19 @@ fn end_first_tree(edit caller: Peer, edit admin: Peer, ending: Ending) {
 }
 
 fn main() {
+  var rng = random.new(1)
+  for _ in 0..24 {
+    megabytes = 16 + rng.below(40)
+    farm = random_full_farm(edit rng, megabytes)
+    Console.line("{megabytes}M: {farm}")
+    with_broker(memory: "{megabytes}M", port => { _ = end_tree_when_full(port, farm) })
+  }
+
   for ending in Ending.all {
-    with_broker(memory: "64M", port => large_tree_when_full(port, ending))
+    with_broker(memory: "64M", port => {
+      queued =
+        end_tree_when_full(port, FullFarm { workers: 50, slots: 100, line_size: 4096, ending })
+      if not 3000 < queued < 5000 { panic("{queued} calls fitted") }
+    })
   }
 }

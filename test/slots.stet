@@ -1,6 +1,5 @@
 // Tries `slots` on the built broker, at its largest sizes and short of memory.
 import net
-import tasks
 import ./harness { Peer, operator, with_broker, worker }
 
 fn set_slots(edit peer: Peer, slots: Int) {
@@ -22,9 +21,6 @@ fn slots_when_full(port: net.Port) {
     for _ in 0..3000 { _ = frame.hear("ok") }
   }
 
-  // Under 64 MB, these lines are over their allowance. So a search for deadlocks that was still to
-  // come would drop their worker as too slow.
-  _ = tasks.sleep(1s)
   set_slots(edit texture, 1000)
   for id in 2..=1001 { _ = texture.hear("run {id} ") }
 }
@@ -90,6 +86,5 @@ fn furthest_over(port: net.Port, count: Int) {
 fn main() {
   with_broker(largest_drain)
   with_broker(port => furthest_over(port, 1))
-  with_broker(memory: "64M", slots_when_full)
-  with_broker(memory: "32M", slots_when_full)
+  for memory in ["64M", "32M", "20M", "16M"] { with_broker(memory, slots_when_full) }
 }
