@@ -32,6 +32,7 @@ The ticket for `slots` leaves these open, so they were decided here.
 9. Looking changes no call, and never takes the memory that canceling needs.
 10. No key is ever logged.
 11. Nobody but my worker can change its slots.
+12. Any open call can be canceled, however full the memory is, and that ends no unrelated call.
 
 ## Other rules
 - A service has the slots of all its workers. The broker has no pool of its own.
@@ -60,15 +61,17 @@ The ticket for `slots` leaves these open, so they were decided here.
   line, it has 60 s. It's dropped if it reads nothing for 60 s while a line is waiting for it.
 - Times are rounded down to milliseconds, so a call may be told that it has 0 left.
 - Near the process's memory limit, `call` is refused with `full`, early enough to leave room for
-  canceling every open call, and 40 KiB for each connection. A connection that would take that room
-  gets `bye full`, and connections get at most half of the limit.
+  canceling or starting every open call, and 40 KiB for each connection. A connection that would
+  take that room gets `bye full`, and connections get at most half of the limit.
 - So that the broker can finish what it has taken, new trees are refused an eighth of the limit
   sooner than children, and children a little sooner than connections. `serve` and `slots` are never
   refused for lack of memory.
 - When memory is too short for a new tree, and unsent lines take over a sixteenth of the limit, the
   peer whose next line has waited longest is dropped with `bye too_slow`, and so on until one of
-  those is false. Even a peer that is reading may be, such as a worker that takes 2,000 of the
-  largest calls at once at 64 MB, or under 64 MB, one whose `serve` or `slots` starts 1,000.
+  those is false. Even a peer that is reading may be, such as a caller that is sent 2,000 of the
+  largest results at once at 64 MB.
+- The `run` lines of open calls don't count toward that sixteenth, since those calls were given room
+  when they were accepted. So a stalled worker can hold that room for its 60 s.
 - A peer that is dropped as too slow loses its calls and its slots at once, and its later commands
   are ignored. Its connection closes when it has read up to the `bye`, or has read nothing for 60 s.
 - The log has a line for each deadlock, with the first 1,000 bytes of its circle.

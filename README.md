@@ -137,7 +137,7 @@ that are far over their numbers takes that much longer to end.
 
 When memory runs short, it refuses new trees first, then children, and then connections. The peers
 that have kept their lines waiting longest are dropped as `too_slow`, even if they're less than
-64 MiB behind.
+64 MiB behind. Any call can still be canceled, and the calls that were queued behind it then start.
 
 Questions are answered even then. Among 100,000 calls, one takes up to about 0.1 s, and a path may be
 8 MB long. A peer that keeps asking waits between its questions, so that askers get at most half of
@@ -150,7 +150,7 @@ The proofs are about how the broker's rules handle one event, such as a command,
 peer. Three gaps apply to all of them:
 
 - They say nothing of an event that panics or runs out of memory. It's undone, but the connection that
-  caused it is reset. A cancel can fail that way when memory is full: see REVIEWS.md.
+  caused it is reset.
 - Most are about the step that does one job, such as canceling. That each command reaches its step
   unchanged, and that all of the step's messages are passed on, is only tested.
 - "Told" means that the rules produce the message. A peer that is dropped may never read it.

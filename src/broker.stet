@@ -18,8 +18,12 @@ import ./workers { Workers }
 
 pub data Delivery { to: PeerId, message: Message }
 
-// The label is behind a pointer so that it doesn't make every call's row larger.
-type Stage = queued(body: Text) | running(worker: PeerId, since: MonotonicTime, label: Frozen<Text>)
+// One event may start every queued call when memory is full, so a body is never copied on its way
+// to the worker's outbox. The label is behind a pointer so that it doesn't make every row larger.
+type Stage =
+  | queued(body: Frozen<Text>)
+  | running(worker: PeerId, since: MonotonicTime, label: Frozen<Text>)
+
 data Call { caller: PeerId, service: Service, stage: Stage }
 
 // A queued call's place in line: its tree, and then the call. Older trees go first, so that a slot
@@ -275,7 +279,8 @@ fn Broker.accept(edit self, edit turn: Turn, caller: PeerId, request: Request) {
         some(parent) => min(turn.now + request.timeout, (old @forest).nodes.at(parent).deadline)
         none => turn.now + request.timeout
       }
-      and @calls.get(id) == Call { caller, service: request.service, stage: :queued(request.body) }
+      and @calls.get(id)
+        == Call { caller, service: request.service, stage: :queued(Frozen.of(request.body)) }
       and turn.deliveries
         == (old turn).deliveries
           + [Delivery { to: caller, message: :accepted(id, node.deadline - turn.now) }]
@@ -291,7 +296,7 @@ fn Broker.accept(edit self, edit turn: Turn, caller: PeerId, request: Request) {
 
   id = @forest.add(request.parent, turn.now + request.timeout)
   node = @forest.at(id)
-  @calls.put(id, Call { caller, service: request.service, stage: :queued(request.body) })
+  @calls.put(id, Call { caller, service: request.service, stage: :queued(Frozen.of(request.body)) })
   @calls_made.get_or_insert(caller, KeyQueue()).push_back(id)
   @queues.get_or_insert(request.service, Lineup()).add((node.root, id))
   @deadlines.add((node.deadline, id))

@@ -14,9 +14,10 @@ pub const per_connection = 32 << 10
 // A connection's stack comes on top of that, but `has_memory_for_growth` counts it already.
 pub const per_stack = 8 << 10
 
-// Canceling a tree takes memory before it frees any, about 1 KB for each call. That much has to
-// stay free, or a broker that had filled up could never empty. A question takes less than that, and
-// gives back all but its answer before anything else runs.
+// Canceling a tree takes memory before it frees any, about 1 KB for each call that it ends or lets
+// start, whatever the size of its body. That much has to stay free, or a broker that had filled up
+// could never empty. A question takes less than that, and gives back all but its answer before
+// anything else runs.
 const spare_per_call = 2 << 10
 
 // One more call can make the tables double, which takes about 270 bytes for each that is open. The
@@ -44,7 +45,7 @@ pub fn has_room_for(growth: Growth) -> Bool {
 }
 
 // A worker's answer can't be refused, so when memory is short, the peers that aren't reading pay
-// for it. Unsent lines may always have a sixteenth of the limit, so that a broker that is full of
+// for it. Plain lines may always have a sixteenth of the limit, so that a broker that is full of
 // calls doesn't drop a peer that is just a moment behind.
 pub fn make_room() {
   limit = runtime.read(:memory_limit) else return

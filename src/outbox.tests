@@ -108,13 +108,25 @@ test "only a peer that is owed an answer pays for answers, and answers cost nobo
 }
 
 type Peer = Int where 1 <= it <= 2
-type Step = add(Peer, Text, Kind) | read(Peer) | reopen(Peer) | drop_slowest(Kind)
+
+type Step =
+  | add(Peer, Text, Kind)
+  | run(Peer, Text)
+  | end_call(Peer, u8)
+  | close(Peer)
+  | read(Peer)
+  | reopen(Peer)
+  | drop_slowest(Kind)
 
 test "the memory in use is that of the lines that are left" (steps: List<Step>) {
   var outboxes = two_outboxes()
-  for step in steps {
+  for at, step in steps {
     match step {
       :add(peer, text, kind) => outboxes.add(PeerId(peer), text, limit: 20, kind: kind)
+      :run(peer, body) =>
+        outboxes.add_run(PeerId(peer), Run(CallId(at), 0s, Frozen.of(body)), limit: 20)
+      :end_call(peer, age) => outboxes.end_call(PeerId(peer), CallId(at - age))
+      :close(peer) => outboxes.close(PeerId(peer))
       :read(peer) => _ = outboxes.take_batch(PeerId(peer))
       :reopen(peer) => {
         outboxes.remove(PeerId(peer))
@@ -123,15 +135,19 @@ test "the memory in use is that of the lines that are left" (steps: List<Step>) 
       :drop_slowest(kind) => _ = outboxes.drop_slowest(kind)
     }
 
-    var plain = 0, answers = 0
+    var plain = 0, answers = 0, runs = 0
     for peer in [ann, bo] {
       var lines = copy outboxes.outboxes.at(peer).lines
       while lines.pop_front() is some(line) {
-        size = line.text().size + line_overhead
-        if line.kind is :answer { answers += size } else { plain += size }
+        size = line.size() + line_overhead
+        match line.kind {
+          :plain => plain += size
+          :answer => answers += size
+          :run => runs += size
+        }
       }
     }
 
-    expect outboxes.memory == Memory { plain, answers }
+    expect outboxes.memory == Memory { plain, answers, runs }
   }
 }

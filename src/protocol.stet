@@ -88,7 +88,7 @@ pub type Message =
   | answer(Answer)
   | refused(Refusal)
   // These go to a worker.
-  | run(id: CallId, time_left: Duration, body: Text)
+  | run(id: CallId, time_left: Duration, body: Frozen<Text>)
   | stop(CallId, Reason)
   // Each call's caller gets one of these.
   | done(id: CallId, body: Text)
@@ -171,7 +171,7 @@ pub fn Message.line(self) -> Text {
     :accepted(id, time_left) => "accepted {id} {time_left.ms()}\n"
     :answer(answer) => answer.lines()
     :refused(refusal) => "refused {refusal.name}\n"
-    :run(id, time_left, body) => with_body("run {id} {time_left.ms()}", body)
+    :run(id, time_left, body) => Run(id, time_left, body).line()
     :stop(id, reason) => "stop {id} {reason.name}\n"
     :done(id, body) => with_body("done {id}", body)
     :failed(id, body) => with_body("failed {id}", body)
@@ -179,6 +179,17 @@ pub fn Message.line(self) -> Text {
     :deadlocked(id, circle) => "canceled {id} deadlock {describe(circle)}\n"
   }
 }
+
+// A `run` line that shares its call's body until it's written out.
+pub type Run { pub readonly id: CallId, head: Text, body: Frozen<Text> }
+
+pub fn Run.new(id: CallId, time_left: Duration, body: Frozen<Text>) -> Run {
+  Run { id, head: "run {id} {time_left.ms()}{if body.value.is_empty() { "" } else { " " }}", body }
+}
+
+pub fn Run.line(self) -> Text { "{@head}{@body.value}\n" }
+
+pub fn Run.line_size(self) -> Size { @head.size + @body.value.size + 1 }
 
 fn Answer.lines(self) -> Text {
   match self {

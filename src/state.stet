@@ -6,7 +6,7 @@ import tasks
 import ./broker { Broker, Delivery }
 import ./operators { OperatorKey }
 import ./outbox { Batch, Kind, Outboxes }
-import ./protocol { Command, PeerId, Refusal }
+import ./protocol { Command, PeerId, Refusal, Run }
 import ./quotas { Quotas }
 
 const output_added = tasks.Notify.new()
@@ -72,7 +72,12 @@ pub fn State.handle(edit self, edit tx: Tx, peer: PeerId, command: Command) {
 
   deadline = @next_deadline()
   deliveries = @broker.handle(Clock.monotonic(), peer, command)
-  if command is :kill(id) and deliveries.has(Delivery { to: peer, message: :ok }) {
+  ok = Delivery { to: peer, message: :ok }
+  if command is :done(id, _) | :failed(id, _) and deliveries.has(ok) {
+    @outboxes.end_call(peer, id)
+  }
+
+  if command is :kill(id) and deliveries.has(ok) {
     tx.log_after_commit("kill: call {Int(id)}, by the operator at {@broker.address_of(peer)}")
   }
 
@@ -157,10 +162,23 @@ fn State.post(edit self, edit tx: Tx, take deliveries: List<Delivery>) {
   var dropped = Set<PeerId>()
   for delivery in take deliveries {
     if not @has_output(delivery.to) { tx.wake_all(output_added_for(delivery.to)) }
-    kind: Kind = if delivery.message is :answer(_) { :answer } else { :plain }
-    @outboxes.add(delivery.to, delivery.message.line(), @broker.quotas.backlog, kind)
+    @deliver(delivery)
     if not @outboxes.is_open(delivery.to) { dropped.add(delivery.to) }
   }
 
   for peer in dropped { @dismiss(edit tx, peer) }
+}
+
+fn State.deliver(edit self, delivery: Delivery) {
+  Delivery { to, message } = delivery
+  limit = @broker.quotas.backlog
+  match message {
+    :run(id, time_left, body) => @outboxes.add_run(to, Run(id, time_left, body), limit)
+    :stop(id, _) => {
+      @outboxes.end_call(to, id)
+      @outboxes.add(to, message.line(), limit)
+    }
+    :answer(_) => @outboxes.add(to, message.line(), limit, :answer)
+    else => @outboxes.add(to, message.line(), limit)
+  }
 }

@@ -70,3 +70,21 @@ test "whoever is dropped, the workers that are left run just what the callers th
 
   expect running.sorted() == awaited.sorted()
 }
+
+test "an unsent `run` counts against its worker only once the call has ended" {
+  var state = State { broker: Broker() }, tx = Tx.for_test()
+  worker = state.join()
+  artist = state.join()
+  state.send(worker, "serve frame 1")
+  state.send(artist, "call frame - 9000 {"x".repeat(4000)}")
+  state.send(artist, "done 1")
+  expect state.unsent_memory(:plain) < 4000 < state.unsent_memory(:run)
+
+  match each("done 1", "failed 1", "hang up") {
+    "hang up" => state.dismiss(edit tx, worker)
+    answer => state.send(worker, answer)
+  }
+
+  expect state.unsent_memory(:run) == 0 and state.unsent_memory(:plain) > 4000
+  expect state.take_output(edit tx, worker).text.starts_with("ok\nrun 1 9000 x")
+}
