@@ -292,6 +292,87 @@ test "a deadlocked worker that is over its number loses trees until it has room"
   farm.play(["frame: done 4", "frame: done 1"])
 }
 
+// Has a worker call for a preview under each of its frames, and then go down to one slot.
+fn Farm.wait_for_previews(edit self, worker: Str, frames: [Int]) {
+  for id in frames { @play(["{worker}: call frame {id} 600000"]) }
+  @play(["{worker}: slots 1"])
+  expect @break_deadlocks() == []
+}
+
+// Takes away the spare worker's slot a second later, and returns the circles and starts that
+// follow.
+fn Farm.drain_spare(edit self) -> List<Text> {
+  @now += 1s
+  @play(["spare: slots 0"])
+  @break_deadlocks().filter(line => line.contains("#") or line.contains(": run "))
+}
+
+test "a deadlock among workers that are over their numbers costs only one worker's trees" {
+  var farm = Farm([])
+  farm.play(["spare: serve frame 1", "ann: call frame - 600000"])
+  farm.play(["f: serve frame 3", "g: serve frame 3"])
+  gap = each(0ms, 1ms)
+  for _ in 2..=7 {
+    farm.play(["ann: call frame - 600000"])
+    farm.now += gap
+  }
+
+  farm.wait_for_previews("f", [2, 4, 6])
+  farm.wait_for_previews("g", [3, 5, 7])
+  expect farm.drain_spare() == [
+    "ann: canceled 7 deadlock frame#7 calls frame#13 waits_behind frame#7",
+    "ann: canceled 5 deadlock frame#5 calls frame#12 waits_behind frame#5",
+    "ann: canceled 3 deadlock frame#3 calls frame#11 waits_behind frame#3",
+    "g: run 8 {(599s - gap * 6).ms()}",
+  ]
+}
+
+// `f` has room once tree 2 is gone, and `g`, which dials later, once 3, 4 and 5 are.
+fn farm_with_two_prices(delay: Duration) -> Farm {
+  var farm = Farm([])
+  farm.play(["spare: serve frame 1", "ann: call frame - 600000"])
+  farm.play(["f: serve frame 1", "ann: call frame - 600000"])
+  farm.now += delay
+  farm.play(["g: serve frame 3"])
+  for _ in 3..=5 { farm.play(["ann: call frame - 600000"]) }
+  farm.wait_for_previews("f", [2])
+  farm.wait_for_previews("g", [3, 4, 5])
+  farm
+}
+
+test "one tree goes in place of several cheaper ones that cost more together" {
+  var farm = farm_with_two_prices(each(0ms, 1ms, 1999ms))
+  expect farm.drain_spare()
+    == ["ann: canceled 2 deadlock frame#2 calls frame#6 waits_behind frame#2", "f: run 7 599000"]
+}
+
+test "several younger trees go in place of one that costs as much as them all, or more" {
+  delay = each(2s, 4s)
+  var farm = farm_with_two_prices(delay)
+  expect farm.drain_spare() == [
+    "ann: canceled 5 deadlock frame#5 calls frame#9 waits_behind frame#5",
+    "ann: canceled 4 deadlock frame#4 calls frame#8 waits_behind frame#4",
+    "ann: canceled 3 deadlock frame#3 calls frame#7 waits_behind frame#3",
+    "g: run 6 {(599s - delay).ms()}",
+  ]
+}
+
+test "a tree that holds two of a worker's slots frees both, and is paid for once" {
+  var farm = Farm([])
+  farm.play(["spare: serve frame 1", "ann: call frame - 600000"])
+  farm.play(["f: serve frame 1", "ann: call frame - 600000"])
+  farm.now += 2s
+  farm.play(["g: serve frame 2", "ann: call frame - 600000", "g: call frame 3 600000"])
+  farm.wait_for_previews("f", [2])
+  farm.wait_for_previews("g", [4])
+
+  // Tree 2 has held one slot for 3 s, and tree 3 has held two for 1 s each.
+  expect farm.drain_spare() == [
+    "ann: canceled 3 deadlock frame#3 calls frame#4 calls frame#6 waits_behind frame#3",
+    "g: run 5 597000",
+  ]
+}
+
 test "one worker's calls over its number take no room from another" {
   var farm = Farm(["frame"], slots: 3)
   for _ in 1..=4 { farm.play(["ann: call frame - 9000"]) }
