@@ -359,7 +359,7 @@ fn Referee.judge_circle(self, tree: CallId, circle: Circle) {
 }
 
 // Tries every set of services. Of each that is deadlocked by itself, and has no part that is, this
-// returns the cheapest tree that holds one of its slots.
+// returns the first tree to go at the worker with the lowest price.
 fn Referee.fair_victims(self) -> List<CallId> {
   sets = List.filled_by(
     1 << services.size,
@@ -375,10 +375,25 @@ fn Referee.fair_victims(self) -> List<CallId> {
   )
   minimal.map(set => {
     stuck = @play_out(set)
-    trees =
-      set.flat_map(service => holders(stuck, service, @with_room([]))).map(call => call.ancestry[0])
-    trees.min_by(tree => (@costs[tree], -Int(tree))) else panic("a deadlock has holders")
+    workers = @with_room([]).filter(peer => set.has(@offers[peer].service))
+    bills = workers.map(peer => @trees_to_make_room(peer, stuck))
+    lowest = bills.min_by(trees => (trees.sum(tree => @costs[tree].micros()), -Int(trees[0])))
+      else panic("a deadlock has workers")
+    lowest[0]
   })
+}
+
+// Takes away the worker's cheapest stuck tree until it has room, and returns those trees in order.
+fn Referee.trees_to_make_room(self, peer: PeerId, stuck: [Seen]) -> List<CallId> {
+  var left = stuck.filter(call => call.worker == peer).map(call => call.ancestry[0])
+  var taken = List<CallId>()
+  while left.size >= @offers[peer].slots {
+    cheapest = copy left.min_by(tree => (@costs[tree], -Int(tree))) else panic("it has slots")
+    left.retain(tree => tree != cheapest)
+    taken.push(cheapest)
+  }
+
+  taken
 }
 
 fn Referee.take_random_step(edit self, edit rng: random.Rng) {
@@ -447,4 +462,58 @@ test "random farms give each verdict often enough to test it" {
   expect verdicts.count(verdict => verdict is :moving(path) and path.size > 2) >= 25
   expect verdicts.count(verdict => verdict is :blocked(path) and path.size > 2) >= 25
   expect verdicts.count(verdict => verdict is :deadlocked) >= 25
+}
+
+// Fills up to five workers with frames of different ages, some of them children of others. Then
+// every frame calls for a preview, and every worker chooses a new number of slots.
+fn lowered_farm(edit rng: random.Rng) -> Referee {
+  var referee = Referee { now: Clock.monotonic() }
+  frame = Request { service: "frame", parent: none, timeout: 1h, body: "" }
+  workers = List.filled_by(1 + rng.below(5), at => PeerId(at))
+  for peer in workers {
+    referee.send(peer, :serve("frame", FirstSlots(1 + rng.below(6))))
+  }
+
+  for _ in 0..referee.slots("frame") {
+    if rng.below(4) == 0 and copy rng.choice(referee.open) is some(parent) {
+      referee.send(parent.worker else panic("it had a slot"), :call(Request {
+        ..frame,
+        parent: parent.id,
+      }))
+    } else {
+      referee.send(PeerId(5), :call(frame))
+    }
+
+    referee.wait(Duration.from_ms(rng.below(3)), is_timer_late: false)
+  }
+
+  for call in copy referee.open {
+    referee.send(call.worker else panic("it had a slot"), :call(Request {
+      ..frame,
+      parent: call.id,
+    }))
+  }
+
+  for peer in workers {
+    referee.send(peer, :slots(Slots(rng.below(referee.offers[peer].slots + 1))))
+  }
+
+  referee
+}
+
+test "however workers lower their slots, a deadlock costs only what room at one of them takes" (
+  seed: u32,
+) {
+  var rng = random.new(seed)
+  var referee = lowered_farm(edit rng)
+  referee.wait(1ms, is_timer_late: false)
+  before = copy referee
+  referee.break_deadlocks()
+
+  lost = before.open.filter(call => call.ancestry.size == 1 and not referee.open.has(call))
+  waste = lost.sum(call => before.costs[call.id].ms())
+  for peer in before.with_room([]) {
+    expect waste
+      <= before.trees_to_make_room(peer, before.open).sum(tree => before.costs[tree].ms())
+  }
 }
