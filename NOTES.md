@@ -1,25 +1,9 @@
 # Notes
 
-## Open questions
-The ticket for `slots` leaves these open, so they were decided here.
-
-- **May `slots` cost a worker its calls, by making a deadlock?** It may, by rule 2. A worker with 1
-  slot and two frames has room only once both have ended. If one waits for a preview that only this
-  worker could run, it's canceled at once, even while the other works. The alternative is to count on
-  the worker raising its slots again. With 0 slots in the whole service the preview just waits, as
-  the ticket says, so going from 0 to 1 can make that deadlock too.
-- **Is the cheapest tree canceled even if that alone frees no slot?** It is, as rule 2 says, and then
-  the cheapest of what is still deadlocked, until some worker has room. That can waste a lot. If 500
-  workers go from 8 slots to 2 while all their frames wait for previews, 3,000 frames can go, over
-  20 s, where 7 on one worker would have done. At the largest size it would take an hour or so. The
-  alternative is to change rule 2, and cancel only at the worker where room is cheapest to make.
-- **May `why` lead behind a call whose worker will never have room?** No, even if that call has the
-  same verdict and the path would be shorter, since its end wouldn't help (rule 8).
-
 ## Rules that must always hold
 1. My work is called deadlocked only when no running call could free a slot that it needs.
-2. A deadlock never lasts. The cheapest tree that is part of it is canceled, and its caller is shown
-   a circle of calls that really were waiting for each other.
+2. A deadlock never lasts, and costs only trees at the worker where room is cheapest to make. Each
+   one's caller is shown a circle of calls that really were waiting for each other.
 3. A call's deadline is never later than its parent's.
 4. Canceling a call reaches each of its descendants exactly once, and touches no other call.
 5. My worker is sent no new call while it's running as many as its slots, or more, by the last number
@@ -42,6 +26,10 @@ The ticket for `slots` leaves these open, so they were decided here.
   `blocked`, whether the service has no worker or only workers with 0 slots.
 - A call's end frees a slot only if it leaves its worker running fewer calls than its number. So
   nothing waits behind the calls of a worker with 0 slots.
+- `slots` may cost a worker its calls, by making a deadlock. A worker with 1 slot and two frames has
+  room only once both have ended, so one that waits for a preview that only this worker could run is
+  canceled at once, even while the other works. Going from 0 slots to 1 can do that too.
+- `why` never leads behind a call whose worker will never have room, even if that path is shorter.
 - A worker with 0 slots still counts its service toward the 256 that may have workers.
 - Anyone who can reach the address may dial. So a crowd of connections, even silent or stalled ones,
   can get others' calls and connections refused as `full`.

@@ -2,7 +2,7 @@
 
 A TCP request broker for render services that call each other. Workers dial in with a number of
 slots, and each call names the call that caused it. The broker passes deadlines down the chain. When
-a set of calls can never proceed, it cancels the cheapest tree among them and shows the circle. An
+a set of calls can never proceed, it makes room where that is cheapest and shows the circle. An
 operator can list the farm's work, ask why a call waits, and kill it.
 
     stet build
@@ -71,7 +71,13 @@ follows `canceled ID deadlock`, on a line that may be long. In it, `a#1 calls b#
 child of 1, and `b#2 waits_behind b#3` that 2 is queued for a slot that 3 holds.
 
 A free slot goes to the queued call whose tree is oldest. A tree's cost is the time for which its
-calls have held slots, and of two that cost the same, the younger is canceled.
+calls have held slots.
+
+In a deadlock, each worker with slots has a price. Take the trees of the deadlock's calls that it's
+running, cheapest first, until fewer of those calls would be left than it has slots, and add up their
+costs. The cheapest of them at the worker with the lowest price is canceled, and the deadlock is then
+judged afresh. In any tie, the younger tree goes. If no worker is over its number, that's simply the
+deadlock's cheapest tree.
 
 ### Changing slots, and draining a machine
 
@@ -162,7 +168,8 @@ could come to run fewer calls than it has slots. One whose service has no slots 
 for a deadlock. The search misses no deadlock among the waits that it's given.
 
 Only tested: that every deadlock is noticed and broken, that the canceled tree is part of it and not
-just stuck behind it, that it's the cheapest such tree, and that the circle is a real one.
+just stuck behind it, that it's the cheapest at the worker with the lowest price, and that the circle
+is a real one.
 
 **Deadlines.** A child's deadline is never later than its parent's. It's the sooner of that and the
 one asked for, and it never changes. `accepted` and `run` give the time that is left until it.

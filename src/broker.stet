@@ -12,7 +12,7 @@ import ./protocol {
   Question, Reason, Refusal, Request, Service, ServiceRow, Slots, Verdict,
 }
 import ./quotas { Quotas }
-import ./wait_graph
+import ./wait_graph { Limit }
 import ./wait_map { Subject, WaitMap }
 import ./workers { Workers }
 

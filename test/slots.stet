@@ -83,7 +83,30 @@ fn furthest_over(port: net.Port, count: Int) {
   Console.line("1,000 deadlocked trees on one slot: canceled in {Clock.monotonic() - began}")
 }
 
+// Every worker goes from 8 slots to 2 while all of its frames wait for previews.
+fn whole_farm_lowers(port: net.Port, count: Int) {
+  var spare = worker(port, "frame", 1), artist = Peer(port)
+  _ = artist.call("frame", "-")
+  _ = spare.hear("run 1 ")
+  var workers = List.filled_by(count, _ => worker(port, "frame", 8))
+  if artist.order(8 * count) != 8 * count { panic("a frame was refused") }
+  for edit peer in workers {
+    for _ in 0..8 {
+      peer.send("call frame {peer.hear("run ").cut(' ').0} 600000")
+    }
+
+    peer.hear_many(8, "accepted ")
+    set_slots(edit peer, 2)
+  }
+
+  set_slots(edit spare, 0)
+  artist.hear_many(7, "canceled ")
+  artist.send("why 2")
+  _ = artist.hear("moving ")
+}
+
 fn main() {
+  for count in [100, 500] { with_broker(port => whole_farm_lowers(port, count)) }
   with_broker(largest_drain)
   with_broker(port => furthest_over(port, 1))
   for memory in ["64M", "32M", "20M", "16M"] { with_broker(memory, slots_when_full) }
