@@ -78,7 +78,63 @@ fn end_first_tree(edit caller: Peer, edit admin: Peer, ending: Ending) {
   _ = tasks.limit_waits(15s, () => caller.hear("canceled 1 {ending.name}"))
 }
 
+// Reads at about this many bytes a millisecond up to the `ok`, and checks that each `run` is
+// followed by its `stop`.
+fn read_steadily(edit peer: Peer, bytes_per_ms: Int) {
+  began = Clock.monotonic()
+  var bytes = 0
+  loop {
+    line = peer.hear("")
+    if line == "ok" { return }
+    ["run", id, ..] = line.words().list() else panic("a worker was sent {line.first_bytes(99)}")
+    bytes += line.size + peer.hear("stop {id} ").size
+    ahead = began + Duration.from_ms(bytes / bytes_per_ms) - Clock.monotonic()
+    if ahead > 0s { _ = tasks.sleep(ahead) }
+  }
+}
+
+// A worker with two slots keeps its first frame, while `churn` has other calls started and
+// canceled.
+fn keeps_its_frame<E>(port: net.Port, bytes_per_ms: Int, churn: fn() fails E) {
+  var frame = worker(port, "frame", 2), artist = Peer(port)
+  _ = artist.call("frame", "-")
+  _ = frame.hear("run 1 ")
+  socket = frame.socket.id()
+  _ = tasks.all(
+    () => read_steadily(edit frame, bytes_per_ms),
+    () => {
+      churn()
+      _ = Net.write(socket, "done 1 image\n")
+    },
+  )
+  _ = artist.hear("done 1 image")
+}
+
+fn cancel(edit caller: Peer, id: Int) {
+  caller.send("cancel {id}")
+  _ = caller.hear("ok")
+  _ = caller.hear("canceled {id} requested")
+}
+
+fn clear_backlog(port: net.Port) {
+  var callers = List.filled_by(2, _ => Peer(port))
+  for edit caller in callers { caller.call_many(10_000, "frame", "-") }
+  for at in 0..20_000 { cancel(edit callers[at / 10_000], at + 2) }
+}
+
+fn call_and_cancel(port: net.Port, count: Int, body_size: Size) {
+  var caller = Peer(port)
+  body = "x".repeat(body_size)
+  for id in 2..count + 2 {
+    _ = caller.call("frame", "-", body)
+    cancel(edit caller, id)
+  }
+}
+
 fn main() {
+  with_broker(port => keeps_its_frame(port, 12_000, () => clear_backlog(port)))
+  with_broker(port => keeps_its_frame(port, 12_000, () => call_and_cancel(port, 25_000, 4000)))
+
   var rng = random.new(1)
   for _ in 0..24 {
     megabytes = 16 + rng.below(40)
