@@ -88,3 +88,67 @@ test "an unsent `run` counts against its worker only once the call has ended" {
   expect state.unsent_memory(:run) == 0 and state.unsent_memory(:plain) > 4000
   expect state.take_output(edit tx, worker).text.starts_with("ok\nrun 1 9000 x")
 }
+
+// Each way but `read` ends all of a caller's calls, oldest first, so that each starts the next.
+type Churn = cancel | kill | hang_up | expire | read
+type Burst = Int where 1 <= it <= 20
+
+// A worker that is running call 1, and the lines that it has read.
+type Churned { state: State, worker: PeerId, last_id: Int = 1, heard: List<Text> = [] }
+
+fn Churned.new(backlog: Size) -> Churned {
+  var state = State { broker: Broker(Quotas { backlog }, OperatorKey("sesame")) }
+  worker = state.join()
+  state.send(worker, "serve frame 3")
+  state.send(state.join(), "call frame - 2592000000")
+  Churned { state, worker }
+}
+
+fn Churned.read(edit self, peer: PeerId) -> List<Text> {
+  var tx = Tx.for_test(), text = ""
+  expect not @state.is_dismissed(peer)
+  while @state.has_output(peer) { text.add(@state.take_output(edit tx, peer).text) }
+  text.lines().map(line => line.text())
+}
+
+fn Churned.step(edit self, churn: Churn, count: Burst) {
+  if churn is :read { return @heard.append(@read(@worker)) }
+
+  var tx = Tx.for_test()
+  caller = @state.join()
+  @state.send(caller, "operator sesame")
+  for at in 1..=count {
+    @state.send(caller, "call frame - {at * 1000} {"x".repeat(count * 10)}")
+  }
+
+  for _ in 0..count {
+    _ = @read(caller)
+    @last_id += 1
+    if churn is :cancel | :kill { @state.send(caller, "{churn.name} {@last_id}") }
+    if churn is :expire and tasks.sleep(1s) is :woke { @state.expire(edit tx) }
+  }
+
+  @state.leave(edit tx, caller)
+}
+
+test "however many calls end unread, their worker stays, and hears all or nothing of each" (
+  steps: List<(Churn, Burst)>,
+) {
+  [tight, roomy] = [1000, 1 << 30].map(backlog => {
+    var farm = Churned(backlog)
+    for (churn, count) in steps + [(:read, 1)] { farm.step(churn, count) }
+    farm.heard
+  }) else panic("there are two")
+
+  ids = Set.of(tight.map(line => line.words().get(1)?.text()))
+  expect tight == roomy.filter(line => ids.has(line.words().get(1)?.text()))
+  expect tight[..2] == ["ok", "run 1 2592000000"]
+  expect roomy.count(line => line.starts_with("stop "))
+    == steps.sum(((churn, count)) => match churn {
+      :read => 0
+      :hang_up => min(count, 2)
+      else => count
+    })
+
+  if roomy.sum(line => line.size + 1) <= 1000 { expect tight == roomy }
+}

@@ -110,16 +110,19 @@ fn keeps_its_frame<E>(port: net.Port, bytes_per_ms: Int, churn: fn() fails E) {
   _ = artist.hear("done 1 image")
 }
 
-fn cancel(edit caller: Peer, id: Int) {
-  caller.send("cancel {id}")
-  _ = caller.hear("ok")
-  _ = caller.hear("canceled {id} requested")
+// Cancels this many calls at once, from `first` on.
+fn cancel(edit caller: Peer, first: Int, count: Size = 1) {
+  caller.socket.add(List.filled_by(count, at => "cancel {first + at}\n").join(""))
+  for id in first..first + count {
+    _ = caller.hear("ok")
+    _ = caller.hear("canceled {id} requested")
+  }
 }
 
 fn clear_backlog(port: net.Port) {
   var callers = List.filled_by(2, _ => Peer(port))
   for edit caller in callers { caller.call_many(10_000, "frame", "-") }
-  for at in 0..20_000 { cancel(edit callers[at / 10_000], at + 2) }
+  for at, edit caller in callers { cancel(edit caller, 2 + at * 10_000, 10_000) }
 }
 
 fn call_and_cancel(port: net.Port, count: Int, body_size: Size) {
@@ -134,6 +137,18 @@ fn call_and_cancel(port: net.Port, count: Int, body_size: Size) {
 fn main() {
   with_broker(port => keeps_its_frame(port, 12_000, () => clear_backlog(port)))
   with_broker(port => keeps_its_frame(port, 12_000, () => call_and_cancel(port, 25_000, 4000)))
+
+  // Here the memory runs out long before the worker is 64 MiB behind.
+  for (memory, count, body_size) in [
+    ("16M", 40_000, 0),
+    ("32M", 30_000, 500),
+    ("64M", 15_000, 4000),
+  ] {
+    with_broker(
+      memory,
+      port => keeps_its_frame(port, 200, () => call_and_cancel(port, count, body_size)),
+    )
+  }
 
   var rng = random.new(1)
   for _ in 0..24 {
