@@ -17,6 +17,8 @@
 10. No key is ever logged.
 11. Nobody but my worker can change its slots.
 12. Any open call can be canceled, however full the memory is, and that ends no unrelated call.
+13. However many calls are canceled, my worker stays and keeps its other calls, so long as it reads.
+    If it's sent a canceled call's `run`, it's sent the `stop`.
 
 ## Other rules
 - A service has the slots of all its workers. The broker has no pool of its own.
@@ -60,6 +62,10 @@
   largest results at once at 64 MB.
 - The `run` lines of open calls don't count toward that sixteenth, since those calls were given room
   when they were accepted. So a stalled worker can hold that room for its 60 s.
+- The `run` and `stop` of a call that ended before either was sent are skipped, oldest first, in four
+  cases: their worker has had lines waiting for a second without a break, it would be over 64 MiB
+  behind, such lines take over a sixteenth of the memory limit, or a peer would be dropped for lack
+  of memory. In the last two, the worker whose next line has waited longest goes first.
 - A peer that is dropped as too slow loses its calls and its slots at once, and its later commands
   are ignored. Its connection closes when it has read up to the `bye`, or has read nothing for 60 s.
 - The log has a line for each deadlock, with the first 1,000 bytes of its circle.

@@ -70,6 +70,9 @@ A `REASON` is `requested`, `deadline`, `deadlock`, `parent_failed`, `worker_lost
 follows `canceled ID deadlock`, on a line that may be long. In it, `a#1 calls b#2` means that 2 is a
 child of 1, and `b#2 waits_behind b#3` that 2 is queued for a slot that 3 holds.
 
+A worker that has fallen behind in its reading may never hear of a call that was canceled meanwhile.
+If it's sent the `run`, it's sent the `stop` too.
+
 A free slot goes to the queued call whose tree is oldest. A tree's cost is the time for which its
 calls have held slots.
 

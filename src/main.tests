@@ -196,6 +196,36 @@ test "a caller that is behind in its reading can still cancel" with scenarios {
   })
 }
 
+// Returns the lines that a worker is owed when calls 1 to 100 are each made and canceled at once.
+fn call_and_cancel() -> List<Text> {
+  body = "x".repeat(4000)
+  ids = List.filled_by(100, at => at + 1)
+  _ = send("artist", ids.map(id => "call frame - 60000 {body}\ncancel {id}\n").join(""))
+  ids.map(id => "run {id} 60000 {body}\nstop {id} requested\n")
+}
+
+test "a worker that keeps up hears of every call, however soon it's canceled" with scenarios {
+  with_server(() => {
+    _ = send("worker", "serve frame 1\n")
+    wait(1m)
+    (owed, heard) = tasks.all(call_and_cancel, () => receive("worker"))
+    expect heard == owed.join("")
+  })
+}
+
+test "a worker that has fallen behind doesn't have to read the calls that have ended"
+    with scenarios {
+  with_server(() => {
+    _ = send("worker", "serve frame 1\n")
+    owed = call_and_cancel()
+    wait(1s)
+    _ = send("artist", "call frame - 60000\n")
+    heard = receive("worker")
+    count = heard.count("stop ")
+    expect 0 < count < 50 and heard == owed[..count].join("") + "run 101 60000\n"
+  })
+}
+
 // Each line that a peer may send, with what the others hear of it and what the peer is sent. With
 // no line, the peer closes its sending side.
 const exchanges: List<(Text?, Text, Text)> = [

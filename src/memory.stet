@@ -46,11 +46,16 @@ pub fn has_room_for(growth: Growth) -> Bool {
 
 // A worker's answer can't be refused, so when memory is short, the peers that aren't reading pay
 // for it. Plain lines may always have a sixteenth of the limit, so that a broker that is full of
-// calls doesn't drop a peer that is just a moment behind.
+// calls doesn't drop a peer that is just a moment behind. Stopped calls' lines have
+// another sixteenth, and give it up before anyone is dropped.
 pub fn make_room() {
   limit = runtime.read(:memory_limit) else return
-  while unsent(:plain) > limit / 16 and not has_room_for(:tree) {
-    shared_state.change(Shared, State.drop_slowest)
+  while unsent(:stopped) > limit / 16 or (unsent(:plain) > limit / 16 and not has_room_for(:tree)) {
+    if unsent(:stopped) > 0 {
+      shared_state.change(Shared, (state, _) => state.skip_stopped_at_slowest())
+    } else {
+      shared_state.change(Shared, State.drop_slowest)
+    }
   }
 }
 

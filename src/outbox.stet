@@ -1,5 +1,5 @@
 // The lines that each peer has yet to be sent.
-import shared_state { Table, Visitor }
+import shared_state { Queue, Table, Visitor }
 import ./protocol { CallId, PeerId, Run, max_line_size }
 import ./spool { Position, Spool }
 
@@ -10,6 +10,9 @@ const batch_size = 8 << 10
 // About what a line takes in memory besides its text.
 const line_overhead = 64
 
+// How many stopped calls one change skips, since that takes memory before it frees any.
+const calls_per_skip = 250
+
 // Each kind of line has its own share of the memory.
 pub type Kind =
   | plain
@@ -18,6 +21,8 @@ pub type Kind =
   | answer
   // The `run` of an open call takes the room that the call was given when it was accepted.
   | run
+  // The `run` and `stop` of a call that ended before either was sent. Both may be skipped.
+  | stopped
 
 // A commit copies all that isn't frozen, but a short text is quicker to copy than to freeze.
 type Stored = short(Text) | long(Frozen<Text>) | run(Frozen<Run>)
@@ -50,13 +55,14 @@ fn Line.write_piece(self, taken: Size, edit batch: Text) {
 }
 
 // What some lines take, in bytes.
-pub data Memory { plain: Int = 0, answers: Int = 0, runs: Int = 0 }
+pub data Memory { plain: Int = 0, answers: Int = 0, runs: Int = 0, stopped: Int = 0 }
 
 pub fn Memory.of_kind(self, kind: Kind) -> Int {
   match kind {
     :plain => @plain
     :answer => @answers
     :run => @runs
+    :stopped => @stopped
   }
 }
 
@@ -65,6 +71,7 @@ fn Memory.add(edit self, kind: Kind, bytes: Int) {
     :plain => @plain += bytes
     :answer => @answers += bytes
     :run => @runs += bytes
+    :stopped => @stopped += bytes
   }
 }
 
@@ -76,9 +83,12 @@ fn Memory.update(edit self, before: Memory, after: Memory) {
 // Only an open outbox takes new lines. A closed one still sends those that it has.
 type Status = open | closed | overflowed
 
+data StoppedCall { run: Position, stop: Position }
+
 type Outbox {
   lines: Spool<Line> = Spool(),
   runs: Table<CallId, Position> = Table(),  // Where the lines of that kind are.
+  stopped: Queue<StoppedCall> = Queue(),    // The same, in the order of the `stop`s.
   size: Size = 0,
   taken: Size = 0,  // How much of the first line has gone into batches.
   memory: Memory = Memory {},
@@ -93,6 +103,7 @@ pub data Batch { text: Text, is_last: Bool, is_cut_off: Bool = false }
 fn Outbox.visit_tables(edit self, edit visitor: Visitor) {
   @lines.visit_tables(edit visitor)
   @runs.visit(edit visitor)
+  @stopped.visit(edit visitor)
 }
 
 // A peer that falls too far behind is disconnected, so that it never carries on after a gap. It's
@@ -100,32 +111,62 @@ fn Outbox.visit_tables(edit self, edit visitor: Visitor) {
 fn Outbox.overflow(edit self) {
   begun = if @taken > 0 and @status is not :overflowed { @lines.pop_front() } else { none }
   self = Outbox { taken: @taken, status: :overflowed }
-  if take begun is some(line) { @push(line) }
+  if take begun is some(line) { _ = @push(line) }
 }
 
 fn Outbox.add(edit self, take line: Line, limit: Size) {
   if @status is not :open { return }
-  if @size + line.size() > limit { return @overflow() }
 
-  @push(line)
+  _ = @push(line)
+  @keep_within(limit)
 }
 
-fn Outbox.push(edit self, take line: Line) {
+// Adds the `stop` of a call whose `run` is unsent.
+fn Outbox.add_stop(edit self, id: CallId, take line: Line, limit: Size) {
+  run = copy @runs.at(id)
+  @runs.remove(id)
+  @set_kind(run, :stopped)
+  stop = @push(line)
+  @stopped.push_back(StoppedCall { run, stop })
+  @keep_within(limit)
+}
+
+fn Outbox.keep_within(edit self, limit: Size) {
+  while @size > limit and not @stopped.is_empty() { @skip_stopped_call() }
+  if @size > limit { @overflow() }
+}
+
+// If the `run` has been sent by now, its `stop` has to be too.
+fn Outbox.skip_stopped_call(edit self) {
+  call = @stopped.pop_front() else return
+  if not @lines.has(call.run) { return @set_kind(call.stop, :plain) }
+
+  for position in [call.run, call.stop] {
+    @subtract(@lines.remove(position) else panic("a `stop` is sent after its `run`"))
+  }
+}
+
+fn Outbox.set_kind(edit self, position: Position, kind: Kind) {
+  edit line = @lines.at_to_edit(position)
+  @memory.add(line.kind, -line.memory())
+  @memory.add(kind, line.memory())
+  line.kind = kind
+}
+
+fn Outbox.push(edit self, take line: Line) -> Position {
   @size += line.size()
   @memory.add(line.kind, line.memory())
   started: CallId? = if line.stored is :run(run) { run.id } else { none }
   position = @lines.push_back(line)
   if started is some(id) { @runs.put(id, position) }
+  position
 }
 
-// Once a call has ended, its unsent `run` has no room of its own.
+// If a call ends with no `stop`, its unsent `run` is a line like any other.
 fn Outbox.end_call(edit self, id: CallId) {
   position = copy @runs.get(id) else return
   @runs.remove(id)
-  edit line = @lines.at_to_edit(position)
-  @memory.add(line.kind, -line.memory())
-  line.kind = :plain
-  @memory.add(line.kind, line.memory())
+  @set_kind(position, :plain)
 }
 
 fn Outbox.close(edit self) {
@@ -153,9 +194,14 @@ fn Outbox.take_batch(edit self) -> Batch {
 fn Outbox.remove_first(edit self) {
   line = @lines.pop_front() else panic("a line was just sent")
   if line.stored is :run(run) { @runs.remove(run.id) }
+  if @stopped.first() is some(call) and not @lines.has(call.stop) { @stopped.pop_front() }
+  @subtract(line)
+  @taken = 0
+}
+
+fn Outbox.subtract(edit self, line: Line) {
   @size -= line.size()
   @memory.add(line.kind, -line.memory())
-  @taken = 0
 }
 
 pub type Outboxes {
@@ -224,6 +270,19 @@ fn Outboxes.add_line(edit self, peer: PeerId, kind: Kind, take stored: Stored, l
   @memory.update(before, outbox.memory)
 }
 
+pub fn Outboxes.add_stop(edit self, worker: PeerId, id: CallId, take text: Text, limit: Size) {
+  if not @outboxes.at(worker).runs.has(id) { return @add(worker, text, limit) }
+
+  @lines_added += 1
+  line = Line { number: @lines_added, kind: :stopped, stored: Stored(text) }
+  @change(worker, outbox => outbox.add_stop(id, line, limit))
+}
+
+// Leaves out the oldest of the calls that were stopped before the worker heard of them.
+pub fn Outboxes.skip_stopped(edit self, worker: PeerId) {
+  @change(worker, outbox => for _ in 0..calls_per_skip { outbox.skip_stopped_call() })
+}
+
 pub fn Outboxes.end_call(edit self, worker: PeerId, id: CallId) {
   if @outboxes.at(worker).runs.has(id) { @change(worker, outbox => outbox.end_call(id)) }
 }
@@ -232,15 +291,19 @@ pub fn Outboxes.take_batch(edit self, peer: PeerId) -> Batch {
   @change(peer, outbox => outbox.take_batch())
 }
 
-// Of the peers that are owed this kind of line, gives up on the one whose next line has waited
-// longest, and returns it. That isn't always the one with the most to be sent, which may be reading
-// as fast as it can. It's spared if that line came after the first `added_by`.
-pub fn Outboxes.drop_slowest(edit self, kind: Kind = :plain, added_by: Int? = none) -> PeerId? {
+// Of the peers that are owed this kind of line, returns the one whose next line has waited longest.
+// That isn't always the one with the most to be sent, which may be reading as fast as it can. It's
+// spared if that line came after the first `added_by`.
+pub fn Outboxes.slowest(self, kind: Kind, added_by: Int? = none) -> PeerId? {
   owed = @outboxes.keys_where((_, outbox) => outbox.memory.of_kind(kind) > 0)
   waiting = owed.filter_map(peer => ((try @outboxes.at(peer).lines.first()).number, peer))
   (number, slowest) = try waiting.min()
   if added_by is some(last) and number > last { return none }
+  slowest
+}
 
+pub fn Outboxes.drop_slowest(edit self, kind: Kind = :plain, added_by: Int? = none) -> PeerId? {
+  slowest = try @slowest(kind, added_by)
   @change(slowest, outbox => outbox.overflow())
   slowest
 }

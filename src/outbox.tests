@@ -107,12 +107,30 @@ test "only a peer that is owed an answer pays for answers, and answers cost nobo
   expect outboxes.drop_slowest(second) is none
 }
 
+test "a stopped call is skipped whole, unless its `run` has been sent by then" {
+  var outboxes = two_outboxes()
+  runs = [1, 2, 3].map(id => Run(CallId(id), 1s, Frozen.of("x".repeat(batch_size))))
+  for run in runs { outboxes.add_run(ann, run, limit: 1 << 20) }
+  for id in each([1, 2], [2, 1]) {
+    outboxes.add_stop(ann, CallId(id), "stop {id}\n", limit: 1 << 20)
+  }
+
+  expect outboxes.take_batch(ann).text == runs[0].line()
+
+  outboxes.skip_stopped(ann)
+  expect outboxes.memory.stopped == 0
+  expect outboxes.take_all(ann) == "{runs[2].line()}stop 1\n"
+  expect outboxes.memory == Memory {}
+}
+
 type Peer = Int where 1 <= it <= 2
 
 type Step =
   | add(Peer, Text, Kind)
   | run(Peer, Text)
   | end_call(Peer, u8)
+  | stop(Peer, u8)
+  | skip_stopped(Peer)
   | close(Peer)
   | read(Peer)
   | reopen(Peer)
@@ -126,6 +144,8 @@ test "the memory in use is that of the lines that are left" (steps: List<Step>) 
       :run(peer, body) =>
         outboxes.add_run(PeerId(peer), Run(CallId(at), 0s, Frozen.of(body)), limit: 20)
       :end_call(peer, age) => outboxes.end_call(PeerId(peer), CallId(at - age))
+      :stop(peer, age) => outboxes.add_stop(PeerId(peer), CallId(at - age), "stop", limit: 20)
+      :skip_stopped(peer) => outboxes.skip_stopped(PeerId(peer))
       :close(peer) => outboxes.close(PeerId(peer))
       :read(peer) => _ = outboxes.take_batch(PeerId(peer))
       :reopen(peer) => {
@@ -135,7 +155,7 @@ test "the memory in use is that of the lines that are left" (steps: List<Step>) 
       :drop_slowest(kind) => _ = outboxes.drop_slowest(kind)
     }
 
-    var plain = 0, answers = 0, runs = 0
+    var plain = 0, answers = 0, runs = 0, stopped = 0
     for peer in [ann, bo] {
       var lines = copy outboxes.outboxes.at(peer).lines
       while lines.pop_front() is some(line) {
@@ -144,10 +164,11 @@ test "the memory in use is that of the lines that are left" (steps: List<Step>) 
           :plain => plain += size
           :answer => answers += size
           :run => runs += size
+          :stopped => stopped += size
         }
       }
     }
 
-    expect outboxes.memory == Memory { plain, answers, runs }
+    expect outboxes.memory == Memory { plain, answers, runs, stopped }
   }
 }

@@ -4,18 +4,23 @@ import runtime
 import shared_state
 import tasks
 import server/listener
+import ./outbox { Batch }
 import ./protocol { PeerId }
 import ./state { Shared, output_added_for }
 
 // How long a peer may read nothing while a line is waiting for it.
 const write_timeout = 60s
 
+// A worker that hasn't caught up for this long is spared the calls that have already ended, so that
+// they don't keep it from the lines that it needs.
+const time_to_catch_up = 1s
+
 // How long after SIGTERM a peer may still read its last lines, within `shutdown_timeout`.
 const shutdown_grace = 3s
 
 // Returns once the peer's last line is sent, or its connection is closed.
 pub fn send_lines(socket: net.ConnId, peer: PeerId) {
-  var sender = Sender { socket, peer }
+  var sender = Sender { socket, peer, caught_up: Clock.monotonic() }
   var outcome = sender.run()
 
   // A shutdown cancels a session that is between commands, even if it has lines left to send. That
@@ -30,17 +35,38 @@ pub fn send_lines(socket: net.ConnId, peer: PeerId) {
   shared_state.change(Shared, (state, tx) => state.hang_up(edit tx, peer))
 }
 
-// `unsent` is what is left of the batch that was taken last.
-type Sender { socket: net.ConnId, peer: PeerId, unsent: List<u8> = [], is_last: Bool = false }
+type Sender {
+  socket: net.ConnId,
+  peer: PeerId,
+  unsent: List<u8> = [],  // What is left of the batch that was taken last.
+  is_last: Bool = false,
+  caught_up: MonotonicTime,  // When the outbox was last empty.
+}
+
+// Returns none if the task is canceled while it waits.
+fn Sender.next_batch(edit self) -> Batch? {
+  peer = @peer
+  if not has_output(peer) {
+    if not output_added_for(peer).wait_until(forever, () => has_output(peer)) { return none }
+    @caught_up = Clock.monotonic()
+  }
+
+  now = Clock.monotonic()
+  if now - @caught_up > time_to_catch_up {
+    shared_state.change(Shared, (state, _) => state.skip_stopped(peer))
+  }
+
+  batch = shared_state.change(Shared, (state, tx) => state.take_output(edit tx, peer))
+  if not has_output(peer) { @caught_up = now }
+  batch
+}
+
+fn has_output(peer: PeerId) -> Bool { shared_state.read(Shared, state => state.has_output(peer)) }
 
 fn Sender.run(edit self) -> Net.write {
-  peer = @peer
   while not (@is_last and @unsent.is_empty()) {
     if @unsent.is_empty() {
-      has_output = output_added_for(peer)
-        .wait_until(forever, () => shared_state.read(Shared, state => state.has_output(peer)))
-      if not has_output { return :canceled }
-      batch = shared_state.change(Shared, (state, tx) => state.take_output(edit tx, peer))
+      batch = @next_batch() else return :canceled
       if batch.is_cut_off { fail listener.EndReason.aborted }
       @is_last = batch.is_last
       @unsent = batch.text.into_bytes()

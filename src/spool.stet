@@ -1,4 +1,5 @@
-// A first-in, first-out queue in which each item keeps the position that it was given.
+// A first-in, first-out queue in which each item keeps the position that it was given, and may
+// leave early.
 import shared_state { Table, Visitor }
 
 pub type Position = distinct Int
@@ -13,6 +14,8 @@ pub fn Spool.is_empty(self) -> Bool { @items.is_empty() }
 
 pub fn Spool.first(self) -> read T? { @items.get(@start) }
 
+pub fn Spool.has(self, position: Position) -> Bool { @items.has(Int(position)) }
+
 pub fn Spool.at_to_edit(edit self, position: Position) -> edit T {
   @items.at_to_edit(Int(position))
 }
@@ -23,9 +26,11 @@ pub fn Spool.push_back(edit self, take item: T) -> Position {
   Position(@end - 1)
 }
 
-pub fn Spool.pop_front(edit self) -> T? {
-  item = copy try @first()
-  @items.remove(@start)
-  @start += 1
+pub fn Spool.pop_front(edit self) -> T? { @remove(Position(@start)) }
+
+pub fn Spool.remove(edit self, position: Position) -> T? {
+  item = copy try @items.get(Int(position))
+  @items.remove(Int(position))
+  while @start < @end and not @items.has(@start) { @start += 1 }
   item
 }

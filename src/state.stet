@@ -140,6 +140,12 @@ pub fn State.can_reach(self, peer: PeerId) -> Bool { @outboxes.can_reach(peer) }
 
 pub fn State.unsent_memory(self, kind: Kind) -> Int { @outboxes.memory.of_kind(kind) }
 
+pub fn State.skip_stopped(edit self, worker: PeerId) { @outboxes.skip_stopped(worker) }
+
+pub fn State.skip_stopped_at_slowest(edit self) {
+  if @outboxes.slowest(:stopped) is some(worker) { @skip_stopped(worker) }
+}
+
 pub fn State.drop_slowest(edit self, edit tx: Tx) {
   if @outboxes.drop_slowest() is some(peer) { @dismiss(edit tx, peer) }
 }
@@ -174,10 +180,7 @@ fn State.deliver(edit self, delivery: Delivery) {
   limit = @broker.quotas.backlog
   match message {
     :run(id, time_left, body) => @outboxes.add_run(to, Run(id, time_left, body), limit)
-    :stop(id, _) => {
-      @outboxes.end_call(to, id)
-      @outboxes.add(to, message.line(), limit)
-    }
+    :stop(id, _) => @outboxes.add_stop(to, id, message.line(), limit)
     :answer(_) => @outboxes.add(to, message.line(), limit, :answer)
     else => @outboxes.add(to, message.line(), limit)
   }
