@@ -1,6 +1,7 @@
 // Tries an operator's commands on the built broker, when it's full or short of memory.
 import net
 import tasks
+import ./crowd
 import ./harness { Peer, operator, with_broker, worker }
 
 // A call whose line in a list is about as long as any can be.
@@ -148,7 +149,22 @@ fn looking_at_most(port: net.Port, take peers: List<Peer>, verdict: Str, waits: 
   _ = other.hear("list 0")
 }
 
+// A crowd's questions hold up neither a worker's answer nor an operator, nor the shutdown that
+// follows. slow/asking.stet waits for all of the answers.
+fn crowd_asks(port: net.Port) {
+  var (bystanders, askers) = crowd.blocked_farm(port)
+  bystanders.finish_in_time(askers)
+  tasks.limit_waits(3s, () => {
+    var admin = operator(port)
+    admin.send("services")
+    if admin.hear_list("service ") != 4 { panic("a service was left out") }
+  })
+
+  askers.hear_answers(1)
+}
+
 fn main() {
+  with_broker(crowd_asks)
   with_broker(port => looking_at_most(port, longest_chain(port), "moving ", 99_999))
   with_broker(port => looking_at_most(port, most_services(port), "blocked ", 1))
   for stalled_count in [0, 20] {
