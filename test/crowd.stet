@@ -45,7 +45,9 @@ pub fn Crowd.ask(self, over: Duration = 0s) {
 
 // Reads the answers of the first so many askers.
 pub fn Crowd.hear_answers(edit self, count: Size) {
-  for at in 0..count { _ = @askers[at].hear("blocked frame#{first_queued + at} waits_behind ") }
+  for at in 0..count {
+    _ = @askers[at].hear("blocked frame#{first_queued + at} waits_behind ")
+  }
 }
 
 // An operator dials again for each question, until the time is up.
