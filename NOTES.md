@@ -19,6 +19,7 @@
 12. Any open call can be canceled, however full the memory is, and that ends no unrelated call.
 13. However many calls are canceled, my worker stays and keeps its other calls, so long as it reads.
     If it's sent a canceled call's `run`, it's sent the `stop`.
+14. Askers together get at most half of the broker's time, and every question gets its answer.
 
 ## Other rules
 - A service has the slots of all its workers. The broker has no pool of its own.
@@ -80,8 +81,9 @@
   is shown as `unknown`.
 - A question that waits holds up its asker's later commands, since replies come in order. A `kill`
   with no question ahead of it never waits.
-- Peers that keep asking share up to half of the broker's time, in equal parts. After SIGTERM, a
-  question gets `bye shutdown`, and the commands behind it aren't obeyed.
+- Questions are answered in the order that they came, except that all of the waiting callers hold just
+  one place in line among the operators. Peers that keep asking also rest, so they get equal parts.
+- After SIGTERM, a question gets `bye shutdown`, and the commands behind it aren't obeyed.
 - When memory is too short for a new tree, or unsent answers take over a 64th of the limit, a
   question waits until its asker has been sent its earlier answers.
 - Answers don't count toward the sixteenth above. While unsent answers take over a 32nd of the limit,

@@ -149,9 +149,12 @@ that have kept their lines waiting longest are dropped as `too_slow`, even if th
 64 MiB behind. Any call can still be canceled, and the calls that were queued behind it then start.
 
 Questions are answered even then. Among 100,000 calls, one takes up to about 0.1 s, and a path may be
-8 MB long. A peer that keeps asking waits between its questions, so that askers get at most half of
-the broker's time. Unsent answers have a 32nd of the memory limit, so read yours: a question may wait
-until you do, and a peer whose unread answers hold up others' questions is dropped as `too_slow`.
+8 MB long. Questions take turns, with rests between them, so that all askers together get at most half
+of the broker's time. So if 700 callers ask at once at that size, the last waits for a minute or so,
+and its later commands do too. An operator waits for just one of them.
+
+Unsent answers have a 32nd of the memory limit, so read yours: a question may wait until you do, and a
+peer whose unread answers hold up others' questions is dropped as `too_slow`.
 
 ## What is proved, and what is tested
 

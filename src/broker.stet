@@ -97,6 +97,8 @@ pub fn Broker.address_of(self, peer: PeerId) -> Text {
   if @addresses.get(peer) is some(address) { "{address}" } else { "unknown" }
 }
 
+pub fn Broker.is_operator(self, peer: PeerId) -> Bool { @operators.has(peer) }
+
 pub fn Broker.handle(
   edit self,
   now: MonotonicTime,

@@ -9,6 +9,7 @@ import settings
 import tasks
 import server/listener
 import ./operators { OperatorKey }
+import ./pace { Askers }
 import ./quotas { Quotas }
 import ./state { Shared }
 import ./talk
@@ -24,7 +25,7 @@ fn main() { serve(Quotas {}) }
 fn serve(quotas: Quotas) {
   Options { listen: address } = cli.read<Options>("broker")
   key = settings.secret("OPERATOR_KEY").map(secret => OperatorKey(secret.expose()))
-  with Shared = state.new(quotas, key) {
+  with Shared = state.new(quotas, key), Askers = pace.new() {
     has_listened = listener.serve(
       address.host,
       address.port,

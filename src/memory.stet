@@ -59,17 +59,21 @@ pub fn make_room() {
   }
 }
 
+// When memory is short, a peer has to read its answers before it's given another.
+pub fn wait_for_own_answers(peer: PeerId) {
+  limit = runtime.read(:memory_limit) else return
+  if unsent(:answer) > limit / 64 or not has_room_for(:tree) {
+    _ = answers_freed.wait_until(forever, () => not is_behind_on_answers(peer))
+  }
+}
+
 // How long a question waits for others to read their answers, before the slowest is dropped.
 const time_to_read = 500ms
 
 // A question of a few bytes can have an answer of megabytes. So answers have an allowance of their
 // own, a 32nd of the limit, and only the peers that asked for them pay for going over it.
-pub fn make_room_for_answer(peer: PeerId) {
+pub fn make_room_for_answer() {
   limit = runtime.read(:memory_limit) else return
-  if unsent(:answer) > limit / 64 or not has_room_for(:tree) {
-    _ = answers_freed.wait_until(forever, () => not is_behind_on_answers(peer))
-  }
-
   allowance = limit / 32
   while unsent(:answer) > allowance {
     added_by = shared_state.read(Shared, State.lines_added)

@@ -1,5 +1,7 @@
 // Shares the broker's time between the peers that ask questions and everyone else. An answer may
-// visit every open call, and no command runs meanwhile.
+// visit every open call, and no command runs meanwhile. So questions take turns, with rests between
+// them that don't depend on who asked.
+import semaphore { Request, Response, Semaphore, with_permit_from }
 import shared_state
 import tasks
 import ./protocol { PeerId }
@@ -8,24 +10,84 @@ import ./state { Shared }
 // A timer can't keep a shorter rest, so cheap questions add up to this first.
 const least_spent = 1ms
 
+// The stretch of time that pays for `spent`. It's over twice as long, since an answer also has to
+// be sent.
+fn stretch_for(spent: Duration) -> Duration { spent * 9 / 4 }
+
+pub shared port Askers = Share { join, leave, handle_turn, handle_callers_turn, spend, overdraft }
+
+pub type Share {
+  asking: Set<PeerId> = Set(),  // These peers have a question that is yet to be answered.
+  turn: Semaphore,
+  callers_turn: Semaphore,    // Callers wait here first, so just one can be ahead of an operator.
+  used_until: MonotonicTime,  // The askers have had their share of the time up to then.
+}
+
+pub fn new() -> Share {
+  Share { turn: Semaphore(1), callers_turn: Semaphore(1), used_until: Clock.monotonic() }
+}
+
+unique type Asking { peer: PeerId } cleanup Askers.leave(peer)
+
+// Returns how many peers are asking now.
+fn Share.join(edit self, peer: PeerId) -> Size {
+  @asking.add(peer)
+  @asking.size
+}
+
+fn Share.leave(edit self, peer: PeerId) { @asking.swap_remove(peer) }
+
+fn Share.handle_turn(edit self, request: Request) -> Response { @turn.handle(request) }
+
+fn Share.handle_callers_turn(edit self, request: Request) -> Response {
+  @callers_turn.handle(request)
+}
+
+fn Share.spend(edit self, began: MonotonicTime, spent: Duration) {
+  @used_until = max(@used_until, began) + stretch_for(spent)
+}
+
+fn Share.overdraft(self, now: MonotonicTime) -> Duration { @used_until - now }
+
 // How long a peer's questions have taken since it last rested, and when the last one ended.
 pub type Pace { peer: PeerId, spent: Duration = 0s, until: MonotonicTime }
 
 pub fn Pace.new(peer: PeerId) -> Pace { Pace { peer, until: Clock.monotonic() } }
 
-pub fn Pace.charge(edit self, since: MonotonicTime) {
-  @until = Clock.monotonic()
-  @spent += @until - since
+// Waits for the peer's turn, and then calls `prepare`, which may wait too, and `answer`, whose time
+// is counted. Fails if the task is canceled first.
+pub fn Pace.take_turn<E>(edit self, prepare: fn() fails E, answer: fn()) {
+  _asking = Asking { peer: @peer }
+  @rest(askers: Askers.join(@peer))
+  in_turn(@peer, () => {
+    overdraft = Askers.overdraft(Clock.monotonic())
+    if overdraft >= least_spent { _ = tasks.sleep(overdraft) }
+    prepare()
+
+    began = Clock.monotonic()
+    answer()
+    @until = Clock.monotonic()
+    @spent += @until - began
+    Askers.spend(began, @until - began)
+  })
 }
 
-// Waits for twice the time that was spent, for each peer that is resting. So together they take
-// under half of the broker's time, and one whose questions are cheap is hardly held up.
-pub fn Pace.rest(edit self) {
+// Peers that keep asking get equal parts of the share, so one whose questions are cheap is hardly
+// held up by the others.
+fn Pace.rest(edit self, askers: Size) {
   if @spent < least_spent { return }
 
-  peer = @peer
-  resting = shared_state.change(Shared, (state, _) => state.begin_rest(peer))
-  _ = tasks.sleep(@until + @spent * 2 * resting - Clock.monotonic())
-  shared_state.change(Shared, (state, _) => state.end_rest(peer))
+  _ = tasks.sleep(@until + stretch_for(@spent) * askers - Clock.monotonic())
   @spent = 0s
+}
+
+fn in_turn<E>(peer: PeerId, work: fn() fails E) {
+  if shared_state.read(Shared, state => state.is_operator(peer)) {
+    with_permit_from(request => Askers.handle_turn(request), work)
+  } else {
+    with_permit_from(
+      request => Askers.handle_callers_turn(request),
+      () => with_permit_from(request => Askers.handle_turn(request), work),
+    )
+  }
 }

@@ -1,4 +1,5 @@
 // Work takes no time in a test, so a sleep stands for an answer here.
+import ./operators { OperatorKey }
 import ./quotas { Quotas }
 
 type Milliseconds = Int where 0 <= it <= 100
@@ -8,17 +9,15 @@ data Asker { dials: Count, questions_per_dial: Count, pause: Milliseconds, cost:
 data Answered { began: MonotonicTime, took: Duration }
 
 fn ask(edit pace: Pace, cost: Duration) -> Answered {
-  pace.rest()
-  began = Clock.monotonic()
-  _ = tasks.sleep(cost)
-  pace.charge(since: began)
+  var began = Clock.monotonic()
+  pace.take_turn(() => { began = Clock.monotonic() }, () => { _ = tasks.sleep(cost) })
   Answered { began, took: Clock.monotonic() - began }
 }
 
 fn Asker.play(self) -> List<Answered> {
   var answers = List<Answered>()
   for _ in 0..@dials {
-    var pace = Pace(shared_state.change(Shared, (state, _) => state.join()))
+    var pace = dial()
     for _ in 0..@questions_per_dial {
       _ = tasks.sleep(Duration.from_ms(@pause))
       answers.push(ask(edit pace, Duration.from_ms(@cost)))
@@ -28,12 +27,12 @@ fn Asker.play(self) -> List<Answered> {
   answers
 }
 
-with Shared = state.new(Quotas {}, none)
+with Shared = state.new(Quotas {}, OperatorKey("sesame")), Askers = new()
 
 test "between any two answers, askers have had at most half of the time" (askers: List<Asker>) {
   answers = tasks.map(askers.first_items(20), Asker.play)
     .flat_map(each => copy each)
-    .sorted_by(each => each.began)
+    .sorted_by(each => (each.began, each.took))
   for at, first in answers {
     var spent = 0s
     for answer in answers[at..] {
@@ -41,4 +40,43 @@ test "between any two answers, askers have had at most half of the time" (askers
       spent += answer.took
     }
   }
+}
+
+fn dial(is_operator: Bool = false) -> Pace {
+  Pace(shared_state.change(Shared, (state, tx) => {
+    peer = state.join()
+    if is_operator { state.handle(edit tx, peer, :operator("sesame")) }
+    peer
+  }))
+}
+
+// Has each of a crowd ask so many slow questions, and returns how long `pace` waits to ask one.
+fn wait_beside_crowd(
+  edit pace: Pace,
+  crowd_size: Size,
+  questions: Size,
+  after: Duration,
+) -> Duration {
+  (waited, _) = tasks.all(
+    () => {
+      _ = tasks.sleep(after)
+      asked = Clock.monotonic()
+      ask(edit pace, 0s).began - asked
+    },
+    () => tasks.each_index(crowd_size, _ => {
+      var own = dial()
+      for _ in 0..questions { _ = ask(edit own, 100ms) }
+    }),
+  )
+  waited
+}
+
+test "an operator waits for just one of a crowd of callers" {
+  var operator = dial(is_operator: true)
+  expect wait_beside_crowd(edit operator, 100, 1, after: 1s) < 500ms
+}
+
+test "a caller's first question doesn't wait for all of the peers that keep asking" {
+  var caller = dial()
+  expect wait_beside_crowd(edit caller, 20, 20, after: each(30s, 41s, 52s)) < 500ms
 }

@@ -1,7 +1,7 @@
 // The state that all connections share: the broker, and an outbox for each peer. A change runs on a
 // draft, so if it panics, the state stays as it was and the other connections carry on.
 import addr { Addr }
-import shared_state { SharedState, Table, Tx, Visitor }
+import shared_state { SharedState, Tx, Visitor }
 import tasks
 import ./broker { Broker, Delivery }
 import ./operators { OperatorKey }
@@ -17,17 +17,11 @@ pub const deadlock_suspected = tasks.Notify.new()
 
 pub shared port Shared = SharedState<State>
 
-pub type State {
-  broker: Broker,
-  outboxes: Outboxes = Outboxes(),
-  resting: Table<PeerId, ()> = Table(),  // These peers are waiting to ask their next question.
-  peers_seen: Int = 0,
-}
+pub type State { broker: Broker, outboxes: Outboxes = Outboxes(), peers_seen: Int = 0 }
 
 fn State.visit_tables(edit self, edit visitor: Visitor) {
   @broker.visit_tables(edit visitor)
   @outboxes.visit_tables(edit visitor)
-  @resting.visit(edit visitor)
 }
 
 pub fn new(quotas: Quotas, key: OperatorKey?) -> SharedState<State> {
@@ -49,7 +43,6 @@ pub fn State.join(edit self, address: Addr? = none) -> PeerId {
 pub fn State.leave(edit self, edit tx: Tx, peer: PeerId) {
   @dismiss(edit tx, peer)
   @outboxes.remove(peer)
-  @end_rest(peer)
 }
 
 // Takes away a peer's calls and slots, and obeys it no more. This doesn't wait for its connection
@@ -89,13 +82,7 @@ pub fn State.refuse(edit self, edit tx: Tx, peer: PeerId, refusal: Refusal) {
   @post(edit tx, [Delivery { to: peer, message: :refused(refusal) }])
 }
 
-// Returns how many peers are resting now.
-pub fn State.begin_rest(edit self, peer: PeerId) -> Size {
-  @resting.put(peer, ())
-  @resting.size()
-}
-
-pub fn State.end_rest(edit self, peer: PeerId) { @resting.remove(peer) }
+pub fn State.is_operator(self, peer: PeerId) -> Bool { @broker.is_operator(peer) }
 
 pub fn State.peer_count(self) -> Size { @outboxes.count() }
 

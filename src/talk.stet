@@ -77,17 +77,20 @@ fn obey_commands(edit connection: listener.Connection, peer: PeerId) -> Ending {
 fn ask(edit pace: Pace, peer: PeerId, question: Command) {
   if not shared_state.read(Shared, state => state.can_reach(peer)) { return }
 
-  pace.rest()
-  memory.make_room_for_answer(peer)
-
-  // A peer may have minutes' worth of questions on their way, which a shutdown can't wait for.
-  if tasks.is_canceled() or runtime.read(:since_sigterm_ms) is not none {
+  // This comes before the peer's turn, since it may last as long as the peer likes.
+  memory.wait_for_own_answers(peer)
+  pace.take_turn(prepare_to_answer, () => run_command(peer, question)) catch _ {
     fail listener.EndReason.draining
   }
+}
 
-  began = Clock.monotonic()
-  run_command(peer, question)
-  pace.charge(since: began)
+fn prepare_to_answer() {
+  memory.make_room_for_answer()
+
+  // There may be minutes' worth of questions on their way, which a shutdown can't wait for.
+  if tasks.is_canceled() or runtime.read(:since_sigterm_ms) is not none {
+    fail tasks.CancelReason.shutdown
+  }
 }
 
 // Returns none if the peer is dropped while this waits.
