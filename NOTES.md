@@ -83,6 +83,8 @@
   with no question ahead of it never waits.
 - Questions are answered in the order that they came, except that all of the waiting callers hold just
   one place in line among the operators. Peers that keep asking also rest, so they get equal parts.
+- Askers are paced to about a third of the time, so that other work keeps half of its speed even while
+  deadlocks are being searched for. Reading, sending and, at 0.1 ms each, dialing count toward it.
 - After SIGTERM, a question gets `bye shutdown`, and the commands behind it aren't obeyed.
 - When memory is too short for a new tree, or unsent answers take over a 64th of the limit, a
   question waits until its asker has been sent its earlier answers.

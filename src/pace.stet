@@ -1,6 +1,7 @@
 // Shares the broker's time between the peers that ask questions and everyone else. An answer may
 // visit every open call, and no command runs meanwhile. So questions take turns, with rests between
 // them that don't depend on who asked.
+import runtime
 import semaphore { Request, Response, Semaphore, with_permit_from }
 import shared_state
 import tasks
@@ -10,9 +11,15 @@ import ./state { Shared }
 // A timer can't keep a shorter rest, so cheap questions add up to this first.
 const least_spent = 1ms
 
-// The stretch of time that pays for `spent`. It's over twice as long, since an answer also has to
-// be sent.
-fn stretch_for(spent: Duration) -> Duration { spent * 9 / 4 }
+// Opening and closing a connection takes less than this, most of it outside the connection's tasks.
+const time_to_dial = 100us
+
+// What a connection uses beyond this between two questions is for a long answer, or for its calls.
+const max_overhead = 1ms
+
+// The stretch of time that pays for `spent`. Searching for deadlocks may take a fifth of it, so
+// askers that had a full half would leave other work well under half of its speed.
+fn stretch_for(spent: Duration) -> Duration { spent * 3 }
 
 pub shared port Askers = Share { join, leave, handle_turn, handle_callers_turn, spend, overdraft }
 
@@ -49,8 +56,15 @@ fn Share.spend(edit self, began: MonotonicTime, spent: Duration) {
 
 fn Share.overdraft(self, now: MonotonicTime) -> Duration { @used_until - now }
 
-// How long a peer's questions have taken since it last rested, and when the last one ended.
-pub type Pace { peer: PeerId, spent: Duration = 0s, until: MonotonicTime }
+pub type Pace {
+  peer: PeerId,
+  spent: Duration = 0s,  // How long the peer's questions have taken since it last rested.
+  until: MonotonicTime,  // When the last one ended.
+  last_event: Event = :dialed,
+}
+
+// `cpu_micros` is the processor time that the connection had used by then.
+type Event = dialed | answered(cpu_micros: Int) | other_command
 
 pub fn Pace.new(peer: PeerId) -> Pace { Pace { peer, until: Clock.monotonic() } }
 
@@ -60,16 +74,33 @@ pub fn Pace.take_turn<E>(edit self, prepare: fn() fails E, answer: fn()) {
   _asking = Asking { peer: @peer }
   @rest(askers: Askers.join(@peer))
   in_turn(@peer, () => {
+    @charge(@overhead())
     overdraft = Askers.overdraft(Clock.monotonic())
     if overdraft >= least_spent { _ = tasks.sleep(overdraft) }
     prepare()
 
     began = Clock.monotonic()
     answer()
-    @until = Clock.monotonic()
-    @spent += @until - began
-    Askers.spend(began, @until - began)
+    @charge(Clock.monotonic() - began)
+    if runtime.read(:cpu_micros) is some(micros) { @last_event = :answered(micros) }
   })
+}
+
+pub fn Pace.note_other_command(edit self) { @last_event = :other_command }
+
+// Dialing, reading a question and sending the last answer can take far longer than a cheap answer.
+fn Pace.overhead(self) -> Duration {
+  match (@last_event, runtime.read(:cpu_micros)) {
+    (:dialed, _) => time_to_dial
+    (:answered(before), some(micros)) => min(1us * (micros - before), max_overhead)
+    else => 0s
+  }
+}
+
+fn Pace.charge(edit self, spent: Duration) {
+  @until = Clock.monotonic()
+  @spent += spent
+  Askers.spend(@until - spent, spent)
 }
 
 // Peers that keep asking get equal parts of the share, so one whose questions are cheap is hardly
@@ -77,7 +108,7 @@ pub fn Pace.take_turn<E>(edit self, prepare: fn() fails E, answer: fn()) {
 fn Pace.rest(edit self, askers: Size) {
   if @spent < least_spent { return }
 
-  _ = tasks.sleep(@until + stretch_for(@spent) * askers - Clock.monotonic())
+  _ = tasks.sleep(@until - @spent + stretch_for(@spent) * askers - Clock.monotonic())
   @spent = 0s
 }
 

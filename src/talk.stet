@@ -69,7 +69,12 @@ fn obey_commands(edit connection: listener.Connection, peer: PeerId) -> Ending {
     connection.mark_idle()
     line = next_line(edit connection, peer) else return :dropped
     command = protocol.parse(line) else return :bad_line
-    if command is :ask(_) { ask(edit pace, peer, command) } else { run_command(peer, command) }
+    if command is :ask(_) {
+      ask(edit pace, peer, command)
+    } else {
+      pace.note_other_command()
+      run_command(peer, command)
+    }
   }
 }
 
