@@ -297,6 +297,31 @@ test "a line may have 4,096 bytes, and a bad one later on ends its peer's calls"
   })
 }
 
+test "a bad body is refused, and its worker keeps its frames" with scenarios {
+  with_server(() => {
+    order_frames(8, List.filled(8, ""))
+    _ = receive("f")
+    lines = [
+      concat(["failed 1 at\tmain"]),
+      concat(["failed 1 caf", [u8(0xe9)]]),
+      concat(["done 1 ".pad_end(4097, 'x')]),
+      concat(["done 1 ", "x".repeat(1_000_000)]),
+      concat(["call texture 1 600000 a\tb"]),
+      concat(["done 99 a\tb"]),
+    ]
+    for line in lines {
+      expect write_bytes("f", concat([line, "\n"]), 1s).bytes().utf8_lossy() == "refused bad_body\n"
+    }
+
+    expect receive("a") == ""
+    expect send("f", "failed 1 crashed\n") == "ok\n"
+    expect receive("a") == "failed 1 crashed\n"
+    expect send("f", "call texture 2 600000\n").starts_with("accepted 9 ")
+    expect send("g", "done\t1\n") == "bye bad_line\n"
+    expect send("h", "{"x".repeat(5000)}\n") == "bye bad_line\n"
+  })
+}
+
 test "a worker that stops partway through a line, or stops reading, has 60 s" with scenarios {
   with_server(() => {
     _ = send("worker", "serve frame 20\n")
