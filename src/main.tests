@@ -322,6 +322,69 @@ test "a bad body is refused, and its worker keeps its frames" with scenarios {
   })
 }
 
+// How a line starts, and the reply to it on a new broker if a good body follows.
+table Head   | text: Str        | reply: Str {
+  root       | "call a - 5000 " | "accepted 1 5000"
+  child      | "call a 7 5000 " | "refused not_running"
+  done       | "done 7 "        | "refused not_running"
+  failed     | "failed 007 "    | "refused not_running"
+  key        | "operator "      | "refused denied"
+  no_timeout | "call a - 0 "    | "bye bad_line"
+  no_service | "call é - 5000 " | "bye bad_line"
+  no_id      | "done  "         | "bye bad_line"
+  tab        | "failed 7\t "    | "bye bad_line"
+  no_body    | "cancel 7 "      | "bye bad_line"
+}
+
+table Padding | size: Size {
+  short       | 0
+  nearly_full | 4094
+  full        | 4096
+  huge        | 70_000
+}
+
+test "whatever bytes a body has, and however they arrive, they never close its connection" (
+  head: Head,
+  padding: Padding,
+  ending: List<u8>,
+  is_first_line: Bool,
+  held_back: u8,
+) with scenarios {
+  line = concat([head.text.pad_end(padding.size, 'x'), ending.filter(byte => byte != '\n')])
+  is_clean = line.size <= 4096 and line.utf8() is not none and line.all(byte => byte >= 0x20)
+  reply = if is_clean {
+    head.reply
+  } else if head is :root | :child | :done | :failed {
+    "refused bad_body"
+  } else {
+    "bye bad_line"
+  }
+
+  with_server(() => {
+    peer = dial()
+    if not is_first_line {
+      peer.add("serve frame 1\n")
+      _ = read_all(peer)
+    }
+
+    bytes = concat([line, if line.ends_with("\r") { "\r\n" } else { "\n" }, "slots 1\n"])
+    pause_at = max(bytes.size - held_back, 0)
+    peer.add(bytes[..pause_at])
+    wait(10ms)
+    peer.add(bytes[pause_at..])
+
+    next = if reply == "bye bad_line" {
+      ""
+    } else if is_first_line {
+      "refused not_serving\n"
+    } else {
+      "ok\n"
+    }
+
+    expect read_all(peer) == "{reply}\n{next}"
+  })
+}
+
 test "a worker that stops partway through a line, or stops reading, has 60 s" with scenarios {
   with_server(() => {
     _ = send("worker", "serve frame 20\n")
