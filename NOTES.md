@@ -50,6 +50,7 @@
   its calls ended as `worker_lost` or `caller_lost`.
 - A peer may be silent for any time after its first command. Before that, or partway through a
   line, it has 60 s. It's dropped if it reads nothing for 60 s while a line is waiting for it.
+- A body that is too long is refused once its line has ended, however long that is.
 - Times are rounded down to milliseconds, so a call may be told that it has 0 left.
 - Near the process's memory limit, `call` is refused with `full`, early enough to leave room for
   canceling or starting every open call, and 40 KiB for each connection. A connection that would

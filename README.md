@@ -47,9 +47,13 @@ bytes below 0x20. A `BODY` is the rest of the line, and may be left out. A `SERV
 | `calls PARENT [AFTER]` | a list | For operators: `PARENT`'s open children, or the roots for `-`, by rising id. |
 | `kill ID` | `ok` | For operators: cancel any call and its descendants. The log gets the id and your address. |
 
-Each command gets one reply, in order. The reply may instead be `refused` and one of
+Each command gets one reply, in order. The reply may instead be `refused` and one of `bad_body`,
 `already_serving`, `not_serving`, `not_running`, `not_open`, `has_open_children`, `full` or `denied`.
 Expect `not_running` or `not_open` whenever a command crosses with the end of its call.
+
+A `call`, `done` or `failed` whose only fault is in its `BODY` gets `refused bad_body`, before any other
+refusal. That covers a byte below 0x20, bad UTF-8, and a body that takes the line past 4,096 bytes.
+Nothing changes, so you can send it again with a better body. Any other bad line gets `bye bad_line`.
 
 Commands are obeyed as they arrive, even if you're behind in your reading. Wait for the last reply
 before you close the connection, or TCP may discard your last commands. Only a question (`why`,

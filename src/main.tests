@@ -291,7 +291,8 @@ test "a line may have 4,096 bytes, and a bad one later on ends its peer's calls"
     expect send("artist", "{longest}\n") == "accepted 1 60000\n"
     _ = receive("worker")
 
-    reply = write_bytes("artist", "{each("hello", "{longest}x")}\n", 1s)
+    expect send("artist", "{longest}x\n") == "refused bad_body\n"
+    reply = write_bytes("artist", "{each("hello", "operator ".pad_end(4097, 'x'))}\n", 1s)
     expect reply.bytes() == "bye bad_line\n" and reply.is_closed()
     expect receive("worker") == "stop 1 caller_lost\n"
   })
@@ -385,12 +386,22 @@ test "whatever bytes a body has, and however they arrive, they never close its c
   })
 }
 
+test "a bad body is refused as that, even when the broker is full" with scenarios {
+  with_quotas(Quotas { calls_per_peer: 0 }, () => {
+    expect send("a", "call frame - 500 a b\ncall frame - 500 a\tb\n")
+      == "refused full\nrefused bad_body\n"
+  })
+}
+
 test "a worker that stops partway through a line, or stops reading, has 60 s" with scenarios {
   with_server(() => {
     _ = send("worker", "serve frame 20\n")
     body = each("", "x".repeat(4000))
     _ = send("artist", "call frame - 600000 {body}\n".repeat(20))
-    if body.is_empty() { _ = send("worker", "done 1") }
+    if body.is_empty() {
+      _ = send("worker", each("done 1", "done 1 {"x".repeat(5000)}"))
+    }
+
     wait(55s)
     expect receive("artist") == ""
     wait(10s)

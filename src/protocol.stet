@@ -30,6 +30,7 @@ pub type Command =
   | ask(Question)
 
 pub type Refusal =
+  | bad_body
   | already_serving
   | not_serving
   | not_running
@@ -95,6 +96,32 @@ pub type Message =
   | failed(id: CallId, body: Text)
   | canceled(CallId, Reason)
   | deadlocked(CallId, Circle)
+
+// What a peer's line turned out to be.
+pub type Input = command(Command) | bad_body | bad_line
+
+// Of a line that is too long, the first `max_line_size + 1` bytes are enough.
+pub fn classify(line: [u8]) -> Input {
+  if line.size <= max_line_size and take parse(line) is some(command) { return :command(command) }
+  if before_body(line) is some(head) and head.size <= max_line_size and parse(head) is not none {
+    return :bad_body
+  }
+
+  :bad_line
+}
+
+// Returns none if the line has no body.
+fn before_body(line: [u8]) -> [u8]? {
+  word_count = match line.cut(' ').0 {
+    "call" => 4
+    "done" | "failed" => 2
+    else => return none
+  }
+
+  var end = -1
+  for _ in 0..word_count { end += 1 + (try line[end + 1..].find(' ')) }
+  line[..end]
+}
 
 // Returns none if the line isn't a command.
 pub fn parse(line: [u8]) -> Command? {

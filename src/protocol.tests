@@ -27,7 +27,7 @@ test "a worker needs a plain name and 1 to 1,000 slots" {
   expect parse("serve {"a".repeat(65)} 1") is none
 }
 
-test "no line makes the parser panic" (line: List<u8>) { _ = parse(line) }
+test "no line makes the parser panic" (line: List<u8>) { _ = (parse(line), classify(line)) }
 
 test "a key is the rest of the line, and may be left out" {
   expect parse("operator  open sesame ") == :operator(" open sesame ")
@@ -60,4 +60,11 @@ test "`slots` takes one number, from 0 to 1,000" {
   expect parse(
     "slots{each("", " ", " 1001", " -1", " +1", " x", " 2 3", " 2 ", " 99999999999999999999")}"
   ) is none
+}
+
+test "a body is only to blame if all that comes before it is a command, and fits on a line" {
+  expect classify(each("done 1\tx", "done 1\t x", "call a - 500\tx", "call a - x\ty z"))
+    is :bad_line
+  expect classify("{"done ".pad_end(4096, '0')} x") is :bad_body
+  expect classify("{"done ".pad_end(4097, '0')}{each("", " x")}") is :bad_line
 }

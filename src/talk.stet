@@ -6,7 +6,7 @@ import tasks
 import server/listener
 import ./memory
 import ./pace { Pace }
-import ./protocol { Command, PeerId, max_line_size }
+import ./protocol { Command, Input, PeerId, Refusal, max_line_size }
 import ./sender
 import ./state { Shared, dismissal_of }
 
@@ -32,15 +32,23 @@ pub fn handle_connection(edit connection: listener.Connection) {
 
   // A bad line closes the connection, since the client may be speaking some other protocol.
   connection.mark_idle()
-  first = protocol.parse(connection.read_line(max_line_size))
-    else return connection.send("bye bad_line\n")
+  first = protocol.classify(connection.read_line(max_line_size)) catch :too_long {
+    skip_long_body(edit connection)
+  }
+
+  if first is :bad_line { return connection.send("bye bad_line\n") }
 
   // From here on, a peer may be silent for as long as a render takes. TCP keepalive drops a dead
   // one.
   connection.read_timeout = connection.idle_timeout
   connection.idle_timeout = forever
 
-  run_command(session.peer, first)
+  // A first question needs no turn, since a peer with no call and no key can only be refused.
+  if first is :command(command) {
+    run_command(session.peer, command)
+  } else {
+    refuse(session.peer, :bad_body)
+  }
 
   // Each direction has a task, so that a peer is obeyed however far behind it is in its reading.
   socket = connection.socket
@@ -67,13 +75,13 @@ fn obey_commands(edit connection: listener.Connection, peer: PeerId) -> Ending {
   var pace = Pace(peer)
   loop {
     connection.mark_idle()
-    line = next_line(edit connection, peer) else return :dropped
-    command = protocol.parse(line) else return :bad_line
-    if command is :ask(_) {
-      ask(edit pace, peer, command)
-    } else {
-      pace.note_other_command()
-      run_command(peer, command)
+    input = next_input(edit connection, peer) else return :dropped
+    if input is not :command(:ask(_)) { pace.note_other_command() }
+    match input {
+      :command(question) if question is :ask(_) => ask(edit pace, peer, question)
+      :command(command) => run_command(peer, command)
+      :bad_body => refuse(peer, :bad_body)
+      :bad_line => return :bad_line
     }
   }
 }
@@ -99,6 +107,11 @@ fn prepare_to_answer() {
 }
 
 // Returns none if the peer is dropped while this waits.
+fn next_input(edit connection: listener.Connection, peer: PeerId) -> Input? {
+  line = next_line(edit connection, peer) catch :too_long { return skip_long_body(edit connection) }
+  protocol.classify(try line)
+}
+
 fn next_line(edit connection: listener.Connection, peer: PeerId) -> List<u8>? {
   // `read_line_or` would let the sender run between these lines, and make a write for each reply.
   if connection.buffered().has('\n') { return connection.read_line(max_line_size) }
@@ -110,14 +123,27 @@ fn next_line(edit connection: listener.Connection, peer: PeerId) -> List<u8>? {
   )
 }
 
+// Passes over a line that is too long, if only its body makes it so.
+fn skip_long_body(edit connection: listener.Connection) -> Input {
+  start = connection.buffered()[..max_line_size + 1]
+  if protocol.classify(start) is not :bad_body { fail listener.EndReason.too_long }
+  connection.skip_line()
+  :bad_body
+}
+
 fn run_command(peer: PeerId, command: Command) {
   memory.make_room()
   if command is :call(request)
       and not memory.has_room_for(if request.parent is none { :tree } else { :child }) {
-    return shared_state.change(Shared, (state, tx) => state.refuse(edit tx, peer, :full))
+    return refuse(peer, :full)
   }
 
   shared_state.change(Shared, (state, tx) => state.handle(edit tx, peer, command))
+}
+
+fn refuse(peer: PeerId, refusal: Refusal) {
+  memory.make_room()
+  shared_state.change(Shared, (state, tx) => state.refuse(edit tx, peer, refusal))
 }
 
 // The listener calls this whenever a connection ends, unless handle_connection returned normally.

@@ -79,7 +79,19 @@ fn largest_circle(port: net.Port) {
   Console.line("a circle of 256 services and 100,000 calls: broken in {Clock.monotonic() - began}")
 }
 
+// A body may be far larger than the broker's memory, and is still just refused.
+fn huge_body(port: net.Port) {
+  var frame = worker(port, "frame", 1), artist = Peer(port)
+  _ = artist.call("frame", "-")
+  _ = frame.hear("run 1 ")
+  frame.send("done 1 {"x".repeat(100 << 20)}\ndone 1 image")
+  _ = frame.hear("refused bad_body")
+  _ = frame.hear("ok")
+  _ = artist.hear("done 1 image")
+}
+
 fn main() {
+  with_broker(memory: "16M", huge_body)
   with_broker(port => {
     if busy_farm(port, 20_000, "texture geometry") != 0 { panic("a deadlock with no circle") }
   })
