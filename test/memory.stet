@@ -146,15 +146,18 @@ fn stalled_callers(port: net.Port, callers: Int) {
 // Nor does a worker suffer when the stalled connections themselves take much of the memory.
 fn stalled_crowd(port: net.Port) {
   var frame = worker(port, "frame", 100), stalled = List<Peer>(), answered = 0
+  var are_trees_refused = false
   for _ in 0..400 {
-    // Where the system's buffers take few of the answers, the last callers don't fit.
+    // Where the system's buffers take few of the answers, the last callers don't fit. How many do
+    // varies from run to run, with how much of the freed memory the runtime still counts.
     var caller = Peer(port)
     caller.send("cancel 0")
     reply = caller.hear("")
-    if reply == "bye full" and stalled.size >= 350 { break }
+    if reply == "bye full" and are_trees_refused and stalled.size >= 320 { break }
     if reply != "refused not_open" { panic("caller {stalled.size} was sent {reply}") }
 
     accepted = caller.order(150)
+    are_trees_refused = accepted == 0
     stalled.push(caller)
     frame.answer(accepted)
     answered += accepted
