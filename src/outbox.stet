@@ -50,7 +50,7 @@ fn Line.write_piece(self, taken: Size, edit batch: Text) {
     :short(text) => batch.add(text)
     :long(text) if @kind is :answer => batch.add(text.value[taken..].first_bytes(max_line_size))
     :long(text) => batch.add(text)
-    :run(run) => batch.add(run.line())
+    :run(run) => run.write(edit batch)
   }
 }
 

@@ -214,7 +214,18 @@ pub fn Run.new(id: CallId, time_left: Duration, body: Frozen<Text>) -> Run {
   Run { id, head: "run {id} {time_left.ms()}{if body.value.is_empty() { "" } else { " " }}", body }
 }
 
-pub fn Run.line(self) -> Text { "{@head}{@body.value}\n" }
+pub fn Run.line(self) -> Text {
+  var text = ""
+  @write(edit text)
+  text
+}
+
+pub fn Run.write(self, edit text: Text) {
+  text.reserve(@line_size())
+  text.add(@head)
+  text.add(@body.value)
+  text.push('\n')
+}
 
 pub fn Run.line_size(self) -> Size { @head.size + @body.value.size + 1 }
 

@@ -52,12 +52,13 @@ fn Sender.next_batch(edit self) -> Batch? {
   }
 
   now = Clock.monotonic()
-  if now - @caught_up > time_to_catch_up {
-    shared_state.change(Shared, (state, _) => state.skip_stopped(peer))
-  }
+  is_behind = now - @caught_up > time_to_catch_up
+  (batch, has_more) = shared_state.change(Shared, (state, tx) => {
+    if is_behind { state.skip_stopped(peer) }
+    (state.take_output(edit tx, peer), state.has_output(peer))
+  })
 
-  batch = shared_state.change(Shared, (state, tx) => state.take_output(edit tx, peer))
-  if not has_output(peer) { @caught_up = now }
+  if not has_more { @caught_up = now }
   batch
 }
 
