@@ -76,10 +76,11 @@ pub fn make_room_for_answer() {
   limit = runtime.read(:memory_limit) else return
   allowance = limit / 32
   while unsent(:answer) > allowance {
+    shared_state.change(Shared, (state, tx) => state.drop_slow_askers(edit tx, allowance))
     added_by = shared_state.read(Shared, State.lines_added)
-    _ = answers_freed.wait_until(time_to_read, () => unsent(:answer) <= allowance)
-    if tasks.is_canceled() { return }
-    shared_state.change(Shared, (state, tx) => state.drop_slow_askers(edit tx, allowance, added_by))
+    has_room = answers_freed.wait_until(time_to_read, () => unsent(:answer) <= allowance)
+    if has_room or tasks.is_canceled() { return }
+    shared_state.change(Shared, (state, _) => state.mark_overdue(added_by))
   }
 }
 

@@ -17,7 +17,12 @@ pub const deadlock_suspected = tasks.Notify.new()
 
 pub shared port Shared = SharedState<State>
 
-pub type State { broker: Broker, outboxes: Outboxes = Outboxes(), peers_seen: Int = 0 }
+pub type State {
+  broker: Broker,
+  outboxes: Outboxes = Outboxes(),
+  peers_seen: Int = 0,
+  overdue_lines: Int = 0,  // A question has already waited for the first so many lines to be read.
+}
 
 fn State.visit_tables(edit self, edit visitor: Visitor) {
   @broker.visit_tables(edit visitor)
@@ -139,11 +144,13 @@ pub fn State.drop_slowest(edit self, edit tx: Tx) {
 
 pub fn State.lines_added(self) -> Int { @outboxes.lines_added }
 
+pub fn State.mark_overdue(edit self, added_by: Int) { @overdue_lines = added_by }
+
 // Drops the slowest of the peers that are owed answers, until the rest fit in `allowance` or only
-// those are left that have been sent all of the first `added_by` lines.
-pub fn State.drop_slow_askers(edit self, edit tx: Tx, allowance: Int, added_by: Int) {
+// those are left that have been sent all of their overdue lines.
+pub fn State.drop_slow_askers(edit self, edit tx: Tx, allowance: Int) {
   while @unsent_memory(:answer) > allowance
-      and @outboxes.drop_slowest(:answer, added_by) is some(peer) {
+      and @outboxes.drop_slowest(:answer, @overdue_lines) is some(peer) {
     @dismiss(edit tx, peer)
   }
 }
