@@ -19,7 +19,8 @@
 12. Any open call can be canceled, however full the memory is, and that ends no unrelated call.
 13. However many calls are canceled, my worker stays and keeps its other calls, so long as it reads.
     If it's sent a canceled call's `run`, it's sent the `stop`.
-14. Askers together get at most half of the broker's time, and every question gets its answer.
+14. Askers together get at most half of the broker's time, however many ask and however often they
+    dial. No question is refused for that.
 
 ## Other rules
 - A service has the slots of all its workers. The broker has no pool of its own.
@@ -37,7 +38,7 @@
 - Anyone who can reach the address may dial. So a crowd of connections, even silent or stalled ones,
   can get others' calls and connections refused as `full`.
 - A worker's own trees share its 10,000 calls with its children.
-- A canceled call gives up its slot as soon as `stop` is sent. The broker doesn't wait for the worker.
+- A canceled call gives up its slot at once. The broker doesn't wait for the worker.
 - A service's workers take turns, among those with a free slot. One that has a free slot both before
   and after its `slots` keeps its turn.
 - A tree that is only stuck behind a deadlock isn't canceled, however cheap it is. Nor is one whose
@@ -49,7 +50,8 @@
 - In a shutdown, a peer has about 3 s to read the lines that it was owed. It may be told first that
   its calls ended as `worker_lost` or `caller_lost`.
 - A peer may be silent for any time after its first command. Before that, or partway through a
-  line, it has 60 s. It's dropped if it reads nothing for 60 s while a line is waiting for it.
+  line, it has 60 s. It's dropped if it reads nothing for 60 s while a line is waiting for it. TCP
+  hides small reads, so a few KB every 5 s can count as nothing, and the peer is reset with no `bye`.
 - A body that is too long is refused once its line has ended, however long that is.
 - Times are rounded down to milliseconds, so a call may be told that it has 0 left.
 - Near the process's memory limit, `call` is refused with `full`, early enough to leave room for
@@ -82,6 +84,8 @@
   is shown as `unknown`.
 - A question that waits holds up its asker's later commands, since replies come in order. A `kill`
   with no question ahead of it never waits.
+- A peer that hangs up while its question waits leaves only after that question's turn. Until then its
+  calls stay open, and as a worker it's still given calls, which end as `worker_lost`.
 - Questions are answered in the order that they came, except that all of the waiting callers hold just
   one place in line among the operators. Peers that keep asking also rest, so they get equal parts.
 - Askers are paced to about a third of the time, so that other work keeps half of its speed even while

@@ -146,7 +146,7 @@ running ones. A connection may have 10,000 calls open and fall 64 MiB behind, an
 have workers. With 100,000 calls of the largest size, it takes about 500 MB, so give it 1 GB, and
 60 KiB more for each connection. Breaking a deadlock among that many pauses it for about half a
 second. Trees are canceled one at a time, about 7 a second at that size, so a deadlock among workers
-that are far over their numbers takes that much longer to end.
+that are all far over their numbers takes that much longer to end.
 
 When memory runs short, it refuses new trees first, then children, and then connections. The peers
 that have kept their lines waiting longest are dropped as `too_slow`, even if they're less than
@@ -154,8 +154,8 @@ that have kept their lines waiting longest are dropped as `too_slow`, even if th
 
 Questions are answered even then. Among 100,000 calls, one takes up to about 0.1 s, and a path may be
 8 MB long. Questions take turns, with rests between them, so that all askers together get at most half
-of the broker's time. So if 700 callers ask at once at that size, the last waits for a minute or so,
-and its later commands do too. An operator waits for just one of them.
+of the broker's time. So if 700 callers ask at once at that size, the last waits for a minute or
+more, and its later commands do too. An operator waits for just one of them.
 
 Unsent answers have a 32nd of the memory limit, so read yours: a question may wait until you do, and a
 peer whose unread answers hold up others' questions is dropped as `too_slow`.
@@ -169,7 +169,8 @@ peer. Three gaps apply to all of them:
   caused it is reset.
 - Most are about the step that does one job, such as canceling. That each command reaches its step
   unchanged, and that all of the step's messages are passed on, is only tested.
-- "Told" means that the rules produce the message. A peer that is dropped may never read it.
+- "Told" means that the rules produce the message. A peer that is dropped may never read it, and a
+  worker that has fallen behind may be sent neither the `run` nor the `stop` of a canceled call.
 
 **Deadlocks.** A tree is canceled as deadlocked only if one of its calls holds a slot and could never
 finish, whichever other calls finished first. All of that tree goes, and no other call. This is judged
@@ -202,8 +203,8 @@ the caller gets that worker's own body. While the call is open, its caller's `ca
 `failed` are always accepted, and so is `done` once its children have ended. A refused command changes
 nothing.
 
-Only tested: that each command gets just one reply, that a valid `serve` or `call` is accepted, and
-the quotas.
+Only tested: that each command gets just one reply, that a valid `serve` or `call` is accepted, the
+quotas, and the refusals for a bad body or for lack of memory.
 
 **Operators.** A peer becomes an operator only by passing the key check itself. Only an operator gets
 the lists or can `kill`, and it can kill any open call. `why` is answered for an open call's caller
@@ -230,8 +231,9 @@ fewer calls than it has slots.
 Only tested: that no call waits beside a free slot, and the order of the queues and of the workers.
 
 **Everything else** is only tested: parsing commands, telling which peer sent them, writing and sending
-lines, the timer, dropping slow peers, pacing questions, and keeping inside the memory limit. A referee
-that sees only the messages judges random farms, with a timer that is often late. Scenes on a simulated
-network try the time limits and the races between connections. The scripts in test/ put the built
-program under load, at its largest sizes, short of memory, among callers that stop reading, and beside
-peers that never stop asking.
+lines, the timer, dropping slow peers, skipping a `run` only with its `stop`, pacing questions, and
+keeping inside the memory limit, with room to cancel any call. A referee that sees only the messages
+judges random farms, with a timer that is often late. Scenes on a simulated network try the time limits
+and the races between connections. The scripts in test/ put the built program under load, at its
+largest sizes, short of memory, among peers that read slowly or not at all, and beside askers.
+slow/asking.stet measures the speed that askers leave for other work, and is run by hand.

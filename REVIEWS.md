@@ -1,5 +1,9 @@
 # Reviews
 
+Each review describes the commit that it names. The four bugs below have since been fixed, and the
+rules for lowering slots and for bad bodies have changed. The owner accepted the rest as limits, which
+README.md and NOTES.md give.
+
 ## 2027-01-07, of 6ab7f86
 
 All of this was done on the built program, over real sockets.
