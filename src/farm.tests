@@ -31,6 +31,13 @@ pub fn Farm.play(edit self, lines: [Str]) {
   }
 }
 
+// Returns the lines of an answer to an operator, if nothing else is sent.
+pub fn Farm.look(edit self, question: Str) -> List<Text> {
+  @play(["op: operator sesame"])
+  [reply] = @send("op: {question}") else panic("more than an answer was sent")
+  reply.trim_prefix("op: ").lines().map(line => line.text())
+}
+
 pub fn Farm.leave(edit self, name: Str) -> List<Text> { @show(@broker.leave(@now, @peer(name))) }
 
 pub fn Farm.wait(edit self, duration: Duration) -> List<Text> {

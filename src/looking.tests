@@ -1,12 +1,5 @@
 import ./farm { Farm }
 
-// Returns the lines of an answer to an operator, if nothing else is sent.
-fn Farm.look(edit self, question: Str) -> List<Text> {
-  @play(["op: operator sesame"])
-  [reply] = @send("op: {question}") else panic("more than an answer was sent")
-  reply.trim_prefix("op: ").lines().map(line => line.text())
-}
-
 test "a service is listed while it has a worker or an open call" {
   var farm = Farm(["frame", "idle"], slots: 2)
   farm.play(["spare: serve frame 1", "ann: call frame - 9000", "ann: call frame - 9000"])

@@ -1,10 +1,6 @@
 import ./farm { Farm }
 
-fn Farm.why(edit self, id: Int) -> Text {
-  @play(["op: operator sesame"])
-  [reply] = @send("op: why {id}") else panic("more than an answer was sent")
-  reply.trim_prefix("op: ")
-}
+fn Farm.why(edit self, id: Int) -> Text { @look("why {id}").join("\n") }
 
 test "one child with no worker blocks its parent, and a path is the shortest of its verdict" {
   var farm = Farm(["frame"])
