@@ -1,7 +1,7 @@
 // Starting and stopping the broker. These tests and those in scenes/ run the real main on a
 // simulated network and clock, so a wait takes no time and a race can be repeated.
 import tasks
-import server/scenarios { checkpoint, send_sigterm, wait }
+import server/scenarios { checkpoint, run_command, send_sigterm, wait }
 import ./scenes/peers { dial, read_all, receive, send }
 
 const arguments = ["--listen", "127.0.0.1:8090", "OPERATOR_KEY=sesame"]
@@ -13,6 +13,23 @@ pub fn with_quotas(quotas: Quotas, scenario: fn()) {
     serve(quotas)
     0
   }, settings: arguments, scenario)
+}
+
+test "a missing, bad or unknown option is an error, with exit code 2" with scenarios {
+  scenarios.run(main, autostart: false, () => {
+    ended = run_command(each("", "--listen nonsense", "--listen 127.0.0.1:8090 --oops"))
+    expect ended.exit_code == 2 and ended.stdout == "" and ended.stderr.starts_with("error: ")
+  })
+}
+
+test "a broker whose port is in use exits with 1, and the one that has it carries on"
+    with scenarios {
+  with_server(() => {
+    expect send("a", "serve frame 1\n") == "ok\n"
+    ended = run_command("--listen 127.0.0.1:8090")
+    expect ended.exit_code == 1 and ended.stdout == "" and ended.stderr.contains("in use")
+    expect send("a", "slots 2\n") + send("b", "serve frame 1\n") == "ok\nok\n"
+  })
 }
 
 test "with no key, or an empty one, nobody is an operator" with scenarios {

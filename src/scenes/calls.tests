@@ -2,7 +2,7 @@
 import tasks
 import server/scenarios { checkpoint, close, wait }
 import /src/main { with_server }
-import ./peers { receive, send }
+import ./peers { receive, send, without_times }
 
 test "a connection serves one service" with scenarios {
   with_server(() => {
@@ -28,6 +28,20 @@ test "the timer keeps a short deadline that comes after a long one" with scenari
     wait(3s)
     expect receive("artist") == ""
     expect receive("artist") == "canceled 2 deadline\n"
+  })
+}
+
+test "a lost worker's children end as `worker_lost`, and its own trees as `caller_lost`"
+    with scenarios {
+  with_server(() => {
+    _ = send("f", "serve frame 1\n")
+    _ = send("t", "serve texture 2\n")
+    _ = send("a", "call frame - 600000\n")
+    _ = send("f", "call texture 1 600000\ncall texture - 600000\n")
+    expect without_times(receive("t")) == ["run 2 M", "run 3 M"]
+    close("f")
+    expect receive("a") == "canceled 1 worker_lost\n"
+    expect receive("t") == "stop 2 worker_lost\nstop 3 caller_lost\n"
   })
 }
 
@@ -60,6 +74,23 @@ test "deadlocks that form together are all broken at once, and each is logged" w
     for tree in [1, 2] {
       expect since.was_logged("deadlock: canceled tree {tree}, which cost ")
     }
+  })
+}
+
+test "a caller is shown the whole of a long circle, and the log has its first 1,000 bytes"
+    with scenarios {
+  with_server(() => {
+    _ = send("f", "serve frame 100\n")
+    _ = send("a", "call frame - 600000\n")
+    since = checkpoint()
+    _ = send("f", List.filled_by(100, at => "call frame {at + 1} 600000\n").join(""))
+
+    chain = List.filled_by(101, at => "frame#{at + 1}").join(" calls ")
+    circle = "{chain} waits_behind frame#1"
+    expect receive("a") == "canceled 1 deadlock {circle}\n"
+    [logged] = since.log_lines() else panic("a deadlock has one line")
+    expect logged.starts_with("deadlock: canceled tree 1, which cost ")
+    expect logged.contains(circle[..1000]) and not logged.contains(circle[..1001])
   })
 }
 

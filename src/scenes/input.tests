@@ -2,13 +2,58 @@
 import server/scenarios { wait, write_bytes }
 import /src/main { with_quotas, with_server }
 import /src/quotas { Quotas }
-import ./peers { dial, order_frames, read_all, receive, send }
+import ./peers { dial, order_frames, read_all, receive, send, without_times }
+
+test "a line may end in CR LF, which is no part of its body or of its 4,096 bytes" with scenarios {
+  with_server(() => {
+    expect send("f", "serve frame 1\r\n") == "ok\n"
+    expect send("a", "call frame - 600000 shot 12\r\n") == "accepted 1 600000\n"
+    expect receive("f") == "run 1 600000 shot 12\n"
+    expect send("f", "done 1 image\r\r\n") == "refused bad_body\n"
+
+    longest = "done 1 {"x".repeat(4089)}"
+    expect send("f", "{longest}\r\n") == "ok\n"
+    expect receive("a") == "{longest}\n"
+  })
+}
+
+test "a body keeps its spaces, and an empty one is passed on without any" with scenarios {
+  with_server(() => {
+    _ = send("f", "serve frame 2\n")
+    _ = send("a", "call frame - 600000 \n")
+    expect receive("f") == "run 1 600000\n"
+    _ = send("a", "call frame - 600000   a  b \n")
+    expect receive("f") == "run 2 600000   a  b \n"
+    expect send("f", "done 001 \n") == "ok\n"
+    expect receive("a") == "done 1\n"
+  })
+}
+
+test "a connection that begins as HTTP is closed with no goodbye" with scenarios {
+  with_server(() => {
+    reply = write_bytes("a", "GET / HTTP/1.1\n", 1s)
+    expect reply.bytes().is_empty() and reply.is_closed()
+    expect send("b", "call frame - 600000 GET / HTTP/1.1\n") == "accepted 1 600000\n"
+    expect send("b", "GET / HTTP/1.1\n") == "bye bad_line\n"
+  })
+}
 
 test "a bad line closes the connection" with scenarios {
   with_server(() => {
     reply = write_bytes("a", "{each("hello", "x".repeat(5000))}\nserve frame 1\n", 1s)
     expect reply.bytes() == "bye bad_line\n"
     expect reply.is_closed()
+  })
+}
+
+test "the commands before a bad line are obeyed, and none of those after it" with scenarios {
+  with_server(() => {
+    _ = send("w", "serve frame 1\n")
+    bad_line = each("oops", "x".repeat(5000))
+    reply = write_bytes("a", "call frame - 600000 a\n{bad_line}\ncall frame - 600000 b\n", 1s)
+    expect reply.bytes() == "accepted 1 600000\nbye bad_line\n" and reply.is_closed()
+    expect without_times(receive("w")) == ["run 1 M a", "stop 1 caller_lost"]
+    expect send("b", "call frame - 600000 c\n") == "accepted 2 600000\n"
   })
 }
 
