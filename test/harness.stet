@@ -6,6 +6,11 @@ import settings
 import tasks
 import unix
 
+// No call has the id 0, so this command changes nothing and always gets the same reply. That reply
+// shows that a peer is still obeyed, and comes after all of the lines that it was owed.
+pub const ping = "cancel 0"
+pub const pong = "refused not_open"
+
 pub type Peer { pub socket: net.Conn, lines: Deque<Text> = Deque(), partial: List<u8> = [] }
 
 pub fn Peer.new(port: net.Port) -> Peer { Peer { socket: net.connect("127.0.0.1", port) } }
@@ -47,10 +52,10 @@ pub fn Peer.hear_many(edit self, count: Int, start: Str) {
 // Returns the lines that the peer is owed, and checks that it's still obeyed.
 pub fn Peer.catch_up(edit self) -> List<Text> {
   var lines = List<Text>()
-  @send("cancel 0")
+  @send(ping)
   loop {
     line = @hear("")
-    if line == "refused not_open" { return lines }
+    if line == pong { return lines }
     if line.starts_with("bye ") { panic("a peer was sent {line}") }
     lines.push(line)
   }
@@ -65,7 +70,7 @@ pub fn Peer.call(edit self, service: Str, parent: Str, body: Str = "") -> Text {
 pub fn Peer.call_many(edit self, count: Int, service: Str, parent: Str) {
   line = "call {service} {parent} 600000 ".pad_end(4096, 'x')
   for _ in 0..count { @send(line) }
-  for _ in 0..count { _ = @hear("accepted ") }
+  @hear_many(count, "accepted ")
 }
 
 // Makes this call until it's refused, and returns how many times it was accepted.
@@ -103,14 +108,11 @@ pub fn Peer.answer(edit self, count: Int) {
 pub fn Peer.answer_all(edit self) {
   body = "x".repeat(4080)
   loop {
-    // The refusal of this comes after all the lines that the last answers caused.
-    @send("cancel 0")
     var ids = List<Text>()
-    loop {
-      match @hear("").words().list() {
+    for line in @catch_up() {
+      match line.words().list() {
         ["run", id, _] => ids.push(id)
         ["ok"] | ["stop", _, "caller_lost"] | ["refused", "not_running"] => {}
-        ["refused", "not_open"] => break
         else => panic("a worker was sent something else")
       }
     }
@@ -137,7 +139,7 @@ pub fn operator(port: net.Port) -> Peer {
 // Reads a list whose lines all start this way, and returns how many it has.
 pub fn Peer.hear_list(edit self, start: Str) -> Int {
   count = @hear("list ").to_int() else panic("a list has a count")
-  for _ in 0..count { _ = @hear(start) }
+  @hear_many(count, start)
   count
 }
 

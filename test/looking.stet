@@ -2,7 +2,7 @@
 import net
 import tasks
 import ./crowd
-import ./harness { Peer, operator, with_broker, worker }
+import ./harness { Peer, operator, ping, pong, with_broker, worker }
 
 // A call whose line in a list is about as long as any can be.
 fn wordy_call(parent: Str) -> Text { "call {"s".repeat(64)} {parent} 600000 {"🎬".repeat(40)}" }
@@ -35,7 +35,7 @@ fn looking_when_full(port: net.Port, stalled_count: Int) {
   _ = readers[0].hear("ok")
   _ = artist.hear("canceled {root} killed")
   _ = frame.hear("stop {root} killed")
-  for _ in 0..accepted { _ = frame.hear("canceled ") }
+  frame.hear_many(accepted, "canceled ")
 }
 
 // Answers that would fill the memory get nobody else dropped, not even a caller that is further
@@ -45,7 +45,7 @@ fn unread_answers(port: net.Port) {
   if artist.order(3000) != 3000 { panic("a call was refused") }
   frame.answer(3000)
   for _ in 0..1000 { other.send(wordy_call("-")) }
-  for _ in 0..1000 { _ = other.hear("accepted ") }
+  other.hear_many(1000, "accepted ")
 
   var asker = operator(port)
   asker.socket.add("calls -\n".repeat(500) + "kill 3001\n")
@@ -88,7 +88,7 @@ fn most_services(port: net.Port) -> List<Peer> {
       peer.send("call {"{n}-{at}".pad_start(64, 'x')} {parent} 600000")
     }
 
-    for _ in 0..count { _ = peer.hear("accepted ") }
+    peer.hear_many(count, "accepted ")
     if at < 10 { parent = peer.call("s{at + 1}", parent) }
   }
 
@@ -114,8 +114,8 @@ fn slowest_reply(edit peer: Peer) -> Duration {
   for _ in 0..5 {
     _ = tasks.sleep(300ms)
     began = Clock.monotonic()
-    peer.socket.add("cancel 0\n".repeat(5000))
-    for _ in 0..5000 { _ = peer.hear("refused not_open") }
+    peer.socket.add("{ping}\n".repeat(5000))
+    peer.hear_many(5000, pong)
     peer.send("calls -")
     if peer.hear_list("open 1 ") != 1 { panic("there is one tree") }
     slowest = max(slowest, Clock.monotonic() - began)

@@ -1,7 +1,7 @@
 // Tries the built broker short of memory, and among callers that stop reading.
 import net
 import tasks
-import ./harness { Peer, with_broker, work, worker }
+import ./harness { Peer, ping, pong, with_broker, work, worker }
 
 // A broker that has refused calls for lack of memory can still cancel all that it took.
 fn short_of_memory(port: net.Port) {
@@ -23,7 +23,7 @@ fn short_of_memory(port: net.Port) {
   _ = artist.hear("ok")
   _ = artist.hear("canceled {root} requested")
   _ = frame.hear("stop {root} requested")
-  for _ in 0..accepted { _ = frame.hear("canceled ") }
+  frame.hear_many(accepted, "canceled ")
   _ = artist.call("frame", "-")
 }
 
@@ -53,7 +53,7 @@ fn finishes_what_it_took(port: net.Port, are_children: Bool, line_size: Size) {
   var workers = ["frame", "texture", "geometry"].map(service => worker(port, service, 16))
   tasks.cancel_when_with(
     edit workers,
-    () => for _ in 0..accepted { _ = caller.hear("done ") },
+    () => caller.hear_many(accepted, "done "),
     lent => tasks.each(edit lent, (_, peer) => work(edit peer, 16)),
   )
 }
@@ -65,7 +65,7 @@ fn crowd(port: net.Port, greeting: Str) -> List<Peer> {
     var peer = Peer(port)
     peer.socket.add(greeting) catch _ {}  // It may have been turned away already.
     if (greeting != "" or at == 519) and tasks.limit_waits(1s, () => peer.next()) is some(reply) {
-      if reply is not "refused not_open" | "bye full" { panic("a newcomer was sent {reply}") }
+      if reply != pong and reply != "bye full" { panic("a newcomer was sent {reply}") }
     }
 
     peer
@@ -78,7 +78,7 @@ fn late_crowd(port: net.Port) {
   root = artist.call("frame", "-")
   _ = frame.hear("run ")
   _ = frame.fill("call absent {root} 600000 ".pad_end(4096, 'x'))
-  _peers = crowd(port, "cancel 0\n")
+  _peers = crowd(port, "{ping}\n")
   artist.send("cancel {root}")
   _ = artist.hear("ok")
   _ = frame.hear("stop {root} requested")
@@ -151,10 +151,10 @@ fn stalled_crowd(port: net.Port) {
     // Where the system's buffers take few of the answers, the last callers don't fit. How many do
     // varies from run to run, with how much of the freed memory the runtime still counts.
     var caller = Peer(port)
-    caller.send("cancel 0")
+    caller.send(ping)
     reply = caller.hear("")
     if reply == "bye full" and are_trees_refused and stalled.size >= 320 { break }
-    if reply != "refused not_open" { panic("caller {stalled.size} was sent {reply}") }
+    if reply != pong { panic("caller {stalled.size} was sent {reply}") }
 
     accepted = caller.order(150)
     are_trees_refused = accepted == 0
@@ -177,7 +177,7 @@ fn main() {
 
   with_broker(memory: "32M", late_crowd)
   for ending in [Ending.requested, :caller_lost, :deadlock] {
-    for greeting in ["", "cancel 0\n"] {
+    for greeting in ["", "{ping}\n"] {
       for is_crowd_first in [false, true] {
         with_broker(
           memory: "32M",
@@ -187,7 +187,7 @@ fn main() {
     }
   }
 
-  with_broker(memory: "32M", port => ends_what_it_took(port, "cancel 0\n", false, :deadline))
+  with_broker(memory: "32M", port => ends_what_it_took(port, "{ping}\n", false, :deadline))
   with_broker(memory: "256M", late_reader)
   with_broker(memory: "32M", stalled_crowd)
   with_broker(memory: "128M", port => stalled_callers(port, 6))

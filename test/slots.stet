@@ -18,7 +18,7 @@ fn slots_when_full(port: net.Port) {
 
   for _ in 0..100 {
     frame.socket.add("slots 0\nslots 1000\nslots 1000\n".repeat(1000))
-    for _ in 0..3000 { _ = frame.hear("ok") }
+    frame.hear_many(3000, "ok")
   }
 
   set_slots(edit texture, 1000)
@@ -31,14 +31,14 @@ fn draining_workers(port: net.Port, count: Int) -> List<Peer> {
   var workers = List.filled_by(count, _ => {
     var peer = worker(port, "frame", 1000)
     peer.socket.add("call frame - 600000\n".repeat(1000))
-    for _ in 0..2000 { _ = peer.hear("") }
+    peer.hear_many(2000, "")
     set_slots(edit peer, 0)
     peer
   })
 
   for at, edit peer in workers {
     peer.socket.add(List.filled_by(1000, n => "call frame {at * 1000 + n + 1} 600000\n").join(""))
-    for _ in 0..1000 { _ = peer.hear("accepted ") }
+    peer.hear_many(1000, "accepted ")
   }
 
   workers
@@ -77,7 +77,7 @@ fn furthest_over(port: net.Port, count: Int) {
   set_slots(edit workers[0], 1)
   for id in reverse 1..=1000 {
     _ = workers[0].hear("stop {id} deadlock")
-    for _ in 0..2 { _ = workers[0].hear("canceled ") }
+    workers[0].hear_many(2, "canceled ")
   }
 
   Console.line("1,000 deadlocked trees on one slot: canceled in {Clock.monotonic() - began}")
