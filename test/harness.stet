@@ -66,9 +66,14 @@ pub fn Peer.call(edit self, service: Str, parent: Str, body: Str = "") -> Text {
   @hear("accepted ").cut(' ').0
 }
 
-// Makes calls that stay queued, each on a line of the largest size.
+// A call on a line of the largest size.
+pub fn largest_call(service: Str, parent: Str) -> Text {
+  "call {service} {parent} 600000 ".pad_end(4096, 'x')
+}
+
+// Makes calls of that size, which have to stay queued.
 pub fn Peer.call_many(edit self, count: Int, service: Str, parent: Str) {
-  line = "call {service} {parent} 600000 ".pad_end(4096, 'x')
+  line = largest_call(service, parent)
   for _ in 0..count { @send(line) }
   @hear_many(count, "accepted ")
 }

@@ -2,6 +2,7 @@
 import net
 import tasks
 import ./crowd
+import ./full_broker { fill_broker }
 import ./harness { Peer, operator, ping, pong, with_broker, worker }
 
 // A call whose line in a list is about as long as any can be.
@@ -10,32 +11,26 @@ fn wordy_call(parent: Str) -> Text { "call {"s".repeat(64)} {parent} 600000 {"ðŸ
 // With the memory full, operators are answered however many ask at once, and however far ahead of
 // their reading. Those that never read don't take what a kill needs.
 fn looking_when_full(port: net.Port, stalled_count: Int) {
-  var frame = worker(port, "frame", 1), artist = Peer(port)
   var readers = List.filled_by(20, _ => operator(port))
   var stalled = List.filled_by(stalled_count, _ => operator(port))
-  root = artist.call("frame", "-")
-  _ = frame.hear("run ")
-  accepted = frame.fill(wordy_call(root))
-  if not 1000 < accepted < 10_000 { panic("{accepted} calls fitted") }
-  if artist.order(1) != 0 { panic("there was room for a tree") }
+  var full = fill_broker(port, wordy_call("1"))
+  if full.artist.order(1) != 0 { panic("there was room for a tree") }
 
-  for edit peer in stalled { peer.socket.add("calls {root}\n".repeat(300)) }
+  for edit peer in stalled { peer.socket.add("calls 1\n".repeat(300)) }
   tasks.each(edit readers, (_, peer) => {
-    peer.socket.add("calls {root}\n".repeat(10) + "services\nwhy {root}\n")
+    peer.socket.add("calls 1\n".repeat(10) + "services\nwhy 1\n")
     for _ in 0..10 {
       if peer.hear_list("open ") != 1000 { panic("a list was short") }
     }
 
     if peer.hear_list("service ") != 2 { panic("a service was left out") }
-    _ = peer.hear("blocked frame#{root} calls ")
+    _ = peer.hear("blocked frame#1 calls ")
   })
 
   _ = tasks.sleep(1s)
-  readers[0].send("kill {root}")
+  readers[0].send("kill 1")
   _ = readers[0].hear("ok")
-  _ = artist.hear("canceled {root} killed")
-  _ = frame.hear("stop {root} killed")
-  frame.hear_many(accepted, "canceled ")
+  full.hear_canceled("killed")
 }
 
 // Answers that would fill the memory get nobody else dropped, not even a caller that is further

@@ -1,37 +1,22 @@
 // Tries the built broker short of memory, and among callers that stop reading.
 import net
 import tasks
-import ./harness { Peer, ping, pong, with_broker, work, worker }
+import ./full_broker { fill_broker }
+import ./harness { Peer, largest_call, ping, pong, with_broker, work, worker }
 
 // A broker that has refused calls for lack of memory can still cancel all that it took.
 fn short_of_memory(port: net.Port) {
-  var frame = worker(port, "frame", 1), artist = Peer(port), accepted = 0
-  root = artist.call("frame", "-")
-  _ = frame.hear("run ")
-  for _ in 0..10_000 {
-    frame.send("call absent {root} 600000 ".pad_end(4096, 'x'))
-    reply = frame.hear("")
-    if reply == "refused full" { break }
-    if not reply.starts_with("accepted ") { panic("a worker was sent {reply}") }
-    accepted += 1
-  }
-
-  if not 1000 < accepted < 10_000 { panic("{accepted} calls fitted in 64 MB") }
+  var full = fill_broker(port, largest_call("absent", "1"))
   _ = worker(port, "texture", 1)
-
-  artist.send("cancel {root}")
-  _ = artist.hear("ok")
-  _ = artist.hear("canceled {root} requested")
-  _ = frame.hear("stop {root} requested")
-  frame.hear_many(accepted, "canceled ")
-  _ = artist.call("frame", "-")
+  full.cancel_tree()
+  _ = full.artist.call("frame", "-")
 }
 
 // New trees that fill the memory leave room for a running call's child, and for that child's
 // worker.
 fn backlog_of_trees(port: net.Port) {
   var frame = worker(port, "frame", 1), artist = Peer(port)
-  _ = artist.fill("call frame - 600000 ".pad_end(4096, 'x'))
+  _ = artist.fill(largest_call("frame", "-"))
   _ = frame.hear("run 1 ")
   child = frame.call("texture", "1")
   var texture = worker(port, "texture", 1)
@@ -74,14 +59,9 @@ fn crowd(port: net.Port, greeting: Str) -> List<Peer> {
 
 // Connections that come after the memory has filled don't take what a cancel needs.
 fn late_crowd(port: net.Port) {
-  var frame = worker(port, "frame", 1), artist = Peer(port)
-  root = artist.call("frame", "-")
-  _ = frame.hear("run ")
-  _ = frame.fill("call absent {root} 600000 ".pad_end(4096, 'x'))
+  var full = fill_broker(port, largest_call("absent", "1"))
   _peers = crowd(port, "{ping}\n")
-  artist.send("cancel {root}")
-  _ = artist.hear("ok")
-  _ = frame.hear("stop {root} requested")
+  full.cancel_tree()
 }
 
 type Ending = requested | caller_lost | deadlock | deadline
@@ -99,7 +79,7 @@ fn ends_what_it_took(port: net.Port, greeting: Str, is_crowd_first: Bool, ending
   _ = frame.call("frame", "1")
 
   var peers = if is_crowd_first { crowd(port, greeting) } else { [] }
-  accepted = frame.fill("call absent 1 600000 ".pad_end(4096, 'x'))
+  accepted = frame.fill(largest_call("absent", "1"))
   if accepted < 500 { panic("only {accepted} calls were accepted") }
   if not is_crowd_first { peers = crowd(port, greeting) }
 

@@ -1,6 +1,7 @@
 // Tries `slots` on the built broker, at its largest sizes and short of memory.
 import net
-import ./harness { Peer, operator, with_broker, worker }
+import ./full_broker { fill_broker }
+import ./harness { Peer, largest_call, operator, with_broker, worker }
 
 fn set_slots(edit peer: Peer, slots: Int) {
   peer.send("slots {slots}")
@@ -9,16 +10,12 @@ fn set_slots(edit peer: Peer, slots: Int) {
 
 // With the memory full, a worker can change its slots any number of times, and then take its calls.
 fn slots_when_full(port: net.Port) {
-  var frame = worker(port, "frame", 1), texture = worker(port, "texture", 1), artist = Peer(port)
+  var texture = worker(port, "texture", 1)
   set_slots(edit texture, 0)
-  root = artist.call("frame", "-")
-  _ = frame.hear("run ")
-  accepted = frame.fill("call texture {root} 600000 ".pad_end(4096, 'x'))
-  if not 1000 < accepted < 10_000 { panic("{accepted} calls fitted") }
-
+  var full = fill_broker(port, largest_call("texture", "1"))
   for _ in 0..100 {
-    frame.socket.add("slots 0\nslots 1000\nslots 1000\n".repeat(1000))
-    frame.hear_many(3000, "ok")
+    full.frame.socket.add("slots 0\nslots 1000\nslots 1000\n".repeat(1000))
+    full.frame.hear_many(3000, "ok")
   }
 
   set_slots(edit texture, 1000)
