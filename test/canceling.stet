@@ -2,9 +2,8 @@
 import net
 import random
 import tasks
+import ./ending { Ending }
 import ./harness { Peer, operator, with_broker, worker }
-
-type Ending = deadline | killed | requested | caller_lost
 
 // Tree 1 holds every texture slot, and calls with lines of `line_size` queue for those slots until
 // the memory is full.
@@ -15,8 +14,7 @@ fn end_tree_when_full(port: net.Port, farm: FullFarm) -> Int {
   var textures = List.filled_by(farm.workers, _ => worker(port, "texture", farm.slots))
   var frame = worker(port, "frame", 1), other = worker(port, "other", 1)
   var ann = Peer(port), bo = Peer(port), admin = operator(port)
-  ann.send("call frame - {if farm.ending is :deadline { 5000 } else { 600_000 }}")
-  _ = ann.hear("accepted 1 ")
+  farm.ending.start_tree(edit ann)
   _ = bo.call("other", "-")
   _ = frame.hear("run 1 ")
   _ = other.hear("run 2 ")
@@ -28,7 +26,11 @@ fn end_tree_when_full(port: net.Port, farm: FullFarm) -> Int {
   queued = other.fill("call texture 2 600000 ".pad_end(farm.line_size, 'x'))
   if not 0 < queued < 10_000 { panic("{queued} calls fitted") }
 
-  end_first_tree(edit ann, edit admin, farm.ending)
+  farm.ending.end_tree(edit ann, edit admin)
+  if farm.ending is not :caller_lost {
+    _ = tasks.limit_waits(15s, () => ann.hear("canceled 1 {farm.ending.name}"))
+  }
+
   _ = frame.hear("stop 1 {farm.ending.name}")
   for id in 3..3 + held { _ = frame.hear("canceled {id} {farm.ending.name}") }
 
@@ -59,23 +61,6 @@ fn random_full_farm(edit rng: random.Rng, megabytes: Int) -> FullFarm {
     line_size: [0, 250, 1000, 4096, 4096, 4096][rng.below(6)],
     ending: [Ending.killed, :requested, :caller_lost][rng.below(3)],
   }
-}
-
-fn end_first_tree(edit caller: Peer, edit admin: Peer, ending: Ending) {
-  match ending {
-    :deadline => {}
-    :killed => {
-      admin.send("kill 1")
-      _ = admin.hear("ok")
-    }
-    :requested => {
-      caller.send("cancel 1")
-      _ = caller.hear("ok")
-    }
-    :caller_lost => return Net.shutdown(caller.socket)
-  }
-
-  _ = tasks.limit_waits(15s, () => caller.hear("canceled 1 {ending.name}"))
 }
 
 // Reads at about this many bytes a millisecond up to the `ok`, and checks that each `run` is
@@ -158,7 +143,7 @@ fn main() {
     with_broker(memory: "{megabytes}M", port => { _ = end_tree_when_full(port, farm) })
   }
 
-  for ending in Ending.all {
+  for ending in [Ending.deadline, :killed, :requested, :caller_lost] {
     with_broker(memory: "64M", port => {
       queued =
         end_tree_when_full(port, FullFarm { workers: 50, slots: 100, line_size: 4096, ending })

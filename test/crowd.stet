@@ -83,7 +83,6 @@ pub fn Bystanders.speed(edit self, duration: Duration) -> Int {
 
 fn Bystanders.answer(edit self, id: Str) {
   _ = @light.hear("run {id} ")
-  @light.send("done {id} lit")
-  _ = @light.hear("ok")
+  @light.command("done {id} lit")
   _ = @renderer.hear("done {id} lit")
 }

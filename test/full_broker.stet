@@ -23,7 +23,6 @@ pub fn FullBroker.hear_canceled(edit self, reason: Str) {
 }
 
 pub fn FullBroker.cancel_tree(edit self) {
-  @artist.send("cancel 1")
-  _ = @artist.hear("ok")
+  @artist.command("cancel 1")
   @hear_canceled("requested")
 }

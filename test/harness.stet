@@ -49,6 +49,12 @@ pub fn Peer.hear_many(edit self, count: Int, start: Str) {
   for _ in 0..count { _ = @hear(start) }
 }
 
+// Sends a command, and checks that the next line is its `ok`.
+pub fn Peer.command(edit self, line: Str) {
+  @send(line)
+  _ = @hear("ok")
+}
+
 // Returns the lines that the peer is owed, and checks that it's still obeyed.
 pub fn Peer.catch_up(edit self) -> List<Text> {
   var lines = List<Text>()
@@ -129,15 +135,13 @@ pub fn Peer.answer_all(edit self) {
 
 pub fn worker(port: net.Port, service: Str, slots: Int) -> Peer {
   var peer = Peer(port)
-  peer.send("serve {service} {slots}")
-  _ = peer.hear("ok")
+  peer.command("serve {service} {slots}")
   peer
 }
 
 pub fn operator(port: net.Port) -> Peer {
   var peer = Peer(port)
-  peer.send("operator sesame")
-  _ = peer.hear("ok")
+  peer.command("operator sesame")
   peer
 }
 

@@ -28,8 +28,7 @@ fn looking_when_full(port: net.Port, stalled_count: Int) {
   })
 
   _ = tasks.sleep(1s)
-  readers[0].send("kill 1")
-  _ = readers[0].hear("ok")
+  readers[0].command("kill 1")
   full.hear_canceled("killed")
 }
 
@@ -137,8 +136,7 @@ fn looking_at_most(port: net.Port, take peers: List<Peer>, verdict: Str, waits: 
     if slowest > 1s { panic("that is too slow") }
   }
 
-  other.send("kill 1")
-  _ = other.hear("ok")
+  other.command("kill 1")
   _ = peers[0].hear("canceled 1 killed")
   other.send("calls -")
   _ = other.hear("list 0")

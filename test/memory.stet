@@ -1,6 +1,7 @@
 // Tries the built broker short of memory, and among callers that stop reading.
 import net
 import tasks
+import ./ending { Ending }
 import ./full_broker { fill_broker }
 import ./harness { Peer, largest_call, ping, pong, with_broker, work, worker }
 
@@ -45,7 +46,7 @@ fn finishes_what_it_took(port: net.Port, are_children: Bool, line_size: Size) {
 
 // Dials more connections than fit in 32 MB, each of which sends `greeting` and waits for a reply.
 // With no greeting, they all dial at once.
-fn crowd(port: net.Port, greeting: Str) -> List<Peer> {
+fn overcrowd(port: net.Port, greeting: Str) -> List<Peer> {
   List.filled_by(520, at => {
     var peer = Peer(port)
     peer.socket.add(greeting) catch _ {}  // It may have been turned away already.
@@ -60,37 +61,28 @@ fn crowd(port: net.Port, greeting: Str) -> List<Peer> {
 // Connections that come after the memory has filled don't take what a cancel needs.
 fn late_crowd(port: net.Port) {
   var full = fill_broker(port, largest_call("absent", "1"))
-  _peers = crowd(port, "{ping}\n")
+  _peers = overcrowd(port, "{ping}\n")
   full.cancel_tree()
 }
-
-type Ending = requested | caller_lost | deadlock | deadline
 
 // In whichever order connections and calls fill the broker, it takes some calls, and can end them
 // all.
 fn ends_what_it_took(port: net.Port, greeting: Str, is_crowd_first: Bool, ending: Ending) {
   var frame = worker(port, "frame", 1), spare = worker(port, "frame", 1), artist = Peer(port)
-  artist.send("call frame - {if ending is :deadline { 5000 } else { 600_000 }}")
-  _ = artist.hear("accepted 1 ")
+  ending.start_tree(edit artist)
   _ = frame.hear("run 1 ")
 
   // Only the spare worker's call keeps this from being a deadlock.
   _ = artist.call("frame", "-")
   _ = frame.call("frame", "1")
 
-  var peers = if is_crowd_first { crowd(port, greeting) } else { [] }
+  var peers = if is_crowd_first { overcrowd(port, greeting) } else { [] }
   accepted = frame.fill(largest_call("absent", "1"))
   if accepted < 500 { panic("only {accepted} calls were accepted") }
-  if not is_crowd_first { peers = crowd(port, greeting) }
-
-  match ending {
-    :requested => artist.send("cancel 1")
-    :caller_lost => Net.shutdown(artist.socket)
-    :deadlock => Net.shutdown(spare.socket)
-    :deadline => {}
-  }
+  if not is_crowd_first { peers = overcrowd(port, greeting) }
 
   tasks.limit_waits(10s, () => {
+    ending.end_tree(edit artist, edit spare)
     _ = frame.hear("stop 1 {ending.name}")
     for id in 3..=3 + accepted { _ = frame.hear("canceled {id} {ending.name}") }
   })

@@ -3,22 +3,17 @@ import net
 import ./full_broker { fill_broker }
 import ./harness { Peer, largest_call, operator, with_broker, worker }
 
-fn set_slots(edit peer: Peer, slots: Int) {
-  peer.send("slots {slots}")
-  _ = peer.hear("ok")
-}
-
 // With the memory full, a worker can change its slots any number of times, and then take its calls.
 fn slots_when_full(port: net.Port) {
   var texture = worker(port, "texture", 1)
-  set_slots(edit texture, 0)
+  texture.command("slots 0")
   var full = fill_broker(port, largest_call("texture", "1"))
   for _ in 0..100 {
     full.frame.socket.add("slots 0\nslots 1000\nslots 1000\n".repeat(1000))
     full.frame.hear_many(3000, "ok")
   }
 
-  set_slots(edit texture, 1000)
+  texture.command("slots 1000")
   for id in 2..=1001 { _ = texture.hear("run {id} ") }
 }
 
@@ -29,7 +24,7 @@ fn draining_workers(port: net.Port, count: Int) -> List<Peer> {
     var peer = worker(port, "frame", 1000)
     peer.socket.add("call frame - 600000\n".repeat(1000))
     peer.hear_many(2000, "")
-    set_slots(edit peer, 0)
+    peer.command("slots 0")
     peer
   })
 
@@ -51,15 +46,13 @@ fn largest_drain(port: net.Port) {
 
   var spare = worker(port, "frame", 1)
   _ = spare.hear("run 50001 ")
-  for at, edit peer in workers {
-    set_slots(edit peer, if at == 49 { 1000 } else { 500 })
-  }
+  for at, edit peer in workers { peer.command("slots {if at == 49 { 1000 } else { 500 }}") }
 
   asker.send("why 100000")
   _ = asker.hear("moving frame#100000 waits_behind frame#50001")
 
   began = Clock.monotonic()
-  set_slots(edit spare, 0)
+  spare.command("slots 0")
   _ = workers[49].hear("stop 50000 deadlock")
   _ = workers[49].hear("canceled 50000 deadlock frame#50000 calls frame#100000 waits_behind ")
   _ = workers[49].hear("canceled 100000 deadlock")
@@ -71,7 +64,7 @@ fn largest_drain(port: net.Port) {
 fn furthest_over(port: net.Port, count: Int) {
   var workers = draining_workers(port, count)
   began = Clock.monotonic()
-  set_slots(edit workers[0], 1)
+  workers[0].command("slots 1")
   for id in reverse 1..=1000 {
     _ = workers[0].hear("stop {id} deadlock")
     workers[0].hear_many(2, "canceled ")
@@ -93,10 +86,10 @@ fn whole_farm_lowers(port: net.Port, count: Int) {
     }
 
     peer.hear_many(8, "accepted ")
-    set_slots(edit peer, 2)
+    peer.command("slots 2")
   }
 
-  set_slots(edit spare, 0)
+  spare.command("slots 0")
   artist.hear_many(7, "canceled ")
   artist.send("why 2")
   _ = artist.hear("moving ")
