@@ -63,6 +63,6 @@ fn Farm.peer(edit self, name: Str) -> PeerId {
 
 fn Farm.show(self, deliveries: [Delivery]) -> List<Text> {
   deliveries.map(
-    delivery => "{@names[Int(delivery.to)]}: {delivery.message.line().trim_suffix("\n")}"
+    delivery => "{@names[Int(delivery.to)]}: {delivery.message.line().text().trim_suffix("\n")}"
   )
 }

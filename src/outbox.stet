@@ -1,6 +1,7 @@
 // The lines that each peer has yet to be sent.
 import shared_state { Queue, Table, Visitor }
-import ./protocol { CallId, PeerId, Run, max_line_size }
+import ./line { Line }
+import ./protocol { CallId, Message, PeerId, max_line_size }
 import ./spool { Position, Spool }
 
 // A connection holds its batch for as long as its peer doesn't read, so this has to fit in
@@ -16,43 +17,26 @@ const calls_per_skip = 250
 // Each kind of line has its own share of the memory.
 pub type Kind =
   | plain
-  // An answer to a question is kept as one line, even if it's a list, so that nothing comes inside
-  // it. It may be far larger than a batch, so it's sent in pieces.
+  // An answer to a question may be far larger than a batch, so it's sent in pieces.
   | answer
   // The `run` of an open call takes the room that the call was given when it was accepted.
   | run
   // The `run` and `stop` of a call that ended before either was sent. Both may be skipped.
   | stopped
 
-// A commit copies all that isn't frozen, but a short text is quicker to copy than to freeze.
-type Stored = short(Text) | long(Frozen<Text>) | run(Frozen<Run>)
+// A later line has a larger `number`, whichever peer it's for. A `run` line `starts` a call.
+data Entry { number: Int, kind: Kind, line: Line, starts: CallId? = none }
 
-fn Stored.new(take text: Text) -> Stored {
-  if text.size < 256 { :short(text) } else { :long(Frozen.of(text)) }
-}
-
-// A later line has a larger `number`, whichever peer it's for.
-data Line { number: Int, kind: Kind, stored: Stored }
-
-fn Line.size(self) -> Size {
-  match @stored {
-    :short(text) => text.size
-    :long(text) => text.value.size
-    :run(run) => run.line_size()
+fn Entry.new(number: Int, message: Message) -> Entry {
+  line = message.line()
+  match message {
+    :answer(_) => Entry { number, kind: :answer, line }
+    :run(id, _, _) => Entry { number, kind: :run, line, starts: id }
+    else => Entry { number, kind: :plain, line }
   }
 }
 
-fn Line.memory(self) -> Int { @size() + line_overhead }
-
-// Adds the piece that comes after the first `taken` bytes. Only a long answer has more than one.
-fn Line.write_piece(self, taken: Size, edit batch: Text) {
-  match @stored {
-    :short(text) => batch.add(text)
-    :long(text) if @kind is :answer => batch.add(text.value[taken..].first_bytes(max_line_size))
-    :long(text) => batch.add(text)
-    :run(run) => run.write(edit batch)
-  }
-}
+fn Entry.memory(self) -> Int { @line.size() + line_overhead }
 
 // What some lines take, in bytes.
 pub data Memory { plain: Int = 0, answers: Int = 0, runs: Int = 0, stopped: Int = 0 }
@@ -86,7 +70,7 @@ type Status = open | closed | overflowed
 data StoppedCall { run: Position, stop: Position }
 
 type Outbox {
-  lines: Spool<Line> = Spool(),
+  lines: Spool<Entry> = Spool(),
   runs: Table<CallId, Position> = Table(),  // Where the lines of that kind are.
   stopped: Queue<StoppedCall> = Queue(),    // The same, in the order of the `stop`s.
   size: Size = 0,
@@ -111,24 +95,23 @@ fn Outbox.visit_tables(edit self, edit visitor: Visitor) {
 fn Outbox.overflow(edit self) {
   begun = if @taken > 0 and @status is not :overflowed { @lines.pop_front() } else { none }
   self = Outbox { taken: @taken, status: :overflowed }
-  if take begun is some(line) { _ = @push(line) }
+  if take begun is some(entry) { _ = @push(entry) }
 }
 
-fn Outbox.add(edit self, take line: Line, limit: Size) {
+fn Outbox.add(edit self, number: Int, message: Message, limit: Size) {
   if @status is not :open { return }
 
-  _ = @push(line)
+  position = @push(Entry(number, message))
+  if message is :stop(id, _) { @note_stop(id, position) }
   @keep_within(limit)
 }
 
-// Adds the `stop` of a call whose `run` is unsent.
-fn Outbox.add_stop(edit self, id: CallId, take line: Line, limit: Size) {
-  run = copy @runs.at(id)
+// If the call's `run` is unsent, both lines may now be skipped.
+fn Outbox.note_stop(edit self, id: CallId, stop: Position) {
+  run = copy @runs.get(id) else return
   @runs.remove(id)
-  @set_kind(run, :stopped)
-  stop = @push(line)
+  for position in [run, stop] { @set_kind(position, :stopped) }
   @stopped.push_back(StoppedCall { run, stop })
-  @keep_within(limit)
 }
 
 fn Outbox.keep_within(edit self, limit: Size) {
@@ -147,17 +130,17 @@ fn Outbox.skip_stopped_call(edit self) {
 }
 
 fn Outbox.set_kind(edit self, position: Position, kind: Kind) {
-  edit line = @lines.at_to_edit(position)
-  @memory.add(line.kind, -line.memory())
-  @memory.add(kind, line.memory())
-  line.kind = kind
+  edit entry = @lines.at_to_edit(position)
+  @memory.add(entry.kind, -entry.memory())
+  @memory.add(kind, entry.memory())
+  entry.kind = kind
 }
 
-fn Outbox.push(edit self, take line: Line) -> Position {
-  @size += line.size()
-  @memory.add(line.kind, line.memory())
-  started: CallId? = if line.stored is :run(run) { run.id } else { none }
-  position = @lines.push_back(line)
+fn Outbox.push(edit self, take entry: Entry) -> Position {
+  @size += entry.line.size()
+  @memory.add(entry.kind, entry.memory())
+  started = entry.starts
+  position = @lines.push_back(entry)
   if started is some(id) { @runs.put(id, position) }
   position
 }
@@ -181,27 +164,32 @@ fn Outbox.take_batch(edit self) -> Batch {
   }
 
   var text = ""
-  while text.size < batch_size and @lines.first() is some(line) {
+  while text.size < batch_size and @lines.first() is some(entry) {
     size_before = text.size
-    line.write_piece(@taken, edit text)
+    if entry.kind is :answer {
+      entry.line.write_piece(edit text, @taken, max_line_size)
+    } else {
+      entry.line.write(edit text)
+    }
+
     @taken += text.size - size_before
-    if @taken == line.size() { @remove_first() }
+    if @taken == entry.line.size() { @remove_first() }
   }
 
   Batch { text, is_last: @status is :closed and @lines.is_empty() }
 }
 
 fn Outbox.remove_first(edit self) {
-  line = @lines.pop_front() else panic("a line was just sent")
-  if line.stored is :run(run) { @runs.remove(run.id) }
+  entry = @lines.pop_front() else panic("a line was just sent")
+  if entry.starts is some(id) { @runs.remove(id) }
   if @stopped.first() is some(call) and not @lines.has(call.stop) { @stopped.pop_front() }
-  @subtract(line)
+  @subtract(entry)
   @taken = 0
 }
 
-fn Outbox.subtract(edit self, line: Line) {
-  @size -= line.size()
-  @memory.add(line.kind, -line.memory())
+fn Outbox.subtract(edit self, entry: Entry) {
+  @size -= entry.line.size()
+  @memory.add(entry.kind, -entry.memory())
 }
 
 pub type Outboxes {
@@ -254,28 +242,10 @@ pub fn Outboxes.has_output(self, peer: PeerId) -> Bool {
 }
 
 // `limit` is how many bytes the peer may fall behind.
-pub fn Outboxes.add(edit self, peer: PeerId, take text: Text, limit: Size, kind: Kind = :plain) {
-  @add_line(peer, kind, Stored(text), limit)
-}
-
-pub fn Outboxes.add_run(edit self, worker: PeerId, take run: Run, limit: Size) {
-  @add_line(worker, :run, :run(Frozen.of(run)), limit)
-}
-
-fn Outboxes.add_line(edit self, peer: PeerId, kind: Kind, take stored: Stored, limit: Size) {
+pub fn Outboxes.add(edit self, peer: PeerId, message: Message, limit: Size) {
   @lines_added += 1
-  edit outbox = @outboxes.at_to_edit(peer)
-  before = outbox.memory
-  outbox.add(Line { number: @lines_added, kind, stored }, limit)
-  @memory.update(before, outbox.memory)
-}
-
-pub fn Outboxes.add_stop(edit self, worker: PeerId, id: CallId, take text: Text, limit: Size) {
-  if not @outboxes.at(worker).runs.has(id) { return @add(worker, text, limit) }
-
-  @lines_added += 1
-  line = Line { number: @lines_added, kind: :stopped, stored: Stored(text) }
-  @change(worker, outbox => outbox.add_stop(id, line, limit))
+  number = @lines_added
+  @change(peer, outbox => outbox.add(number, message, limit))
 }
 
 // Leaves out the oldest of the calls that were stopped before the worker heard of them.

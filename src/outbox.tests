@@ -1,3 +1,5 @@
+import ./protocol { CallRow }
+
 const ann = PeerId(1)
 const bo = PeerId(2)
 const too_slow = Batch { text: "bye too_slow\n", is_last: true }
@@ -8,46 +10,69 @@ fn two_outboxes() -> Outboxes {
   outboxes
 }
 
+fn done(body: Str) -> Message { :done(CallId(1), body) }
+
+fn run(id: Int, body: Str) -> Message { :run(CallId(id), 1s, Frozen.of(body.text())) }
+
+fn stop(id: Int) -> Message { :stop(CallId(id), :killed) }
+
+fn answer(label: Str) -> Message {
+  :answer(:calls([
+    CallRow {
+      id: CallId(1),
+      service: "a",
+      activity: :queued,
+      address: none,
+      held: 0s,
+      time_left: 0s,
+      label,
+    },
+  ]))
+}
+
+const long = "x".repeat(batch_size)
+
 test "lines come out in order, a batch at a time" {
   var outboxes = two_outboxes()
-  long = "x".repeat(batch_size)
-  for line in ["a", long[..], "b", "c"] { outboxes.add(ann, line, limit: 1 << 20) }
-  expect outboxes.take_batch(ann) == Batch { text: "a{long}", is_last: false }
+  for body in ["a", long[..], "b", "c"] { outboxes.add(ann, done(body), limit: 1 << 20) }
+  expect outboxes.take_batch(ann) == Batch { text: "done 1 a\ndone 1 {long}\n", is_last: false }
   expect outboxes.has_output(ann)
-  expect outboxes.take_batch(ann) == Batch { text: "bc", is_last: false }
+  expect outboxes.take_batch(ann) == Batch { text: "done 1 b\ndone 1 c\n", is_last: false }
   expect not outboxes.has_output(ann)
 }
 
 test "only unsent lines count toward the limit, and nothing follows an overflow" {
   var outboxes = two_outboxes()
-  outboxes.add(ann, "abc", limit: 3)
-  expect outboxes.take_batch(ann).text == "abc"
-  outboxes.add(ann, "def", limit: 3)
-  expect outboxes.take_batch(ann).text == "def"
+  limit = "done 1 abc\n".size
+  for body in ["abc", "def"] {
+    outboxes.add(ann, done(body), limit)
+    expect outboxes.take_batch(ann).text == "done 1 {body}\n"
+  }
 
-  for line in ["abc", "d", "e"] { outboxes.add(ann, line, limit: 3) }
+  // The first two are just one byte too many.
+  for message in [done("a"), :ok, :ok] { outboxes.add(ann, message, limit) }
   expect outboxes.has_output(ann)
   expect outboxes.take_batch(ann) == too_slow
 }
 
 test "the slowest peer is the one that has kept a line waiting, however little it's owed" {
   var outboxes = two_outboxes()
-  long = "x".repeat(batch_size)
-  outboxes.add(ann, long, limit: 1 << 20)
-  outboxes.add(bo, "a", limit: 1 << 20)
-  outboxes.add(ann, long, limit: 1 << 20)
-  expect outboxes.take_batch(ann).text == long
+  outboxes.add(ann, done(long), limit: 1 << 20)
+  outboxes.add(bo, :ok, limit: 1 << 20)
+  outboxes.add(ann, done(long), limit: 1 << 20)
+  expect outboxes.take_batch(ann).text == "done 1 {long}\n"
 
   expect outboxes.drop_slowest() == bo
   expect outboxes.take_batch(bo) == too_slow
-  expect outboxes.take_batch(ann).text == long
+  expect outboxes.take_batch(ann).text == "done 1 {long}\n"
 
   expect outboxes.drop_slowest() is none
   expect not outboxes.has_output(ann)
 }
 
 // Several batches' worth, in characters that a piece of the usual size would split.
-const long_answer = "€".repeat(batch_size)
+const long_label = "€".repeat(batch_size)
+const long_answer = "list 1\nopen 1 a queued - 0 0 {long_label}\n"
 
 fn Outboxes.take_all(edit self, peer: PeerId) -> Text {
   var text = ""
@@ -63,26 +88,24 @@ fn Outboxes.take_all(edit self, peer: PeerId) -> Text {
 
 test "a long answer is sent in pieces, with no other line among them" {
   var outboxes = two_outboxes()
-  outboxes.add(ann, "a", limit: 1 << 20)
-  outboxes.add(ann, long_answer, limit: 1 << 20, kind: :answer)
+  outboxes.add(ann, done("a"), limit: 1 << 20)
+  outboxes.add(ann, answer(long_label), limit: 1 << 20)
   first = outboxes.take_batch(ann).text
-  outboxes.add(ann, "b", limit: 1 << 20)
+  outboxes.add(ann, done("b"), limit: 1 << 20)
   expect outboxes.memory.answers > long_answer.size
-  expect first + outboxes.take_all(ann) == "a{long_answer}b"
+  expect first + outboxes.take_all(ann) == "done 1 a\n{long_answer}done 1 b\n"
   expect outboxes.memory == Memory {}
 }
 
 test "a peer that is dropped partway through an answer gets the rest, or else no goodbye" {
   var outboxes = two_outboxes()
-  for _ in 0..2 {
-    outboxes.add(ann, long_answer, limit: 1 << 20, kind: :answer)
-  }
+  for _ in 0..2 { outboxes.add(ann, answer(long_label), limit: 1 << 20) }
 
   first = outboxes.take_batch(ann).text
   if each(false, true) {
     _ = outboxes.drop_slowest(:answer)
   } else {
-    outboxes.add(ann, "a", limit: 0)
+    outboxes.add(ann, :ok, limit: 0)
   }
 
   expect not outboxes.is_open(ann)
@@ -100,8 +123,10 @@ test "a peer that is dropped partway through an answer gets the rest, or else no
 test "only a peer that is owed an answer pays for answers, and answers cost nobody else" {
   var outboxes = two_outboxes()
   (first, second) = each((Kind.plain, Kind.answer), (Kind.answer, Kind.plain))
-  outboxes.add(ann, "a", limit: 9, kind: first)
-  outboxes.add(bo, "b", limit: 9, kind: second)
+  for (peer, kind) in [(ann, first), (bo, second)] {
+    outboxes.add(peer, if kind is :answer { answer("") } else { :ok }, limit: 99)
+  }
+
   expect outboxes.drop_slowest(second, added_by: 1) is none
   expect outboxes.drop_slowest(second, added_by: 2) == bo
   expect outboxes.drop_slowest(second) is none
@@ -109,24 +134,21 @@ test "only a peer that is owed an answer pays for answers, and answers cost nobo
 
 test "a stopped call is skipped whole, unless its `run` has been sent by then" {
   var outboxes = two_outboxes()
-  runs = [1, 2, 3].map(id => Run(CallId(id), 1s, Frozen.of("x".repeat(batch_size))))
-  for run in runs { outboxes.add_run(ann, run, limit: 1 << 20) }
-  for id in each([1, 2], [2, 1]) {
-    outboxes.add_stop(ann, CallId(id), "stop {id}\n", limit: 1 << 20)
-  }
-
-  expect outboxes.take_batch(ann).text == runs[0].line()
+  for id in [1, 2, 3] { outboxes.add(ann, run(id, long), limit: 1 << 20) }
+  for id in each([1, 2], [2, 1]) { outboxes.add(ann, stop(id), limit: 1 << 20) }
+  expect outboxes.take_batch(ann).text == "run 1 1000 {long}\n"
 
   outboxes.skip_stopped(ann)
   expect outboxes.memory.stopped == 0
-  expect outboxes.take_all(ann) == "{runs[2].line()}stop 1\n"
+  expect outboxes.take_all(ann) == "run 3 1000 {long}\nstop 1 killed\n"
   expect outboxes.memory == Memory {}
 }
 
 type Peer = Int where 1 <= it <= 2
 
 type Step =
-  | add(Peer, Text, Kind)
+  | done(Peer, Text)
+  | answer(Peer, Text)
   | run(Peer, Text)
   | end_call(Peer, u8)
   | stop(Peer, u8)
@@ -140,11 +162,11 @@ test "the memory in use is that of the lines that are left" (steps: List<Step>) 
   var outboxes = two_outboxes()
   for at, step in steps {
     match step {
-      :add(peer, text, kind) => outboxes.add(PeerId(peer), text, limit: 20, kind: kind)
-      :run(peer, body) =>
-        outboxes.add_run(PeerId(peer), Run(CallId(at), 0s, Frozen.of(body)), limit: 20)
+      :done(peer, body) => outboxes.add(PeerId(peer), done(body), limit: 60)
+      :answer(peer, label) => outboxes.add(PeerId(peer), answer(label), limit: 60)
+      :run(peer, body) => outboxes.add(PeerId(peer), run(at, body), limit: 60)
       :end_call(peer, age) => outboxes.end_call(PeerId(peer), CallId(at - age))
-      :stop(peer, age) => outboxes.add_stop(PeerId(peer), CallId(at - age), "stop", limit: 20)
+      :stop(peer, age) => outboxes.add(PeerId(peer), stop(at - age), limit: 60)
       :skip_stopped(peer) => outboxes.skip_stopped(PeerId(peer))
       :close(peer) => outboxes.close(PeerId(peer))
       :read(peer) => _ = outboxes.take_batch(PeerId(peer))
@@ -158,9 +180,9 @@ test "the memory in use is that of the lines that are left" (steps: List<Step>) 
     var plain = 0, answers = 0, runs = 0, stopped = 0
     for peer in [ann, bo] {
       var lines = copy outboxes.outboxes.at(peer).lines
-      while lines.pop_front() is some(line) {
-        size = line.size() + line_overhead
-        match line.kind {
+      while lines.pop_front() is some(entry) {
+        size = entry.line.size() + line_overhead
+        match entry.kind {
           :plain => plain += size
           :answer => answers += size
           :run => runs += size

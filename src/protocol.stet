@@ -1,5 +1,6 @@
 // The lines that pass between the broker and its peers. A peer is one connection, which may make
 // calls, serve them, or do both.
+import ./line { Line }
 
 pub const max_line_size = 4096
 
@@ -192,60 +193,42 @@ pub fn Message.reason(self) -> Reason? {
   }
 }
 
-pub fn Message.line(self) -> Text {
+pub fn Message.line(self) -> Line {
   match self {
-    :ok => "ok\n"
-    :accepted(id, time_left) => "accepted {id} {time_left.ms()}\n"
-    :answer(answer) => answer.lines()
-    :refused(refusal) => "refused {refusal.name}\n"
-    :run(id, time_left, body) => Run(id, time_left, body).line()
-    :stop(id, reason) => "stop {id} {reason.name}\n"
-    :done(id, body) => with_body("done {id}", body)
-    :failed(id, body) => with_body("failed {id}", body)
-    :canceled(id, reason) => "canceled {id} {reason.name}\n"
-    :deadlocked(id, circle) => "canceled {id} deadlock {describe(circle)}\n"
+    :ok => Line("ok")
+    :accepted(id, time_left) => Line("accepted {id} {time_left.ms()}")
+    :answer(answer) => Line(answer.describe())
+    :refused(refusal) => Line("refused {refusal.name}")
+    :run(id, time_left, body) if body.value.is_empty() => Line("run {id} {time_left.ms()}")
+    :run(id, time_left, body) => Line.sharing("run {id} {time_left.ms()} ", body)
+    :stop(id, reason) => Line("stop {id} {reason.name}")
+    :done(id, body) => Line(with_body("done {id}", body))
+    :failed(id, body) => Line(with_body("failed {id}", body))
+    :canceled(id, reason) => Line("canceled {id} {reason.name}")
+    :deadlocked(id, circle) => Line("canceled {id} deadlock {describe(circle)}")
   }
 }
 
-// A `run` line that shares its call's body until it's written out.
-pub type Run { pub readonly id: CallId, head: Text, body: Frozen<Text> }
-
-pub fn Run.new(id: CallId, time_left: Duration, body: Frozen<Text>) -> Run {
-  Run { id, head: "run {id} {time_left.ms()}{if body.value.is_empty() { "" } else { " " }}", body }
-}
-
-pub fn Run.line(self) -> Text {
-  var text = ""
-  @write(edit text)
-  text
-}
-
-pub fn Run.write(self, edit text: Text) {
-  text.reserve(@line_size())
-  text.add(@head)
-  text.add(@body.value)
-  text.push('\n')
-}
-
-pub fn Run.line_size(self) -> Size { @head.size + @body.value.size + 1 }
-
-fn Answer.lines(self) -> Text {
+// Even a list is kept as one Line, so that nothing comes inside it.
+fn Answer.describe(self) -> Text {
   match self {
-    :services(rows) => list(rows.map(row => row.line()))
-    :calls(rows) => list(rows.map(row => row.line()))
-    :why(:moving(path)) => "moving {describe_chain(path)}\n"
-    :why(:blocked(path)) => "blocked {describe_chain(path)}\n"
-    :why(:deadlocked) => "deadlocked\n"
+    :services(rows) => list(rows.map(row => row.describe()))
+    :calls(rows) => list(rows.map(row => row.describe()))
+    :why(:moving(path)) => "moving {describe_chain(path)}"
+    :why(:blocked(path)) => "blocked {describe_chain(path)}"
+    :why(:deadlocked) => "deadlocked"
   }
 }
 
-fn list(lines: [Text]) -> Text { "list {lines.size}\n{lines.join("")}" }
-
-fn ServiceRow.line(self) -> Text {
-  "service {@name} {@workers} {@slots} {@working} {@waiting} {@queued}\n"
+fn list(rows: [Text]) -> Text {
+  if rows.is_empty() { "list 0" } else { "list {rows.size}\n{rows.join("\n")}" }
 }
 
-fn CallRow.line(self) -> Text {
+fn ServiceRow.describe(self) -> Text {
+  "service {@name} {@workers} {@slots} {@working} {@waiting} {@queued}"
+}
+
+fn CallRow.describe(self) -> Text {
   times = "{@held.ms()} {@time_left.ms()}"
   with_body("open {@id} {@service} {@activity.name} {@address else "-"} {times}", @label)
 }
@@ -267,6 +250,6 @@ fn describe_steps(waiters: [Link], end: Link) -> Text {
   "{text}{end.service}#{end.id}"
 }
 
-fn with_body(head: Str, body: Str) -> Text {
-  if body.is_empty() { "{head}\n" } else { "{head} {body}\n" }
+fn with_body(take head: Text, body: Str) -> Text {
+  if body.is_empty() { head } else { "{head} {body}" }
 }

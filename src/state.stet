@@ -6,7 +6,7 @@ import tasks
 import ./broker { Broker, Delivery }
 import ./operators { OperatorKey }
 import ./outbox { Batch, Kind, Outboxes }
-import ./protocol { Command, PeerId, Refusal, Run }
+import ./protocol { Command, PeerId, Refusal }
 import ./quotas { Quotas }
 
 const output_added = tasks.Notify.new()
@@ -162,20 +162,9 @@ fn State.post(edit self, edit tx: Tx, take deliveries: List<Delivery>) {
   var dropped = Set<PeerId>()
   for delivery in take deliveries {
     if not @has_output(delivery.to) { tx.wake_all(output_added_for(delivery.to)) }
-    @deliver(delivery)
+    @outboxes.add(delivery.to, delivery.message, @broker.quotas.backlog)
     if not @outboxes.is_open(delivery.to) { dropped.add(delivery.to) }
   }
 
   for peer in dropped { @dismiss(edit tx, peer) }
-}
-
-fn State.deliver(edit self, delivery: Delivery) {
-  Delivery { to, message } = delivery
-  limit = @broker.quotas.backlog
-  match message {
-    :run(id, time_left, body) => @outboxes.add_run(to, Run(id, time_left, body), limit)
-    :stop(id, _) => @outboxes.add_stop(to, id, message.line(), limit)
-    :answer(_) => @outboxes.add(to, message.line(), limit, :answer)
-    else => @outboxes.add(to, message.line(), limit)
-  }
 }
