@@ -4,7 +4,7 @@ import runtime
 import shared_state
 import tasks
 import server/config
-import ./outbox { Kind }
+import ./backlog { Kind }
 import ./protocol { PeerId }
 import ./state { Shared, State, answers_freed }
 

@@ -1,68 +1,15 @@
 // The lines that each peer has yet to be sent.
 import shared_state { Queue, Table, Visitor }
-import ./line { Line }
+import ./backlog { Backlog, Entry, Kind, Memory }
 import ./protocol { CallId, Message, PeerId, max_line_size }
-import ./spool { Position, Spool }
+import ./spool { Position }
 
 // A connection holds its batch for as long as its peer doesn't read, so this has to fit in
 // `memory.per_connection`.
 const batch_size = 8 << 10
 
-// About what a line takes in memory besides its text.
-const line_overhead = 64
-
 // How many stopped calls one change skips, since that takes memory before it frees any.
 const calls_per_skip = 250
-
-// Each kind of line has its own share of the memory.
-pub type Kind =
-  | plain
-  // An answer to a question may be far larger than a batch, so it's sent in pieces.
-  | answer
-  // The `run` of an open call takes the room that the call was given when it was accepted.
-  | run
-  // The `run` and `stop` of a call that ended before either was sent. Both may be skipped.
-  | stopped
-
-// A later line has a larger `number`, whichever peer it's for. A `run` line `starts` a call.
-data Entry { number: Int, kind: Kind, line: Line, starts: CallId? = none }
-
-fn Entry.new(number: Int, message: Message) -> Entry {
-  line = message.line()
-  match message {
-    :answer(_) => Entry { number, kind: :answer, line }
-    :run(id, _, _) => Entry { number, kind: :run, line, starts: id }
-    else => Entry { number, kind: :plain, line }
-  }
-}
-
-fn Entry.memory(self) -> Int { @line.size() + line_overhead }
-
-// What some lines take, in bytes.
-pub data Memory { plain: Int = 0, answers: Int = 0, runs: Int = 0, stopped: Int = 0 }
-
-pub fn Memory.of_kind(self, kind: Kind) -> Int {
-  match kind {
-    :plain => @plain
-    :answer => @answers
-    :run => @runs
-    :stopped => @stopped
-  }
-}
-
-fn Memory.add(edit self, kind: Kind, bytes: Int) {
-  match kind {
-    :plain => @plain += bytes
-    :answer => @answers += bytes
-    :run => @runs += bytes
-    :stopped => @stopped += bytes
-  }
-}
-
-// Follows a change in one part of the total.
-fn Memory.update(edit self, before: Memory, after: Memory) {
-  for kind in Kind.all { @add(kind, after.of_kind(kind) - before.of_kind(kind)) }
-}
 
 // Only an open outbox takes new lines. A closed one still sends those that it has.
 type Status = open | closed | overflowed
@@ -70,12 +17,10 @@ type Status = open | closed | overflowed
 data StoppedCall { run: Position, stop: Position }
 
 type Outbox {
-  lines: Spool<Entry> = Spool(),
+  backlog: Backlog = Backlog(),
   runs: Table<CallId, Position> = Table(),  // Where the lines of that kind are.
   stopped: Queue<StoppedCall> = Queue(),    // The same, in the order of the `stop`s.
-  size: Size = 0,
-  taken: Size = 0,  // How much of the first line has gone into batches.
-  memory: Memory = Memory {},
+  taken: Size = 0,                          // How much of the first line has gone into batches.
   status: Status = :open,
   has_hung_up: Bool = false,  // Nothing more can be sent, though commands may be left to obey.
 }
@@ -85,7 +30,7 @@ type Outbox {
 pub data Batch { text: Text, is_last: Bool, is_cut_off: Bool = false }
 
 fn Outbox.visit_tables(edit self, edit visitor: Visitor) {
-  @lines.visit_tables(edit visitor)
+  @backlog.visit_tables(edit visitor)
   @runs.visit(edit visitor)
   @stopped.visit(edit visitor)
 }
@@ -93,15 +38,16 @@ fn Outbox.visit_tables(edit self, edit visitor: Visitor) {
 // A peer that falls too far behind is disconnected, so that it never carries on after a gap. It's
 // still sent the rest of an answer that has begun, unless it's given up on a second time.
 fn Outbox.overflow(edit self) {
-  begun = if @taken > 0 and @status is not :overflowed { @lines.pop_front() } else { none }
+  begun = if @taken > 0 and @status is not :overflowed { @backlog.pop() } else { none }
   self = Outbox { taken: @taken, status: :overflowed }
-  if take begun is some(entry) { _ = @push(entry) }
+  if take begun is some(entry) { _ = @backlog.push(entry) }
 }
 
 fn Outbox.add(edit self, number: Int, message: Message, limit: Size) {
   if @status is not :open { return }
 
-  position = @push(Entry(number, message))
+  position = @backlog.push(Entry(number, message))
+  if message is :run(id, _, _) { @runs.put(id, position) }
   if message is :stop(id, _) { @note_stop(id, position) }
   @keep_within(limit)
 }
@@ -110,46 +56,28 @@ fn Outbox.add(edit self, number: Int, message: Message, limit: Size) {
 fn Outbox.note_stop(edit self, id: CallId, stop: Position) {
   run = copy @runs.get(id) else return
   @runs.remove(id)
-  for position in [run, stop] { @set_kind(position, :stopped) }
+  for position in [run, stop] { @backlog.set_kind(position, :stopped) }
   @stopped.push_back(StoppedCall { run, stop })
 }
 
 fn Outbox.keep_within(edit self, limit: Size) {
-  while @size > limit and not @stopped.is_empty() { @skip_stopped_call() }
-  if @size > limit { @overflow() }
+  while @backlog.size > limit and not @stopped.is_empty() { @skip_stopped_call() }
+  if @backlog.size > limit { @overflow() }
 }
 
 // If the `run` has been sent by now, its `stop` has to be too.
 fn Outbox.skip_stopped_call(edit self) {
   call = @stopped.pop_front() else return
-  if not @lines.has(call.run) { return @set_kind(call.stop, :plain) }
+  if not @backlog.has(call.run) { return @backlog.set_kind(call.stop, :plain) }
 
-  for position in [call.run, call.stop] {
-    @subtract(@lines.remove(position) else panic("a `stop` is sent after its `run`"))
-  }
-}
-
-fn Outbox.set_kind(edit self, position: Position, kind: Kind) {
-  edit entry = @lines.at_to_edit(position)
-  @memory.add(entry.kind, -entry.memory())
-  @memory.add(kind, entry.memory())
-  entry.kind = kind
-}
-
-fn Outbox.push(edit self, take entry: Entry) -> Position {
-  @size += entry.line.size()
-  @memory.add(entry.kind, entry.memory())
-  started = entry.starts
-  position = @lines.push_back(entry)
-  if started is some(id) { @runs.put(id, position) }
-  position
+  for position in [call.run, call.stop] { @backlog.remove(position) }
 }
 
 // If a call ends with no `stop`, its unsent `run` is a line like any other.
 fn Outbox.end_call(edit self, id: CallId) {
   position = copy @runs.get(id) else return
   @runs.remove(id)
-  @set_kind(position, :plain)
+  @backlog.set_kind(position, :plain)
 }
 
 fn Outbox.close(edit self) {
@@ -158,13 +86,13 @@ fn Outbox.close(edit self) {
 }
 
 fn Outbox.take_batch(edit self) -> Batch {
-  if @status is :overflowed and @lines.is_empty() {
+  if @status is :overflowed and @backlog.is_empty() {
     if @taken > 0 { return Batch { text: "", is_last: true, is_cut_off: true } }
     return Batch { text: "bye too_slow\n", is_last: true }
   }
 
   var text = ""
-  while text.size < batch_size and @lines.first() is some(entry) {
+  while text.size < batch_size and @backlog.first() is some(entry) {
     size_before = text.size
     if entry.kind is :answer {
       entry.line.write_piece(edit text, @taken, max_line_size)
@@ -176,20 +104,14 @@ fn Outbox.take_batch(edit self) -> Batch {
     if @taken == entry.line.size() { @remove_first() }
   }
 
-  Batch { text, is_last: @status is :closed and @lines.is_empty() }
+  Batch { text, is_last: @status is :closed and @backlog.is_empty() }
 }
 
 fn Outbox.remove_first(edit self) {
-  entry = @lines.pop_front() else panic("a line was just sent")
+  entry = @backlog.pop() else panic("a line was just sent")
   if entry.starts is some(id) { @runs.remove(id) }
-  if @stopped.first() is some(call) and not @lines.has(call.stop) { @stopped.pop_front() }
-  @subtract(entry)
+  if @stopped.first() is some(call) and not @backlog.has(call.stop) { @stopped.pop_front() }
   @taken = 0
-}
-
-fn Outbox.subtract(edit self, entry: Entry) {
-  @size -= entry.line.size()
-  @memory.add(entry.kind, -entry.memory())
 }
 
 pub type Outboxes {
@@ -207,9 +129,9 @@ pub fn Outboxes.visit_tables(edit self, edit visitor: Visitor) {
 // Edits a peer's outbox, and keeps the total of the memory in step.
 fn Outboxes.change<R: Owned>(edit self, peer: PeerId, f: fn(edit Outbox) -> R) -> R {
   edit outbox = @outboxes.at_to_edit(peer)
-  before = outbox.memory
+  before = outbox.backlog.memory
   result = f(edit outbox)
-  @memory.update(before, outbox.memory)
+  @memory.update(before, outbox.backlog.memory)
   result
 }
 
@@ -220,7 +142,7 @@ pub fn Outboxes.close(edit self, peer: PeerId) {
 }
 
 pub fn Outboxes.remove(edit self, peer: PeerId) {
-  @memory.update(@outboxes.at(peer).memory, Memory {})
+  @memory.update(@outboxes.at(peer).backlog.memory, Memory {})
   @outboxes.remove(peer)
 }
 
@@ -234,11 +156,13 @@ pub fn Outboxes.can_reach(self, peer: PeerId) -> Bool {
   @is_open(peer) and not @outboxes.at(peer).has_hung_up
 }
 
-pub fn Outboxes.has_answer(self, peer: PeerId) -> Bool { @outboxes.at(peer).memory.answers > 0 }
+pub fn Outboxes.has_answer(self, peer: PeerId) -> Bool {
+  @outboxes.at(peer).backlog.memory.of_kind(:answer) > 0
+}
 
 pub fn Outboxes.has_output(self, peer: PeerId) -> Bool {
   outbox = @outboxes.at(peer)
-  outbox.status is not :open or not outbox.lines.is_empty()
+  outbox.status is not :open or not outbox.backlog.is_empty()
 }
 
 // `limit` is how many bytes the peer may fall behind.
@@ -265,8 +189,8 @@ pub fn Outboxes.take_batch(edit self, peer: PeerId) -> Batch {
 // That isn't always the one with the most to be sent, which may be reading as fast as it can. It's
 // spared if that line came after the first `added_by`.
 pub fn Outboxes.slowest(self, kind: Kind, added_by: Int? = none) -> PeerId? {
-  owed = @outboxes.keys_where((_, outbox) => outbox.memory.of_kind(kind) > 0)
-  waiting = owed.filter_map(peer => ((try @outboxes.at(peer).lines.first()).number, peer))
+  owed = @outboxes.keys_where((_, outbox) => outbox.backlog.memory.of_kind(kind) > 0)
+  waiting = owed.filter_map(peer => ((try @outboxes.at(peer).backlog.first()).number, peer))
   (number, slowest) = try waiting.min()
   if added_by is some(last) and number > last { return none }
   slowest

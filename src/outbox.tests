@@ -1,3 +1,4 @@
+import ./backlog { line_overhead }
 import ./protocol { CallRow }
 
 const ann = PeerId(1)
@@ -92,7 +93,7 @@ test "a long answer is sent in pieces, with no other line among them" {
   outboxes.add(ann, answer(long_label), limit: 1 << 20)
   first = outboxes.take_batch(ann).text
   outboxes.add(ann, done("b"), limit: 1 << 20)
-  expect outboxes.memory.answers > long_answer.size
+  expect outboxes.memory.of_kind(:answer) > long_answer.size
   expect first + outboxes.take_all(ann) == "done 1 a\n{long_answer}done 1 b\n"
   expect outboxes.memory == Memory {}
 }
@@ -139,7 +140,7 @@ test "a stopped call is skipped whole, unless its `run` has been sent by then" {
   expect outboxes.take_batch(ann).text == "run 1 1000 {long}\n"
 
   outboxes.skip_stopped(ann)
-  expect outboxes.memory.stopped == 0
+  expect outboxes.memory.of_kind(:stopped) == 0
   expect outboxes.take_all(ann) == "run 3 1000 {long}\nstop 1 killed\n"
   expect outboxes.memory == Memory {}
 }
@@ -177,20 +178,15 @@ test "the memory in use is that of the lines that are left" (steps: List<Step>) 
       :drop_slowest(kind) => _ = outboxes.drop_slowest(kind)
     }
 
-    var plain = 0, answers = 0, runs = 0, stopped = 0
+    var left = List<Entry>()
     for peer in [ann, bo] {
-      var lines = copy outboxes.outboxes.at(peer).lines
-      while lines.pop_front() is some(entry) {
-        size = entry.line.size() + line_overhead
-        match entry.kind {
-          :plain => plain += size
-          :answer => answers += size
-          :run => runs += size
-          :stopped => stopped += size
-        }
-      }
+      var backlog = copy outboxes.outboxes.at(peer).backlog
+      while take backlog.pop() is some(entry) { left.push(entry) }
     }
 
-    expect outboxes.memory == Memory { plain, answers, runs, stopped }
+    for kind in Kind.all {
+      expect outboxes.memory.of_kind(kind)
+        == left.filter(entry => entry.kind == kind).sum(entry => entry.line.size() + line_overhead)
+    }
   }
 }

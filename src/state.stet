@@ -3,9 +3,10 @@
 import addr { Addr }
 import shared_state { SharedState, Tx, Visitor }
 import tasks
+import ./backlog { Kind }
 import ./broker { Broker, Delivery }
 import ./operators { OperatorKey }
-import ./outbox { Batch, Kind, Outboxes }
+import ./outbox { Batch, Outboxes }
 import ./protocol { Command, PeerId, Refusal }
 import ./quotas { Quotas }
 
