@@ -1,8 +1,8 @@
 // The lines that each peer has yet to be sent.
-import shared_state { Queue, Table, Visitor }
+import shared_state { Table, Visitor }
 import ./backlog { Backlog, Entry, Kind, Memory }
 import ./protocol { CallId, Message, PeerId, max_line_size }
-import ./spool { Position }
+import ./unsent_calls { UnsentCalls }
 
 // A connection holds its batch for as long as its peer doesn't read, so this has to fit in
 // `memory.per_connection`.
@@ -14,13 +14,10 @@ const calls_per_skip = 250
 // Only an open outbox takes new lines. A closed one still sends those that it has.
 type Status = open | closed | overflowed
 
-data StoppedCall { run: Position, stop: Position }
-
 type Outbox {
   backlog: Backlog = Backlog(),
-  runs: Table<CallId, Position> = Table(),  // Where the lines of that kind are.
-  stopped: Queue<StoppedCall> = Queue(),    // The same, in the order of the `stop`s.
-  taken: Size = 0,                          // How much of the first line has gone into batches.
+  calls: UnsentCalls = UnsentCalls(),
+  taken: Size = 0,  // How much of the first line has gone into batches.
   status: Status = :open,
   has_hung_up: Bool = false,  // Nothing more can be sent, though commands may be left to obey.
 }
@@ -31,8 +28,7 @@ pub data Batch { text: Text, is_last: Bool, is_cut_off: Bool = false }
 
 fn Outbox.visit_tables(edit self, edit visitor: Visitor) {
   @backlog.visit_tables(edit visitor)
-  @runs.visit(edit visitor)
-  @stopped.visit(edit visitor)
+  @calls.visit_tables(edit visitor)
 }
 
 // A peer that falls too far behind is disconnected, so that it never carries on after a gap. It's
@@ -47,42 +43,19 @@ fn Outbox.add(edit self, number: Int, message: Message, limit: Size) {
   if @status is not :open { return }
 
   position = @backlog.push(Entry(number, message))
-  if message is :run(id, _, _) { @runs.put(id, position) }
-  if message is :stop(id, _) { @note_stop(id, position) }
-  @keep_within(limit)
-}
-
-// If the call's `run` is unsent, both lines may now be skipped.
-fn Outbox.note_stop(edit self, id: CallId, stop: Position) {
-  run = copy @runs.get(id) else return
-  @runs.remove(id)
-  for position in [run, stop] { @backlog.set_kind(position, :stopped) }
-  @stopped.push_back(StoppedCall { run, stop })
-}
-
-fn Outbox.keep_within(edit self, limit: Size) {
-  while @backlog.size > limit and not @stopped.is_empty() { @skip_stopped_call() }
+  @calls.note_added(edit @backlog, message, position)
+  while @backlog.size > limit and @calls.has_stopped() { @calls.skip_oldest(edit @backlog) }
   if @backlog.size > limit { @overflow() }
 }
 
-// If the `run` has been sent by now, its `stop` has to be too.
-fn Outbox.skip_stopped_call(edit self) {
-  call = @stopped.pop_front() else return
-  if not @backlog.has(call.run) { return @backlog.set_kind(call.stop, :plain) }
-
-  for position in [call.run, call.stop] { @backlog.remove(position) }
-}
-
-// If a call ends with no `stop`, its unsent `run` is a line like any other.
-fn Outbox.end_call(edit self, id: CallId) {
-  position = copy @runs.get(id) else return
-  @runs.remove(id)
-  @backlog.set_kind(position, :plain)
+// Leaves out the oldest of the calls that were stopped before the worker heard of them.
+fn Outbox.skip_stopped(edit self) {
+  for _ in 0..calls_per_skip { @calls.skip_oldest(edit @backlog) }
 }
 
 fn Outbox.close(edit self) {
   @status = :closed
-  for id in @runs.keys() { @end_call(id) }
+  @calls.end_all(edit @backlog)
 }
 
 fn Outbox.take_batch(edit self) -> Batch {
@@ -109,8 +82,7 @@ fn Outbox.take_batch(edit self) -> Batch {
 
 fn Outbox.remove_first(edit self) {
   entry = @backlog.pop() else panic("a line was just sent")
-  if entry.starts is some(id) { @runs.remove(id) }
-  if @stopped.first() is some(call) and not @backlog.has(call.stop) { @stopped.pop_front() }
+  @calls.note_sent(@backlog, entry)
   @taken = 0
 }
 
@@ -172,13 +144,15 @@ pub fn Outboxes.add(edit self, peer: PeerId, message: Message, limit: Size) {
   @change(peer, outbox => outbox.add(number, message, limit))
 }
 
-// Leaves out the oldest of the calls that were stopped before the worker heard of them.
 pub fn Outboxes.skip_stopped(edit self, worker: PeerId) {
-  @change(worker, outbox => for _ in 0..calls_per_skip { outbox.skip_stopped_call() })
+  @change(worker, outbox => outbox.skip_stopped())
 }
 
+// Notes that the worker has answered a call, which it may do before it has been sent the `run`.
 pub fn Outboxes.end_call(edit self, worker: PeerId, id: CallId) {
-  if @outboxes.at(worker).runs.has(id) { @change(worker, outbox => outbox.end_call(id)) }
+  if @outboxes.at(worker).calls.is_open(id) {
+    @change(worker, outbox => outbox.calls.end(edit outbox.backlog, id))
+  }
 }
 
 pub fn Outboxes.take_batch(edit self, peer: PeerId) -> Batch {
