@@ -1,7 +1,7 @@
 // The lines that each peer has yet to be sent.
 import shared_state { Table, Visitor }
 import ./backlog { Backlog, Entry, Kind, Memory }
-import ./protocol { CallId, Message, PeerId, max_line_size }
+import ./protocol { CallId, Goodbye, Message, PeerId, max_line_size }
 import ./unsent_calls { UnsentCalls }
 
 // A connection holds its batch for as long as its peer doesn't read, so this has to fit in
@@ -61,7 +61,7 @@ fn Outbox.close(edit self) {
 fn Outbox.take_batch(edit self) -> Batch {
   if @status is :overflowed and @backlog.is_empty() {
     if @taken > 0 { return Batch { text: "", is_last: true, is_cut_off: true } }
-    return Batch { text: "bye too_slow\n", is_last: true }
+    return Batch { text: Goodbye.too_slow.line().text(), is_last: true }
   }
 
   var text = ""

@@ -98,6 +98,9 @@ pub type Message =
   | canceled(CallId, Reason)
   | deadlocked(CallId, Circle)
 
+// Why a connection is closing. This is the last line that its peer is sent.
+pub type Goodbye = bad_line | idle | too_slow | full | shutdown
+
 // What a peer's line turned out to be.
 pub type Input = command(Command) | bad_body | bad_line
 
@@ -208,6 +211,8 @@ pub fn Message.line(self) -> Line {
     :deadlocked(id, circle) => Line("canceled {id} deadlock {describe(circle)}")
   }
 }
+
+pub fn Goodbye.line(self) -> Line { Line("bye {@name}") }
 
 // Even a list is kept as one Line, so that nothing comes inside it.
 fn Answer.describe(self) -> Text {

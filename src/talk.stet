@@ -6,7 +6,7 @@ import tasks
 import server/listener
 import ./memory
 import ./pace { Pace }
-import ./protocol { Command, Input, PeerId, Refusal, max_line_size }
+import ./protocol { Command, Goodbye, Input, PeerId, Refusal, max_line_size }
 import ./sender
 import ./state { Shared, dismissal_of }
 
@@ -29,41 +29,9 @@ pub fn handle_connection(edit connection: listener.Connection) {
   if not memory.has_room_for(:connection) { fail listener.EndReason.full }
   address = connection.address()
   session = Session { peer: shared_state.change(Shared, (state, _) => state.join(address)) }
-
-  // A bad line closes the connection, since the client may be speaking some other protocol.
-  connection.mark_idle()
-  first = protocol.classify(connection.read_line(max_line_size)) catch :too_long {
-    skip_long_body(edit connection)
-  }
-
-  if first is :bad_line { return connection.send("bye bad_line\n") }
-
-  // From here on, a peer may be silent for as long as a render takes. TCP keepalive drops a dead
-  // one.
-  connection.read_timeout = connection.idle_timeout
-  connection.idle_timeout = forever
-
-  // A first question needs no turn, since a peer with no call and no key can only be refused.
-  if first is :command(command) {
-    run_command(session.peer, command)
-  } else {
-    refuse(session.peer, :bad_body)
-  }
-
-  // Each direction has a task, so that a peer is obeyed however far behind it is in its reading.
-  socket = connection.socket
-  (ending, _) = tasks.all(
-    () => {
-      ending = obey_commands(edit connection, session.peer) catch reason { :ended(reason) }
-      shared_state.change(Shared, (state, tx) => state.dismiss(edit tx, session.peer))
-      ending
-    },
-    () => sender.send_lines(socket, session.peer),
-  )
-
-  match ending {
+  match converse(edit connection, session.peer) {
     :dropped => {}
-    :bad_line => connection.send("bye bad_line\n")
+    :bad_line => connection.send(Goodbye.bad_line.line().text())
     :ended(reason) => fail reason
   }
 }
@@ -71,19 +39,53 @@ pub fn handle_connection(edit connection: listener.Connection) {
 // Why a peer's commands came to an end.
 type Ending = dropped | bad_line | ended(listener.EndReason)
 
-fn obey_commands(edit connection: listener.Connection, peer: PeerId) -> Ending {
+// Returns once the peer's commands have ended, and it has been sent all that it was owed.
+fn converse(edit connection: listener.Connection, peer: PeerId) -> Ending {
+  // A first question needs no turn, since a peer with no call and no key can only be refused.
+  if obey(peer, next_input(edit connection, peer)) is some(ending) { return ending }
+
+  // From here on, a peer may be silent for as long as a render takes. TCP keepalive drops a dead
+  // one.
+  connection.read_timeout = connection.idle_timeout
+  connection.idle_timeout = forever
+
+  // Each direction has a task, so that a peer is obeyed however far behind it is in its reading.
+  socket = connection.socket
+  (ending, _) = tasks.all(
+    () => {
+      ending = obey_later_lines(edit connection, peer) catch reason { :ended(reason) }
+      shared_state.change(Shared, (state, tx) => state.dismiss(edit tx, peer))
+      ending
+    },
+    () => sender.send_lines(socket, peer),
+  )
+  ending
+}
+
+fn obey_later_lines(edit connection: listener.Connection, peer: PeerId) -> Ending {
   var pace = Pace(peer)
   loop {
-    connection.mark_idle()
-    input = next_input(edit connection, peer) else return :dropped
-    if input is not :command(:ask(_)) { pace.note_other_command() }
-    match input {
-      :command(question) if question is :ask(_) => ask(edit pace, peer, question)
-      :command(command) => run_command(peer, command)
-      :bad_body => refuse(peer, :bad_body)
-      :bad_line => return :bad_line
+    input = next_input(edit connection, peer)
+    if input is some(:command(question)) and question is :ask(_) {
+      ask(edit pace, peer, question)
+    } else {
+      pace.note_other_command()
+      if obey(peer, input) is some(ending) { return ending }
     }
   }
+}
+
+// Returns none if the peer may go on.
+fn obey(peer: PeerId, input: Input?) -> Ending? {
+  match input {
+    none => return :dropped
+    some(:command(command)) => run_command(peer, command)
+    some(:bad_body) => refuse(peer, :bad_body)
+    // This closes the connection, since the client may be speaking some other protocol.
+    some(:bad_line) => return :bad_line
+  }
+
+  none
 }
 
 // A question is the only command that may have to wait.
@@ -108,7 +110,13 @@ fn prepare_to_answer() {
 
 // Returns none if the peer is dropped while this waits.
 fn next_input(edit connection: listener.Connection, peer: PeerId) -> Input? {
-  line = next_line(edit connection, peer) catch :too_long { return skip_long_body(edit connection) }
+  connection.mark_idle()
+  line = next_line(edit connection, peer) catch :too_long {
+    input = protocol.classify(connection.buffered()[..max_line_size + 1])
+    if input is :bad_body { connection.skip_line() }
+    return input
+  }
+
   protocol.classify(try line)
 }
 
@@ -121,14 +129,6 @@ fn next_line(edit connection: listener.Connection, peer: PeerId) -> List<u8>? {
     dismissal_of(peer),
     () => shared_state.read(Shared, state => state.is_dismissed(peer)),
   )
-}
-
-// Passes over a line that is too long, if only its body makes it so.
-fn skip_long_body(edit connection: listener.Connection) -> Input {
-  start = connection.buffered()[..max_line_size + 1]
-  if protocol.classify(start) is not :bad_body { fail listener.EndReason.too_long }
-  connection.skip_line()
-  :bad_body
 }
 
 fn run_command(peer: PeerId, command: Command) {
@@ -148,13 +148,13 @@ fn refuse(peer: PeerId, refusal: Refusal) {
 
 // The listener calls this whenever a connection ends, unless handle_connection returned normally.
 pub fn send_goodbye(socket: net.Conn, reason: listener.EndReason) {
-  word = match reason {
-    :full => "full"
-    :draining => "shutdown"
-    :idle => "idle"
-    :too_long => "bad_line"
-    :stopped(_) | :closed | :aborted => return
+  goodbye: Goodbye = match reason {
+    :full => :full
+    :draining => :shutdown
+    :idle => :idle
+    // `:too_long` never gets this far, since next_input catches it.
+    :stopped(_) | :closed | :aborted | :too_long => return
   }
 
-  _ = Net.write(socket, "bye {word}\n")
+  _ = Net.write(socket, goodbye.line().text())
 }

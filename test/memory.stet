@@ -65,6 +65,13 @@ fn late_crowd(port: net.Port) {
   full.cancel_tree()
 }
 
+// Connections that have said nothing for 5 s give way to a worker.
+fn silent_crowd(port: net.Port) {
+  _peers = overcrowd(port, "")
+  _ = tasks.sleep(5.5s)
+  _ = worker(port, "frame", 1)
+}
+
 // In whichever order connections and calls fill the broker, it takes some calls, and can end them
 // all.
 fn ends_what_it_took(port: net.Port, greeting: Str, is_crowd_first: Bool, ending: Ending) {
@@ -148,6 +155,7 @@ fn main() {
   }
 
   with_broker(memory: "32M", late_crowd)
+  with_broker(memory: "32M", silent_crowd)
   for ending in [Ending.requested, :caller_lost, :deadlock] {
     for greeting in ["", "{ping}\n"] {
       for is_crowd_first in [false, true] {

@@ -146,6 +146,22 @@ test "however much a peer has left unread, it's obeyed at once and loses no line
   })
 }
 
+test "a bad line's goodbye waits for a peer whose unread lines just fill the network"
+    with scenarios {
+  owed = List.filled_by(16, at => "done {at + 1} ".pad_end(4095, 'x') + "\n")
+  with_server(() => {
+    _ = send("worker", "serve frame 16\n")
+    artist = dial()
+    artist.add("call frame - 600000\n".repeat(16))
+    _ = read_all(artist)
+    for line in owed { _ = send("worker", line) }
+
+    artist.add("{each("hello", "x".repeat(5000))}\n")
+    wait(5s)
+    expect read_all(artist) == owed.join("") + "bye bad_line\n"
+  })
+}
+
 // Checks that each list is whole, and returns how many there are, and the lines between them.
 fn split_lists(text: Str) -> (Int, List<Text>) {
   lines = without_times(text)
