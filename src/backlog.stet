@@ -29,10 +29,13 @@ pub fn Memory.update(edit self, before: Memory, after: Memory) {
   for kind in Kind.all { @add(kind, after.of_kind(kind) - before.of_kind(kind)) }
 }
 
-// A later line has a larger `number`, whichever peer it's for. A `run` line `starts` a call.
-pub data Entry { number: Int, kind: Kind, line: Line, starts: CallId? = none }
+// A later line has a larger number, whichever peer it's for.
+pub type LineNumber = distinct Int
 
-pub fn Entry.new(number: Int, message: Message) -> Entry {
+// A `run` line `starts` a call.
+pub data Entry { number: LineNumber, kind: Kind, line: Line, starts: CallId? = none }
+
+pub fn Entry.new(number: LineNumber, message: Message) -> Entry {
   line = message.line()
   match message {
     :answer(_) => Entry { number, kind: :answer, line }

@@ -8,8 +8,8 @@ import net
 import settings
 import tasks
 import server/listener
+import ./all_askers { AllAskers }
 import ./operators { OperatorKey }
-import ./pace { Askers }
 import ./quotas { Quotas }
 import ./state { Shared }
 import ./talk
@@ -25,7 +25,7 @@ fn main() { serve(Quotas {}) }
 fn serve(quotas: Quotas) {
   Options { listen: address } = cli.read<Options>("broker")
   key = settings.secret("OPERATOR_KEY").map(secret => OperatorKey(secret.expose()))
-  with Shared = state.new(quotas, key), Askers = pace.new() {
+  with Shared = state.new(quotas, key), AllAskers = all_askers.new() {
     has_listened = listener.serve(
       address.host,
       address.port,

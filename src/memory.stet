@@ -2,11 +2,9 @@
 // connection came next.
 import runtime
 import shared_state
-import tasks
 import server/config
 import ./backlog { Kind }
-import ./protocol { PeerId }
-import ./state { Shared, State, answers_freed }
+import ./state { Shared, State }
 
 // What a connection takes for its input, and for a batch that its peer isn't reading.
 pub const per_connection = 32 << 10
@@ -59,35 +57,6 @@ pub fn make_room() {
   }
 }
 
-// When memory is short, a peer has to read its answers before it's given another.
-pub fn wait_for_own_answers(peer: PeerId) {
-  limit = runtime.read(:memory_limit) else return
-  if unsent(:answer) > limit / 64 or not has_room_for(:tree) {
-    _ = answers_freed.wait_until(forever, () => not is_behind_on_answers(peer))
-  }
-}
-
-// How long a question waits for others to read their answers, before the slowest is dropped.
-const time_to_read = 500ms
-
-// A question of a few bytes can have an answer of megabytes. So answers have an allowance of their
-// own, a 32nd of the limit, and only the peers that asked for them pay for going over it.
-pub fn make_room_for_answer() {
-  limit = runtime.read(:memory_limit) else return
-  allowance = limit / 32
-  while unsent(:answer) > allowance {
-    shared_state.change(Shared, (state, tx) => state.drop_slow_askers(edit tx, allowance))
-    added_by = shared_state.read(Shared, State.lines_added)
-    has_room = answers_freed.wait_until(time_to_read, () => unsent(:answer) <= allowance)
-    if has_room or tasks.is_canceled() { return }
-    shared_state.change(Shared, (state, _) => state.mark_overdue(added_by))
-  }
-}
-
-fn is_behind_on_answers(peer: PeerId) -> Bool {
-  shared_state.read(Shared, state => state.can_reach(peer) and state.has_unsent_answer(peer))
-}
-
-fn unsent(kind: Kind) -> Int {
+pub fn unsent(kind: Kind) -> Int {
   shared_state.read(Shared, state => state.unsent_memory(kind))
 }

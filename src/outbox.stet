@@ -1,6 +1,6 @@
 // The lines that each peer has yet to be sent.
 import shared_state { Table, Visitor }
-import ./backlog { Backlog, Entry, Kind, Memory }
+import ./backlog { Backlog, Entry, Kind, LineNumber, Memory }
 import ./protocol { CallId, Goodbye, Message, PeerId, max_line_size }
 import ./unsent_calls { UnsentCalls }
 
@@ -39,7 +39,7 @@ fn Outbox.overflow(edit self) {
   if take begun is some(entry) { _ = @backlog.push(entry) }
 }
 
-fn Outbox.add(edit self, number: Int, message: Message, limit: Size) {
+fn Outbox.add(edit self, number: LineNumber, message: Message, limit: Size) {
   if @status is not :open { return }
 
   position = @backlog.push(Entry(number, message))
@@ -88,7 +88,7 @@ fn Outbox.remove_first(edit self) {
 
 pub type Outboxes {
   outboxes: Table<PeerId, Outbox> = Table(),
-  pub readonly lines_added: Int = 0,
+  pub readonly last_line: LineNumber = LineNumber(0),
   pub readonly memory: Memory = Memory {},
 }
 
@@ -139,8 +139,8 @@ pub fn Outboxes.has_output(self, peer: PeerId) -> Bool {
 
 // `limit` is how many bytes the peer may fall behind.
 pub fn Outboxes.add(edit self, peer: PeerId, message: Message, limit: Size) {
-  @lines_added += 1
-  number = @lines_added
+  number = LineNumber(Int(@last_line) + 1)
+  @last_line = number
   @change(peer, outbox => outbox.add(number, message, limit))
 }
 
@@ -161,17 +161,17 @@ pub fn Outboxes.take_batch(edit self, peer: PeerId) -> Batch {
 
 // Of the peers that are owed this kind of line, returns the one whose next line has waited longest.
 // That isn't always the one with the most to be sent, which may be reading as fast as it can. It's
-// spared if that line came after the first `added_by`.
-pub fn Outboxes.slowest(self, kind: Kind, added_by: Int? = none) -> PeerId? {
+// spared if that line came after `up_to`.
+pub fn Outboxes.slowest(self, kind: Kind, up_to: LineNumber? = none) -> PeerId? {
   owed = @outboxes.keys_where((_, outbox) => outbox.backlog.memory.of_kind(kind) > 0)
   waiting = owed.filter_map(peer => ((try @outboxes.at(peer).backlog.first()).number, peer))
   (number, slowest) = try waiting.min()
-  if added_by is some(last) and number > last { return none }
+  if up_to is some(last) and number > last { return none }
   slowest
 }
 
-pub fn Outboxes.drop_slowest(edit self, kind: Kind = :plain, added_by: Int? = none) -> PeerId? {
-  slowest = try @slowest(kind, added_by)
+pub fn Outboxes.drop_slowest(edit self, kind: Kind = :plain, up_to: LineNumber? = none) -> PeerId? {
+  slowest = try @slowest(kind, up_to)
   @change(slowest, outbox => outbox.overflow())
   slowest
 }

@@ -128,8 +128,8 @@ test "only a peer that is owed an answer pays for answers, and answers cost nobo
     outboxes.add(peer, if kind is :answer { answer("") } else { :ok }, limit: 99)
   }
 
-  expect outboxes.drop_slowest(second, added_by: 1) is none
-  expect outboxes.drop_slowest(second, added_by: 2) == bo
+  expect outboxes.drop_slowest(second, up_to: LineNumber(1)) is none
+  expect outboxes.drop_slowest(second, up_to: LineNumber(2)) == bo
   expect outboxes.drop_slowest(second) is none
 }
 

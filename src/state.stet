@@ -3,7 +3,7 @@
 import addr { Addr }
 import shared_state { SharedState, Tx, Visitor }
 import tasks
-import ./backlog { Kind }
+import ./backlog { Kind, LineNumber }
 import ./broker { Broker, Delivery }
 import ./operators { OperatorKey }
 import ./outbox { Batch, Outboxes }
@@ -18,12 +18,7 @@ pub const deadlock_suspected = tasks.Notify.new()
 
 pub shared port Shared = SharedState<State>
 
-pub type State {
-  broker: Broker,
-  outboxes: Outboxes = Outboxes(),
-  peers_seen: Int = 0,
-  overdue_lines: Int = 0,  // A question has already waited for the first so many lines to be read.
-}
+pub type State { broker: Broker, outboxes: Outboxes = Outboxes(), peers_seen: Int = 0 }
 
 fn State.visit_tables(edit self, edit visitor: Visitor) {
   @broker.visit_tables(edit visitor)
@@ -143,15 +138,13 @@ pub fn State.drop_slowest(edit self, edit tx: Tx) {
   if @outboxes.drop_slowest() is some(peer) { @dismiss(edit tx, peer) }
 }
 
-pub fn State.lines_added(self) -> Int { @outboxes.lines_added }
-
-pub fn State.mark_overdue(edit self, added_by: Int) { @overdue_lines = added_by }
+pub fn State.last_line(self) -> LineNumber { @outboxes.last_line }
 
 // Drops the slowest of the peers that are owed answers, until the rest fit in `allowance` or only
-// those are left that have been sent all of their overdue lines.
-pub fn State.drop_slow_askers(edit self, edit tx: Tx, allowance: Int) {
+// those are left that have been sent all of their lines up to `waited_for`.
+pub fn State.drop_slow_askers(edit self, edit tx: Tx, allowance: Int, waited_for: LineNumber) {
   while @unsent_memory(:answer) > allowance
-      and @outboxes.drop_slowest(:answer, @overdue_lines) is some(peer) {
+      and @outboxes.drop_slowest(:answer, up_to: waited_for) is some(peer) {
     @dismiss(edit tx, peer)
   }
 }

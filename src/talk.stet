@@ -1,12 +1,11 @@
 // Handles one connection: it passes each command to the broker, while its sender runs beside it.
 import net
-import runtime
 import shared_state
 import tasks
 import server/listener
 import ./memory
-import ./pace { Pace }
 import ./protocol { Command, Goodbye, Input, PeerId, Refusal, max_line_size }
+import ./questions { Asker }
 import ./sender
 import ./state { Shared, dismissal_of }
 
@@ -63,13 +62,13 @@ fn converse(edit connection: listener.Connection, peer: PeerId) -> Ending {
 }
 
 fn obey_later_lines(edit connection: listener.Connection, peer: PeerId) -> Ending {
-  var pace = Pace(peer)
+  var asker = Asker(peer)
   loop {
     input = next_input(edit connection, peer)
     if input is some(:command(question)) and question is :ask(_) {
-      ask(edit pace, peer, question)
+      asker.ask(() => run_command(peer, question)) catch _ { return :ended(:draining) }
     } else {
-      pace.note_other_command()
+      asker.note_other_command()
       if obey(peer, input) is some(ending) { return ending }
     }
   }
@@ -86,26 +85,6 @@ fn obey(peer: PeerId, input: Input?) -> Ending? {
   }
 
   none
-}
-
-// A question is the only command that may have to wait.
-fn ask(edit pace: Pace, peer: PeerId, question: Command) {
-  if not shared_state.read(Shared, state => state.can_reach(peer)) { return }
-
-  // This comes before the peer's turn, since it may last as long as the peer likes.
-  memory.wait_for_own_answers(peer)
-  pace.take_turn(prepare_to_answer, () => run_command(peer, question)) catch _ {
-    fail listener.EndReason.draining
-  }
-}
-
-fn prepare_to_answer() {
-  memory.make_room_for_answer()
-
-  // There may be minutes' worth of questions on their way, which a shutdown can't wait for.
-  if tasks.is_canceled() or runtime.read(:since_sigterm_ms) is not none {
-    fail tasks.CancelReason.shutdown
-  }
 }
 
 // Returns none if the peer is dropped while this waits.

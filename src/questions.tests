@@ -5,32 +5,38 @@ import ./quotas { Quotas }
 type Milliseconds = Int where 0 <= it <= 100
 type Count = Int where 1 <= it <= 5
 
-data Asker { dials: Count, questions_per_dial: Count, pause: Milliseconds, cost: Milliseconds }
+// How one peer asks.
+data Habit { dials: Count, questions_per_dial: Count, pause: Milliseconds, cost: Milliseconds }
 data Answered { began: MonotonicTime, took: Duration }
 
-fn ask(edit pace: Pace, cost: Duration) -> Answered {
-  var began = Clock.monotonic()
-  pace.take_turn(() => { began = Clock.monotonic() }, () => { _ = tasks.sleep(cost) })
-  Answered { began, took: Clock.monotonic() - began }
+fn ask(edit asker: Asker, cost: Duration) -> Answered {
+  var began: MonotonicTime? = none
+  asker.ask(() => {
+    began = Clock.monotonic()
+    _ = tasks.sleep(cost)
+  })
+
+  answered = began else panic("a question wasn't answered")
+  Answered { began: answered, took: Clock.monotonic() - answered }
 }
 
-fn Asker.play(self) -> List<Answered> {
+fn Habit.play(self) -> List<Answered> {
   var answers = List<Answered>()
   for _ in 0..@dials {
-    var pace = dial()
+    var asker = dial()
     for _ in 0..@questions_per_dial {
       _ = tasks.sleep(Duration.from_ms(@pause))
-      answers.push(ask(edit pace, Duration.from_ms(@cost)))
+      answers.push(ask(edit asker, Duration.from_ms(@cost)))
     }
   }
 
   answers
 }
 
-with Shared = state.new(Quotas {}, OperatorKey("sesame")), Askers = new()
+with Shared = state.new(Quotas {}, OperatorKey("sesame")), AllAskers = all_askers.new()
 
-test "between any two answers, askers have had at most half of the time" (askers: List<Asker>) {
-  answers = tasks.map(askers.first_items(20), Asker.play)
+test "between any two answers, askers have had at most half of the time" (askers: List<Habit>) {
+  answers = tasks.map(askers.first_items(20), Habit.play)
     .flat_map(each => copy each)
     .sorted_by(each => (each.began, each.took))
   for at, first in answers {
@@ -42,17 +48,17 @@ test "between any two answers, askers have had at most half of the time" (askers
   }
 }
 
-fn dial(is_operator: Bool = false) -> Pace {
-  Pace(shared_state.change(Shared, (state, tx) => {
+fn dial(is_operator: Bool = false) -> Asker {
+  Asker(shared_state.change(Shared, (state, tx) => {
     peer = state.join()
     if is_operator { state.handle(edit tx, peer, :operator("sesame")) }
     peer
   }))
 }
 
-// Has each of a crowd ask so many slow questions, and returns how long `pace` waits to ask one.
+// Has each of a crowd ask so many slow questions, and returns how long `asker` waits to ask one.
 fn wait_beside_crowd(
-  edit pace: Pace,
+  edit asker: Asker,
   crowd_size: Size,
   questions: Size,
   after: Duration,
@@ -61,7 +67,7 @@ fn wait_beside_crowd(
     () => {
       _ = tasks.sleep(after)
       asked = Clock.monotonic()
-      ask(edit pace, 0s).began - asked
+      ask(edit asker, 0s).began - asked
     },
     () => tasks.each_index(crowd_size, _ => {
       var own = dial()
