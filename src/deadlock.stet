@@ -36,88 +36,6 @@ fn Broker.cancel_deadlocked_tree(edit self, edit turn: Turn) -> Deadlock? {
   deadlock
 }
 
-// A running call waits for its children, and a queued one for a slot, which any of the service's
-// workers may have room for. A service with no slots is in no circle, so its calls are left to
-// their deadlines.
-fn Broker.waits_for(self, subject: Subject, map: WaitMap) -> List<Subject> {
-  proved require every service: Service {
-    if map.nodes.has(:slot(service)) { @workers.has_no_free_slot(service) }
-  }
-
-  claim every target in result { @is_waiting(subject, target) }
-  claim every target: Subject {
-    if target is not :slot(_) and @is_waiting(subject, target) { result.has(target) }
-  }
-
-  claim every service: Service {
-    if @is_waiting(subject, :slot(service)) and map.nodes.has(:slot(service)) {
-      result.has(:slot(service))
-    }
-  }
-
-  claim if subject is :room(peer, _) { result == @calls_of(peer).map(id => Subject.call(id)) }
-
-  match subject {
-    :slot(service) => @workers.lenders_of(service).map(peer => :room(peer, @workers.at(peer).slots))
-    :room(peer, _) => @workers.at(peer).running.map(id => :call(id))
-    :call(id) => {
-      call = @calls.at(id)
-      match call.stage {
-        :running(..) => @forest.at(id).children.map(child => :call(child))
-        :queued(_) => if map.nodes.has(:slot(call.service)) { [:slot(call.service)] } else { [] }
-      }
-    }
-  }
-}
-
-// Returns the map of all that the queued calls are waiting for.
-fn Broker.map_waits(self) -> WaitMap {
-  claim @is_mapped_by(result)
-
-  var map = WaitMap()
-  for service in @queues.keys().sorted() {
-    invariant @is_sound(map) and @counts_calls_once(map, 0)
-
-    if @workers.is_full(service) { _ = map.add(:slot(service)) }
-  }
-
-  // Every service that a call can wait for is there by now, so what is new is a call.
-  var at = 0
-  while at < map.subjects.size {
-    invariant every done in 0..at { @has_all_waits(map, map.subjects[done]) }
-
-    @add_waits(edit map, at)
-    at += 1
-  }
-
-  map
-}
-
-fn Broker.add_waits(self, edit map: WaitMap, at: Size) {
-  require at < map.subjects.size
-  proved require @is_sound(map) and @counts_calls_once(map, at)
-  claim @counts_calls_once(map, at + 1)
-  claim @is_sound(map) and map.extends(old map) and @has_all_waits(map, (old map).subjects[at])
-  claim every service: Service {
-    if @is_waiting((old map).subjects[at], :slot(service)) and (old map).nodes.has(:slot(service)) {
-      map.has_wait((old map).subjects[at], :slot(service))
-    }
-  }
-
-  targets = @waits_for(map.subjects[at], map)
-  for index, target in targets {
-    invariant every added in targets[..index] { map.has_wait((old map).subjects[at], added) }
-    invariant every node: Int {
-      node == at or map.targets_of(node) == (old map).targets_of(node)
-    }
-
-    invariant map.targets_of(at).size == index
-    invariant every i in 0..index { map.subjects.get(map.targets_of(at)[i]) == targets[i] }
-
-    map.add_wait(at, target)
-  }
-}
-
 // A call that holds one of a deadlock's slots, with the nodes of the call and of its service.
 data Offender { tree: CallId, cost: Duration, call_node: Size, slot_node: Size }
 
@@ -141,7 +59,9 @@ fn quote(offenders: [Offender], slots: Limit) -> Quote {
 fn Broker.find_deadlock(self, now: MonotonicTime) -> Deadlock? {
   claim if result is some(deadlock) { @is_deadlocked(deadlock.tree) }
 
-  map = @map_waits()
+  // Every deadlock has a call that is queued for a full service.
+  wanted = @queues.keys().sorted().filter(service => @workers.is_full(service))
+  map = @map_waits(wanted.map(service => Subject.slot(service)))
   waits = map.graph
   subjects = map.subjects
   is_stuck = waits.find_deadlock()
@@ -177,11 +97,6 @@ fn Broker.find_deadlock(self, now: MonotonicTime) -> Deadlock? {
     else panic("all of a minimal deadlock waits for each of its services")
   circle = chain.filter_map(node => if subjects[node] is :call(id) { @link(id) } else { none })
   Deadlock { tree: victim.tree, cost: victim.cost, circle }
-}
-
-fn Broker.link(self, id: CallId) -> Link {
-  call = @calls.at(id)
-  Link { id, service: call.service, is_queued: call.stage is :queued(_) }
 }
 
 // The slot time that canceling a tree would throw away.

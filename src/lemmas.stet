@@ -133,7 +133,7 @@ proof fn finishes_in_turn(
   id: CallId,
   steps: Int,
 ) {
-  require broker.is_fully_mapped_by(map)
+  require broker.is_mapped_by(map)
   require every at in 0..map.subjects.size {
     is_parked.get(at) == broker.is_parked(map.subjects[at], crew)
   }

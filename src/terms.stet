@@ -192,8 +192,8 @@ spec fn Broker.is_sound(self, map: WaitMap) -> Bool {
     }
 }
 
-// Whether it also has every child of its calls, every worker of its services that has slots, and
-// every call of those workers.
+// Whether it also has every child or slot that its calls wait for, every worker of its services
+// that has slots, and every call of those workers.
 spec fn Broker.is_mapped_by(self, map: WaitMap) -> Bool {
   @is_sound(map)
     and (every subject in map.subjects { @has_all_waits(map, subject) })
@@ -202,7 +202,7 @@ spec fn Broker.is_mapped_by(self, map: WaitMap) -> Bool {
 
 spec fn Broker.has_all_waits(self, map: WaitMap, waiter: Subject) -> Bool {
   every target: Subject {
-    if target is not :slot(_) and @is_waiting(waiter, target) { map.has_wait(waiter, target) }
+    if @is_waiting(waiter, target) { map.has_wait(waiter, target) }
   }
 }
 
@@ -253,17 +253,6 @@ spec fn Broker.is_deadlocked(self, tree: CallId) -> Bool {
     @is_running(id)
       and @forest.nodes.get(id)?.root == tree
       and every steps: Int { not @can_finish(id, :hoped_for, steps) }
-  }
-}
-
-// Whether the map also has each wait of its calls for a slot.
-spec fn Broker.is_fully_mapped_by(self, map: WaitMap) -> Bool {
-  @is_mapped_by(map) and every subject in map.subjects { @has_slot_wait(map, subject) }
-}
-
-spec fn Broker.has_slot_wait(self, map: WaitMap, waiter: Subject) -> Bool {
-  every service: Service {
-    if @is_waiting(waiter, :slot(service)) { map.has_wait(waiter, :slot(service)) }
   }
 }
 

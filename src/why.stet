@@ -7,7 +7,7 @@ type Crew = connected | hoped_for
 fn Broker.why(self, id: CallId) -> Verdict {
   claim @is_explained_by(id, result)
 
-  map = @map_waits_of(id)
+  map = @map_waits([:call(id)])
   is_stuck_now = @find_stuck(map, :connected)
   if not is_stuck_now[0] {
     return :moving(@find_path(map, is_stuck_now.map(is_stuck => not is_stuck), :working))
@@ -21,43 +21,13 @@ fn Broker.why(self, id: CallId) -> Verdict {
   :blocked(@find_path(map, is_blocked, :queued))
 }
 
-// Returns the map of all that a call is waiting for, in which it's the first node.
-fn Broker.map_waits_of(self, id: CallId) -> WaitMap {
-  claim @is_fully_mapped_by(result) and result.subjects.first() == Subject.call(id)
-
-  var map = WaitMap(), at = 0
-  _ = map.add(:call(id))
-  while at < map.subjects.size {
-    invariant @is_sound(map) and map.subjects.first() == Subject.call(id)
-    invariant every done in 0..at { @has_all_waits(map, map.subjects[done]) }
-    invariant every done in 0..at { @has_slot_wait(map, map.subjects[done]) }
-    invariant @counts_calls_once(map, at)
-
-    if map.subjects[at] is :call(waiter) and @queued_for(waiter) is some(service) {
-      if not map.nodes.has(:slot(service)) and @workers.is_full(service) {
-        _ = map.add(:slot(service))
-      }
-    }
-
-    @add_waits(edit map, at)
-    at += 1
-  }
-
-  map
-}
-
-fn Broker.queued_for(self, id: CallId) -> read Service? {
-  call = try @calls.get(id)
-  if call.stage is :queued(_) { call.service } else { none }
-}
-
 fn Broker.lacks_slots(self, id: CallId) -> Bool {
-  @queued_for(id) is some(service) and not @workers.has_slots(service)
+  @calls.get(id) is some(call) and call.stage is :queued(_) and not @workers.has_slots(call.service)
 }
 
 // Marks the nodes that can't finish with this crew.
 fn Broker.find_stuck(self, map: WaitMap, crew: Crew) -> List<Bool> {
-  proved require @is_fully_mapped_by(map)
+  proved require @is_mapped_by(map)
   claim @is_trapped(map, crew, result)
   claim every at in 0..result.size {
     if map.subjects[at] is :call(id) { result[at] != @finishes(id, crew) }
