@@ -1,6 +1,6 @@
 // The broker's rules. They never wait and use no port: each takes an event and the time, and
 // returns the messages that it causes.
-part deadlock, lemmas, looking, terms, waits, why
+part deadlock, lemmas, looking, pricing, terms, waits, why
 
 import addr { Addr }
 import shared_state { KeyQueue, Table, Visitor }
