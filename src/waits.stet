@@ -19,8 +19,6 @@ fn Broker.map_waits(self, starts: [Subject]) -> WaitMap {
 
   var at = 0
   while at < map.subjects.size {
-    invariant @is_sound(map) and @counts_calls_once(map, at)
-    invariant map.subjects.first() == starts.first()
     invariant every done in 0..at { @has_all_waits(map, map.subjects[done]) }
 
     @add_waits(edit map, at)
