@@ -1,37 +1,105 @@
 # Workers Calling Workers
 
-A TCP request broker for render services that call each other. Workers dial in with a number of
-slots, and each call names the call that caused it. The broker passes deadlines down the chain. When
-a set of calls can never proceed, it makes room where that is cheapest and shows the circle. An
-operator can list the farm's work, ask why a call waits, and kill it.
+This is a TCP request broker for render services that call each other. A frame worker may call a
+texture worker, which may call a geometry worker, and all of them do it through one broker. Each worker
+dials in with a number of slots, and holds one for each call that it's running, even while that call
+waits for another. So a farm can fill every slot with calls that are waiting for each other.
+
+Each call names the call that caused it, so the broker knows who is waiting for whom. It passes
+deadlines and cancellations down the chain. When a set of calls can never proceed, it cancels what is
+cheapest to lose, and shows the circle that trapped it. An operator can list the farm's work, ask why
+a call waits, and kill it.
+
+## Running the broker
+
+Build the broker and start it. It prints `listening on 127.0.0.1:7400` once it's ready.
 
     stet build
-    OPERATOR_KEY=sesame tmp/main --listen 127.0.0.1:7400
+    STET_MEMORY=1G OPERATOR_KEY=sesame tmp/main --listen 127.0.0.1:7400
 
-It keeps nothing on disk, and has no accounts or encryption, so listen only on a network that you
-trust. Choose a long, random `OPERATOR_KEY`. If it's unset or empty, nobody can be an operator.
+- `STET_MEMORY` sets its memory limit. Without it, the limit is the container's, or else all of the
+  machine's memory. The section on limits says how much to give it.
+- `OPERATOR_KEY` is the key that operators give, so choose a long, random one. If it's unset or empty,
+  nobody can be an operator.
+- The log goes to standard error, so add `2> broker.log` to keep it in a file. It has a line for each
+  `kill`, and one for each tree that a deadlock costs, with the first 1,000 bytes of the circle.
 
-To see a deadlock, run this in bash. A worker with one slot calls its own service:
+Ctrl-C or SIGTERM stops the broker, and every call ends with it, since it keeps nothing on disk. It has
+no accounts or encryption, so listen only on a network that you trust.
 
-    exec 3<>/dev/tcp/127.0.0.1/7400
-    printf '%s\n' 'serve frame 1' 'call frame - 60000 shot 12' 'call frame 1 90000 preview' >&3
-    head -n 7 <&3
+If `--listen` is missing or isn't an address, or an option is unknown, the broker prints an error on
+standard error and exits with 2. If its port is in use, it says so there and exits with 1, and the
+broker that has the port carries on.
 
-The preview asks for 90 s, and gets what is left of its parent's 60:
+## Rendering a frame
 
-    ok
-    accepted 1 60000
-    run 1 60000 shot 12
-    accepted 2 59999
-    stop 1 deadlock
-    canceled 1 deadlock frame#1 calls frame#2 waits_behind frame#1
-    canceled 2 deadlock
+Paste this into bash, in a second terminal. It defines three commands that all of the examples use to
+play the broker's peers.
+
+    artist=3 frame=4 texture=5 operator=6
+    dial() { for peer in "$@"; do eval "exec ${!peer}<>/dev/tcp/127.0.0.1/7400"; done; }
+    say() { echo "$2" >&"${!1}"; }
+    hear() { for _ in $(seq "$2"); do read -r line <&"${!1}"; echo "$1 hears: $line"; done; }
+
+Now an artist calls for a frame, the frame's worker calls for a texture, and both are answered. `hear`
+prints the next so many lines that a peer is sent.
+
+    dial artist frame texture
+    say frame 'serve frame 1';                  hear frame 1
+    say texture 'serve texture 4';              hear texture 1
+    say artist 'call frame - 60000 shot 12';    hear artist 1; hear frame 1
+    say frame 'call texture 1 90000 wood';      hear frame 1; hear texture 1
+    say texture 'done 2 wood.png';              hear texture 1; hear frame 1
+    say frame 'done 1 shot12.exr';              hear frame 1; hear artist 1
+
+The frame has no parent, so its call has `-` there, and the texture names the frame, which is call 1.
+The texture asks for 90 s, and gets only what is left of the frame's 60.
+
+    frame hears: ok
+    texture hears: ok
+    artist hears: accepted 1 60000
+    frame hears: run 1 60000 shot 12
+    frame hears: accepted 2 59995
+    texture hears: run 2 59995 wood
+    texture hears: ok
+    frame hears: done 2 wood.png
+    frame hears: ok
+    artist hears: done 1 shot12.exr
+
+In every example, the numbers that are just under 60000 vary from run to run, since they're the
+milliseconds that a call has left. All else is as shown, if you **restart the broker before each
+example**, so that its ids begin at 1.
+
+## Breaking a deadlock
+
+Here a worker with one slot calls its own service, for a preview that can never get a slot.
+
+    dial artist frame
+    say frame 'serve frame 1';                  hear frame 1
+    say artist 'call frame - 60000 shot 12';    hear artist 1; hear frame 1
+    say frame 'call frame 1 60000 preview';     hear frame 3; hear artist 1
+
+The broker cancels the frame and its preview at once, and shows the artist the circle.
+
+    frame hears: ok
+    artist hears: accepted 1 60000
+    frame hears: run 1 60000 shot 12
+    frame hears: accepted 2 59995
+    frame hears: stop 1 deadlock
+    frame hears: canceled 2 deadlock
+    artist hears: canceled 1 deadlock frame#1 calls frame#2 waits_behind frame#1
 
 ## The protocol
 
-A command is a line of UTF-8, of up to 4,096 bytes, with one space between words and no tabs or other
-bytes below 0x20. A `BODY` is the rest of the line, and may be left out. A `SERVICE` is 1 to 64 of
-`a-z 0-9 _ - .`. One connection may both serve and call.
+A peer is one connection, which may both serve and call. A call with no parent is a root, and a root
+with all of its descendants is a tree. A call is open from when it's accepted until it ends.
+
+A command is a line of UTF-8, with one space between words and no tabs or other bytes below 0x20. It
+ends in LF or CR LF, and may have 4,096 bytes before that ending. A second CR is part of the line, and
+so is a fault in it. The broker's own lines always end in LF alone.
+
+A `BODY` is the rest of the line, with any spaces that it has, and may be left out. A `SERVICE` is 1 to
+64 of `a-z 0-9 _ - .`, and has the slots of all of its workers.
 
 | Command | Reply | Meaning |
 |-|-|-|
@@ -53,11 +121,14 @@ Expect `not_running` or `not_open` whenever a command crosses with the end of it
 
 A `call`, `done` or `failed` whose only fault is in its `BODY` gets `refused bad_body`, before any other
 refusal. That covers a byte below 0x20, bad UTF-8, and a body that takes the line past 4,096 bytes.
-Nothing changes, so you can send it again with a better body. Any other bad line gets `bye bad_line`.
+Nothing changes, so you can send it again with a better body. Any other bad line gets `bye bad_line`,
+and the commands after it aren't obeyed. But if a connection's first line is an HTTP request, such as
+`GET / HTTP/1.1`, it's closed with no `bye`, so that a web page can't send the broker commands. A body
+may look like HTTP.
 
 Commands are obeyed as they arrive, even if you're behind in your reading. Wait for the last reply
 before you close the connection, or TCP may discard your last commands. Only a question (`why`,
-`services` or `calls`) may wait, and your later commands with it: see Limits.
+`services` or `calls`) may wait, and your later commands wait with it, as the section on limits says.
 
 These lines may come at any time:
 
@@ -77,8 +148,8 @@ child of 1, and `b#2 waits_behind b#3` that 2 is queued for a slot that 3 holds.
 A worker that has fallen behind in its reading may never hear of a call that was canceled meanwhile.
 If it's sent the `run`, it's sent the `stop` too.
 
-A free slot goes to the queued call whose tree is oldest. A tree's cost is the time for which its
-calls have held slots.
+A free slot goes to the queued call whose tree is oldest. A call for a service with no worker waits
+until one dials, or until its deadline. A tree's cost is the time for which its calls have held slots.
 
 In a deadlock, each worker with slots has a price. Take the trees of the deadlock's calls that it's
 running, cheapest first, until fewer of those calls would be left than it has slots, and add up their
@@ -93,19 +164,28 @@ over the new number carry on, and you get no new one until you're running fewer 
 with 0 slots still answers its calls and makes calls under them. If all of a service's workers have
 0, its queued calls wait as if it had no worker.
 
-To drain a machine, have each of its workers do this, where `>` marks what it sends:
+To drain a machine, have each of its workers send `slots 0` and then finish its calls, as this one does.
 
-    > slots 0
-    run 8 59000 shot 13
-    ok
-    > done 7 shot12.exr
-    ok
-    > done 8 shot13.exr
-    ok
+    dial artist frame
+    say frame 'serve frame 8';                  hear frame 1
+    say artist 'call frame - 60000 shot 12';    hear artist 1
+    say frame 'slots 0';                        hear frame 2
+    say artist 'call frame - 60000 shot 13';    hear artist 1
+    say frame 'done 1 shot12.exr';              hear frame 1; hear artist 1
 
-A `run` may still come before the first `ok`, as 8 does here, but none comes after it. Once each call
-is answered or stopped, and any calls of your own have ended, hang up, and nothing is canceled. To go
-back to work instead, send `slots 8`.
+A `run` may still come before the `ok` for `slots 0`, as call 1's does here, but none comes after it.
+So call 2 waits for another worker.
+
+    frame hears: ok
+    artist hears: accepted 1 60000
+    frame hears: run 1 60000 shot 12
+    frame hears: ok
+    artist hears: accepted 2 60000
+    frame hears: ok
+    artist hears: done 1 shot12.exr
+
+Once each call is answered or stopped, and any calls of your own have ended, hang up, and nothing is
+canceled. To go back to work instead, send `slots 8`.
 
 Slots that you give up are no way out of a deadlock, so `slots` can make one, which is broken like any
 other. A worker that runs 8 calls with 2 slots has room only once 7 have ended, so that may cost
@@ -135,16 +215,42 @@ slot, or `-` and 0 if it's queued. `LABEL` is the first 40 code points of its bo
 `PATH` starts at the call, is written like a circle, and holds only calls with the same verdict. It
 waits behind a call only if that call's worker will have room, once its `moving` calls have ended, or
 on a `blocked` path its `blocked` ones too. It's the shortest, and of those, the one with the lower id
-where they first differ. This one shows a misspelled service, which `kill 4` would clear:
+where they first differ.
 
-    blocked frame#3 waits_behind frame#1 calls textrue#4
+Here a frame's worker has misspelled `texture`, so a second frame is stuck behind the first. An operator
+finds the call that is to blame, and kills it.
+
+    dial artist frame operator
+    say frame 'serve frame 1';                  hear frame 1
+    say artist 'call frame - 60000 shot 12';    hear artist 1; hear frame 1
+    say frame 'call textrue 1 60000 wood';      hear frame 1
+    say artist 'call frame - 60000 shot 13';    hear artist 1
+    say operator 'operator sesame';             hear operator 1
+    say operator 'services';                    hear operator 3
+    say operator 'why 3';                       hear operator 1
+    say operator 'kill 2';                      hear operator 1; hear frame 1
+
+The list shows that `textrue` has no worker, and the path ends at its call.
+
+    frame hears: ok
+    artist hears: accepted 1 60000
+    frame hears: run 1 60000 shot 12
+    frame hears: accepted 2 59995
+    artist hears: accepted 3 60000
+    operator hears: ok
+    operator hears: list 2
+    operator hears: service frame 1 1 0 1 1
+    operator hears: service textrue 0 0 0 0 1
+    operator hears: blocked frame#3 waits_behind frame#1 calls textrue#2
+    operator hears: ok
+    frame hears: canceled 2 killed
 
 ## Limits
 
 The broker holds 100,000 open calls, and refuses new trees from 50,000 on, to leave room for the
 running ones. A connection may have 10,000 calls open and fall 64 MiB behind, and 256 services may
-have workers. With 100,000 calls of the largest size, it takes about 500 MB, so give it 1 GB, and
-60 KiB more for each connection. Breaking a deadlock among that many pauses it for about half a
+have workers. With 100,000 calls of the largest size, it takes about 500 MB, so set `STET_MEMORY=1G`,
+and add 60 KiB for each connection. Breaking a deadlock among that many pauses it for about half a
 second. Trees are canceled one at a time, about 7 a second at that size, so a deadlock among workers
 that are all far over their numbers takes that much longer to end.
 
@@ -178,23 +284,23 @@ by the workers and slots that there are now. A queued call can finish if some wo
 could come to run fewer calls than it has slots. One whose service has no slots at all is never taken
 for a deadlock. The search misses no deadlock among the waits that it's given.
 
-Only tested: that every deadlock is noticed and broken, that the canceled tree is part of it and not
-just stuck behind it, that it's the cheapest at the worker with the lowest price, and that the circle
-is a real one.
+It's only tested that every deadlock is noticed and broken, that the canceled tree is part of it and
+not just stuck behind it, that it's the cheapest at the worker with the lowest price, and that the
+circle is a real one.
 
 **Deadlines.** A child's deadline is never later than its parent's. It's the sooner of that and the
 one asked for, and it never changes. `accepted` and `run` give the time that is left until it.
 
-Only tested: that each event is given the right time, that a call is canceled when its deadline passes
-and no sooner, and that an overdue call is never started, answered or counted toward a deadlock.
+It's only tested that each event is given the right time, that a call is canceled when its deadline
+passes and no sooner, and that an overdue call is never started, answered or counted toward a deadlock.
 
 **Canceling.** Canceling or killing a call ends it and each of its descendants. Each one's caller is
 told exactly once, and so is its worker if it has one, and nobody else is told. Every other call keeps
 its caller, its worker or its body, its parent, its tree and its deadline. Handing out the freed slots
 afterward only starts queued calls.
 
-Only tested: which calls a deadline or a lost peer cancels in that way, and that the other calls keep
-their places in the queues and on the timer.
+It's only tested that a deadline or a lost peer cancels the right calls in that way, and that the other
+calls keep their places in the queues and on the timer.
 
 **Answers.** No id is used twice until the broker restarts, when they begin again at 1. A call is given
 to a worker at most once, with its own body. When it ends, its caller is told once, unless the caller
@@ -203,37 +309,45 @@ the caller gets that worker's own body. While the call is open, its caller's `ca
 `failed` are always accepted, and so is `done` once its children have ended. A refused command changes
 nothing.
 
-Only tested: that each command gets just one reply, that a valid `serve` or `call` is accepted, the
-quotas, and the refusals for a bad body or for lack of memory.
+It's only tested that each command gets just one reply, and that a valid `serve` or `call` is accepted.
+The quotas are only tested too, and so are the refusals for a bad body or for lack of memory.
 
 **Operators.** A peer becomes an operator only by passing the key check itself. Only an operator gets
 the lists or can `kill`, and it can kill any open call. `why` is answered for an open call's caller
 and for operators, and for nobody else. Answering a question changes no call, and sends one message,
 to the asker.
 
-Only tested: the key check itself, that an operator's rights end with its connection, that no answer
-shows an overdue call, what the lists hold, and the log.
+The key check itself, what the lists hold and the log are only tested. It's also only tested that an
+operator's rights end with its connection, and that no answer shows an overdue call.
 
 **Why.** The verdict is true at that moment, judged as for deadlocks, so a `moving` call may still
 deadlock once more calls are made. The path starts at the call, each step is a real wait, and each of
 its calls has that verdict. A `blocked` path ends at a call queued for a service with no slots.
-Checked at run time, on every answer: a `moving` path ends at a working call.
+It's checked at run time, on every answer, that a `moving` path ends at a working call.
 
-Only tested: that a path is always found, that each worker that it waits behind will have room, and
+It's only tested that a path is always found, that each worker that it waits behind will have room, and
 that it's the shortest, with the lowest ids.
 
 **Slots.** A worker's slots are held by just the calls that it's running. Their number changes only
 by its own `serve` or `slots`, or its leaving. A worker's `slots` is always accepted and gives it that
 number, and anyone else's is refused. The command ends no call, though a deadlock that it makes will.
-Checked at run time, whenever a call starts: the worker serves that call's service, and is running
-fewer calls than it has slots.
+It's checked at run time, whenever a call starts, that the worker serves that call's service and is
+running fewer calls than it has slots.
 
-Only tested: that no call waits beside a free slot, and the order of the queues and of the workers.
+It's only tested that no call waits beside a free slot, and that queued calls and workers take their
+turns in the right order.
 
-**Everything else** is only tested: parsing commands, telling which peer sent them, writing and sending
-lines, the timer, dropping slow peers, skipping a `run` only with its `stop`, pacing questions, and
-keeping inside the memory limit, with room to cancel any call. A referee that sees only the messages
-judges random farms, with a timer that is often late. Scenes on a simulated network try the time limits
-and the races between connections. The scripts in test/ put the built program under load, at its
-largest sizes, short of memory, among peers that read slowly or not at all, and beside askers.
-slow/asking.stet measures the speed that askers leave for other work, and is run by hand.
+**Everything else** is only tested. That includes parsing commands, telling which peer sent them,
+writing and sending lines, the timer, dropping slow peers, skipping a `run` only with its `stop`, pacing
+questions, and keeping inside the memory limit, with room to cancel any call.
+
+A referee that sees only the messages judges random farms, with a timer that is often late. Scenes on a
+simulated network try the time limits and the races between connections. The scripts in test/ put the
+built program under load, at its largest sizes, short of memory, among peers that read slowly or not at
+all, and beside askers. slow/asking.stet measures the speed that askers leave for other work, and is
+run by hand.
+
+To check the proofs and run the tests, which takes a few minutes, use these two commands.
+
+    stet prove --thorough
+    stet test --thorough --scripts
