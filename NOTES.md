@@ -55,7 +55,7 @@ These are the ones that neither SPEC.md nor README.md gives.
   lack of memory.
 - A crowd of connections, even silent or stalled ones, can get others' calls and connections refused
   as `full`. No room is kept for an operator to dial, though one that is connected is still answered.
-  Only a connection that has yet to finish its first line is ever closed to make room for a new one.
+  A connection that has yet to finish its first line may be closed to make room for a new one.
 - A peer is dropped if it reads nothing for 60 s while a line is waiting for it. TCP hides small reads,
   so a few KB every 5 s can count as nothing, and the peer is reset with no `bye`.
 - Peers are dropped for memory only while it's too short for a new tree and unsent lines take over a

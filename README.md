@@ -95,8 +95,8 @@ A peer is one connection, which may both serve and call. A call with no parent i
 with all of its descendants is a tree. A call is open from when it's accepted until it ends.
 
 A command is a line of UTF-8, with one space between words and no tabs or other bytes below 0x20. It
-ends in LF or CR LF, and may have 4,096 bytes before that ending. A second CR is part of the line, and
-so is a fault in it. The broker's own lines always end in LF alone.
+ends in LF or CR LF, and may have 4,096 bytes before that ending. A second CR counts as part of the
+line, so a body that ends with one is refused. The broker's own lines always end in LF alone.
 
 A `BODY` is the rest of the line, with any spaces that it has, and may be left out. A `SERVICE` is 1 to
 64 of `a-z 0-9 _ - .`, and has the slots of all of its workers.
